@@ -1,0 +1,18 @@
+# Notes
+
+## Open questions about the spec
+- **Where are the links?** The spec names no format. I took them to be the entries of one table in the
+  file, which a JSON layout describes. Links that are chained from record to record aren't followed.
+- **May two links name one record?** I took each link to name a record of its own. Two links that can
+  only mean the same record are both left unresolved, and that record is listed for each.
+- **What survives when the evidence contradicts itself?** One damaged link shouldn't cost the whole
+  file. So a target survives if it's part of some reading that places as many links as possible.
+
+## Rules that must always hold
+1. Every restored offset has exactly the low bits that were stored.
+2. Two distinct records are never assigned overlapping bytes.
+3. A link with more than one surviving target is reported as uncertain, with all its candidates.
+4. Nothing is guessed, and nothing is given up early: a link is restored exactly when every best
+   reading of the file gives it the same target.
+5. The recording is never changed, and the index is written whole or not at all.
+6. Only small parts of the recording are read: its table, and headers where a link might point.
