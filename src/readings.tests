@@ -1,0 +1,112 @@
+import random
+import ./verdicts
+
+// Stands in for a file. For each link, it lists the records whose headers would pass.
+data Puzzle { links: Links, passing: List<List<Span>> }
+
+fn Puzzle.record_size(self, position: Size, start: Size) -> Size? {
+  record = try @passing[position].first_where(each => each.start == start)
+  record.size()
+}
+
+fn Puzzle.solve(self) -> List<List<Span>> {
+  survivors(@links, (position, start) => @record_size(position, start))
+}
+
+// Solves a file of 400 bytes that wraps every 100, given where each link has a record of 10 bytes.
+fn surviving_starts(passing: [List<Size>]) -> List<List<Size>> {
+  low_bits: List<Size> = passing.map(starts => Size((starts.first() else 0) % 100))
+  puzzle = Puzzle {
+    links: Links { low_bits, modulus: 100, area: Span { start: 0, end: 400 } },
+    passing: passing.map(starts => starts.map(start => Span { start, end: start + 10 })),
+  }
+
+  puzzle.solve().map(records => records.map(record => record.start))
+}
+
+test "a settled link settles its neighbors on both sides" {
+  expect surviving_starts([[10, 110], [20, 120], [30]]) == [[10], [20], [30]]
+  expect surviving_starts([[310], [220, 320], [30, 330]]) == [[310], [320], [330]]
+}
+
+test "a link keeps every target that its neighbors leave room for" {
+  expect surviving_starts([[50], [10, 110, 210, 310], [250]]) == [[50], [110, 210], [250]]
+}
+
+test "a target inside a neighbor's record is ruled out" {
+  expect surviving_starts([[10], [19, 119]]) == [[10], [119]]
+  expect surviving_starts([[10], [20, 120]]) == [[10], [20, 120]]
+}
+
+test "a choice spreads past a link that has no target" {
+  expect surviving_starts([[210], [], [130, 230]]) == [[210], [], [230]]
+}
+
+test "a false header is outvoted, and doesn't mislead the links after it" {
+  expect surviving_starts([[10], [320], [30, 330], [40], [50]]) == [[10], [], [30], [40], [50]]
+}
+
+test "both sides of a tie survive" {
+  expect surviving_starts([[10], [30], [20], [40]]) == [[10], [30], [20], [40]]
+}
+
+// The model lists every reading, and keeps those that place the most links.
+fn Puzzle.best_readings(self) -> List<List<Span?>> {
+  var readings: List<List<Span?>> = [[]]
+  for records in @passing {
+    var longer = List<List<Span?>>()
+    for reading in readings {
+      longer.push(reading + [none])
+      for record in records {
+        if reading.all(earlier => (earlier?.end else 0) <= record.start) {
+          longer.push(reading + [some(record)])
+        }
+      }
+    }
+
+    readings = longer
+  }
+
+  most = readings.map(reading => placed_count(reading)).max()
+  readings.filter(reading => placed_count(reading) == most)
+}
+
+fn placed_count(reading: [Span?]) -> Int { reading.count(record => record is not none) }
+
+fn random_puzzle(edit rng: random.Rng) -> Puzzle {
+  modulus = 1 << rng.between(1, 4)
+  area_start = rng.below(20)
+  area = Span { start: area_start, end: area_start + rng.below(5 * modulus) }
+  low_bits = List.filled_by(rng.below(8), _ => Size(rng.below(modulus)))
+  pass_rate = rng.float()
+  max_size = if rng.chance(0.3) { 3 * modulus } else { 3 }
+
+  var passing = List.filled(low_bits.size, List<Span>())
+  for position, low in low_bits {
+    for start in area.start..area.end {
+      end = start + rng.between(1, max_size)
+      if start % modulus == low and end <= area.end and rng.chance(pass_rate) {
+        passing[position].push(Span { start, end })
+      }
+    }
+  }
+
+  Puzzle { links: Links { low_bits, modulus, area }, passing }
+}
+
+test "survivors and restored links match a list of all the best readings" (seed: u64) {
+  var rng = random.new(seed)
+  for _ in 0..10 {
+    puzzle = random_puzzle(edit rng)
+    best = puzzle.best_readings()
+    kept = puzzle.solve()
+    for position, verdict in verdicts.judge(kept) {
+      passing = puzzle.passing[position]
+      in_some = passing.filter(record => best.any(reading => reading[position] == record))
+      in_all = passing.filter(record => best.all(reading => reading[position] == record))
+      restored: List<Span> = if verdict is :restored(record) { [record] } else { [] }
+      expect kept[position] == in_some
+      expect restored == in_all
+    }
+  }
+}
