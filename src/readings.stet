@@ -6,6 +6,8 @@
 //
 // This is a longest increasing subsequence. A forward sweep ranks each target by how many links
 // can be placed before it, and a backward sweep keeps the targets that lead on to a best reading.
+// Testing a target costs a read, so each sweep skips those that the neighboring links already rule
+// out. The answer is the same as if all were tested.
 import ./targets { Modulus, Span, first_target }
 
 pub data Links {
@@ -21,43 +23,120 @@ data Ranked {
   rank: Size,  // the most earlier links that can be placed before it
 }
 
+// Where the forward sweep stopped testing a link's targets. All the rest would have the same rank.
+data Untested { start: Int, rank: Size }
+
+data Sweep {
+  found: List<Ranked>,       // by link, and then in file order
+  untested: List<Untested>,  // one for each link
+  most_placed: Size,
+}
+
 // Returns each link's surviving targets, in file order. `record_size(position, offset)` tests a
 // target. It returns the size of the record there, which has to be positive and fit in the area.
 pub fn survivors<E>(
   links: Links,
   record_size: fn(Size, Size) -> Size? fails E,
 ) -> List<List<Span>> {
-  tested claim if succeeds { result.size == links.low_bits.size }
-  tested claim if succeeds {
+  claim if succeeds { result.size == links.low_bits.size }
+  claim if succeeds {
     every i in 0..result.size {
-      every target in result[i] { has_low_bits(links, i, target) }
+      every target in result[i] { has_low_bits(links, i, target.start) }
     }
   }
+
+  // Half a wrap's worth of links is nearly free, as it seldom brings a second target within reach.
+  wraps = links.area.size() / links.modulus + 1
+  var max_unplaced = links.low_bits.size / wraps / 2
+  loop {
+    if take sweep_forward(links, max_unplaced, record_size) is some(sweep) {
+      return sweep_backward(links, sweep, record_size)
+    }
+
+    max_unplaced = 2 * max_unplaced + 1
+  }
+}
+
+// Ranks the targets, supposing that a best reading leaves out at most `max_unplaced` links, and
+// returns none if that turns out to be false. Such a reading places all but that many of the links
+// before each target, so targets that leave no room for them needn't be tested.
+fn sweep_forward<E>(
+  links: Links,
+  max_unplaced: Size,
+  record_size: fn(Size, Size) -> Size? fails E,
+) -> Sweep? {
+  claim if succeeds and result is some(sweep) { keeps_low_bits(links, sweep) }
 
   // Item n is the earliest that a reading can end if it places n of the links so far.
   var earliest_ends: List<Size> = [links.area.start]
-  var found = List<Ranked>()
+  var found = List<Ranked>(), untested = List<Untested>()
   for position, low_bits in links.low_bits {
-    first_found = found.size
-    first = first_target(low_bits, links.modulus, links.area.start)
-    for start in first..links.area.end by links.modulus {
-      size = record_size(position, start) else continue
-      rank = earliest_ends.partition_point(end => end <= start) - 1
-      found.push(Ranked { position, record: Span { start, end: start + size }, rank })
+    first_own = found.size
+    top_rank = earliest_ends.size - 1
+    floor = earliest_ends[max(position - max_unplaced, 0)]
+    var start = first_target(low_bits, links.modulus, floor), limit = links.area.end
+    while start < limit {
+      if record_size(position, start) is some(size) {
+        rank = earliest_ends.partition_point(end => end <= start) - 1
+        found.push(Ranked { position, record: Span { start, end: start + size }, rank })
+
+        // No target beyond this record can rank higher or end sooner.
+        if rank == top_rank { limit = min(limit, start + size) }
+      }
+
+      start += links.modulus
     }
 
+    untested.push(Untested { start, rank: top_rank })
+
     // This comes last, so that no target is ranked after another of the same link.
-    for target in found[first_found..] { note_end(edit earliest_ends, target) }
+    for target in found[first_own..] { note_end(edit earliest_ends, target) }
+    unplaced = untested.size - (earliest_ends.size - 1)
+    if unplaced > max_unplaced { return none }
+  }
+
+  Sweep { found, untested, most_placed: earliest_ends.size - 1 }
+}
+
+// Keeps each target that ends before some later link's survivor of the next rank. It tests the
+// remaining targets only as far as those survivors leave room.
+fn sweep_backward<E>(
+  links: Links,
+  take sweep: Sweep,
+  record_size: fn(Size, Size) -> Size? fails E,
+) -> List<List<Span>> {
+  proved require keeps_low_bits(links, sweep)
+  claim if succeeds { result.size == links.low_bits.size }
+  claim if succeeds {
+    every i in 0..result.size {
+      every target in result[i] { has_low_bits(links, i, target.start) }
+    }
   }
 
   // Item n is the latest start of a later link's survivor of rank n. No record ends by 0, so that
-  // stands for none.
-  var latest_starts = List.filled(earliest_ends.size - 1, 0) + [links.area.end]
-  var kept = List.filled(links.low_bits.size, List<Span>())
-  for position in reverse 0..kept.size {
-    var first_own = found.size
-    while first_own > 0 and found[first_own - 1].position == position { first_own -= 1 }
-    var own = found.split_off(first_own)
+  // stands for none. The end of the area follows the last rank, and nothing follows that.
+  var latest_starts = List.filled(sweep.most_placed + 2, 0)
+  latest_starts[sweep.most_placed] = links.area.end
+
+  var kept = List.filled(sweep.untested.size, List<Span>())
+  for position, untested in reverse sweep.untested {
+    first_own = (sweep.found.find_last_where(target => target.position != position) else -1) + 1
+    var own = sweep.found.split_off(first_own), start = untested.start
+    while start < latest_starts[untested.rank + 1] {
+      invariant has_low_bits(links, position, start)
+      invariant every target in own { has_low_bits(links, position, target.record.start) }
+
+      if record_size(position, start) is some(size) {
+        own.push(Ranked {
+          position,
+          record: Span { start, end: start + size },
+          rank: untested.rank,
+        })
+      }
+
+      start += links.modulus
+    }
+
     own.retain(target => target.record.end <= latest_starts[target.rank + 1])
     for target in own {
       latest_starts[target.rank] = max(latest_starts[target.rank], target.record.start)
@@ -78,7 +157,13 @@ fn note_end(edit earliest_ends: List<Size>, target: Ranked) {
   }
 }
 
-spec fn has_low_bits(links: Links, position: Int, target: Span) -> Bool {
+spec fn has_low_bits(links: Links, position: Int, offset: Int) -> Bool {
   0 <= position < links.low_bits.size
-    and target.start % links.modulus == links.low_bits[position] % links.modulus
+    and offset % links.modulus == links.low_bits[position] % links.modulus
+}
+
+spec fn keeps_low_bits(links: Links, sweep: Sweep) -> Bool {
+  sweep.untested.size == links.low_bits.size
+    and (every i in 0..sweep.untested.size { has_low_bits(links, i, sweep.untested[i].start) })
+    and (every target in sweep.found { has_low_bits(links, target.position, target.record.start) })
 }

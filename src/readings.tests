@@ -50,6 +50,42 @@ test "both sides of a tie survive" {
   expect surviving_starts([[10], [30], [20], [40]]) == [[10], [30], [20], [40]]
 }
 
+// Solves 4,096 records of 16 bytes, end to end over 64 wraps, and returns the offsets it tested.
+// Unless headers name their links, every one that isn't damaged passes for every link.
+fn tested_offsets(damaged: [Int], headers_name_links: Bool) -> List<Int> {
+  low_bits = List.filled_by(4096, position => Size(16 * position % 1024))
+  links = Links { low_bits, modulus: 1024, area: Span { start: 0, end: 16 * 4096 } }
+  var tested = List<Int>()
+  kept = survivors(links, (position, start) => {
+    tested.push(start)
+    owner = start / 16
+    if damaged.has(owner) or (headers_name_links and owner != position) { none } else { 16 }
+  })
+
+  for position, records in kept {
+    record = Span { start: 16 * position, end: 16 * position + 16 }
+    if damaged.has(position) { expect records == [] } else { expect records == [record] }
+  }
+
+  tested
+}
+
+const some_damage = [0, 700, 701, 3000, 4095]
+
+test "an undamaged file takes one test for each link, of its 64 targets" {
+  expect tested_offsets([], headers_name_links: each(false, true)).size == 4096
+}
+
+test "a damaged header costs at most a test of each of its link's targets" {
+  expect tested_offsets(some_damage, headers_name_links: true).size <= 4096 + 5 * 64
+}
+
+// A reading that jumps a wrap at the damage is only refuted at the end of the file, so until then
+// each link is tested there too.
+test "with order as the only evidence, damage repeats tests but reads nothing new" {
+  expect Set.of(tested_offsets(some_damage, headers_name_links: false)).size == 4096
+}
+
 // The model lists every reading, and keeps those that place the most links.
 fn Puzzle.best_readings(self) -> List<List<Span?>> {
   var readings: List<List<Span?>> = [[]]
