@@ -1,0 +1,85 @@
+// What the user tells us of the file's format. README.md explains each setting.
+import json { Json }
+import ./fields { ByteOrder, Field, Magic }
+import ./targets { Modulus }
+
+pub type Positive = Int where 1 <= it <= 1 << 56
+
+pub data Layout {
+  byte_order: ByteOrder,
+  table: TableLayout,
+  entry: EntryLayout,
+  record: RecordLayout,
+  matches: List<Match> = [],
+}
+  where matches.all(pair => pair.entry.fits_in(entry.size)), "a match lies outside the entry",
+    matches.all(pair => pair.header.fits_in(record.header_size)), "a match lies outside the header",
+    record.fixed_size is not none or record.size is not none or entry.record_size is not none,
+    "needs record.size, record.fixed_size or entry.record_size"
+
+// The table of links is a header, which may be empty, and then the entries.
+pub data TableLayout { place: Place, count: Count, header_size: Size = 0, magic: Magic? = none }
+  where magic?.fits_in(header_size) != false, "its magic lies outside header_size"
+
+pub type Place =
+  | at(Size)
+  | before_end(Size)  // This many bytes follow the table.
+  | pointer(OffsetField)
+
+pub type Count = fixed(Size) | field(Field)
+
+pub data EntryLayout {
+  size: Positive,
+  offset: OffsetField,
+  sequence: Field? = none,
+  record_size: SizeField? = none,
+}
+  where offset.fits_in(size), "its offset lies outside the entry",
+    sequence?.fits_in(size) != false, "its sequence lies outside the entry",
+    record_size?.field.fits_in(size) != false, "its record_size lies outside the entry"
+
+pub data RecordLayout {
+  area_start: Size = 0,
+  file_trailer: Size = 0,
+  alignment: Positive = 1,
+  header_size: Size = 0,
+  magic: Magic? = none,
+  size: SizeField? = none,
+  fixed_size: Positive? = none,
+  max_size: Positive? = none,
+}
+  where magic?.fits_in(header_size) != false, "its magic lies outside header_size",
+    size?.field.fits_in(header_size) != false, "its size lies outside header_size",
+    (fixed_size else header_size) >= header_size, "its fixed_size is below header_size",
+    (max_size else header_size) >= header_size, "its max_size is below header_size"
+
+// A number, such as a ping's, that's in both a link's entry and its record's header.
+pub data Match { entry: Field, header: Field }
+
+// A record's whole size is the field's value, times `unit`, plus `plus`.
+pub data SizeField { field: Field, unit: Positive = 1, plus: Size = 0 }
+
+// A field that holds the low bits of an offset.
+pub type OffsetField = Field where it.width() <= 56, "a wrapped offset has at most 56 bits"
+
+pub Layout is Json
+pub TableLayout is Json
+pub Place is Json
+pub Count is Json
+pub EntryLayout is Json
+pub RecordLayout is Json
+pub Match is Json
+pub SizeField is Json
+
+pub fn parse(text: [u8]) -> Layout { json.decode_strict<Layout>(text) }
+
+pub fn modulus_of(field: OffsetField) -> Modulus {
+  claim result == 1 << (field.bits else (8 * field.bytes))
+
+  1 << field.width()
+}
+
+// The result is wide enough for any bytes, since most targets aren't really headers.
+pub fn SizeField.size_in(self, block: [u8], order: ByteOrder) -> i128 {
+  i128(@field.value_in(block, order)) * i128(@unit) + i128(@plus)
+}
