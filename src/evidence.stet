@@ -1,0 +1,75 @@
+// Tests one target of one link by itself: its alignment, its header and its size.
+import ./layouts { Layout }
+import ./targets { Span }
+
+pub data Evidence {
+  layout: Layout,
+  area: Span,   // where records may lie
+  table: Span,  // where the table of links lies, which may be inside the area
+}
+
+pub type Outcome = passes(size: Size) | rejected(Rejection)
+
+pub table Rejection | reason: Str {
+  outside_area      | "outside the area for records"
+  in_table          | "overlaps the table of links"
+  misaligned        | "misaligned"
+  wrong_magic       | "no magic"
+  mismatch          | "the header doesn't match the link"
+  sizes_disagree    | "the sizes disagree"
+  too_small         | "too small for a record"
+  too_large         | "larger than max_size"
+}
+
+// Rejects a target without reading it, if no header could be there.
+pub fn Evidence.objection_to_start(self, start: Size) -> Rejection? {
+  if @objection_to_extent(start, @min_size()) is some(rejection) { return rejection }
+  if (start - @area.start) % @layout.record.alignment != 0 { return :misaligned }
+  none
+}
+
+// Tests the bytes at `start` as the header of the record that this table entry describes.
+pub fn Evidence.test_header(self, entry: [u8], header: [u8], start: Size) -> Outcome {
+  // Whatever a header says, its record is never empty, outside the area or on top of the table.
+  claim if result is :passes(length) {
+    length > 0
+      and @area.start <= start
+      and start + length <= @area.end
+      and max(start, @table.start) >= min(start + length, @table.end)
+  }
+
+  order = @layout.byte_order
+  record = @layout.record
+  if record.magic is some(magic) and not magic.is_in(header) { return :rejected(:wrong_magic) }
+  for pair in @layout.matches {
+    if pair.entry.value_in(entry, order) != pair.header.value_in(header, order) {
+      return :rejected(:mismatch)
+    }
+  }
+
+  size = @agreed_size(entry, header) else return :rejected(:sizes_disagree)
+  if size < @min_size() { return :rejected(:too_small) }
+  if record.max_size is some(max_size) and size > max_size { return :rejected(:too_large) }
+  if @objection_to_extent(start, size) is some(rejection) { return :rejected(rejection) }
+  :passes(Size(size))
+}
+
+fn Evidence.min_size(self) -> Size { max(@layout.record.header_size, 1) }
+
+// A layout has one to three ways to tell a record's size. Returns none if they differ.
+fn Evidence.agreed_size(self, entry: [u8], header: [u8]) -> i128? {
+  stated = [
+    @layout.record.fixed_size.map(size => i128(size)),
+    @layout.record.size?.size_in(header, @layout.byte_order),
+    @layout.entry.record_size?.size_in(entry, @layout.byte_order),
+  ]
+  first = stated[0] else stated[1] else stated[2] else panic("a layout always gives a size")
+  if stated.all(size => size is none or size == first) { first } else { none }
+}
+
+fn Evidence.objection_to_extent(self, start: Size, size: i128) -> Rejection? {
+  end = i128(start) + size
+  if start < @area.start or end > @area.end { return :outside_area }
+  if max(start, @table.start) < min(end, i128(@table.end)) { return :in_table }
+  none
+}
