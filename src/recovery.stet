@@ -1,0 +1,80 @@
+// Takes the table's links to a verdict on each, and states the spec's rules about the result.
+import ./readings
+import ./targets { Modulus, Span }
+import ./verdicts { Verdict, named_targets }
+
+pub data Link {
+  low_bits: Size,
+  sequence: u64,  // Links were recorded in this order, and in the table's order if it's a tie.
+}
+
+// Returns the verdicts in the table's order. `record_size(link, offset)` tests a target of the link
+// with that number, as `readings.survivors` describes.
+pub fn recover<E>(
+  links: [Link],
+  modulus: Modulus,
+  area: Span,
+  record_size: fn(Size, Size) -> Size? fails E,
+) -> List<Verdict> {
+  claim if succeeds { result.size == links.size }
+
+  // Every restored offset, and every candidate, has exactly the low bits that were stored.
+  claim if succeeds {
+    every i in 0..result.size { has_low_bits(result[i], links[i].low_bits, modulus) }
+  }
+
+  // Two distinct records are never assigned overlapping bytes.
+  claim if succeeds { are_apart(result) }
+
+  order = recording_order(links)
+  in_order = readings.Links { low_bits: order.map(number => links[number].low_bits), modulus, area }
+  survivors = readings.survivors(in_order, (position, start) => record_size(order[position], start))
+  by_number = in_table_order(verdicts.judge(survivors), order)
+
+  // A link with more than one surviving target is uncertain, with all its candidates.
+  prove every position in 0..order.size {
+    if survivors[position].size > 1 {
+      by_number[order[position]] is :uncertain(candidates) and candidates == survivors[position]
+    }
+  }
+
+  by_number
+}
+
+// Returns the links' numbers, in the order that their records were written.
+fn recording_order(links: [Link]) -> List<Size> {
+  claim result.size == links.size and is_numbering(result)
+
+  var order = List.filled_by(links.size, number => Size(number))
+  order.sort_by(number => links[number].sequence)
+  order
+}
+
+// `order` has the number of the link that each verdict is about.
+fn in_table_order(judged: [Verdict], order: [Size]) -> List<Verdict> {
+  proved require order.size == judged.size and is_numbering(order)
+  claim result.size == judged.size
+  claim every position in 0..order.size { result[order[position]] == judged[position] }
+
+  var by_number = List.filled(judged.size, Verdict.lost)
+  for position, verdict in judged { by_number[order[position]] = verdict }
+  by_number
+}
+
+// Whether it has each number below its size just once.
+spec fn is_numbering(order: [Size]) -> Bool {
+  (every number in order { number < order.size })
+    and (every i in 0..order.size, j in 0..i { order[i] != order[j] })
+}
+
+spec fn has_low_bits(verdict: Verdict, low_bits: Int, modulus: Modulus) -> Bool {
+  every target in named_targets(verdict) { target.start % modulus == low_bits % modulus }
+}
+
+spec fn are_apart(judged: [Verdict]) -> Bool {
+  every i in 0..judged.size, j in 0..judged.size { i == j or not overlap(judged[i], judged[j]) }
+}
+
+spec fn overlap(first: Verdict, second: Verdict) -> Bool {
+  first is :restored(a) and second is :restored(b) and a.start < b.end and b.start < a.end
+}
