@@ -1,0 +1,138 @@
+// Reads the few parts of a recording that are needed: the table of links, and single headers.
+import io
+import ./evidence { Evidence, Outcome }
+import ./fields { Field }
+import ./layouts { Layout }
+import ./recovery { Link }
+import ./targets { Modulus, Span }
+
+// The ways that a file can fail to fit its layout.
+pub type Misfit =
+  | field_outside_file(at: Int)
+  | no_room_for_records
+  | table_too_large(count: u64)
+  | table_not_found
+  | table_uncertain(starts: List<Size>)
+
+pub Misfit is Shown {
+  fn text(self) -> Text {
+    match self {
+      :field_outside_file(at) => "the file is too short for the field at {at}"
+      :no_room_for_records => "the file is shorter than area_start and file_trailer together"
+      :table_too_large(count) => "the file is too short for a table of {count} links"
+      :table_not_found => "the table of links isn't where the layout says"
+      :table_uncertain(starts) => "the table of links may be at any of {starts}: choose one by `at`"
+    }
+  }
+}
+
+// An open file, with a count of what has been read from it.
+type Source { file: io.File, size: Size, bytes_read: Int = 0 }
+
+pub type Recording {
+  source: Source,
+  evidence: Evidence,
+  entries: List<u8>,
+  header: List<u8> = [],  // reused for each header that's read
+}
+
+pub fn open(path: Path, take layout: Layout) -> Recording {
+  file = io.open(path)
+  size = file.size()
+  var source = Source { file, size }
+  area_end = size - layout.record.file_trailer
+  if area_end < layout.record.area_start { fail Misfit.no_room_for_records }
+  area = Span { start: layout.record.area_start, end: area_end }
+
+  table = source.find_table(layout)
+  var entries = List.filled(table.size() - layout.table.header_size, u8(0))
+  source.fill(table.start + layout.table.header_size, edit entries)
+  Recording { source, evidence: Evidence { layout, area, table }, entries }
+}
+
+pub fn Recording.size(self) -> Size { @source.size }
+pub fn Recording.bytes_read(self) -> Int { @source.bytes_read }
+pub fn Recording.area(self) -> Span { @evidence.area }
+pub fn Recording.modulus(self) -> Modulus { layouts.modulus_of(@evidence.layout.entry.offset) }
+
+// Returns the links in the table's order.
+pub fn Recording.links(self) -> List<Link> {
+  layout = @evidence.layout
+  List.filled_by(@entries.size / layout.entry.size, number => Link {
+    low_bits: Size(layout.entry.offset.value_in(@entry(number), layout.byte_order)),
+    sequence: layout.entry.sequence?.value_in(@entry(number), layout.byte_order) else u64(number),
+  })
+}
+
+// Tests whether the link with this number could point to `start`, without regard to other links.
+pub fn Recording.test_target(edit self, number: Size, start: Size) -> Outcome {
+  if @evidence.objection_to_start(start) is some(rejection) { return :rejected(rejection) }
+
+  // The layout's header size is only now known to fit in the file.
+  @header.grow_to(@evidence.layout.record.header_size, 0)
+  @source.fill(start, edit @header)
+  @evidence.test_header(@entry(number), @header, start)
+}
+
+fn Recording.entry(self, number: Size) -> [u8] {
+  size = @evidence.layout.entry.size
+  @entries[number * size..(number + 1) * size]
+}
+
+// The pointer to the table may have wrapped too. As with a link, we don't guess among its targets.
+fn Source.find_table(edit self, layout: Layout) -> Span {
+  count = match layout.table.count {
+    :fixed(fixed) => u64(fixed)
+    :field(field) => @read_field(field, layout)
+  }
+
+  wide_size = i128(count) * i128(layout.entry.size) + i128(layout.table.header_size)
+  if wide_size > @size { fail Misfit.table_too_large(count) }
+  size = Size(wide_size)
+
+  var starts = List<Size>()
+  for start in @table_targets(layout, @size - size) {
+    if @has_table_magic(layout, start) { starts.push(start) }
+  }
+
+  match starts {
+    [] => fail Misfit.table_not_found
+    [start] => Span { start, end: start + size }
+    else => fail Misfit.table_uncertain(starts)
+  }
+}
+
+// Returns the places where the layout allows the table to start, up to `last_start`.
+fn Source.table_targets(edit self, layout: Layout, last_start: Size) -> List<Size> {
+  match layout.table.place {
+    :at(start) => if start <= last_start { [start] } else { [] }
+    :before_end(gap) => if gap <= last_start { [last_start - gap] } else { [] }
+    :pointer(field) => {
+      var starts = List<Size>()
+      low_bits = Size(@read_field(field, layout))
+      for start in low_bits..=last_start by layouts.modulus_of(field) { starts.push(start) }
+      starts
+    }
+  }
+}
+
+fn Source.has_table_magic(edit self, layout: Layout, start: Size) -> Bool {
+  magic = layout.table.magic else return true
+  var header = List.filled(layout.table.header_size, u8(0))
+  @fill(start, edit header)
+  magic.is_in(header)
+}
+
+fn Source.read_field(edit self, field: Field, layout: Layout) -> u64 {
+  at = if field.at < 0 { @size + field.at } else { field.at }
+  if at < 0 or at > @size - field.bytes { fail Misfit.field_outside_file(field.at) }
+  var stored = List.filled(field.bytes, u8(0))
+  @fill(at, edit stored)
+  Field { ..field, at: 0 }.value_in(stored, layout.byte_order)
+}
+
+// Callers stay inside the size that the file had when it was opened.
+fn Source.fill(edit self, at: Size, edit buffer: [u8]) {
+  if @file.read_at(at, edit buffer) < buffer.size { fail @file.error(:changed) }
+  @bytes_read += buffer.size
+}
