@@ -1,0 +1,58 @@
+// What a recovery writes: the wide index, and the lines about links.
+//
+// The index is "WIDEIDX1" and the count of links, and then each link's offset and size, in the
+// table's order. Every number has 64 bits, little-endian.
+import ./targets { Span }
+import ./verdicts { Verdict }
+
+const no_offset = u64.max_value()
+
+pub fn wide_index(verdicts: [Verdict]) -> List<u8> {
+  // The index holds each restored record exactly, and no offset for any other link.
+  claim result.size == 16 + 16 * verdicts.size
+  claim every link in 0..verdicts.size { has_entry(result, 16 + 16 * link, verdicts[link]) }
+
+  var index = copy "WIDEIDX1".bytes
+  index.put_le64(u64(verdicts.size))
+  for verdict in verdicts {
+    if verdict is :restored(record) {
+      index.put_le64(u64(record.start))
+      index.put_le64(u64(record.size()))
+    } else {
+      index.put_le64(no_offset)
+      index.put_le64(0)
+    }
+  }
+
+  index
+}
+
+spec fn has_entry(index: [u8], at: Int, verdict: Verdict) -> Bool {
+  if verdict is :restored(record) {
+    index.le64(at) == u64(record.start) and index.le64(at + 8) == u64(record.end - record.start)
+  } else {
+    index.le64(at) == no_offset and index.le64(at + 8) == 0
+  }
+}
+
+pub fn verdict_line(link: Size, low_bits: Size, verdict: Verdict) -> Text {
+  finding: Text = match verdict {
+    :restored(record) => "restored: {describe(record)}"
+    :uncertain(records) => "uncertain: " + records.map(describe).join(", ")
+    :contested(record) => "contested: {describe(record)}"
+    :lost => "lost"
+  }
+
+  "link {link} (stored {low_bits}): {finding}\n"
+}
+
+fn describe(record: Span) -> Text { "{record.start}+{record.size()}" }
+
+pub fn summary(verdicts: [Verdict]) -> Text {
+  links = verdicts.size.with_noun("link", "links")
+  restored = verdicts.count(verdict => verdict is :restored(_))
+  uncertain = verdicts.count(verdict => verdict is :uncertain(_))
+  contested = verdicts.count(verdict => verdict is :contested(_))
+  lost = verdicts.count(verdict => verdict is :lost)
+  "{links}: {restored} restored, {uncertain} uncertain, {contested} contested, {lost} lost"
+}
