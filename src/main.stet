@@ -7,10 +7,12 @@ import ./layouts
 import ./recordings { Recording }
 import ./recovery
 import ./reports
+import ./verdicts { Verdict }
 
 // Restores the lost high bits of offsets in a file that outgrew its format.
 type Command =
-  | recover(layout: cli.File, file: cli.File, Output)  // write an index, and list unresolved links
+  | recover(layout: cli.File, file: cli.File, Output)      // write a wide index
+  | explain(layout: cli.File, file: cli.File, link: Size)  // list one link's targets
 
 data Output {
   index: cli.File,  // where to write the wide index
@@ -20,6 +22,7 @@ Command is cli.Cli
 Output is cli.Cli { index as "--index OUT" }
 
 type IndexIsInput {}
+type NoSuchLink { number: Size, count: Size }
 
 // Returns the exit code, which is 1 if any link is unresolved.
 fn recover(layout: Path, file: Path, index: Path) -> u8 {
@@ -33,9 +36,7 @@ fn recover(layout: Path, file: Path, index: Path) -> u8 {
 
   var recording = open_recording(layout, file)
   links = recording.links()
-  verdicts = recovery.recover(links, recording.modulus(), recording.area(), (number, start) => {
-    if recording.test_target(number, start) is :passes(size) { size } else { none }
-  })
+  verdicts = judge_links(edit recording, links)
 
   io.save(index, reports.wide_index(verdicts))
   io.with_stdout(
@@ -50,6 +51,34 @@ fn recover(layout: Path, file: Path, index: Path) -> u8 {
   report(exit_code, "{reports.summary(verdicts)}; read {share}")
 }
 
+// Prints what became of each of a link's targets. Returns 1 if the link is unresolved.
+fn explain(layout: Path, file: Path, number: Size) -> u8 {
+  claim never uses files except [files.read]
+
+  var recording = open_recording(layout, file)
+  links = recording.links()
+  link = links.get(number) else fail NoSuchLink { number, count: links.size }
+  verdicts = judge_links(edit recording, links)
+  verdict = verdicts[number]
+
+  io.with_stdout(add => {
+    for start in link.low_bits..recording.size() by recording.modulus() {
+      add(reports.target_line(start, recording.test_target(number, start), verdict))
+    }
+
+    add(reports.verdict_line(number, link.low_bits, verdict))
+  })
+
+  if verdict is :restored(_) { 0 } else { 1 }
+}
+
+fn judge_links(edit recording: Recording, links: [recovery.Link]) -> List<Verdict> {
+  recovery.recover(links, recording.modulus(), recording.area(), (number, start) => {
+    outcome = recording.test_target(number, start)
+    if outcome is :passes(size) { size } else { none }
+  })
+}
+
 fn open_recording(layout: Path, file: Path) -> Recording {
   recordings.open(file, layouts.parse(io.read(layout)))
 }
@@ -62,6 +91,7 @@ fn report(exit_code: u8, message: Str) -> u8 {
 fn run(command: Command) -> u8 {
   match command {
     :recover(layout, file, output) => recover(layout.path(), file.path(), output.index.path())
+    :explain(layout, file, link) => explain(layout.path(), file.path(), link)
   }
 }
 
@@ -73,6 +103,7 @@ fn main() -> u8 {
       json.Error(e) => "in the layout: {e}"
       recordings.Misfit(misfit) => "{misfit}"
       IndexIsInput(_) => "--index would overwrite an input"
+      NoSuchLink(e) => "there's no link {e.number}: the table has {e.count}, counted from 0"
     })
   }
 }

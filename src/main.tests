@@ -109,6 +109,27 @@ test "damage anywhere gives an index that keeps the rules, or a refusal" (change
   })
 }
 
+test "explain says what became of each of a link's targets" with scenarios {
+  var file = four_pings()
+  samples.put_header(edit file, 146, 2, 20)
+  samples.put_header(edit file, 658, 7, 20)
+  with_tool(() => {
+    write_file("survey", file)
+    ran = run_command("explain layout survey 2")
+    expect ran.exit_code == 0
+    expect ran.stdout.lines() == [
+      "146+20: doesn't fit among the neighboring links",
+      "402+600: survives",
+      "658: the header doesn't match the link",
+      "914: no magic",
+      "link 2 (stored 146): restored: 402+600",
+    ]
+
+    message = "unwrap: there's no link 4: the table has 4, counted from 0\n"
+    expect run_command("explain layout survey 4") == CommandResult { exit_code: 2, stderr: message }
+  })
+}
+
 test "mistakes end with 2 and a message" with scenarios {
   with_tool(() => {
     write_file("empty", "")

@@ -2,6 +2,7 @@
 //
 // The index is "WIDEIDX1" and the count of links, and then each link's offset and size, in the
 // table's order. Every number has 64 bits, little-endian.
+import ./evidence { Outcome }
 import ./targets { Span }
 import ./verdicts { Verdict }
 
@@ -44,6 +45,15 @@ pub fn verdict_line(link: Size, low_bits: Size, verdict: Verdict) -> Text {
   }
 
   "link {link} (stored {low_bits}): {finding}\n"
+}
+
+// Says what became of one target, given its own tests' outcome and the verdict on its link.
+pub fn target_line(start: Size, outcome: Outcome, verdict: Verdict) -> Text {
+  match outcome {
+    :rejected(rejection) => "{start}: {rejection.reason}\n"
+    :passes(size) if verdict.has_target(start) => "{start}+{size}: survives\n"
+    :passes(size) => "{start}+{size}: doesn't fit among the neighboring links\n"
+  }
 }
 
 fn describe(record: Span) -> Text { "{record.start}+{record.size()}" }

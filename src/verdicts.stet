@@ -7,6 +7,14 @@ pub type Verdict =
   | contested(Span)        // One survived, but it clashes with a survivor of another link.
   | lost                   // None survived.
 
+pub fn Verdict.has_target(self, start: Size) -> Bool {
+  match self {
+    :restored(target) | :contested(target) => target.start == start
+    :uncertain(targets) => targets.any(target => target.start == start)
+    :lost => false
+  }
+}
+
 // The targets that a verdict names.
 pub spec fn named_targets(verdict: Verdict) -> [Span] {
   match verdict {
