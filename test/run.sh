@@ -1,6 +1,7 @@
 #!/bin/sh
 # Tests the output and exit codes of the built program, $PROGRAM. It runs in an empty folder.
 set -eu
+demo=$(dirname "$0")/../demo
 
 # Runs a command, saves what it prints in the files out and err, and checks its exit code.
 expect_exit() {
@@ -18,8 +19,44 @@ expect_text() {
   grep -qF -- "$2" "$1" || { echo "expected '$2' in $1, but got: $(cat "$1")"; exit 1; }
 }
 
+# Compares the file index with a list of offsets and sizes.
+expect_index() {
+  od -A n -v -t u8 -j 16 index | awk 'NF { print $1, $2 }' | cmp - "$1"
+}
+
 expect_exit 2 "$PROGRAM" recover missing missing --index index
 expect_text err 'no such file or folder'
 
 expect_exit 0 "$PROGRAM" --help
 expect_text out usage
+
+# The demo's survey is a sparse file of 45 GB, with three mishaps.
+python3 "$demo/make_survey.py" survey --mishaps > truth
+expect_exit 1 "$PROGRAM" recover "$demo/survey.json" survey --index index
+expect_text err '1998 restored, 1 uncertain, 0 contested, 1 lost; read 33,052 of 45,038,965,076'
+diff - out <<END
+link 500 (stored 1497306056): lost
+link 1500 (stored 376306408): uncertain: 30441077480+32140024, 34736044776+32140024
+END
+unresolved='18446744073709551615 0'
+sed "501s/.*/$unresolved/; 1501s/.*/$unresolved/" truth > expected
+expect_index expected
+
+expect_exit 1 "$PROGRAM" explain "$demo/survey.json" survey 1500
+expect_text out '30441077480+32140024: survives'
+expect_text out '34736044776+32140024: survives'
+
+# The survey is safe under its other names too.
+ln -s survey soft
+ln survey hard
+for name in soft hard; do
+  expect_exit 2 "$PROGRAM" recover "$demo/survey.json" survey --index "$name"
+  expect_text err 'would overwrite an input'
+done
+
+# A million links, of whose offsets only 16 bits are used, so that each has about 1,000 targets.
+python3 "$demo/make_survey.py" dense --pings 1000000 --max-size 100 > truth
+sed 's/"offset": {/&"bits": 16, /' "$demo/survey.json" > narrow.json
+expect_text narrow.json '"bits": 16'
+expect_exit 0 "$PROGRAM" recover narrow.json dense --index index
+expect_index truth
