@@ -3,6 +3,7 @@ import cli
 import io
 import json
 import system
+import ./evidence { Outcome }
 import ./layouts
 import ./recordings { Recording }
 import ./recovery
@@ -58,14 +59,19 @@ fn explain(layout: Path, file: Path, number: Size) -> u8 {
   var recording = open_recording(layout, file)
   links = recording.links()
   link = links.get(number) else fail NoSuchLink { number, count: links.size }
-  verdicts = judge_links(edit recording, links)
-  verdict = verdicts[number]
+
+  var outcomes = List<(Size, Outcome)>()
+  for start in link.low_bits..recording.size() by recording.modulus() {
+    outcomes.push((start, recording.test_target(number, start)))
+  }
+
+  // If nothing passes, the other links can't matter. That's usual with a mistaken layout, which is
+  // also when judging them would take longest.
+  any_passes = outcomes.any(((_, outcome)) => outcome is :passes(_))
+  verdict: Verdict = if any_passes { judge_links(edit recording, links)[number] } else { :lost }
 
   io.with_stdout(add => {
-    for start in link.low_bits..recording.size() by recording.modulus() {
-      add(reports.target_line(start, recording.test_target(number, start), verdict))
-    }
-
+    for (start, outcome) in outcomes { add(reports.target_line(start, outcome, verdict)) }
     add(reports.verdict_line(number, link.low_bits, verdict))
   })
 

@@ -130,6 +130,15 @@ test "explain says what became of each of a link's targets" with scenarios {
   })
 }
 
+test "explain shows a mistaken layout" with scenarios {
+  with_tool(() => {
+    write_file("layout", samples.layout_text.replace(`"aa"`, `"ab"`))
+    targets = "202: no magic\n458: no magic\n714: no magic\n970: no magic\n"
+    expect run_command("explain layout survey 1")
+      == CommandResult { exit_code: 1, stdout: "{targets}link 1 (stored 202): lost\n" }
+  })
+}
+
 test "mistakes end with 2 and a message" with scenarios {
   with_tool(() => {
     write_file("empty", "")
