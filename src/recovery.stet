@@ -46,6 +46,8 @@ fn recording_order(links: [Link]) -> List<Size> {
   claim result.size == links.size and is_numbering(result)
 
   var order = List.filled_by(links.size, number => Size(number))
+  if links.is_sorted_by(link => link.sequence) { return order }
+
   order.sort_by(number => links[number].sequence)
   order
 }
