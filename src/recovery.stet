@@ -29,16 +29,7 @@ pub fn recover<E>(
   order = recording_order(links)
   in_order = readings.Links { low_bits: order.map(number => links[number].low_bits), modulus, area }
   survivors = readings.survivors(in_order, (position, start) => record_size(order[position], start))
-  by_number = in_table_order(verdicts.judge(survivors), order)
-
-  // A link with more than one surviving target is uncertain, with all its candidates.
-  prove every position in 0..order.size {
-    if survivors[position].size > 1 {
-      by_number[order[position]] is :uncertain(candidates) and candidates == survivors[position]
-    }
-  }
-
-  by_number
+  judge_by_number(survivors, order)
 }
 
 // Returns the links' numbers, in the order that their records were written.
@@ -52,12 +43,19 @@ fn recording_order(links: [Link]) -> List<Size> {
   order
 }
 
-// `order` has the number of the link that each verdict is about.
-fn in_table_order(judged: [Verdict], order: [Size]) -> List<Verdict> {
-  proved require order.size == judged.size and is_numbering(order)
-  claim result.size == judged.size
-  claim every position in 0..order.size { result[order[position]] == judged[position] }
+// Takes the survivors in recording order, and returns the verdicts in the table's.
+fn judge_by_number(survivors: [List<Span>], order: [Size]) -> List<Verdict> {
+  proved require order.size == survivors.size and is_numbering(order)
+  claim result.size == survivors.size
 
+  // A link with more than one surviving target is uncertain, with all its candidates.
+  claim every position in 0..order.size {
+    if survivors[position].size > 1 {
+      result[order[position]] is :uncertain(candidates) and candidates == survivors[position]
+    }
+  }
+
+  judged = verdicts.judge(survivors)
   var by_number = List.filled(judged.size, Verdict.lost)
   for position, verdict in judged { by_number[order[position]] = verdict }
   by_number
