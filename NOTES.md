@@ -16,3 +16,11 @@
    reading of the file gives it the same target.
 5. The recording is never changed, and the index is written whole or not at all.
 6. Only small parts of the recording are read: its table, and headers where a link might point.
+
+## Other rules
+- Links with the same sequence number are taken to have been recorded in the table's order.
+- There may be gaps between records, and records that no link names.
+- A record that's cut off by the end of the file isn't restored.
+- If a wrapped pointer leaves several places for the table, the command lists them all and stops.
+- An index is saved even if some links are unresolved, and replaces any file that has its name,
+  unless that's the recording or the layout.
