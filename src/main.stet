@@ -22,7 +22,11 @@ data Output {
 Command is cli.Cli
 Output is cli.Cli { index as "--index OUT" }
 
+// A layout takes a few hundred bytes. A larger file than this is likely to be the recording.
+const max_layout_bytes = 1 << 20
+
 type IndexIsInput {}
+type LayoutTooLarge {}
 type NoSuchLink { number: Size, count: Size }
 
 // Returns the exit code, which is 1 if any link is unresolved.
@@ -86,7 +90,11 @@ fn judge_links(edit recording: Recording, links: [recovery.Link]) -> List<Verdic
 }
 
 fn open_recording(layout: Path, file: Path) -> Recording {
-  recordings.open(file, layouts.parse(io.read(layout)))
+  text = io.read(layout, max_bytes: max_layout_bytes) catch io.Error { reason: :too_large, .. } {
+    fail LayoutTooLarge {}
+  }
+
+  recordings.open(file, layouts.parse(text))
 }
 
 // Prints the message on standard error, and returns the code.
@@ -109,6 +117,7 @@ fn main() -> u8 {
       json.Error(e) => "in the layout: {e}"
       recordings.Misfit(misfit) => "{misfit}"
       IndexIsInput(_) => "--index would overwrite an input"
+      LayoutTooLarge(_) => "the layout is larger than 1 MiB: are LAYOUT and FILE swapped?"
       NoSuchLink(e) => "there's no link {e.number}: the table has {e.count}, counted from 0"
     })
   }

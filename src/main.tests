@@ -158,6 +158,19 @@ test "mistakes end with 2 and a message" with scenarios {
   })
 }
 
+test "a layout may take 1 MiB, and no more" with scenarios {
+  command = each(recover_command, "explain layout survey 0")
+  with_tool(() => {
+    write_file("layout", samples.layout_text.pad_end(1_048_577))
+    message = "unwrap: the layout is larger than 1 MiB: are LAYOUT and FILE swapped?\n"
+    expect run_command(command) == CommandResult { exit_code: 2, stderr: message }
+    expect read_file_bytes("out") is none
+
+    write_file("layout", samples.layout_text.pad_end(1_048_576))
+    expect run_command(command).exit_code == 0
+  })
+}
+
 test "whatever fails, the index is the old one or the new one" with scenarios {
   with_tool(() => {
     write_file("out", "an older index")

@@ -46,6 +46,15 @@ expect_exit 1 "$PROGRAM" explain "$demo/survey.json" survey 1500
 expect_text out '30441077480+32140024: survives'
 expect_text out '34736044776+32140024: survives'
 
+# With LAYOUT and FILE swapped, the survey is refused as a layout, and so is a file with no end.
+for layout in survey /dev/zero; do
+  expect_exit 2 "$PROGRAM" recover "$layout" "$demo/survey.json" --index index
+  expect_text err 'are LAYOUT and FILE swapped?'
+  expect_exit 2 "$PROGRAM" explain "$layout" "$demo/survey.json" 0
+  expect_text err 'are LAYOUT and FILE swapped?'
+done
+expect_index expected
+
 # The survey is safe under its other names too.
 ln -s survey soft
 ln survey hard
