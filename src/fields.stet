@@ -21,8 +21,19 @@ pub fn Field.width(self) -> BitCount { @bits else (8 * @bytes) }
 
 pub fn Field.fits_in(self, size: Size) -> Bool { 0 <= @at <= size - @bytes }
 
+// The number that the field's bytes stand for, or 0 if it lies outside the block.
+pub spec fn Field.stored_in(self, block: [u8], order: ByteOrder) -> Int {
+  claim 0 <= result < 1 << (@bits else (8 * @bytes))
+
+  if @at < 0 or @at + @bytes > block.size { return 0 }
+  stored = block[@at..@at + @bytes]
+  whole = if order is :big { big_endian(stored) } else { little_endian(stored) }
+  whole % (1 << (@bits else (8 * @bytes)))
+}
+
 pub fn Field.value_in(self, block: [u8], order: ByteOrder) -> u64 {
   require @fits_in(block.size)
+  claim result == @stored_in(block, order)
 
   stored = block[@at..@at + @bytes]
   var value = u64(0)
@@ -55,6 +66,7 @@ pub fn Magic.fits_in(self, size: Size) -> Bool { @at <= size - @hex.bytes.size }
 
 pub fn Magic.is_in(self, block: [u8]) -> Bool {
   require @fits_in(block.size)
+  claim result == appears_at(block, @hex.bytes, @at)
 
   block[@at..].starts_with(@hex.bytes)
 }

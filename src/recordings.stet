@@ -4,6 +4,7 @@ import ./evidence { Evidence, Outcome }
 import ./fields { Field }
 import ./layouts { Layout }
 import ./recovery { Link }
+import ./stored
 import ./targets { Modulus, Span }
 
 // The ways that a file can fail to fit its layout.
@@ -31,12 +32,29 @@ type Source { file: io.File, size: Size, bytes_read: Int = 0 }
 
 pub type Recording {
   source: Source,
-  evidence: Evidence,
+  pub readonly evidence: Evidence,
   entries: List<u8>,
   header: List<u8> = [],  // reused for each header that's read
 }
 
+pub spec fn Recording.name(self) -> Str { @source.file.name }
+
+// Whether what it keeps in memory is true of a file that has these contents.
+pub spec fn Recording.is_of(self, contents: [u8]) -> Bool {
+  first_entry = @evidence.table.start + @evidence.layout.table.header_size
+  stored.describes(@evidence, contents)
+    and @entries == stored.bytes_at(contents, first_entry, @evidence.table.end - first_entry)
+}
+
 pub fn open(path: Path, take layout: Layout) -> Recording {
+  claim if succeeds {
+    result.name() == path.display() and result.evidence.layout == layout
+  }
+
+  claim every contents: List<u8> {
+    if succeeds and io.holds(path.display(), contents) { result.is_of(contents) }
+  }
+
   file = io.open(path)
   size = file.size()
   var source = Source { file, size }
@@ -57,6 +75,10 @@ pub fn Recording.modulus(self) -> Modulus { layouts.modulus_of(@evidence.layout.
 
 // Returns the links in the table's order.
 pub fn Recording.links(self) -> List<Link> {
+  claim every contents: List<u8> {
+    if @is_of(contents) { stored.are_links(result, @evidence, contents) }
+  }
+
   layout = @evidence.layout
   List.filled_by(@entries.size / layout.entry.size, number => Link {
     low_bits: Size(layout.entry.offset.value_in(@entry(number), layout.byte_order)),
@@ -81,6 +103,13 @@ fn Recording.entry(self, number: Size) -> [u8] {
 
 // The pointer to the table may have wrapped too. As with a link, we don't guess among its targets.
 fn Source.find_table(edit self, layout: Layout) -> Span {
+  claim every contents: List<u8> {
+    if succeeds and io.holds(@file.name, contents) and contents.size == @size {
+      stored.is_only_table_start(layout, contents, result.start)
+        and result.size() == stored.table_size(layout, contents)
+    }
+  }
+
   count = match layout.table.count {
     :fixed(fixed) => u64(fixed)
     :field(field) => @read_field(field, layout)
@@ -91,7 +120,14 @@ fn Source.find_table(edit self, layout: Layout) -> Span {
   size = Size(wide_size)
 
   var starts = List<Size>()
-  for start in @table_targets(layout, @size - size) {
+  places = @table_targets(layout, @size - size)
+  for tried, start in places {
+    invariant every contents: List<u8> {
+      if io.holds(@file.name, contents) and contents.size == @size {
+        starts == places[..tried].filter(place => stored.has_table_magic(layout, contents, place))
+      }
+    }
+
     if @has_table_magic(layout, start) { starts.push(start) }
   }
 
@@ -104,19 +140,32 @@ fn Source.find_table(edit self, layout: Layout) -> Span {
 
 // Returns the places where the layout allows the table to start, up to `last_start`.
 fn Source.table_targets(edit self, layout: Layout, last_start: Size) -> List<Size> {
+  claim every contents: List<u8> {
+    if succeeds and io.holds(@file.name, contents) and contents.size == @size {
+      every start: Size {
+        result.has(start) == stored.is_table_target(layout, contents, last_start, start)
+      }
+    }
+  }
+
   match layout.table.place {
     :at(start) => if start <= last_start { [start] } else { [] }
     :before_end(gap) => if gap <= last_start { [last_start - gap] } else { [] }
     :pointer(field) => {
-      var starts = List<Size>()
       low_bits = Size(@read_field(field, layout))
-      for start in low_bits..=last_start by layouts.modulus_of(field) { starts.push(start) }
-      starts
+      targets.up_to(low_bits, layouts.modulus_of(field), last_start)
     }
   }
 }
 
 fn Source.has_table_magic(edit self, layout: Layout, start: Size) -> Bool {
+  proved require start + layout.table.header_size <= @size
+  claim every contents: List<u8> {
+    if succeeds and io.holds(@file.name, contents) and contents.size == @size {
+      result == stored.has_table_magic(layout, contents, start)
+    }
+  }
+
   magic = layout.table.magic else return true
   var header = List.filled(layout.table.header_size, u8(0))
   @fill(start, edit header)
@@ -124,15 +173,27 @@ fn Source.has_table_magic(edit self, layout: Layout, start: Size) -> Bool {
 }
 
 fn Source.read_field(edit self, field: Field, layout: Layout) -> u64 {
+  claim every contents: List<u8> {
+    if succeeds and io.holds(@file.name, contents) and contents.size == @size {
+      result == stored.file_field(field, layout, contents)
+    }
+  }
+
   at = if field.at < 0 { @size + field.at } else { field.at }
   if at < 0 or at > @size - field.bytes { fail Misfit.field_outside_file(field.at) }
-  var stored = List.filled(field.bytes, u8(0))
-  @fill(at, edit stored)
-  Field { ..field, at: 0 }.value_in(stored, layout.byte_order)
+  var bytes = List.filled(field.bytes, u8(0))
+  @fill(at, edit bytes)
+  Field { ..field, at: 0 }.value_in(bytes, layout.byte_order)
 }
 
 // Callers stay inside the size that the file had when it was opened.
 fn Source.fill(edit self, at: Size, edit buffer: [u8]) {
+  claim every contents: List<u8> {
+    if succeeds and io.holds(@file.name, contents) {
+      buffer == stored.bytes_at(contents, at, buffer.size)
+    }
+  }
+
   if @file.read_at(at, edit buffer) < buffer.size { fail @file.error(:changed) }
   @bytes_read += buffer.size
 }

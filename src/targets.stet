@@ -21,3 +21,33 @@ expect first_target(5, 256, 0) == 5
 expect first_target(5, 256, 5) == 5
 expect first_target(5, 256, 6) == 261
 expect first_target(0, 1 << 32, 1) == 1 << 32
+
+// Returns every offset that has these low bits, as far as `last`.
+pub fn up_to(low_bits: Size, modulus: Modulus, last: Size) -> List<Size> {
+  require low_bits < modulus
+  claim every offset: Size {
+    result.has(offset) == (offset <= last and offset % modulus == low_bits)
+  }
+
+  var offsets = List<Size>(), next: Int = low_bits
+  while next <= last {
+    invariant next >= 0 and next % modulus == low_bits
+    invariant every offset: Size {
+      offsets.has(offset) == (offset < next and offset <= last and offset % modulus == low_bits)
+    }
+
+    offsets.push(next)
+    proof no_target_within_a_wrap(next, modulus)
+    next += modulus
+  }
+
+  offsets
+}
+
+expect up_to(5, 256, 4) == [] and up_to(5, 256, 260) == [5] and up_to(5, 256, 261) == [5, 261]
+
+pub proof fn no_target_within_a_wrap(target: Size, modulus: Modulus) {
+  claim every offset: Size {
+    if target < offset < target + modulus { offset % modulus != target % modulus }
+  }
+}

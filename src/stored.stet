@@ -1,0 +1,78 @@
+// What a recording's bytes mean under its layout. Only claims use this module, and they suppose
+// that `contents` is the whole file.
+import ./evidence { Evidence }
+import ./fields { Field }
+import ./layouts { Layout }
+import ./recovery { Link }
+
+// Whether the evidence has this file's area for records, and its table.
+pub spec fn describes(evidence: Evidence, contents: [u8]) -> Bool {
+  layout = evidence.layout
+  evidence.area.start == layout.record.area_start
+    and evidence.area.end == contents.size - layout.record.file_trailer
+    and is_only_table_start(layout, contents, evidence.table.start)
+    and evidence.table.end == evidence.table.start + table_size(layout, contents)
+}
+
+pub spec fn is_only_table_start(layout: Layout, contents: [u8], start: Size) -> Bool {
+  is_table_start(layout, contents, start) and every other: Size {
+    other == start or not is_table_start(layout, contents, other)
+  }
+}
+
+pub spec fn is_table_start(layout: Layout, contents: [u8], start: Size) -> Bool {
+  is_table_target(layout, contents, contents.size - table_size(layout, contents), start)
+    and has_table_magic(layout, contents, start)
+}
+
+// The table would end with the file if it began at `last_start`.
+pub spec fn is_table_target(layout: Layout, contents: [u8], last_start: Int, start: Size) -> Bool {
+  start <= last_start and match layout.table.place {
+    :at(given) => start == given
+    :before_end(gap) => start + gap == last_start
+    :pointer(field) => start % (1 << field.width()) == file_field(field, layout, contents)
+  }
+}
+
+pub spec fn has_table_magic(layout: Layout, contents: [u8], start: Size) -> Bool {
+  magic = layout.table.magic else return true
+  appears_at(contents, magic.hex.bytes, start + magic.at)
+}
+
+pub spec fn table_size(layout: Layout, contents: [u8]) -> Int {
+  layout.table.header_size + link_count(layout, contents) * layout.entry.size
+}
+
+pub spec fn link_count(layout: Layout, contents: [u8]) -> Int {
+  match layout.table.count {
+    :fixed(count) => count
+    :field(field) => file_field(field, layout, contents)
+  }
+}
+
+pub spec fn file_field(field: Field, layout: Layout, contents: [u8]) -> Int {
+  at = if field.at < 0 { contents.size + field.at } else { field.at }
+  Field { ..field, at: 0 }.stored_in(bytes_at(contents, at, field.bytes), layout.byte_order)
+}
+
+// Whether these are all the links in the file's table, in its order.
+pub spec fn are_links(links: [Link], evidence: Evidence, contents: [u8]) -> Bool {
+  links.size == link_count(evidence.layout, contents) and every number, link in links {
+    is_link(link, evidence.layout, entry(evidence, contents, number), number)
+  }
+}
+
+pub spec fn is_link(link: Link, layout: Layout, bytes: [u8], number: Int) -> Bool {
+  link.low_bits == layout.entry.offset.stored_in(bytes, layout.byte_order)
+    and link.sequence == (layout.entry.sequence?.stored_in(bytes, layout.byte_order) else number)
+}
+
+pub spec fn entry(evidence: Evidence, contents: [u8], number: Int) -> [u8] {
+  size = evidence.layout.entry.size
+  bytes_at(contents, evidence.table.start + evidence.layout.table.header_size + number * size, size)
+}
+
+// It's empty unless all the bytes are there.
+pub spec fn bytes_at(contents: [u8], at: Int, size: Int) -> [u8] {
+  if 0 <= at <= at + size <= contents.size { contents[at..at + size] } else { [] }
+}
