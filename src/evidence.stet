@@ -21,6 +21,29 @@ pub table Rejection | reason: Str {
   too_large         | "larger than max_size"
 }
 
+// Whether this entry and header agree on a record of this size, which is one that the layout
+// allows.
+pub spec fn is_header(layout: Layout, entry: [u8], header: [u8], size: Int) -> Bool {
+  order = layout.byte_order
+  record = layout.record
+  (if record.magic is some(magic) { appears_at(header, magic.hex.bytes, magic.at) })
+    and (every pair in layout.matches {
+      pair.entry.stored_in(entry, order) == pair.header.stored_in(header, order)
+    })
+    and (if record.fixed_size is some(fixed) { size == fixed })
+    and (if record.size is some(field) { size == field.stated_in(header, order) })
+    and (if layout.entry.record_size is some(field) { size == field.stated_in(entry, order) })
+    and (if record.max_size is some(max_size) { size <= max_size })
+    and size >= max(record.header_size, 1)
+}
+
+// Whether these bytes lie in the area for records, clear of the table.
+pub spec fn Evidence.has_room(self, start: Int, size: Int) -> Bool {
+  @area.start <= start
+    and start + size <= @area.end
+    and max(start, @table.start) >= min(start + size, @table.end)
+}
+
 // Rejects a target without reading it, if no header could be there.
 pub fn Evidence.objection_to_start(self, start: Size) -> Rejection? {
   if @objection_to_extent(start, @min_size()) is some(rejection) { return rejection }
@@ -31,11 +54,12 @@ pub fn Evidence.objection_to_start(self, start: Size) -> Rejection? {
 // Tests the bytes at `start` as the header of the record that this table entry describes.
 pub fn Evidence.test_header(self, entry: [u8], header: [u8], start: Size) -> Outcome {
   // Whatever a header says, its record is never empty, outside the area or on top of the table.
-  claim if result is :passes(length) {
-    length > 0
-      and @area.start <= start
-      and start + length <= @area.end
-      and max(start, @table.start) >= min(start + length, @table.end)
+  claim if result is :passes(length) { length > 0 and @has_room(start, length) }
+
+  // It passes just the headers that the layout allows, with the size that they state.
+  claim every length: Size {
+    (result == :passes(length))
+      == (is_header(@layout, entry, header, length) and @has_room(start, length))
   }
 
   order = @layout.byte_order

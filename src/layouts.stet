@@ -79,7 +79,13 @@ pub fn modulus_of(field: OffsetField) -> Modulus {
   1 << field.width()
 }
 
+pub spec fn SizeField.stated_in(self, block: [u8], order: ByteOrder) -> Int {
+  @field.stored_in(block, order) * @unit + @plus
+}
+
 // The result is wide enough for any bytes, since most targets aren't really headers.
 pub fn SizeField.size_in(self, block: [u8], order: ByteOrder) -> i128 {
+  claim result == @stated_in(block, order)
+
   i128(@field.value_in(block, order)) * i128(@unit) + i128(@plus)
 }

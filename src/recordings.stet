@@ -36,6 +36,7 @@ pub type Recording {
   entries: List<u8>,
   header: List<u8> = [],  // reused for each header that's read
 }
+  claim @header.size <= @evidence.layout.record.header_size
 
 pub spec fn Recording.name(self) -> Str { @source.file.name }
 
@@ -88,6 +89,14 @@ pub fn Recording.links(self) -> List<Link> {
 
 // Tests whether the link with this number could point to `start`, without regard to other links.
 pub fn Recording.test_target(edit self, number: Size, start: Size) -> Outcome {
+  claim every contents: List<u8> {
+    if succeeds and io.holds(@name(), contents) and @is_of(contents) {
+      every size: Size {
+        (result == :passes(size)) == stored.passes(@evidence, contents, number, start, size)
+      }
+    }
+  }
+
   if @evidence.objection_to_start(start) is some(rejection) { return :rejected(rejection) }
 
   // The layout's header size is only now known to fit in the file.

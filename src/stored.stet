@@ -1,6 +1,6 @@
 // What a recording's bytes mean under its layout. Only claims use this module, and they suppose
 // that `contents` is the whole file.
-import ./evidence { Evidence }
+import ./evidence { Evidence, is_header }
 import ./fields { Field }
 import ./layouts { Layout }
 import ./recovery { Link }
@@ -65,6 +65,15 @@ pub spec fn are_links(links: [Link], evidence: Evidence, contents: [u8]) -> Bool
 pub spec fn is_link(link: Link, layout: Layout, bytes: [u8], number: Int) -> Bool {
   link.low_bits == layout.entry.offset.stored_in(bytes, layout.byte_order)
     and link.sequence == (layout.entry.sequence?.stored_in(bytes, layout.byte_order) else number)
+}
+
+// Whether the link with this number passes its own tests at `start`, as a record of this size.
+pub spec fn passes(evidence: Evidence, contents: [u8], number: Int, start: Int, size: Int) -> Bool {
+  layout = evidence.layout
+  header = bytes_at(contents, start, layout.record.header_size)
+  evidence.has_room(start, size)
+    and (start - evidence.area.start) % layout.record.alignment == 0
+    and is_header(layout, entry(evidence, contents, number), header, size)
 }
 
 pub spec fn entry(evidence: Evidence, contents: [u8], number: Int) -> [u8] {
