@@ -8,7 +8,8 @@ import ./layouts
 import ./recordings { Recording }
 import ./recovery
 import ./reports
-import ./verdicts { Verdict }
+import ./stored
+import ./verdicts { Verdict, named_targets }
 
 // Restores the lost high bits of offsets in a file that outgrew its format.
 type Command =
@@ -83,10 +84,33 @@ fn explain(layout: Path, file: Path, number: Size) -> u8 {
 }
 
 fn judge_links(edit recording: Recording, links: [recovery.Link]) -> List<Verdict> {
-  recovery.recover(links, recording.modulus(), recording.area(), (number, start) => {
-    outcome = recording.test_target(number, start)
-    if outcome is :passes(size) { size } else { none }
-  })
+  spec evidence = old recording.evidence
+
+  // The file has a header for every restored record and every candidate, and it states that size.
+  claim every contents: List<u8> {
+    if succeeds
+        and io.holds(recording.name(), contents)
+        and recording.is_of(contents)
+        and stored.are_links(links, evidence, contents) {
+      every number in 0..result.size, target in named_targets(result[number]) {
+        stored.passes(evidence, contents, number, target.start, target.size())
+      }
+    }
+  }
+
+  verdicts = recovery.recover(
+    links,
+    recording.modulus(),
+    recording.area(),
+    (number, start) => recording.record_size(number, start),
+  )
+  prove every contents: List<u8> {
+    if io.holds((old recording).name(), contents) and (old recording).is_of(contents) {
+      recovery.were_given(stored.all_answers(evidence, contents))
+    }
+  }
+
+  verdicts
 }
 
 fn open_recording(layout: Path, file: Path) -> Recording {

@@ -8,6 +8,7 @@
 // can be placed before it, and a backward sweep keeps the targets that lead on to a best reading.
 // Testing a target costs a read, so each sweep skips those that the neighboring links already rule
 // out. The answer is the same as if all were tested.
+import ./answers { Answers }
 import ./targets { Modulus, Span, first_target }
 
 pub data Links {
@@ -45,6 +46,14 @@ pub fn survivors<E>(
     }
   }
 
+  claim every answers: Answers {
+    if succeeds and were_given(answers) {
+      every i in 0..result.size {
+        every target in result[i] { answers.at(i, target.start) == target.size() }
+      }
+    }
+  }
+
   // Half a wrap's worth of links is nearly free, as it seldom brings a second target within reach.
   wraps = links.area.size() / links.modulus + 1
   var max_unplaced = links.low_bits.size / wraps / 2
@@ -66,6 +75,9 @@ fn sweep_forward<E>(
   record_size: fn(Size, Size) -> Size? fails E,
 ) -> Sweep? {
   claim if succeeds and result is some(sweep) { keeps_low_bits(links, sweep) }
+  claim every answers: Answers {
+    if succeeds and were_given(answers) and result is some(sweep) { all_pass(answers, sweep.found) }
+  }
 
   // Item n is the earliest that a reading can end if it places n of the links so far.
   var earliest_ends: List<Size> = [links.area.start]
@@ -76,12 +88,12 @@ fn sweep_forward<E>(
     floor = earliest_ends[max(position - max_unplaced, 0)]
     var start = first_target(low_bits, links.modulus, floor), limit = links.area.end
     while start < limit {
-      if record_size(position, start) is some(size) {
+      if test_target(links, position, start, record_size) is some(record) {
         rank = earliest_ends.partition_point(end => end <= start) - 1
-        found.push(Ranked { position, record: Span { start, end: start + size }, rank })
+        found.push(Ranked { position, record, rank })
 
         // No target beyond this record can rank higher or end sooner.
-        if rank == top_rank { limit = min(limit, start + size) }
+        if rank == top_rank { limit = min(limit, record.end) }
       }
 
       start += links.modulus
@@ -113,6 +125,14 @@ fn sweep_backward<E>(
     }
   }
 
+  claim every answers: Answers {
+    if succeeds and were_given(answers) and all_pass(answers, sweep.found) {
+      every i in 0..result.size {
+        every target in result[i] { answers.at(i, target.start) == target.size() }
+      }
+    }
+  }
+
   // Item n is the latest start of a later link's survivor of rank n. No record ends by 0, so that
   // stands for none. The end of the area follows the last rank, and nothing follows that.
   var latest_starts = List.filled(sweep.most_placed + 2, 0)
@@ -120,18 +140,26 @@ fn sweep_backward<E>(
 
   var kept = List.filled(sweep.untested.size, List<Span>())
   for position, untested in reverse sweep.untested {
+    invariant every answers: Answers {
+      if were_given(answers) and all_pass(answers, old sweep.found) {
+        all_pass(answers, sweep.found) and every i in 0..kept.size, target in kept[i] {
+          answers.at(i, target.start) == target.size()
+        }
+      }
+    }
+
     first_own = (sweep.found.find_last_where(target => target.position != position) else -1) + 1
     var own = sweep.found.split_off(first_own), start = untested.start
     while start < latest_starts[untested.rank + 1] {
       invariant has_low_bits(links, position, start)
       invariant every target in own { has_low_bits(links, position, target.record.start) }
+      invariant every target in own { target.position == position }
+      invariant every answers: Answers {
+        if were_given(answers) and all_pass(answers, old sweep.found) { all_pass(answers, own) }
+      }
 
-      if record_size(position, start) is some(size) {
-        own.push(Ranked {
-          position,
-          record: Span { start, end: start + size },
-          rank: untested.rank,
-        })
+      if test_target(links, position, start, record_size) is some(record) {
+        own.push(Ranked { position, record, rank: untested.rank })
       }
 
       start += links.modulus
@@ -146,6 +174,35 @@ fn sweep_backward<E>(
   }
 
   kept
+}
+
+// Every test goes through here, so that claims can ask what it answered.
+fn test_target<E>(
+  links: Links,
+  position: Size,
+  start: Size,
+  record_size: fn(Size, Size) -> Size? fails E,
+) -> Span? {
+  claim if succeeds and result is some(record) {
+    start == record.start < record.end <= links.area.end
+  }
+
+  size = try record_size(position, start)
+  if size == 0 or start + size > links.area.end { panic("a record is empty, or outside the area") }
+  Span { start, end: start + size }
+}
+
+// Whether each test so far has agreed with these answers.
+pub spec fn were_given(answers: Answers) -> Bool {
+  every test_target(_, position, start, _) returned record {
+    answers.at(position, start) == record?.size()
+  }
+}
+
+spec fn all_pass(answers: Answers, found: [Ranked]) -> Bool {
+  every target in found {
+    answers.at(target.position, target.record.start) == target.record.size()
+  }
 }
 
 fn note_end(edit earliest_ends: List<Size>, target: Ranked) {

@@ -71,6 +71,7 @@ pub fn open(path: Path, take layout: Layout) -> Recording {
 
 pub fn Recording.size(self) -> Size { @source.size }
 pub fn Recording.bytes_read(self) -> Int { @source.bytes_read }
+pub fn Recording.link_count(self) -> Size { @entries.size / @evidence.layout.entry.size }
 pub fn Recording.area(self) -> Span { @evidence.area }
 pub fn Recording.modulus(self) -> Modulus { layouts.modulus_of(@evidence.layout.entry.offset) }
 
@@ -81,7 +82,7 @@ pub fn Recording.links(self) -> List<Link> {
   }
 
   layout = @evidence.layout
-  List.filled_by(@entries.size / layout.entry.size, number => Link {
+  List.filled_by(@link_count(), number => Link {
     low_bits: Size(layout.entry.offset.value_in(@entry(number), layout.byte_order)),
     sequence: layout.entry.sequence?.value_in(@entry(number), layout.byte_order) else u64(number),
   })
@@ -103,6 +104,18 @@ pub fn Recording.test_target(edit self, number: Size, start: Size) -> Outcome {
   @header.grow_to(@evidence.layout.record.header_size, 0)
   @source.fill(start, edit @header)
   @evidence.test_header(@entry(number), @header, start)
+}
+
+// Returns the size of the link's record if it passes its tests at `start`.
+pub fn Recording.record_size(edit self, number: Size, start: Size) -> Size? {
+  require number < @link_count()
+  claim every contents: List<u8> {
+    if succeeds and io.holds(@name(), contents) and @is_of(contents) {
+      stored.all_answers(@evidence, contents).at(number, start) == result
+    }
+  }
+
+  if @test_target(number, start) is :passes(size) { size } else { none }
 }
 
 fn Recording.entry(self, number: Size) -> [u8] {

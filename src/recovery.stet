@@ -1,4 +1,5 @@
 // Takes the table's links to a verdict on each, and states the spec's rules about the result.
+import ./answers { Answers }
 import ./readings
 import ./targets { Modulus, Span }
 import ./verdicts { Verdict, named_targets }
@@ -26,10 +27,36 @@ pub fn recover<E>(
   // Two distinct records are never assigned overlapping bytes.
   claim if succeeds { are_apart(result) }
 
+  // Every restored record, and every candidate, passed its test with just that size.
+  claim every answers: Answers {
+    if succeeds and were_given(answers) {
+      every i in 0..result.size, target in named_targets(result[i]) {
+        answers.at(i, target.start) == target.size()
+      }
+    }
+  }
+
   order = recording_order(links)
   in_order = readings.Links { low_bits: order.map(number => links[number].low_bits), modulus, area }
-  survivors = readings.survivors(in_order, (position, start) => record_size(order[position], start))
+  survivors = readings.survivors(
+    in_order,
+    (position, start) => test_target(order[position], start, record_size),
+  )
+  prove every answers: Answers {
+    if were_given(answers) { readings.were_given(answers.in_order(order)) }
+  }
+
   judge_by_number(survivors, order)
+}
+
+// Every test goes through here, so that claims can ask what it answered.
+fn test_target<E>(link: Size, start: Size, record_size: fn(Size, Size) -> Size? fails E) -> Size? {
+  record_size(link, start)
+}
+
+// Whether each test so far has agreed with these answers, which are in the table's order.
+pub spec fn were_given(answers: Answers) -> Bool {
+  every test_target(link, start, _) returned size { answers.at(link, start) == size }
 }
 
 // Returns the links' numbers, in the order that their records were written.

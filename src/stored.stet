@@ -1,5 +1,6 @@
 // What a recording's bytes mean under its layout. Only claims use this module, and they suppose
 // that `contents` is the whole file.
+import ./answers { Answers }
 import ./evidence { Evidence, is_header }
 import ./fields { Field }
 import ./layouts { Layout }
@@ -74,6 +75,35 @@ pub spec fn passes(evidence: Evidence, contents: [u8], number: Int, start: Int, 
   evidence.has_room(start, size)
     and (start - evidence.area.start) % layout.record.alignment == 0
     and is_header(layout, entry(evidence, contents, number), header, size)
+}
+
+// The size with which a target passes, if there is one.
+pub spec fn record_size(evidence: Evidence, contents: [u8], number: Int, start: Int) -> Int? {
+  opaque
+
+  claim if result is some(size) { 0 <= size <= evidence.area.end }
+  claim every size: Size {
+    (result == size) == passes(evidence, contents, number, start, size)
+  }
+
+  range_list(0, evidence.area.end + 1)
+    .find_where(size => passes(evidence, contents, number, start, size))
+}
+
+pub spec fn all_answers(evidence: Evidence, contents: [u8]) -> Answers {
+  opaque
+
+  claim every number in 0..link_count(evidence.layout, contents), start: Size {
+    result.at(number, start) == record_size(evidence, contents, number, start)
+  }
+
+  numbers = range_list(0, link_count(evidence.layout, contents))
+  starts = range_list(0, evidence.area.end)
+  Answers {
+    sizes: numbers.map(
+      number => starts.map(start => record_size(evidence, contents, number, start))
+    ),
+  }
 }
 
 pub spec fn entry(evidence: Evidence, contents: [u8], number: Int) -> [u8] {
