@@ -1,0 +1,50 @@
+// README.md's definitions of a reading and of a survivor, with no thought for what they'd cost to
+// work out. Only claims use this module. A position counts links in recording order.
+import ./answers { Answers }
+import ./readings { Links }
+import ./targets { Span }
+
+pub spec data Problem { links: Links, answers: Answers }
+
+pub spec data Placement { position: Int, record: Span }
+pub spec data Reading { placed: List<Placement> }
+
+// Whether the record is at one of the link's targets, and passes its own tests there.
+pub spec fn Problem.passes(self, position: Int, record: Span) -> Bool {
+  0 <= position < @links.low_bits.size
+    and record.start % @links.modulus == @links.low_bits[position] % @links.modulus
+    and @links.area.start <= record.start < record.end <= @links.area.end
+    and @answers.at(position, record.start) == record.end - record.start
+}
+
+// Its records pass their own tests, lie in recording order and share no bytes.
+pub spec fn Problem.is_reading(self, reading: Reading) -> Bool {
+  placed = reading.placed
+  (every one in placed { @passes(one.position, one.record) })
+    and every j in 0..placed.size, i in 0..j {
+      placed[i].position < placed[j].position and placed[i].record.end <= placed[j].record.start
+    }
+}
+
+// No reading places more links.
+pub spec fn Problem.is_best(self, reading: Reading) -> Bool {
+  opaque
+  @is_reading(reading) and every other: Reading {
+    if @is_reading(other) { other.placed.size <= reading.placed.size }
+  }
+}
+
+pub spec fn Reading.places(self, position: Int, record: Span) -> Bool {
+  any one in @placed { one.position == position and one.record == record }
+}
+
+pub spec fn Problem.survives(self, position: Int, record: Span) -> Bool {
+  opaque
+  any reading: Reading { @is_best(reading) and reading.places(position, record) }
+}
+
+// Whether these are all of the link's survivors, each once and in file order.
+pub spec fn Problem.are_survivors(self, position: Int, records: [Span]) -> Bool {
+  (every record: Span { records.has(record) == @survives(position, record) })
+    and (every j in 0..records.size, i in 0..j { records[i].start < records[j].start })
+}
