@@ -8,8 +8,12 @@
 // can be placed before it, and a backward sweep keeps the targets that lead on to a best reading.
 // Testing a target costs a read, so each sweep skips those that the neighboring links already rule
 // out. The answer is the same as if all were tested.
+part proofs/sweeps
+
 import ./answers { Answers }
-import ./targets { Modulus, Span, first_target }
+import ./model { Problem }
+import ./proofs/ranks { best_size, leads_on, rank_at }
+import ./targets { Modulus, Span, first_target, no_target_within_a_wrap }
 
 pub data Links {
   low_bits: List<Size>,  // in recording order
@@ -75,39 +79,172 @@ fn sweep_forward<E>(
   record_size: fn(Size, Size) -> Size? fails E,
 ) -> Sweep? {
   claim if succeeds and result is some(sweep) { keeps_low_bits(links, sweep) }
+  claim if succeeds and result is some(sweep) { is_by_link(sweep.found, links.low_bits.size) }
   claim every answers: Answers {
     if succeeds and were_given(answers) and result is some(sweep) { all_pass(answers, sweep.found) }
+  }
+
+  claim every problem: Problem {
+    if succeeds and fits_tests(problem, links) and result is some(sweep) {
+      is_sweep_of(problem, sweep)
+    }
   }
 
   // Item n is the earliest that a reading can end if it places n of the links so far.
   var earliest_ends: List<Size> = [links.area.start]
   var found = List<Ranked>(), untested = List<Untested>()
-  for position, low_bits in links.low_bits {
-    first_own = found.size
-    top_rank = earliest_ends.size - 1
-    floor = earliest_ends[max(position - max_unplaced, 0)]
-    var start = first_target(low_bits, links.modulus, floor), limit = links.area.end
-    while start < limit {
-      if test_target(links, position, start, record_size) is some(record) {
-        rank = earliest_ends.partition_point(end => end <= start) - 1
-        found.push(Ranked { position, record, rank })
-
-        // No target beyond this record can rank higher or end sooner.
-        if rank == top_rank { limit = min(limit, record.end) }
+  for position in 0..links.low_bits.size {
+    invariant untested.size == position and is_by_link(found, position)
+    invariant rise_within(earliest_ends, links.area)
+      and position - max_unplaced < earliest_ends.size
+    invariant every problem: Problem {
+      if fits_tests(problem, links) {
+        are_earliest_ends(problem, position, earliest_ends, max_unplaced)
+          and are_swept(problem, found, untested, max_unplaced)
       }
-
-      start += links.modulus
     }
 
-    untested.push(Untested { start, rank: top_rank })
+    spec (old_ends, old_found, old_untested) = (earliest_ends, found, untested)
+    first_own = found.size
+    rest = rank_targets(links, position, earliest_ends, max_unplaced, edit found, record_size)
+    untested.push(rest)
 
     // This comes last, so that no target is ranked after another of the same link.
-    for target in found[first_own..] { note_end(edit earliest_ends, target) }
+    own = found[first_own..]
+    note_ends(edit earliest_ends, own, proof_only(links.area))
+    prove every problem: Problem {
+      if fits_tests(problem, links) {
+        are_earliest_ends(problem, position + 1, earliest_ends, max_unplaced)
+          and are_swept(problem, found, untested, max_unplaced)
+      }
+    } by {
+      ends_advance(problem, position, own, rest, old_ends, earliest_ends, max_unplaced)
+      sweep_advances(problem, old_found, old_untested, own, rest, max_unplaced)
+    }
+
     unplaced = untested.size - (earliest_ends.size - 1)
     if unplaced > max_unplaced { return none }
   }
 
-  Sweep { found, untested, most_placed: earliest_ends.size - 1 }
+  sweep = Sweep { found, untested, most_placed: earliest_ends.size - 1 }
+  prove every problem: Problem {
+    if fits_tests(problem, links) { is_sweep_of(problem, sweep) }
+  } by {
+    sweep_is_complete(problem, sweep, earliest_ends, max_unplaced)
+  }
+
+  sweep
+}
+
+// Adds one link's targets to `found`, until one ranks as high as any could.
+fn rank_targets<E>(
+  links: Links,
+  position: Size,
+  earliest_ends: [Size],
+  max_unplaced: Size,
+  edit found: List<Ranked>,
+  record_size: fn(Size, Size) -> Size? fails E,
+) -> Untested {
+  spec first_own = old found.size
+  require position < links.low_bits.size
+  proved require rise_within(earliest_ends, links.area)
+  claim if succeeds {
+    (old found).is_prefix_of(found) and are_own(links, position, found[first_own..], result.start)
+  }
+
+  claim if succeeds { follow(found[first_own..], earliest_ends, links.area) }
+  claim if succeeds {
+    may_stop(found[first_own..], result.start, result.rank, links.area)
+  }
+
+  claim every problem: Problem {
+    if succeeds
+        and fits_tests(problem, links)
+        and are_earliest_ends(problem, position, earliest_ends, max_unplaced) {
+      is_swept(problem, position, found[first_own..], result, max_unplaced)
+    }
+  }
+
+  claim every answers: Answers {
+    if succeeds and were_given(answers) and all_pass(answers, old found) {
+      all_pass(answers, found)
+    }
+  }
+
+  top_rank = earliest_ends.size - 1
+  floor = earliest_ends[max(position - max_unplaced, 0)]
+  var start = first_target(links.low_bits[position], links.modulus, floor), limit = links.area.end
+  prove every problem: Problem {
+    if problem.links == links
+        and are_earliest_ends(problem, position, earliest_ends, max_unplaced) {
+      are_ranked(problem, position, [], start, max_unplaced)
+    }
+  } by {
+    none_rank_below_floor(problem, position, earliest_ends, start, max_unplaced)
+  }
+
+  while start < limit {
+    invariant (old found).is_prefix_of(found) and floor <= start
+    invariant are_own(links, position, found[first_own..], start)
+    invariant follow(found[first_own..], earliest_ends, links.area)
+    invariant may_stop(found[first_own..], limit, top_rank, links.area)
+    invariant every problem: Problem {
+      if fits_tests(problem, links)
+          and are_earliest_ends(problem, position, earliest_ends, max_unplaced) {
+        are_ranked(problem, position, found[first_own..], start, max_unplaced)
+      }
+    }
+
+    spec own = found[first_own..]
+    if test_target(links, position, start, record_size) is some(record) {
+      rank = earliest_ends.partition_point(end => end <= start) - 1
+      found.push(Ranked { position, record, rank })
+
+      // No target beyond this record can rank higher or end sooner.
+      if rank == top_rank { limit = min(limit, record.end) }
+    }
+
+    prove every problem: Problem {
+      if fits_tests(problem, links)
+          and are_earliest_ends(problem, position, earliest_ends, max_unplaced) {
+        are_ranked(problem, position, found[first_own..], start + links.modulus, max_unplaced)
+      }
+    } by {
+      ends_give_ranks(problem, position, earliest_ends, max_unplaced)
+      ranking_advances(problem, position, own, found[first_own..], Size(start), max_unplaced)
+    }
+
+    start += links.modulus
+  }
+
+  rest = Untested { start, rank: top_rank }
+  prove every problem: Problem {
+    if problem.links == links
+        and are_earliest_ends(problem, position, earliest_ends, max_unplaced) {
+      has_one_rank(problem, position, rest)
+    }
+  } by {
+    ends_give_ranks(problem, position, earliest_ends, max_unplaced)
+  }
+
+  rest
+}
+
+fn note_ends(edit earliest_ends: List<Size>, own: [Ranked], area: ProofOnly<Span>) {
+  proved require rise_within(earliest_ends, area) and follow(own, earliest_ends, area)
+  claim rise_within(earliest_ends, area) and are_noted(own, old earliest_ends, earliest_ends)
+
+  for done, target in own {
+    invariant rise_within(earliest_ends, area) and follow(own, earliest_ends, area)
+    invariant are_noted(own[..done], old earliest_ends, earliest_ends)
+
+    placed = target.rank + 1
+    if placed == earliest_ends.size {
+      earliest_ends.push(target.record.end)
+    } else {
+      earliest_ends[placed] = min(earliest_ends[placed], target.record.end)
+    }
+  }
 }
 
 // Keeps each target that ends before some later link's survivor of the next rank. It tests the
@@ -205,13 +342,9 @@ spec fn all_pass(answers: Answers, found: [Ranked]) -> Bool {
   }
 }
 
-fn note_end(edit earliest_ends: List<Size>, target: Ranked) {
-  placed = target.rank + 1
-  if placed == earliest_ends.size {
-    earliest_ends.push(target.record.end)
-  } else {
-    earliest_ends[placed] = min(earliest_ends[placed], target.record.end)
-  }
+// Whether the search could be solving this problem, for all that it has seen so far.
+spec fn fits_tests(problem: Problem, links: Links) -> Bool {
+  problem.links == links and were_given(problem.answers)
 }
 
 spec fn has_low_bits(links: Links, position: Int, offset: Int) -> Bool {

@@ -47,7 +47,5 @@ pub fn up_to(low_bits: Size, modulus: Modulus, last: Size) -> List<Size> {
 expect up_to(5, 256, 4) == [] and up_to(5, 256, 260) == [5] and up_to(5, 256, 261) == [5, 261]
 
 pub proof fn no_target_within_a_wrap(target: Size, modulus: Modulus) {
-  claim every offset: Size {
-    if target < offset < target + modulus { offset % modulus != target % modulus }
-  }
+  claim every offset in target + 1..target + modulus { offset % modulus != target % modulus }
 }

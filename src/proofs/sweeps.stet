@@ -1,0 +1,270 @@
+// What the sweeps' variables hold, in the model's terms, and why each step keeps that true.
+part of readings
+
+spec fn is_by_link(found: [Ranked], link_count: Int) -> Bool {
+  (every target in found { target.position < link_count })
+    and (every j in 0..found.size, i in 0..j { found[i].position <= found[j].position })
+}
+
+spec fn own_targets(found: [Ranked], position: Int) -> [Ranked] {
+  found.filter(target => target.position == position)
+}
+
+// Whether these are targets of this link, and so is `next`.
+spec fn are_own(links: Links, position: Int, own: [Ranked], next: Int) -> Bool {
+  has_low_bits(links, position, next) and every target in own {
+    target.position == position and has_low_bits(links, position, target.record.start)
+  }
+}
+
+spec fn rise_within(ends: [Size], area: Span) -> Bool {
+  ends.size > 0
+    and ends[0] == area.start
+    and (every end in ends { end <= area.end })
+    and (every j in 0..ends.size, i in 0..j { ends[i] <= ends[j] })
+}
+
+// Whether each target lies after the end of a reading of its rank.
+spec fn follow(own: [Ranked], ends: [Size], area: Span) -> Bool {
+  every target in own {
+    can_end_by(ends, target.rank, target.record.start) and target.record.end <= area.end
+  }
+}
+
+spec fn can_end_by(ends: [Size], count: Int, offset: Int) -> Bool {
+  0 <= count < ends.size and ends[count] <= offset
+}
+
+spec fn one_ends_by(own: [Ranked], rank: Int, offset: Int) -> Bool {
+  any target in own { target.rank == rank and target.record.end <= offset }
+}
+
+// Whether no target from `offset` on could let a reading end any sooner.
+spec fn may_stop(own: [Ranked], offset: Int, top_rank: Int, area: Span) -> Bool {
+  offset >= area.end or one_ends_by(own, top_rank, offset)
+}
+
+spec fn are_noted(own: [Ranked], old_ends: [Size], ends: [Size]) -> Bool {
+  every count: Size, offset: Size {
+    can_end_by(ends, count, offset)
+      == (can_end_by(old_ends, count, offset) or one_ends_by(own, count - 1, offset))
+  }
+}
+
+// The ends are exact for the readings that leave out few enough of the links before `position`.
+spec fn are_earliest_ends(
+  problem: Problem,
+  position: Int,
+  ends: [Size],
+  max_unplaced: Int,
+) -> Bool {
+  opaque
+  every count: Size, offset: Size {
+    if count >= position - max_unplaced and offset >= problem.links.area.start {
+      can_end_by(ends, count, offset) == (count <= rank_at(problem, position, offset))
+    }
+  }
+}
+
+spec fn is_ranked(problem: Problem, position: Int, target: Ranked) -> Bool {
+  problem.passes(position, target.record)
+    and target.rank == rank_at(problem, position, target.record.start)
+}
+
+// Whether these are the link's passing targets before `next`, in file order, except perhaps for
+// those that rank too low to matter.
+spec fn are_ranked(
+  problem: Problem,
+  position: Int,
+  own: [Ranked],
+  next: Int,
+  max_unplaced: Int,
+) -> Bool {
+  opaque
+  (every target in own {
+    is_ranked(problem, position, target) and target.record.start < next
+  })
+    and (every j in 0..own.size, i in 0..j { own[i].record.start < own[j].record.start })
+    and every record: Span {
+      if problem.passes(position, record)
+          and record.start < next
+          and position - rank_at(problem, position, record.start) <= max_unplaced {
+        any target in own { target.record == record }
+      }
+    }
+}
+
+spec fn has_one_rank(problem: Problem, position: Int, rest: Untested) -> Bool {
+  rest.start >= problem.links.area.start and every offset in rest.start..problem.links.area.end {
+    rank_at(problem, position, offset) == rest.rank
+  }
+}
+
+spec fn is_swept(
+  problem: Problem,
+  position: Int,
+  own: [Ranked],
+  rest: Untested,
+  max_unplaced: Int,
+) -> Bool {
+  are_ranked(problem, position, own, rest.start, max_unplaced)
+    and has_one_rank(problem, position, rest)
+}
+
+spec fn are_swept(
+  problem: Problem,
+  found: [Ranked],
+  untested: [Untested],
+  max_unplaced: Int,
+) -> Bool {
+  opaque
+  every position, rest in untested {
+    is_swept(problem, position, own_targets(found, position), rest, max_unplaced)
+  }
+}
+
+spec fn is_sweep_of(problem: Problem, sweep: Sweep) -> Bool {
+  sweep.most_placed == best_size(problem)
+    and are_swept(problem, sweep.found, sweep.untested, sweep.untested.size - sweep.most_placed)
+}
+
+proof fn ends_give_ranks(problem: Problem, position: Size, ends: [Size], max_unplaced: Size) {
+  spec least = max(position - max_unplaced, 0)
+
+  require rise_within(ends, problem.links.area),
+    least < ends.size,
+    position <= problem.links.low_bits.size
+  require are_earliest_ends(problem, position, ends, max_unplaced)
+
+  claim every offset: Size {
+    rank = rank_at(problem, position, offset)
+    if ends[least] <= offset {
+      can_end_by(ends, rank, offset) and not can_end_by(ends, rank + 1, offset)
+    }
+  }
+
+  unfold are_earliest_ends(problem, position, ends, max_unplaced)
+}
+
+proof fn none_rank_below_floor(
+  problem: Problem,
+  position: Size,
+  ends: [Size],
+  first: Int,
+  max_unplaced: Size,
+) {
+  spec least = max(position - max_unplaced, 0)
+
+  require least < ends.size, has_low_bits(problem.links, position, first)
+  require ends[least] <= first < ends[least] + problem.links.modulus
+  require are_earliest_ends(problem, position, ends, max_unplaced)
+
+  claim are_ranked(problem, position, [], first, max_unplaced)
+
+  prove every record: Span {
+    if problem.passes(position, record) and record.start < first {
+      not can_end_by(ends, least, record.start)
+    }
+  } by {
+    no_target_within_a_wrap(record.start, problem.links.modulus)
+  }
+}
+
+// One more target has been tested, and added to the list if it passed.
+proof fn ranking_advances(
+  problem: Problem,
+  position: Size,
+  own: [Ranked],
+  longer: [Ranked],
+  start: Size,
+  max_unplaced: Int,
+) {
+  require are_ranked(problem, position, own, start, max_unplaced)
+  require has_low_bits(problem.links, position, start)
+  require if problem.answers.at(position, start) is none {
+    longer == own
+  } else {
+    longer.last() is some(added)
+      and longer == own + [added]
+      and added.record.start == start
+      and is_ranked(problem, position, added)
+  }
+
+  claim are_ranked(problem, position, longer, start + problem.links.modulus, max_unplaced)
+
+  no_target_within_a_wrap(start, problem.links.modulus)
+  unfold are_ranked(problem, position, own, start, max_unplaced)
+  unfold are_ranked(problem, position, longer, start + problem.links.modulus, max_unplaced)
+}
+
+proof fn ends_advance(
+  problem: Problem,
+  position: Size,
+  own: [Ranked],
+  rest: Untested,
+  old_ends: [Size],
+  ends: [Size],
+  max_unplaced: Size,
+) {
+  require are_earliest_ends(problem, position, old_ends, max_unplaced)
+  require is_swept(problem, position, own, rest, max_unplaced)
+  require may_stop(own, rest.start, rest.rank, problem.links.area), are_noted(own, old_ends, ends)
+  claim are_earliest_ends(problem, position + 1, ends, max_unplaced)
+
+  unfold are_ranked(problem, position, own, rest.start, max_unplaced)
+  prove every count: Size, offset: Size {
+    if count > position - max_unplaced and offset >= problem.links.area.start {
+      can_end_by(ends, count, offset) == (count <= rank_at(problem, position + 1, offset))
+    }
+  } by {
+    prove can_end_by(old_ends, count, offset) == (count <= rank_at(problem, position, offset))
+    prove every target in own {
+      if target.record.end <= offset { target.rank < rank_at(problem, position + 1, offset) }
+    } by {
+      ranks.record_raises_rank(problem, position, target.record, position + 1, offset)
+    }
+
+    unfold rank_at(problem, position + 1, offset)
+  }
+}
+
+proof fn own_targets_of_join(earlier: [Ranked], own: [Ranked], position: Int) {
+  require every target in earlier { target.position < position }
+  require every target in own { target.position == position }
+  claim own_targets(earlier + own, position) == own
+  claim every other in 0..position {
+    own_targets(earlier + own, other) == own_targets(earlier, other)
+  }
+}
+
+proof fn sweep_advances(
+  problem: Problem,
+  found: [Ranked],
+  untested: [Untested],
+  own: [Ranked],
+  rest: Untested,
+  max_unplaced: Size,
+) {
+  require is_by_link(found, untested.size), every target in own { target.position == untested.size }
+  require are_swept(problem, found, untested, max_unplaced)
+  require is_swept(problem, untested.size, own, rest, max_unplaced)
+  claim are_swept(problem, found + own, untested + [rest], max_unplaced)
+
+  own_targets_of_join(found, own, untested.size)
+  unfold are_swept(problem, found, untested, max_unplaced)
+  unfold are_swept(problem, found + own, untested + [rest], max_unplaced)
+}
+
+proof fn sweep_is_complete(problem: Problem, sweep: Sweep, ends: [Size], max_unplaced: Size) {
+  spec count = problem.links.low_bits.size
+
+  require sweep.untested.size == count, sweep.most_placed == ends.size - 1
+  require count - sweep.most_placed <= max_unplaced, rise_within(ends, problem.links.area)
+  require are_earliest_ends(problem, count, ends, max_unplaced)
+  require are_swept(problem, sweep.found, sweep.untested, max_unplaced)
+
+  claim is_sweep_of(problem, sweep)
+
+  ends_give_ranks(problem, count, ends, max_unplaced)
+  unfold are_swept(problem, sweep.found, sweep.untested, max_unplaced)
+}
