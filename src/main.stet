@@ -92,9 +92,7 @@ fn judge_links(edit recording: Recording, links: [recovery.Link]) -> List<Verdic
         and io.holds(recording.name(), contents)
         and recording.is_of(contents)
         and stored.are_links(links, evidence, contents) {
-      every number in 0..result.size, target in named_targets(result[number]) {
-        stored.passes(evidence, contents, number, target.start, target.size())
-      }
+      stored.have_headers(result, evidence, contents)
     }
   }
 
@@ -108,6 +106,16 @@ fn judge_links(edit recording: Recording, links: [recovery.Link]) -> List<Verdic
     if io.holds((old recording).name(), contents) and (old recording).is_of(contents) {
       recovery.were_given(stored.all_answers(evidence, contents))
     }
+  }
+
+  prove every contents: List<u8> {
+    if io.holds((old recording).name(), contents)
+        and (old recording).is_of(contents)
+        and stored.are_links(links, evidence, contents) {
+      stored.have_headers(verdicts, evidence, contents)
+    }
+  } by {
+    stored.answers_come_from_headers(verdicts, evidence, contents)
   }
 
   verdicts

@@ -45,6 +45,7 @@ pub spec fn Problem.survives(self, position: Int, record: Span) -> Bool {
 
 // Whether these are all of the link's survivors, each once and in file order.
 pub spec fn Problem.are_survivors(self, position: Int, records: [Span]) -> Bool {
+  opaque
   (every record: Span { records.has(record) == @survives(position, record) })
     and (every j in 0..records.size, i in 0..j { records[i].start < records[j].start })
 }

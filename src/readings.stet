@@ -12,7 +12,7 @@ part proofs/sweeps
 
 import ./answers { Answers }
 import ./model { Problem }
-import ./proofs/ranks { best_size, leads_on, rank_at }
+import ./proofs/ranks { best_size, leads_on, least_unplaced, rank_at }
 import ./targets { Modulus, Span, first_target, no_target_within_a_wrap }
 
 pub data Links {
@@ -50,12 +50,21 @@ pub fn survivors<E>(
     }
   }
 
+  // They're just the model's survivors, whatever the tests that were skipped would have answered.
+  claim every problem: Problem {
+    if succeeds and fits_tests(problem, links) {
+      every position, records in result { problem.are_survivors(position, records) }
+    }
+  }
+
   claim every answers: Answers {
     if succeeds and were_given(answers) {
       every i in 0..result.size {
         every target in result[i] { answers.at(i, target.start) == target.size() }
       }
     }
+  } by {
+    ranks.survivors_pass(Problem { links, answers })
   }
 
   // Half a wrap's worth of links is nearly free, as it seldom brings a second target within reach.
@@ -80,10 +89,6 @@ fn sweep_forward<E>(
 ) -> Sweep? {
   claim if succeeds and result is some(sweep) { keeps_low_bits(links, sweep) }
   claim if succeeds and result is some(sweep) { is_by_link(sweep.found, links.low_bits.size) }
-  claim every answers: Answers {
-    if succeeds and were_given(answers) and result is some(sweep) { all_pass(answers, sweep.found) }
-  }
-
   claim every problem: Problem {
     if succeeds and fits_tests(problem, links) and result is some(sweep) {
       is_sweep_of(problem, sweep)
@@ -162,12 +167,6 @@ fn rank_targets<E>(
         and fits_tests(problem, links)
         and are_earliest_ends(problem, position, earliest_ends, max_unplaced) {
       is_swept(problem, position, found[first_own..], result, max_unplaced)
-    }
-  }
-
-  claim every answers: Answers {
-    if succeeds and were_given(answers) and all_pass(answers, old found) {
-      all_pass(answers, found)
     }
   }
 
@@ -254,7 +253,7 @@ fn sweep_backward<E>(
   take sweep: Sweep,
   record_size: fn(Size, Size) -> Size? fails E,
 ) -> List<List<Span>> {
-  proved require keeps_low_bits(links, sweep)
+  proved require keeps_low_bits(links, sweep) and is_by_link(sweep.found, links.low_bits.size)
   claim if succeeds { result.size == links.low_bits.size }
   claim if succeeds {
     every i in 0..result.size {
@@ -262,11 +261,9 @@ fn sweep_backward<E>(
     }
   }
 
-  claim every answers: Answers {
-    if succeeds and were_given(answers) and all_pass(answers, sweep.found) {
-      every i in 0..result.size {
-        every target in result[i] { answers.at(i, target.start) == target.size() }
-      }
+  claim every problem: Problem {
+    if succeeds and fits_tests(problem, links) and is_sweep_of(problem, sweep) {
+      every position, records in result { problem.are_survivors(position, records) }
     }
   }
 
@@ -276,41 +273,151 @@ fn sweep_backward<E>(
   latest_starts[sweep.most_placed] = links.area.end
 
   var kept = List.filled(sweep.untested.size, List<Span>())
-  for position, untested in reverse sweep.untested {
-    invariant every answers: Answers {
-      if were_given(answers) and all_pass(answers, old sweep.found) {
-        all_pass(answers, sweep.found) and every i in 0..kept.size, target in kept[i] {
-          answers.at(i, target.start) == target.size()
-        }
+  for position, rest in reverse sweep.untested {
+    invariant is_by_link(sweep.found, position) and keeps_low_bits(links, sweep)
+    invariant every earlier in 0..position {
+      own_targets(sweep.found, earlier) == own_targets(old sweep.found, earlier)
+    }
+
+    invariant every problem: Problem {
+      if fits_tests(problem, links) and is_sweep_of(problem, old sweep) {
+        are_latest_starts(problem, position, latest_starts)
+          and (every later in position..kept.size { problem.are_survivors(later, kept[later]) })
       }
     }
 
-    first_own = (sweep.found.find_last_where(target => target.position != position) else -1) + 1
-    var own = sweep.found.split_off(first_own), start = untested.start
-    while start < latest_starts[untested.rank + 1] {
-      invariant has_low_bits(links, position, start)
-      invariant every target in own { has_low_bits(links, position, target.record.start) }
-      invariant every target in own { target.position == position }
-      invariant every answers: Answers {
-        if were_given(answers) and all_pass(answers, old sweep.found) { all_pass(answers, own) }
+    var own = split_off_own(edit sweep.found, position)
+    prove are_own(links, position, own, rest.start)
+    prove every problem: Problem {
+      if problem.links == links and is_sweep_of(problem, old sweep) {
+        is_swept(problem, position, own, rest, least_unplaced(problem))
       }
-
-      if test_target(links, position, start, record_size) is some(record) {
-        own.push(Ranked { position, record, rank: untested.rank })
-      }
-
-      start += links.modulus
     }
 
-    own.retain(target => target.record.end <= latest_starts[target.rank + 1])
-    for target in own {
-      latest_starts[target.rank] = max(latest_starts[target.rank], target.record.start)
-    }
-
-    kept[position] = own.map(target => target.record)
+    test_rest(links, position, rest, latest_starts, edit own, record_size)
+    kept[position] = keep_survivors(own, edit latest_starts, proof_only(position))
   }
 
   kept
+}
+
+fn split_off_own(edit found: List<Ranked>, position: Size) -> List<Ranked> {
+  proved require is_by_link(found, position + 1)
+  claim old found == found + result and is_by_link(found, position)
+  claim result == own_targets(old found, position)
+  claim every earlier in 0..position {
+    own_targets(found, earlier) == own_targets(old found, earlier)
+  }
+
+  first_own = (found.find_last_where(target => target.position != position) else -1) + 1
+  own = found.split_off(first_own)
+  proof own_targets_of_join(found, own, position)
+  own
+}
+
+// Tests the targets that the forward sweep left, as far as the later links leave room.
+fn test_rest<E>(
+  links: Links,
+  position: Size,
+  rest: Untested,
+  latest_starts: [Int],
+  edit own: List<Ranked>,
+  record_size: fn(Size, Size) -> Size? fails E,
+) {
+  proved require are_own(links, position, own, rest.start)
+  claim every target in own { has_low_bits(links, position, target.record.start) }
+  claim every problem: Problem {
+    if succeeds
+        and fits_tests(problem, links)
+        and is_swept(problem, position, old own, rest, least_unplaced(problem))
+        and are_latest_starts(problem, position + 1, latest_starts) {
+      include_survivors(problem, position, own)
+    }
+  }
+
+  var start = rest.start
+  while start < latest_starts[rest.rank + 1] {
+    invariant are_own(links, position, own, start) and rest.start <= start
+    invariant every problem: Problem {
+      unplaced = least_unplaced(problem)
+      if fits_tests(problem, links) and is_swept(problem, position, old own, rest, unplaced) {
+        are_ranked(problem, position, own, start, unplaced)
+      }
+    }
+
+    spec earlier = own
+    if test_target(links, position, start, record_size) is some(record) {
+      own.push(Ranked { position, record, rank: rest.rank })
+    }
+
+    prove every problem: Problem {
+      unplaced = least_unplaced(problem)
+      if fits_tests(problem, links) and is_swept(problem, position, old own, rest, unplaced) {
+        are_ranked(problem, position, own, start + links.modulus, unplaced)
+      }
+    } by {
+      ranking_advances(problem, position, earlier, own, Size(start), least_unplaced(problem))
+    }
+
+    start += links.modulus
+  }
+
+  prove every problem: Problem {
+    if are_ranked(problem, position, own, start, least_unplaced(problem))
+        and has_one_rank(problem, position, rest)
+        and are_latest_starts(problem, position + 1, latest_starts) {
+      include_survivors(problem, position, own)
+    }
+  } by {
+    none_survive_beyond(problem, position, own, rest, start, latest_starts)
+  }
+}
+
+fn keep_survivors(
+  take own: List<Ranked>,
+  edit latest_starts: List<Int>,
+  position: ProofOnly<Size>,
+) -> List<Span> {
+  claim every record in result {
+    any target in own { target.record == record }
+  }
+
+  claim every problem: Problem {
+    if include_survivors(problem, position, own)
+        and are_latest_starts(problem, position + 1, old latest_starts) {
+      problem.are_survivors(position, result)
+        and are_latest_starts(problem, position, latest_starts)
+    }
+  }
+
+  own.retain(target => target.record.end <= latest_starts[target.rank + 1])
+  prove every problem: Problem {
+    if include_survivors(problem, position, old own)
+        and are_latest_starts(problem, position + 1, latest_starts) {
+      are_just_survivors(problem, position, own)
+    }
+  } by {
+    starts_decide_survival(problem, position, old own, latest_starts)
+  }
+
+  for done, target in own {
+    invariant starts_are_noted(own[..done], old latest_starts, latest_starts)
+
+    latest_starts[target.rank] = max(latest_starts[target.rank], target.record.start)
+  }
+
+  records = own.map(target => target.record)
+  prove every problem: Problem {
+    if are_just_survivors(problem, position, own)
+        and are_latest_starts(problem, position + 1, old latest_starts) {
+      problem.are_survivors(position, records)
+        and are_latest_starts(problem, position, latest_starts)
+    }
+  } by {
+    starts_advance(problem, position, own, old latest_starts, latest_starts)
+  }
+
+  records
 }
 
 // Every test goes through here, so that claims can ask what it answered.
@@ -333,12 +440,6 @@ fn test_target<E>(
 pub spec fn were_given(answers: Answers) -> Bool {
   every test_target(_, position, start, _) returned record {
     answers.at(position, start) == record?.size()
-  }
-}
-
-spec fn all_pass(answers: Answers, found: [Ranked]) -> Bool {
-  every target in found {
-    answers.at(target.position, target.record.start) == target.record.size()
   }
 }
 

@@ -29,11 +29,7 @@ pub fn recover<E>(
 
   // Every restored record, and every candidate, passed its test with just that size.
   claim every answers: Answers {
-    if succeeds and were_given(answers) {
-      every i in 0..result.size, target in named_targets(result[i]) {
-        answers.at(i, target.start) == target.size()
-      }
-    }
+    if succeeds and were_given(answers) { have_answered_sizes(result, answers) }
   }
 
   order = recording_order(links)
@@ -46,7 +42,20 @@ pub fn recover<E>(
     if were_given(answers) { readings.were_given(answers.in_order(order)) }
   }
 
-  judge_by_number(survivors, order)
+  judged = judge_by_number(survivors, order)
+  prove every answers: Answers {
+    if were_given(answers) { have_answered_sizes(judged, answers) }
+  } by {
+    reordered = answers.in_order(order)
+    prove readings.were_given(reordered)
+    prove every i in 0..order.size, target in survivors[i] {
+      reordered.at(i, target.start) == target.size()
+    }
+
+    unfold have_answered_sizes(judged, answers)
+  }
+
+  judged
 }
 
 // Every test goes through here, so that claims can ask what it answered.
@@ -74,6 +83,11 @@ fn recording_order(links: [Link]) -> List<Size> {
 fn judge_by_number(survivors: [List<Span>], order: [Size]) -> List<Verdict> {
   proved require order.size == survivors.size and is_numbering(order)
   claim result.size == survivors.size
+  claim every number, verdict in result {
+    verdict is :lost or any position in 0..order.size {
+      order[position] == number and named_targets(verdict) == survivors[position]
+    }
+  }
 
   // A link with more than one surviving target is uncertain, with all its candidates.
   claim every position in 0..order.size {
@@ -96,6 +110,13 @@ spec fn is_numbering(order: [Size]) -> Bool {
 
 spec fn has_low_bits(verdict: Verdict, low_bits: Int, modulus: Modulus) -> Bool {
   every target in named_targets(verdict) { target.start % modulus == low_bits % modulus }
+}
+
+pub spec fn have_answered_sizes(judged: [Verdict], answers: Answers) -> Bool {
+  opaque
+  every link in 0..judged.size, target in named_targets(judged[link]) {
+    answers.at(link, target.start) == target.end - target.start
+  }
 }
 
 spec fn are_apart(judged: [Verdict]) -> Bool {

@@ -5,6 +5,7 @@ import ./evidence { Evidence, is_header }
 import ./fields { Field }
 import ./layouts { Layout }
 import ./recovery { Link }
+import ./verdicts { Verdict, named_targets }
 
 // Whether the evidence has this file's area for records, and its table.
 pub spec fn describes(evidence: Evidence, contents: [u8]) -> Bool {
@@ -104,6 +105,19 @@ pub spec fn all_answers(evidence: Evidence, contents: [u8]) -> Answers {
       number => starts.map(start => record_size(evidence, contents, number, start))
     ),
   }
+}
+
+pub spec fn have_headers(judged: [Verdict], evidence: Evidence, contents: [u8]) -> Bool {
+  opaque
+  every number in 0..judged.size, target in named_targets(judged[number]) {
+    passes(evidence, contents, number, target.start, target.end - target.start)
+  }
+}
+
+pub proof fn answers_come_from_headers(judged: [Verdict], evidence: Evidence, contents: [u8]) {
+  require judged.size == link_count(evidence.layout, contents)
+  require recovery.have_answered_sizes(judged, all_answers(evidence, contents))
+  claim have_headers(judged, evidence, contents)
 }
 
 pub spec fn entry(evidence: Evidence, contents: [u8], number: Int) -> [u8] {

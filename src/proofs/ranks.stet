@@ -25,6 +25,10 @@ pub spec fn best_size(problem: Problem) -> Int {
   rank_at(problem, problem.links.low_bits.size, problem.links.area.end)
 }
 
+pub spec fn least_unplaced(problem: Problem) -> Int {
+  problem.links.low_bits.size - best_size(problem)
+}
+
 // Whether the links from `position` on can make a best reading of one that has placed `count` links
 // by `offset`.
 pub spec fn leads_on(problem: Problem, position: Int, offset: Int, count: Int) -> Bool {
@@ -186,13 +190,20 @@ proof fn rank_is_index(problem: Problem, best: Reading, index: Int) {
   rank_leaves_room(problem, best, index)
 }
 
+pub proof fn survivors_pass(problem: Problem) {
+  claim every position: Size, record: Span {
+    if problem.survives(position, record) { problem.passes(position, record) }
+  } by {
+    survivor_leads_on(problem, position, record)
+  }
+}
+
 pub proof fn survivor_leads_on(problem: Problem, position: Int, record: Span) {
   require problem.survives(position, record)
 
   spec rank = rank_at(problem, position, record.start)
-  spec unplaced = problem.links.low_bits.size - best_size(problem)
   spec goal = problem.passes(position, record)
-    and position - rank <= unplaced
+    and position - rank <= least_unplaced(problem)
     and leads_on(problem, position + 1, record.end, rank + 1)
   claim goal
 

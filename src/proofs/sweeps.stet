@@ -268,3 +268,102 @@ proof fn sweep_is_complete(problem: Problem, sweep: Sweep, ends: [Size], max_unp
   ends_give_ranks(problem, count, ends, max_unplaced)
   unfold are_swept(problem, sweep.found, sweep.untested, max_unplaced)
 }
+
+spec fn are_latest_starts(problem: Problem, position: Int, starts: [Int]) -> Bool {
+  opaque
+  starts.size == best_size(problem) + 2 and every rank in 0..starts.size, offset: Size {
+    if offset > 0 {
+      (offset <= starts[rank]) == leads_on(problem, position, offset, rank)
+    }
+  }
+}
+
+spec fn starts_are_noted(own: [Ranked], old_starts: [Int], starts: [Int]) -> Bool {
+  starts.size == old_starts.size and every rank in 0..starts.size, offset: Size {
+    (offset <= starts[rank]) == (offset <= old_starts[rank] or one_starts_from(own, rank, offset))
+  }
+}
+
+spec fn one_starts_from(own: [Ranked], rank: Int, offset: Int) -> Bool {
+  any target in own { target.rank == rank and offset <= target.record.start }
+}
+
+spec fn include_survivors(problem: Problem, position: Int, own: [Ranked]) -> Bool {
+  (every target in own { is_ranked(problem, position, target) })
+    and (every j in 0..own.size, i in 0..j { own[i].record.start < own[j].record.start })
+    and every record: Span {
+      if problem.survives(position, record) {
+        any target in own { target.record == record }
+      }
+    }
+}
+
+spec fn are_just_survivors(problem: Problem, position: Int, own: [Ranked]) -> Bool {
+  include_survivors(problem, position, own)
+    and (every target in own { problem.survives(position, target.record) })
+}
+
+proof fn none_survive_beyond(
+  problem: Problem,
+  position: Size,
+  own: [Ranked],
+  rest: Untested,
+  next: Int,
+  starts: [Int],
+) {
+  require are_ranked(problem, position, own, next, least_unplaced(problem))
+  require has_one_rank(problem, position, rest), are_latest_starts(problem, position + 1, starts)
+  require rest.rank + 1 < starts.size, next >= max(rest.start, starts[rest.rank + 1])
+  claim include_survivors(problem, position, own)
+
+  unfold are_ranked(problem, position, own, next, least_unplaced(problem))
+  unfold are_latest_starts(problem, position + 1, starts)
+  prove every record: Span {
+    if problem.survives(position, record) {
+      any target in own { target.record == record }
+    }
+  } by {
+    ranks.survivor_leads_on(problem, position, record)
+  }
+}
+
+proof fn starts_decide_survival(problem: Problem, position: Size, own: [Ranked], starts: [Int]) {
+  require include_survivors(problem, position, own),
+    are_latest_starts(problem, position + 1, starts)
+  claim every target in own {
+    target.rank + 1 < starts.size
+      and problem.survives(position, target.record)
+        == (target.record.end <= starts[target.rank + 1])
+  } by {
+    (links, record) = (problem.links, target.record)
+    unfold are_latest_starts(problem, position + 1, starts)
+    ranks.record_raises_rank(problem, position, record, links.low_bits.size, links.area.end)
+    if problem.survives(position, record) { ranks.survivor_leads_on(problem, position, record) }
+    if leads_on(problem, position + 1, record.end, target.rank + 1) {
+      ranks.leading_on_survives(problem, position, record)
+    }
+  }
+}
+
+proof fn starts_advance(
+  problem: Problem,
+  position: Size,
+  own: [Ranked],
+  old_starts: [Int],
+  starts: [Int],
+) {
+  require are_just_survivors(problem, position, own), starts_are_noted(own, old_starts, starts)
+  require are_latest_starts(problem, position + 1, old_starts)
+  claim are_latest_starts(problem, position, starts)
+
+  prove every rank in 0..starts.size, offset: Size {
+    leads_on(problem, position, offset, rank)
+      == (leads_on(problem, position + 1, offset, rank) or one_starts_from(own, rank, offset))
+  } by {
+    unfold leads_on(problem, position, offset, rank)
+    unfold leads_on(problem, position + 1, offset, rank)
+  }
+
+  unfold are_latest_starts(problem, position + 1, old_starts)
+  unfold are_latest_starts(problem, position, starts)
+}
