@@ -1,8 +1,10 @@
-// README.md's definitions of a reading and of a survivor, with no thought for what they'd cost to
-// work out. Only claims use this module. A position counts links in recording order.
+// README.md's definitions of a reading, a survivor and a verdict, with no thought for what they'd
+// cost to work out. Only claims use this module. A position counts links in recording order.
 import ./answers { Answers }
+import ./proofs/ranks
 import ./readings { Links }
 import ./targets { Span }
+import ./verdicts { Verdict, named_targets }
 
 pub spec data Problem { links: Links, answers: Answers }
 
@@ -48,4 +50,44 @@ pub spec fn Problem.are_survivors(self, position: Int, records: [Span]) -> Bool 
   opaque
   (every record: Span { records.has(record) == @survives(position, record) })
     and (every j in 0..records.size, i in 0..j { records[i].start < records[j].start })
+}
+
+// Every best reading gives the link this record.
+pub spec fn Problem.is_certain(self, position: Int, record: Span) -> Bool {
+  opaque
+  every reading: Reading {
+    if @is_best(reading) { reading.places(position, record) }
+  }
+}
+
+// The verdict names all the link's survivors. It's uncertain exactly when there are several, and
+// restored exactly when the best readings agree. That leaves one right verdict for each link.
+pub spec fn Problem.is_verdict(self, position: Int, verdict: Verdict) -> Bool {
+  opaque
+  @are_survivors(position, named_targets(verdict))
+    and (verdict is :uncertain(_)) == (named_targets(verdict).size > 1)
+    and every record: Span {
+      (verdict == :restored(record)) == @is_certain(position, record)
+    }
+}
+
+// Suppose that wrapping is all that happened to a file, so that `truth`, which is where its records
+// were written, places every link. Then however many look-alikes it has, no link is lost or
+// restored to the wrong place, and no list of candidates lacks the right one.
+pub proof fn sound_file_is_never_misread(
+  problem: Problem,
+  truth: Reading,
+  one: Placement,
+  verdict: Verdict,
+) {
+  require problem.is_reading(truth), truth.placed.size == problem.links.low_bits.size
+  require truth.placed.has(one), problem.is_verdict(one.position, verdict)
+  claim verdict is not :lost and named_targets(verdict).has(one.record)
+  claim if verdict is :restored(record) { record == one.record }
+
+  prove problem.is_best(truth) by { ranks.best_readings_have_best_size(problem) }
+  prove problem.survives(one.position, one.record)
+
+  unfold problem.is_verdict(one.position, verdict)
+  unfold problem.are_survivors(one.position, named_targets(verdict))
 }

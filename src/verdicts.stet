@@ -1,4 +1,6 @@
 // Decides what can be said of each link, given the targets that survived.
+import ./model { Problem }
+import ./proofs/certainty
 import ./targets { Span }
 
 pub type Verdict =
@@ -38,6 +40,9 @@ pub fn judge(survivors: [List<Span>]) -> List<Verdict> {
     }
   }
 
+  // A lone survivor is restored unless it clashes with another link's.
+  claim every i in 0..result.size { follows_from(result[i], survivors, i) }
+
   ceilings = earliest_later_starts(survivors)
   var verdicts = List<Verdict>(), floor = 0
   verdicts.reserve(survivors.size)
@@ -46,8 +51,14 @@ pub fn judge(survivors: [List<Span>]) -> List<Verdict> {
       if verdict is :restored(record) { record.end <= floor }
     }
 
+    invariant verdicts.size == position
+    invariant every i in 0..position { follows_from(verdicts[i], survivors, i) }
+    invariant every offset: Size {
+      (floor <= offset) == earlier_end_by(survivors, position, offset)
+    }
+
     verdicts.push(verdict_between(targets, floor, ceilings[position]))
-    for target in targets { floor = max(floor, target.end) }
+    floor = latest_end(targets, floor)
   }
 
   verdicts
@@ -66,11 +77,85 @@ fn verdict_between(targets: [Span], floor: Int, ceiling: Int) -> Verdict {
 
 // For each link, the earliest start of any survivor of the links after it.
 fn earliest_later_starts(survivors: [List<Span>]) -> List<Int> {
+  claim result.size == survivors.size
+  claim every i in 0..result.size, offset: Size {
+    (offset <= result[i]) == later_start_from(survivors, i, offset)
+  }
+
   var starts = List.filled(survivors.size, 0), earliest = Int.max_value()
   for position, targets in reverse survivors {
+    invariant every offset: Size {
+      (offset <= earliest) == later_start_from(survivors, position - 1, offset)
+    }
+
+    invariant every i in position..starts.size, offset: Size {
+      (offset <= starts[i]) == later_start_from(survivors, i, offset)
+    }
+
     starts[position] = earliest
-    for target in targets { earliest = min(earliest, target.start) }
+    earliest = earliest_start(targets, earliest)
   }
 
   starts
+}
+
+fn latest_end(targets: [Span], floor: Int) -> Int {
+  claim floor <= result and (every target in targets { target.end <= result })
+  claim result == floor or (any target in targets { target.end == result })
+
+  var latest = floor
+  for target in targets { latest = max(latest, target.end) }
+  latest
+}
+
+fn earliest_start(targets: [Span], ceiling: Int) -> Int {
+  claim result <= ceiling and (every target in targets { result <= target.start })
+  claim result == ceiling or (any target in targets { target.start == result })
+
+  var earliest = ceiling
+  for target in targets { earliest = min(earliest, target.start) }
+  earliest
+}
+
+spec fn earlier_end_by(survivors: [List<Span>], position: Int, offset: Int) -> Bool {
+  every i in 0..min(position, survivors.size), target in survivors[i] { target.end <= offset }
+}
+
+spec fn later_start_from(survivors: [List<Span>], position: Int, offset: Int) -> Bool {
+  every i in max(position + 1, 0)..survivors.size, target in survivors[i] { offset <= target.start }
+}
+
+pub spec fn follows_from(verdict: Verdict, survivors: [List<Span>], position: Int) -> Bool {
+  own = survivors.get(position) else return false
+  named_targets(verdict) == own
+    and (verdict is :uncertain(_)) == (own.size > 1)
+    and (verdict is :restored(_))
+      == (own.size == 1
+        and earlier_end_by(survivors, position, own[0].start)
+        and later_start_from(survivors, position, own[0].end))
+}
+
+// If the survivors are the model's, so is the verdict.
+pub proof fn verdict_is_right(
+  problem: Problem,
+  survivors: [List<Span>],
+  position: Int,
+  verdict: Verdict,
+) {
+  require survivors.size == problem.links.low_bits.size, follows_from(verdict, survivors, position)
+  require every i, records in survivors { problem.are_survivors(i, records) }
+  claim problem.is_verdict(position, verdict)
+
+  prove every i in 0..survivors.size, record: Span {
+    survivors[i].has(record) == problem.survives(i, record)
+  }
+
+  prove every record: Span {
+    certainty.is_unopposed(problem, position, record)
+      == (earlier_end_by(survivors, position, record.start)
+        and later_start_from(survivors, position, record.end))
+  }
+
+  certainty.certain_means_alone_and_unopposed(problem, position, survivors[position])
+  unfold problem.is_verdict(position, verdict)
 }
