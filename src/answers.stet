@@ -8,14 +8,3 @@ pub spec fn Answers.at(self, link: Int, start: Int) -> Int? {
   opaque
   (try @sizes.get(link)).get(start) else none
 }
-
-// The same answers, with the links taken in this order.
-pub spec fn Answers.in_order(self, order: [Size]) -> Answers {
-  opaque
-
-  claim every position in 0..order.size, start: Size {
-    result.at(position, start) == @at(order[position], start)
-  }
-
-  Answers { sizes: order.map(link => @sizes.get(link) else []) }
-}

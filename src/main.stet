@@ -4,12 +4,13 @@ import io
 import json
 import system
 import ./evidence { Outcome }
-import ./layouts
+import ./layouts { Layout }
+import ./readings
 import ./recordings { Recording }
-import ./recovery
+import ./recovery { Link }
 import ./reports
 import ./stored
-import ./verdicts { Verdict, named_targets }
+import ./verdicts { Verdict }
 
 // Restores the lost high bits of offsets in a file that outgrew its format.
 type Command =
@@ -38,30 +39,72 @@ fn recover(layout: Path, file: Path, index: Path) -> u8 {
     io.is_same_file(saved, file) returned false and io.is_same_file(saved, layout) returned false
   }
 
+  // The index, the printed lines and the exit code all come from one set of verdicts, the right
+  // one.
+  claim before judge_links(opened, _) {
+    last read_layout(layout) returned given and given == opened.evidence.layout
+  }
+
+  claim judge_links.calls.size <= 1
+  claim before io.save(_, bytes) {
+    has_judged_rightly(file)
+      and last judge_links returned judged
+      and reports.is_index_of(bytes, judged)
+  }
+
+  claim if succeeds { io.save(index) returned _ }
+  claim if succeeds {
+    any judge_links(_, table) returned judged {
+      io.printed() == unresolved_lines(table, judged)
+        and result == (if every verdict in judged { verdict is :restored(_) } { 0 } else { 1 })
+    }
+  }
+
   if io.is_same_file(index, file) or io.is_same_file(index, layout) { fail IndexIsInput {} }
 
-  var recording = open_recording(layout, file)
+  var recording = recordings.open(file, read_layout(layout))
   links = recording.links()
   verdicts = judge_links(edit recording, links)
 
   io.save(index, reports.wide_index(verdicts))
-  io.with_stdout(
-    add => for number, verdict in verdicts {
-      if verdict is :restored(_) { continue }
-      add(reports.verdict_line(number, links[number].low_bits, verdict))
-    }
-  )
+  print_unresolved(links, verdicts)
 
   share = "{recording.bytes_read().with_commas()} of {recording.size().with_commas()} bytes"
   exit_code: u8 = if verdicts.all(verdict => verdict is :restored(_)) { 0 } else { 1 }
   report(exit_code, "{reports.summary(verdicts)}; read {share}")
 }
 
+fn print_unresolved(links: [Link], verdicts: [Verdict]) {
+  claim if succeeds { io.printed() == unresolved_lines(links, verdicts) }
+
+  io.with_stdout(
+    add => for number in 0..verdicts.size {
+      if verdicts[number] is :restored(_) { continue }
+      add(reports.verdict_line(number, links[number].low_bits, verdicts[number]))
+    }
+  )
+}
+
+spec fn unresolved_lines(links: [Link], verdicts: [Verdict]) -> [u8] {
+  range_list(0, verdicts.size).flat_map(number => {
+    if verdicts[number] is :restored(_) or number >= links.size {
+      []
+    } else {
+      reports.verdict_line(number, links[number].low_bits, verdicts[number]).bytes
+    }
+  })
+}
+
 // Prints what became of each of a link's targets. Returns 1 if the link is unresolved.
 fn explain(layout: Path, file: Path, number: Size) -> u8 {
   claim never uses files except [files.read]
+  claim before judge_links(opened, _) {
+    last read_layout(layout) returned given and given == opened.evidence.layout
+  }
 
-  var recording = open_recording(layout, file)
+  claim if succeeds { has_judged_rightly(file) }
+
+  var recording = recordings.open(file, read_layout(layout))
   links = recording.links()
   link = links.get(number) else fail NoSuchLink { number, count: links.size }
 
@@ -83,16 +126,15 @@ fn explain(layout: Path, file: Path, number: Size) -> u8 {
   if verdict is :restored(_) { 0 } else { 1 }
 }
 
-fn judge_links(edit recording: Recording, links: [recovery.Link]) -> List<Verdict> {
+fn judge_links(edit recording: Recording, links: [Link]) -> List<Verdict> {
   spec evidence = old recording.evidence
-
-  // The file has a header for every restored record and every candidate, and it states that size.
+  claim never uses files except [files.read]
   claim every contents: List<u8> {
     if succeeds
         and io.holds(recording.name(), contents)
         and recording.is_of(contents)
         and stored.are_links(links, evidence, contents) {
-      stored.have_headers(result, evidence, contents)
+      stored.is_recovery(links, result, evidence, contents)
     }
   }
 
@@ -102,9 +144,32 @@ fn judge_links(edit recording: Recording, links: [recovery.Link]) -> List<Verdic
     recording.area(),
     (number, start) => recording.record_size(number, start),
   )
+
+  // Each answer that the search got came from this recording, and so from the file's bytes.
+  prove every Recording.record_size(asked, _, _) returned _ { asked.is_same_as(old recording) }
+  prove every Recording.record_size(asked, number, start) returned size {
+    every contents: List<u8> {
+      if io.holds(asked.name(), contents) { asked.would_answer(contents, number, start, size) }
+    }
+  }
+
+  prove every readings.test_target(_, number, start, _) returned record {
+    any Recording.record_size(_, link, offset) returned size {
+      link == number and offset == start and size == record?.size()
+    }
+  }
+
   prove every contents: List<u8> {
     if io.holds((old recording).name(), contents) and (old recording).is_of(contents) {
-      recovery.were_given(stored.all_answers(evidence, contents))
+      every Recording.record_size(_, number, start) returned size {
+        stored.all_answers(evidence, contents).at(number, start) == size
+      }
+    }
+  }
+
+  prove every contents: List<u8> {
+    if io.holds((old recording).name(), contents) and (old recording).is_of(contents) {
+      readings.were_given(stored.all_answers(evidence, contents))
     }
   }
 
@@ -112,21 +177,33 @@ fn judge_links(edit recording: Recording, links: [recovery.Link]) -> List<Verdic
     if io.holds((old recording).name(), contents)
         and (old recording).is_of(contents)
         and stored.are_links(links, evidence, contents) {
-      stored.have_headers(verdicts, evidence, contents)
+      stored.is_recovery(links, verdicts, evidence, contents)
     }
   } by {
-    stored.answers_come_from_headers(verdicts, evidence, contents)
+    stored.recovery_is_of_file(links, verdicts, evidence, contents)
   }
 
   verdicts
 }
 
-fn open_recording(layout: Path, file: Path) -> Recording {
-  text = io.read(layout, max_bytes: max_layout_bytes) catch io.Error { reason: :too_large, .. } {
+// Whether each call of `judge_links` was right for what the file holds, so long as that didn't
+// change between reads.
+spec fn has_judged_rightly(file: Path) -> Bool {
+  every judge_links(recording, links) returned verdicts {
+    every contents: List<u8> {
+      if io.holds(file.display(), contents) {
+        stored.is_recovery(links, verdicts, recording.evidence, contents)
+      }
+    }
+  }
+}
+
+fn read_layout(path: Path) -> Layout {
+  text = io.read(path, max_bytes: max_layout_bytes) catch io.Error { reason: :too_large, .. } {
     fail LayoutTooLarge {}
   }
 
-  recordings.open(file, layouts.parse(text))
+  layouts.parse(text)
 }
 
 // Prints the message on standard error, and returns the code.

@@ -16,7 +16,7 @@ pub spec fn Problem.passes(self, position: Int, record: Span) -> Bool {
   0 <= position < @links.low_bits.size
     and record.start % @links.modulus == @links.low_bits[position] % @links.modulus
     and @links.area.start <= record.start < record.end <= @links.area.end
-    and @answers.at(position, record.start) == record.end - record.start
+    and @answers.at(@links.numbers[position], record.start) == record.end - record.start
 }
 
 // Its records pass their own tests, lie in recording order and share no bytes.

@@ -15,11 +15,13 @@ import ./model { Problem }
 import ./proofs/ranks { best_size, leads_on, least_unplaced, rank_at }
 import ./targets { Modulus, Span, first_target, no_target_within_a_wrap }
 
+// Both lists are in recording order.
 pub data Links {
-  low_bits: List<Size>,  // in recording order
+  numbers: List<Size>,  // in the table
+  low_bits: List<Size>,
   modulus: Modulus,
   area: Span,  // where records may lie
-}
+} where numbers.size == low_bits.size
 
 // A target that passed the header tests.
 data Ranked {
@@ -37,7 +39,7 @@ data Sweep {
   most_placed: Size,
 }
 
-// Returns each link's surviving targets, in file order. `record_size(position, offset)` tests a
+// Returns each link's surviving targets, in file order. `record_size(number, offset)` tests a
 // target. It returns the size of the record there, which has to be positive and fit in the area.
 pub fn survivors<E>(
   links: Links,
@@ -51,20 +53,8 @@ pub fn survivors<E>(
   }
 
   // They're just the model's survivors, whatever the tests that were skipped would have answered.
-  claim every problem: Problem {
-    if succeeds and fits_tests(problem, links) {
-      every position, records in result { problem.are_survivors(position, records) }
-    }
-  }
-
   claim every answers: Answers {
-    if succeeds and were_given(answers) {
-      every i in 0..result.size {
-        every target in result[i] { answers.at(i, target.start) == target.size() }
-      }
-    }
-  } by {
-    ranks.survivors_pass(Problem { links, answers })
+    if succeeds and were_given(answers) { are_all_survivors(result, links, answers) }
   }
 
   // Half a wrap's worth of links is nearly free, as it seldom brings a second target within reach.
@@ -195,7 +185,7 @@ fn rank_targets<E>(
     }
 
     spec own = found[first_own..]
-    if test_target(links, position, start, record_size) is some(record) {
+    if test_target(links.area, links.numbers[position], start, record_size) is some(record) {
       rank = earliest_ends.partition_point(end => end <= start) - 1
       found.push(Ranked { position, record, rank })
 
@@ -346,7 +336,7 @@ fn test_rest<E>(
     }
 
     spec earlier = own
-    if test_target(links, position, start, record_size) is some(record) {
+    if test_target(links.area, links.numbers[position], start, record_size) is some(record) {
       own.push(Ranked { position, record, rank: rest.rank })
     }
 
@@ -422,25 +412,27 @@ fn keep_survivors(
 
 // Every test goes through here, so that claims can ask what it answered.
 fn test_target<E>(
-  links: Links,
-  position: Size,
+  area: Span,
+  number: Size,
   start: Size,
   record_size: fn(Size, Size) -> Size? fails E,
 ) -> Span? {
-  claim if succeeds and result is some(record) {
-    start == record.start < record.end <= links.area.end
-  }
+  claim if succeeds and result is some(record) { start == record.start < record.end <= area.end }
 
-  size = try record_size(position, start)
-  if size == 0 or start + size > links.area.end { panic("a record is empty, or outside the area") }
+  size = try record_size(number, start)
+  if size == 0 or start + size > area.end { panic("a record is empty, or outside the area") }
   Span { start, end: start + size }
 }
 
 // Whether each test so far has agreed with these answers.
 pub spec fn were_given(answers: Answers) -> Bool {
-  every test_target(_, position, start, _) returned record {
-    answers.at(position, start) == record?.size()
+  every test_target(_, number, start, _) returned record {
+    answers.at(number, start) == record?.size()
   }
+}
+
+pub spec fn are_all_survivors(kept: [List<Span>], links: Links, answers: Answers) -> Bool {
+  every position, records in kept { Problem { links, answers }.are_survivors(position, records) }
 }
 
 // Whether the search could be solving this problem, for all that it has seen so far.

@@ -4,6 +4,10 @@ import ./verdicts
 // Stands in for a file. For each link, it lists the records whose headers would pass.
 data Puzzle { links: Links, passing: List<List<Span>> }
 
+fn in_table_order(low_bits: [Size], modulus: Modulus, area: Span) -> Links {
+  Links { numbers: List.filled_by(low_bits.size, number => Size(number)), low_bits, modulus, area }
+}
+
 fn Puzzle.record_size(self, position: Size, start: Size) -> Size? {
   record = try @passing[position].first_where(each => each.start == start)
   record.size()
@@ -17,7 +21,7 @@ fn Puzzle.solve(self) -> List<List<Span>> {
 fn surviving_starts(passing: [List<Size>]) -> List<List<Size>> {
   low_bits: List<Size> = passing.map(starts => Size((starts.first() else 0) % 100))
   puzzle = Puzzle {
-    links: Links { low_bits, modulus: 100, area: Span { start: 0, end: 400 } },
+    links: in_table_order(low_bits, 100, Span { start: 0, end: 400 }),
     passing: passing.map(starts => starts.map(start => Span { start, end: start + 10 })),
   }
 
@@ -54,7 +58,7 @@ test "both sides of a tie survive" {
 // Unless headers name their links, every one that isn't damaged passes for every link.
 fn tested_offsets(damaged: [Int], headers_name_links: Bool) -> List<Int> {
   low_bits = List.filled_by(4096, position => Size(16 * position % 1024))
-  links = Links { low_bits, modulus: 1024, area: Span { start: 0, end: 16 * 4096 } }
+  links = in_table_order(low_bits, 1024, Span { start: 0, end: 16 * 4096 })
   var tested = List<Int>()
   kept = survivors(links, (position, start) => {
     tested.push(start)
@@ -127,7 +131,7 @@ fn random_puzzle(edit rng: random.Rng) -> Puzzle {
     }
   }
 
-  Puzzle { links: Links { low_bits, modulus, area }, passing }
+  Puzzle { links: in_table_order(low_bits, modulus, area), passing }
 }
 
 test "survivors and restored links match a list of all the best readings" (seed: u64) {

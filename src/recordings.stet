@@ -47,6 +47,23 @@ pub spec fn Recording.is_of(self, contents: [u8]) -> Bool {
     and @entries == stored.bytes_at(contents, first_entry, @evidence.table.end - first_entry)
 }
 
+pub spec fn Recording.is_same_as(self, other: Recording) -> Bool {
+  @name() == other.name() and identical(@evidence, other.evidence) and @entries == other.entries
+}
+
+pub spec fn Recording.would_answer(
+  self,
+  contents: [u8],
+  number: Size,
+  start: Size,
+  size: Size?,
+) -> Bool {
+  opaque
+  if @is_of(contents) {
+    stored.all_answers(@evidence, contents).at(number, start) == size
+  }
+}
+
 pub fn open(path: Path, take layout: Layout) -> Recording {
   claim if succeeds {
     result.name() == path.display() and result.evidence.layout == layout
@@ -109,10 +126,9 @@ pub fn Recording.test_target(edit self, number: Size, start: Size) -> Outcome {
 // Returns the size of the link's record if it passes its tests at `start`.
 pub fn Recording.record_size(edit self, number: Size, start: Size) -> Size? {
   require number < @link_count()
+  claim @is_same_as(old self)
   claim every contents: List<u8> {
-    if succeeds and io.holds(@name(), contents) and @is_of(contents) {
-      stored.all_answers(@evidence, contents).at(number, start) == result
-    }
+    if succeeds and io.holds(@name(), contents) { @would_answer(contents, number, start, result) }
   }
 
   if @test_target(number, start) is :passes(size) { size } else { none }

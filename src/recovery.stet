@@ -1,8 +1,12 @@
 // Takes the table's links to a verdict on each, and states the spec's rules about the result.
+part proofs/numbering
+
 import ./answers { Answers }
-import ./readings
+import ./model { Problem }
+import ./proofs/ranks
+import ./readings { were_given }
 import ./targets { Modulus, Span }
-import ./verdicts { Verdict, named_targets }
+import ./verdicts { Verdict, follows_from, named_targets }
 
 pub data Link {
   low_bits: Size,
@@ -32,45 +36,24 @@ pub fn recover<E>(
     if succeeds and were_given(answers) { have_answered_sizes(result, answers) }
   }
 
+  // Each link gets the model's verdict. So one with more than one surviving target is uncertain,
+  // with all its candidates, and one that the evidence settles is restored.
+  claim every answers: Answers {
+    if succeeds and were_given(answers) { are_verdicts(result, links, modulus, area, answers) }
+  }
+
   order = recording_order(links)
-  in_order = readings.Links { low_bits: order.map(number => links[number].low_bits), modulus, area }
-  survivors = readings.survivors(
-    in_order,
-    (position, start) => test_target(order[position], start, record_size),
-  )
-  prove every answers: Answers {
-    if were_given(answers) { readings.were_given(answers.in_order(order)) }
-  }
-
-  judged = judge_by_number(survivors, order)
-  prove every answers: Answers {
-    if were_given(answers) { have_answered_sizes(judged, answers) }
-  } by {
-    reordered = answers.in_order(order)
-    prove readings.were_given(reordered)
-    prove every i in 0..order.size, target in survivors[i] {
-      reordered.at(i, target.start) == target.size()
-    }
-
-    unfold have_answered_sizes(judged, answers)
-  }
-
+  low_bits = order.map(number => links[number].low_bits)
+  in_order = readings.Links { numbers: order, low_bits, modulus, area }
+  survivors = readings.survivors(in_order, record_size)
+  judged = judge_by_number(survivors, in_order.numbers)
+  proof verdicts_are_right(judged, links, in_order, survivors)
   judged
-}
-
-// Every test goes through here, so that claims can ask what it answered.
-fn test_target<E>(link: Size, start: Size, record_size: fn(Size, Size) -> Size? fails E) -> Size? {
-  record_size(link, start)
-}
-
-// Whether each test so far has agreed with these answers, which are in the table's order.
-pub spec fn were_given(answers: Answers) -> Bool {
-  every test_target(link, start, _) returned size { answers.at(link, start) == size }
 }
 
 // Returns the links' numbers, in the order that their records were written.
 fn recording_order(links: [Link]) -> List<Size> {
-  claim result.size == links.size and is_numbering(result)
+  claim is_recording_order(result, links)
 
   var order = List.filled_by(links.size, number => Size(number))
   if links.is_sorted_by(link => link.sequence) { return order }
@@ -83,11 +66,7 @@ fn recording_order(links: [Link]) -> List<Size> {
 fn judge_by_number(survivors: [List<Span>], order: [Size]) -> List<Verdict> {
   proved require order.size == survivors.size and is_numbering(order)
   claim result.size == survivors.size
-  claim every number, verdict in result {
-    verdict is :lost or any position in 0..order.size {
-      order[position] == number and named_targets(verdict) == survivors[position]
-    }
-  }
+  claim are_judged_by_number(result, survivors, order)
 
   // A link with more than one surviving target is uncertain, with all its candidates.
   claim every position in 0..order.size {
@@ -102,13 +81,44 @@ fn judge_by_number(survivors: [List<Span>], order: [Size]) -> List<Verdict> {
   by_number
 }
 
+// The model counts links in recording order, but these arguments are all in the table's.
+pub spec fn are_verdicts(
+  judged: [Verdict],
+  links: [Link],
+  modulus: Modulus,
+  area: Span,
+  answers: Answers,
+) -> Bool {
+  opaque
+  judged.size == links.size and any order: List<Size> {
+    is_recording_order(order, links) and every position, number in order {
+      in_order = readings.Links {
+        numbers: order,
+        low_bits: order.map(each => links[each].low_bits),
+        modulus,
+        area,
+      }
+
+      Problem { links: in_order, answers }.is_verdict(position, judged[number])
+    }
+  }
+}
+
+// Whether it has every link, by sequence number and then in the table's order.
+spec fn is_recording_order(order: [Size], links: [Link]) -> Bool {
+  order.size == links.size and is_numbering(order) and every j in 0..order.size, i in 0..j {
+    (earlier, later) = (links[order[i]].sequence, links[order[j]].sequence)
+    earlier < later or (earlier == later and order[i] < order[j])
+  }
+}
+
 // Whether it has each number below its size just once.
 spec fn is_numbering(order: [Size]) -> Bool {
   (every number in order { number < order.size })
     and (every i in 0..order.size, j in 0..i { order[i] != order[j] })
 }
 
-spec fn has_low_bits(verdict: Verdict, low_bits: Int, modulus: Modulus) -> Bool {
+pub spec fn has_low_bits(verdict: Verdict, low_bits: Int, modulus: Modulus) -> Bool {
   every target in named_targets(verdict) { target.start % modulus == low_bits % modulus }
 }
 
@@ -119,7 +129,7 @@ pub spec fn have_answered_sizes(judged: [Verdict], answers: Answers) -> Bool {
   }
 }
 
-spec fn are_apart(judged: [Verdict]) -> Bool {
+pub spec fn are_apart(judged: [Verdict]) -> Bool {
   every i in 0..judged.size, j in 0..judged.size { i == j or not overlap(judged[i], judged[j]) }
 }
 

@@ -10,12 +10,14 @@ const no_offset = u64.max_value()
 
 pub fn wide_index(verdicts: [Verdict]) -> List<u8> {
   // The index holds each restored record exactly, and no offset for any other link.
-  claim result.size == 16 + 16 * verdicts.size
-  claim every link in 0..verdicts.size { has_entry(result, 16 + 16 * link, verdicts[link]) }
+  claim is_index_of(result, verdicts)
 
   var index = copy "WIDEIDX1".bytes
   index.put_le64(u64(verdicts.size))
-  for verdict in verdicts {
+  for done, verdict in verdicts {
+    invariant index.size == 16 + 16 * done
+    invariant every link in 0..done { has_entry(index, 16 + 16 * link, verdicts[link]) }
+
     if verdict is :restored(record) {
       index.put_le64(u64(record.start))
       index.put_le64(u64(record.size()))
@@ -28,15 +30,29 @@ pub fn wide_index(verdicts: [Verdict]) -> List<u8> {
   index
 }
 
+pub spec fn is_index_of(index: [u8], verdicts: [Verdict]) -> Bool {
+  opaque
+  index.size == 16 + 16 * verdicts.size
+    and appears_at(index, "WIDEIDX1", 0)
+    and (index.le64(8) is some(count) and count == verdicts.size)
+    and (every link in 0..verdicts.size { has_entry(index, 16 + 16 * link, verdicts[link]) })
+}
+
 spec fn has_entry(index: [u8], at: Int, verdict: Verdict) -> Bool {
   if verdict is :restored(record) {
     index.le64(at) == u64(record.start) and index.le64(at + 8) == u64(record.end - record.start)
   } else {
-    index.le64(at) == no_offset and index.le64(at + 8) == 0
+    index.le64(at) == u64.max_value() and index.le64(at + 8) == 0
   }
 }
 
 pub fn verdict_line(link: Size, low_bits: Size, verdict: Verdict) -> Text {
+  // An uncertain link's line says so, and has all its candidates.
+  claim if verdict is :uncertain(records) {
+    listed = records.map(record => "{record.start}+{record.end - record.start}").join(", ")
+    result == "link {link} (stored {low_bits}): uncertain: " + listed + "\n"
+  }
+
   finding: Text = match verdict {
     :restored(record) => "restored: {describe(record)}"
     :uncertain(records) => "uncertain: " + records.map(describe).join(", ")

@@ -7,8 +7,32 @@ import ./layouts { Layout }
 import ./recovery { Link }
 import ./verdicts { Verdict, named_targets }
 
+// All that's promised of a file's links and their verdicts.
+pub spec fn is_recovery(
+  links: [Link],
+  judged: [Verdict],
+  evidence: Evidence,
+  contents: [u8],
+) -> Bool {
+  opaque
+  modulus = layouts.modulus_of(evidence.layout.entry.offset)
+  describes(evidence, contents)
+    and are_links(links, evidence, contents)
+    and have_low_bits(judged, evidence, contents)
+    and have_headers(judged, evidence, contents)
+    and recovery.are_apart(judged)
+    and recovery.are_verdicts(
+      judged,
+      links,
+      modulus,
+      evidence.area,
+      all_answers(evidence, contents),
+    )
+}
+
 // Whether the evidence has this file's area for records, and its table.
 pub spec fn describes(evidence: Evidence, contents: [u8]) -> Bool {
+  opaque
   layout = evidence.layout
   evidence.area.start == layout.record.area_start
     and evidence.area.end == contents.size - layout.record.file_trailer
@@ -59,6 +83,7 @@ pub spec fn file_field(field: Field, layout: Layout, contents: [u8]) -> Int {
 
 // Whether these are all the links in the file's table, in its order.
 pub spec fn are_links(links: [Link], evidence: Evidence, contents: [u8]) -> Bool {
+  opaque
   links.size == link_count(evidence.layout, contents) and every number, link in links {
     is_link(link, evidence.layout, entry(evidence, contents, number), number)
   }
@@ -107,6 +132,16 @@ pub spec fn all_answers(evidence: Evidence, contents: [u8]) -> Answers {
   }
 }
 
+// Every restored offset, and every candidate, ends in the bits that are stored in its link's entry.
+pub spec fn have_low_bits(judged: [Verdict], evidence: Evidence, contents: [u8]) -> Bool {
+  (field, order) = (evidence.layout.entry.offset, evidence.layout.byte_order)
+  every number in 0..judged.size, target in named_targets(judged[number]) {
+    target.start % (1 << field.width()) == field.stored_in(entry(evidence, contents, number), order)
+  }
+}
+
+// The file has a header for every restored record and every candidate, and it passes with that
+// size.
 pub spec fn have_headers(judged: [Verdict], evidence: Evidence, contents: [u8]) -> Bool {
   opaque
   every number in 0..judged.size, target in named_targets(judged[number]) {
@@ -114,10 +149,26 @@ pub spec fn have_headers(judged: [Verdict], evidence: Evidence, contents: [u8]) 
   }
 }
 
-pub proof fn answers_come_from_headers(judged: [Verdict], evidence: Evidence, contents: [u8]) {
-  require judged.size == link_count(evidence.layout, contents)
-  require recovery.have_answered_sizes(judged, all_answers(evidence, contents))
-  claim have_headers(judged, evidence, contents)
+pub proof fn recovery_is_of_file(
+  links: [Link],
+  judged: [Verdict],
+  evidence: Evidence,
+  contents: [u8],
+) {
+  spec modulus = layouts.modulus_of(evidence.layout.entry.offset)
+  spec answers = all_answers(evidence, contents)
+
+  require describes(evidence, contents), are_links(links, evidence, contents)
+  require judged.size == links.size, recovery.are_apart(judged)
+  require every i in 0..judged.size { recovery.has_low_bits(judged[i], links[i].low_bits, modulus) }
+  require recovery.have_answered_sizes(judged, answers)
+  require recovery.are_verdicts(judged, links, modulus, evidence.area, answers)
+
+  claim is_recovery(links, judged, evidence, contents)
+
+  prove have_low_bits(judged, evidence, contents)
+  prove have_headers(judged, evidence, contents)
+  unfold is_recovery(links, judged, evidence, contents)
 }
 
 pub spec fn entry(evidence: Evidence, contents: [u8], number: Int) -> [u8] {

@@ -190,14 +190,6 @@ proof fn rank_is_index(problem: Problem, best: Reading, index: Int) {
   rank_leaves_room(problem, best, index)
 }
 
-pub proof fn survivors_pass(problem: Problem) {
-  claim every position: Size, record: Span {
-    if problem.survives(position, record) { problem.passes(position, record) }
-  } by {
-    survivor_leads_on(problem, position, record)
-  }
-}
-
 pub proof fn survivor_leads_on(problem: Problem, position: Int, record: Span) {
   require problem.survives(position, record)
 

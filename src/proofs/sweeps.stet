@@ -181,7 +181,7 @@ proof fn ranking_advances(
 ) {
   require are_ranked(problem, position, own, start, max_unplaced)
   require has_low_bits(problem.links, position, start)
-  require if problem.answers.at(position, start) is none {
+  require if problem.answers.at(problem.links.numbers[position], start) is none {
     longer == own
   } else {
     longer.last() is some(added)
