@@ -31,6 +31,16 @@ type IndexIsInput {}
 type LayoutTooLarge {}
 type NoSuchLink { number: Size, count: Size }
 
+// Every read of the recording goes through `Source.fill`, which keeps the count that tests look at.
+claim never uses files except [
+  read_layout,
+  io.is_same_file,
+  io.open,
+  io.File.size,
+  recordings.Source.fill,
+  io.save,
+]
+
 // Returns the exit code, which is 1 if any link is unresolved.
 fn recover(layout: Path, file: Path, index: Path) -> u8 {
   // The index is all that's written, and only once it's known not to be one of the inputs.
@@ -199,6 +209,9 @@ spec fn has_judged_rightly(file: Path) -> Bool {
 }
 
 fn read_layout(path: Path) -> Layout {
+  claim never uses files except [io.read]
+  claim before io.read(from, limit) { from == path and limit <= 1_048_576 }
+
   text = io.read(path, max_bytes: max_layout_bytes) catch io.Error { reason: :too_large, .. } {
     fail LayoutTooLarge {}
   }

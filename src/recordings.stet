@@ -73,6 +73,14 @@ pub fn open(path: Path, take layout: Layout) -> Recording {
     if succeeds and io.holds(path.display(), contents) { result.is_of(contents) }
   }
 
+  // It only refuses a file that has no room for records, or not just one place for the table.
+  claim every contents: List<u8> {
+    if fails Misfit and io.holds(path.display(), contents) {
+      contents.size < layout.record.area_start + layout.record.file_trailer
+        or not stored.has_table(layout, contents)
+    }
+  }
+
   file = io.open(path)
   size = file.size()
   var source = Source { file, size }
@@ -107,6 +115,12 @@ pub fn Recording.links(self) -> List<Link> {
 
 // Tests whether the link with this number could point to `start`, without regard to other links.
 pub fn Recording.test_target(edit self, number: Size, start: Size) -> Outcome {
+  // It reads no more than the one header.
+  claim io.File.read_at.calls.size <= 1
+  claim before io.File.read_at(_, at, buffer) {
+    at == start and buffer.size == old @evidence.layout.record.header_size
+  }
+
   claim every contents: List<u8> {
     if succeeds and io.holds(@name(), contents) and @is_of(contents) {
       every size: Size {
@@ -148,6 +162,12 @@ fn Source.find_table(edit self, layout: Layout) -> Span {
     }
   }
 
+  claim every contents: List<u8> {
+    if fails Misfit and io.holds(@file.name, contents) and contents.size == @size {
+      not stored.has_table(layout, contents)
+    }
+  }
+
   count = match layout.table.count {
     :fixed(fixed) => u64(fixed)
     :field(field) => @read_field(field, layout)
@@ -178,6 +198,10 @@ fn Source.find_table(edit self, layout: Layout) -> Span {
 
 // Returns the places where the layout allows the table to start, up to `last_start`.
 fn Source.table_targets(edit self, layout: Layout, last_start: Size) -> List<Size> {
+  claim if succeeds {
+    every j in 0..result.size, i in 0..j { result[i] < result[j] }
+  }
+
   claim every contents: List<u8> {
     if succeeds and io.holds(@file.name, contents) and contents.size == @size {
       every start: Size {
@@ -226,6 +250,8 @@ fn Source.read_field(edit self, field: Field, layout: Layout) -> u64 {
 
 // Callers stay inside the size that the file had when it was opened.
 fn Source.fill(edit self, at: Size, edit buffer: [u8]) {
+  claim never uses files except [io.File.read_at]
+  claim if succeeds { @bytes_read == old @bytes_read + buffer.size }
   claim every contents: List<u8> {
     if succeeds and io.holds(@file.name, contents) {
       buffer == stored.bytes_at(contents, at, buffer.size)

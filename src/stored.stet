@@ -40,6 +40,21 @@ pub spec fn describes(evidence: Evidence, contents: [u8]) -> Bool {
     and evidence.table.end == evidence.table.start + table_size(layout, contents)
 }
 
+// Whether the file has the fields that lead to its table, and they leave just one place for it.
+pub spec fn has_table(layout: Layout, contents: [u8]) -> Bool {
+  (if layout.table.count is :field(field) { has_field(contents, field) })
+    and (if layout.table.place is :pointer(field) { has_field(contents, field) })
+    and (any start: Size { is_only_table_start(layout, contents, start) })
+}
+
+spec fn has_field(contents: [u8], field: Field) -> Bool {
+  if field.at < 0 {
+    field.bytes <= -field.at <= contents.size
+  } else {
+    field.at + field.bytes <= contents.size
+  }
+}
+
 pub spec fn is_only_table_start(layout: Layout, contents: [u8], start: Size) -> Bool {
   is_table_start(layout, contents, start) and every other: Size {
     other == start or not is_table_start(layout, contents, other)
