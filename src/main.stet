@@ -114,14 +114,25 @@ fn explain(layout: Path, file: Path, number: Size) -> u8 {
 
   claim if succeeds { has_judged_rightly(file) }
 
+  // It gives the link the verdict that `recover` would, or calls it lost if no target passes.
+  claim before reports.verdict_line(shown, _, finding) {
+    shown == number
+      and ((last judge_links returned judged and judged.get(number) == finding)
+        or (finding is :lost
+          and any Recording.test_every_target(opened, _, _) returned _ {
+            every contents: List<u8> {
+              if io.holds(file.display(), contents) {
+                stored.has_no_header(opened.evidence, contents, number)
+              }
+            }
+          }))
+  }
+
   var recording = recordings.open(file, read_layout(layout))
   links = recording.links()
   link = links.get(number) else fail NoSuchLink { number, count: links.size }
 
-  var outcomes = List<(Size, Outcome)>()
-  for start in link.low_bits..recording.size() by recording.modulus() {
-    outcomes.push((start, recording.test_target(number, start)))
-  }
+  outcomes = recording.test_every_target(number, link.low_bits)
 
   // If nothing passes, the other links can't matter. That's usual with a mistaken layout, which is
   // also when judging them would take longest.

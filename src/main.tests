@@ -130,6 +130,28 @@ test "explain says what became of each of a link's targets" with scenarios {
   })
 }
 
+test "explain tells survivors from the rest when a link is unresolved" with scenarios {
+  var twice = four_pings(), too_long = four_pings(), misplaced = four_pings()
+  for start in [146, 402, 658] { samples.put_header(edit twice, start, 2, 50) }
+  samples.put_header(edit too_long, 402, 2, 601)
+  samples.put_header(edit misplaced, 146, 2, 50)
+  misplaced[402] = 0
+
+  outvoted = "146+50: doesn't fit among the neighboring links\n"
+  with_tool(() => {
+    for (file, passing, finding) in [
+      (twice, "{outvoted}402+50: survives\n658+50: survives\n", "uncertain: 402+50, 658+50"),
+      (too_long, "402+601: survives\n", "contested: 402+601"),
+      (misplaced, outvoted, "lost"),
+    ] {
+      write_file("survey", file)
+      ran = run_command("explain layout survey 2")
+      lines = ran.stdout.lines().filter(line => not line.ends_with(": no magic"))
+      expect ran.exit_code == 1 and lines.join("\n") == "{passing}link 2 (stored 146): {finding}"
+    }
+  })
+}
+
 test "explain shows a mistaken layout" with scenarios {
   with_tool(() => {
     write_file("layout", samples.layout_text.replace(`"aa"`, `"ab"`))

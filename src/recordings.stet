@@ -43,12 +43,16 @@ pub spec fn Recording.name(self) -> Str { @source.file.name }
 // Whether what it keeps in memory is true of a file that has these contents.
 pub spec fn Recording.is_of(self, contents: [u8]) -> Bool {
   first_entry = @evidence.table.start + @evidence.layout.table.header_size
-  stored.describes(@evidence, contents)
+  @size() == contents.size
+    and stored.describes(@evidence, contents)
     and @entries == stored.bytes_at(contents, first_entry, @evidence.table.end - first_entry)
 }
 
 pub spec fn Recording.is_same_as(self, other: Recording) -> Bool {
-  @name() == other.name() and identical(@evidence, other.evidence) and @entries == other.entries
+  @name() == other.name()
+    and @size() == other.size()
+    and identical(@evidence, other.evidence)
+    and @entries == other.entries
 }
 
 pub spec fn Recording.would_answer(
@@ -135,6 +139,42 @@ pub fn Recording.test_target(edit self, number: Size, start: Size) -> Outcome {
   @header.grow_to(@evidence.layout.record.header_size, 0)
   @source.fill(start, edit @header)
   @evidence.test_header(@entry(number), @header, start)
+}
+
+// Returns each offset in the file that has these low bits, with its outcome.
+pub fn Recording.test_every_target(
+  edit self,
+  number: Size,
+  low_bits: Size,
+) -> List<(Size, Outcome)> {
+  claim @is_same_as(old self)
+  claim every contents: List<u8> {
+    if succeeds
+        and io.holds(@name(), contents)
+        and @is_of(contents)
+        and stored.is_target(@evidence, contents, number, low_bits)
+        and (every tested in result { tested.1 is :rejected(_) }) {
+      stored.has_no_header(@evidence, contents, number)
+    }
+  }
+
+  starts = targets.up_to(low_bits, @modulus(), @size() - 1)
+  var outcomes = List<(Size, Outcome)>()
+  for done, start in starts {
+    invariant @is_same_as(old self) and outcomes.size == done
+    invariant every contents: List<u8> {
+      if io.holds(@name(), contents) and @is_of(contents) {
+        every i in 0..done, size: Size {
+          (outcomes[i].1 == :passes(size))
+            == stored.passes(@evidence, contents, number, starts[i], size)
+        }
+      }
+    }
+
+    outcomes.push((start, @test_target(number, start)))
+  }
+
+  outcomes
 }
 
 // Returns the size of the link's record if it passes its tests at `start`.

@@ -118,6 +118,22 @@ pub spec fn passes(evidence: Evidence, contents: [u8], number: Int, start: Int, 
     and is_header(layout, entry(evidence, contents, number), header, size)
 }
 
+// Whether every offset that has the link's low bits fails its tests.
+pub spec fn has_no_header(evidence: Evidence, contents: [u8], number: Int) -> Bool {
+  opaque
+  every start: Size, size: Size {
+    if is_target(evidence, contents, number, start) {
+      not passes(evidence, contents, number, start, size)
+    }
+  }
+}
+
+// Whether the offset ends in the bits that are stored in the link's entry.
+pub spec fn is_target(evidence: Evidence, contents: [u8], number: Int, offset: Size) -> Bool {
+  (field, order) = (evidence.layout.entry.offset, evidence.layout.byte_order)
+  offset % (1 << field.width()) == field.stored_in(entry(evidence, contents, number), order)
+}
+
 // The size with which a target passes, if there is one.
 pub spec fn record_size(evidence: Evidence, contents: [u8], number: Int, start: Int) -> Int? {
   opaque
@@ -149,9 +165,8 @@ pub spec fn all_answers(evidence: Evidence, contents: [u8]) -> Answers {
 
 // Every restored offset, and every candidate, ends in the bits that are stored in its link's entry.
 pub spec fn have_low_bits(judged: [Verdict], evidence: Evidence, contents: [u8]) -> Bool {
-  (field, order) = (evidence.layout.entry.offset, evidence.layout.byte_order)
   every number in 0..judged.size, target in named_targets(judged[number]) {
-    target.start % (1 << field.width()) == field.stored_in(entry(evidence, contents, number), order)
+    is_target(evidence, contents, number, target.start)
   }
 }
 
