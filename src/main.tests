@@ -3,6 +3,7 @@ import random
 import server/scenarios {
   CommandResult, check_all_or_nothing, check_concurrent, read_file_bytes, run_command, write_file,
 }
+import ./formats
 import ./samples
 
 const recover_command = "recover layout survey --index out"
@@ -78,6 +79,17 @@ test "each record is found where it was written, unless its header is gone" (see
     write_file("survey", file)
     expect run_command(recover_command).exit_code == if written.has(none) { 1 } else { 0 }
     expect saved_index() == written
+  })
+}
+
+test "in any format, each record is found where it was written" (seed: u64) with scenarios {
+  var rng = random.new(seed)
+  survey = formats.random_survey(edit rng)
+  with_tool(() => {
+    write_file("layout", survey.layout_text)
+    write_file("survey", survey.file)
+    expect run_command(recover_command).exit_code == 0
+    expect saved_index() == survey.records.map(record => some(record))
   })
 }
 
@@ -177,6 +189,29 @@ test "mistakes end with 2 and a message" with scenarios {
     }
 
     expect read_file_bytes("survey") == four_pings() and read_file_bytes("out") is none
+  })
+}
+
+test "a file whose table can't be found ends with 2, and leaves the old index" with scenarios {
+  var two_tables = four_pings()
+  two_tables[78..80].copy_from("TB")
+  with_tool(() => {
+    write_file("out", "older")
+    write_file("two", two_tables)
+    write_file("stub", four_pings()[..9])
+    write_file("cut", four_pings()[..1111])
+    write_file("far", samples.layout_text.replace(`"pointer": {"at": 0`, `"pointer": {"at": 1112`))
+    for (inputs, message) in [
+      ("layout two", "the table of links may be at any of [78, 1102]: choose one by `at`"),
+      ("layout stub", "the file is too short for a table of 4 links"),
+      ("layout cut", "the table of links isn't where the layout says"),
+      ("far survey", "the file is too short for the field at 1112"),
+    ] {
+      expect run_command("recover {inputs} --index out")
+        == CommandResult { exit_code: 2, stderr: "unwrap: {message}\n" }
+    }
+
+    expect scenarios.read_file("out") == "older"
   })
 }
 
