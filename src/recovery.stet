@@ -46,8 +46,12 @@ pub fn recover<E>(
   low_bits = order.map(number => links[number].low_bits)
   in_order = readings.Links { numbers: order, low_bits, modulus, area }
   survivors = readings.survivors(in_order, record_size)
-  judged = judge_by_number(survivors, in_order.numbers)
-  proof verdicts_are_right(judged, links, in_order, survivors)
+
+  // Taking it apart frees the low bits before the verdicts need their memory.
+  spec searched = in_order
+  readings.Links { numbers, .. } = take in_order
+  judged = judge_by_number(survivors, numbers)
+  proof verdicts_are_right(judged, links, searched, survivors)
   judged
 }
 
