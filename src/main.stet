@@ -3,7 +3,6 @@ import cli
 import io
 import json
 import system
-import ./evidence { Outcome }
 import ./layouts { Layout }
 import ./readings
 import ./recordings { Recording }

@@ -86,8 +86,4 @@ pub proof fn sound_file_is_never_misread(
   claim if verdict is :restored(record) { record == one.record }
 
   prove problem.is_best(truth) by { ranks.best_readings_have_best_size(problem) }
-  prove problem.survives(one.position, one.record)
-
-  unfold problem.is_verdict(one.position, verdict)
-  unfold problem.are_survivors(one.position, named_targets(verdict))
 }

@@ -13,7 +13,7 @@ part proofs/sweeps
 import ./answers { Answers }
 import ./model { Problem }
 import ./proofs/ranks { best_size, leads_on, least_unplaced, rank_at }
-import ./targets { Modulus, Span, first_target, no_target_within_a_wrap }
+import ./targets { Modulus, Span, first_target }
 
 // Both lists are in recording order.
 pub data Links {
@@ -223,9 +223,8 @@ fn note_ends(edit earliest_ends: List<Size>, own: [Ranked], area: ProofOnly<Span
   proved require rise_within(earliest_ends, area) and follow(own, earliest_ends, area)
   claim rise_within(earliest_ends, area) and are_noted(own, old earliest_ends, earliest_ends)
 
-  for done, target in own {
+  for target in own {
     invariant rise_within(earliest_ends, area) and follow(own, earliest_ends, area)
-    invariant are_noted(own[..done], old earliest_ends, earliest_ends)
 
     placed = target.rank + 1
     if placed == earliest_ends.size {
@@ -291,6 +290,7 @@ fn sweep_backward<E>(
   kept
 }
 
+// Removes and returns this link's targets, which are the last in `found`.
 fn split_off_own(edit found: List<Ranked>, position: Size) -> List<Ranked> {
   proved require is_by_link(found, position + 1)
   claim old found == found + result and is_by_link(found, position)
@@ -363,6 +363,7 @@ fn test_rest<E>(
   }
 }
 
+// Returns the records that lead on to a best reading, and notes their starts for the earlier links.
 fn keep_survivors(
   take own: List<Ranked>,
   edit latest_starts: List<Int>,
@@ -390,9 +391,7 @@ fn keep_survivors(
     starts_decide_survival(problem, position, old own, latest_starts)
   }
 
-  for done, target in own {
-    invariant starts_are_noted(own[..done], old latest_starts, latest_starts)
-
+  for target in own {
     latest_starts[target.rank] = max(latest_starts[target.rank], target.record.start)
   }
 

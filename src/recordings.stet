@@ -48,6 +48,7 @@ pub spec fn Recording.is_of(self, contents: [u8]) -> Bool {
     and @entries == stored.bytes_at(contents, first_entry, @evidence.table.end - first_entry)
 }
 
+// Whether it has the same file, layout and table, whatever headers have been read since.
 pub spec fn Recording.is_same_as(self, other: Recording) -> Bool {
   @name() == other.name()
     and @size() == other.size()

@@ -196,9 +196,7 @@ pub proof fn recovery_is_of_file(
 
   claim is_recovery(links, judged, evidence, contents)
 
-  prove have_low_bits(judged, evidence, contents)
   prove have_headers(judged, evidence, contents)
-  unfold is_recovery(links, judged, evidence, contents)
 }
 
 pub spec fn entry(evidence: Evidence, contents: [u8], number: Int) -> [u8] {

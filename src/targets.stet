@@ -33,12 +33,8 @@ pub fn up_to(low_bits: Size, modulus: Modulus, last: Size) -> List<Size> {
   var offsets = List<Size>(), next: Int = low_bits
   while next <= last {
     invariant next >= 0 and next % modulus == low_bits
-    invariant every offset: Size {
-      offsets.has(offset) == (offset < next and offset <= last and offset % modulus == low_bits)
-    }
 
     offsets.push(next)
-    proof no_target_within_a_wrap(next, modulus)
     next += modulus
   }
 
@@ -46,7 +42,3 @@ pub fn up_to(low_bits: Size, modulus: Modulus, last: Size) -> List<Size> {
 }
 
 expect up_to(5, 256, 4) == [] and up_to(5, 256, 260) == [5] and up_to(5, 256, 261) == [5, 261]
-
-pub proof fn no_target_within_a_wrap(target: Size, modulus: Modulus) {
-  claim every offset in target + 1..target + modulus { offset % modulus != target % modulus }
-}

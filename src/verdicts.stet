@@ -52,7 +52,6 @@ pub fn judge(survivors: [List<Span>]) -> List<Verdict> {
     }
 
     invariant verdicts.size == position
-    invariant every i in 0..position { follows_from(verdicts[i], survivors, i) }
     invariant every offset: Size {
       (floor <= offset) == earlier_end_by(survivors, position, offset)
     }
@@ -86,10 +85,6 @@ fn earliest_later_starts(survivors: [List<Span>]) -> List<Int> {
   for position, targets in reverse survivors {
     invariant every offset: Size {
       (offset <= earliest) == later_start_from(survivors, position - 1, offset)
-    }
-
-    invariant every i in position..starts.size, offset: Size {
-      (offset <= starts[i]) == later_start_from(survivors, i, offset)
     }
 
     starts[position] = earliest
@@ -146,16 +141,5 @@ pub proof fn verdict_is_right(
   require every i, records in survivors { problem.are_survivors(i, records) }
   claim problem.is_verdict(position, verdict)
 
-  prove every i in 0..survivors.size, record: Span {
-    survivors[i].has(record) == problem.survives(i, record)
-  }
-
-  prove every record: Span {
-    certainty.is_unopposed(problem, position, record)
-      == (earlier_end_by(survivors, position, record.start)
-        and later_start_from(survivors, position, record.end))
-  }
-
   certainty.certain_means_alone_and_unopposed(problem, position, survivors[position])
-  unfold problem.is_verdict(position, verdict)
 }

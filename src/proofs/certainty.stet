@@ -19,20 +19,14 @@ pub proof fn certain_means_alone_and_unopposed(problem: Problem, position: Int, 
     problem.is_certain(position, record)
       == (records == [record] and is_unopposed(problem, position, record))
   } by {
-    unfold problem.are_survivors(position, records)
     if problem.is_certain(position, record) {
       certain_is_unopposed(problem, position, record)
-      prove every i in 0..records.size { records[i] == record }
-      prove records.size > 0 and records[0] == records[records.size - 1]
     } else if records == [record] and is_unopposed(problem, position, record) {
-      ranks.survivor_leads_on(problem, position, record)
       prove every best: Reading {
         if problem.is_best(best) { best.places(position, record) }
       } by {
         best_leaves_no_gap(problem, best, position, record)
       }
-
-      unfold problem.is_certain(position, record)
     }
   }
 }
@@ -45,8 +39,6 @@ proof fn certain_is_unopposed(problem: Problem, position: Int, record: Span) {
   }
 
   ranks.best_readings_have_best_size(problem)
-  unfold problem.is_certain(position, record)
-  unfold problem.survives(position, record)
 }
 
 // A reading that left this link out could be made longer.

@@ -30,7 +30,6 @@ proof fn verdicts_are_right(
     }
   } by {
     problem = Problem { links: in_order, answers }
-    unfold are_judged_by_number(judged, survivors, order)
     prove every position, number in order { problem.is_verdict(position, judged[number]) } by {
       verdicts.verdict_is_right(problem, survivors, position, judged[number])
     }
@@ -39,10 +38,9 @@ proof fn verdicts_are_right(
       problem.passes(position, record)
     } by {
       unfold problem.are_survivors(position, survivors[position])
+
+      // A survivor is part of a reading, and all of a reading's records pass.
       ranks.survivor_leads_on(problem, position, record)
     }
-
-    unfold have_answered_sizes(judged, answers)
-    unfold are_verdicts(judged, links, in_order.modulus, in_order.area, answers)
   }
 }

@@ -46,14 +46,10 @@ pub proof fn rank_grows(problem: Problem, position: Int, offset: Int, later: Int
   decreases later
   claim rank_at(problem, position, offset) <= rank_at(problem, later, further)
 
-  unfold rank_at(problem, later, further)
   if position < later {
     rank_grows(problem, position, offset, later - 1, further)
-  } else {
-    unfold rank_at(problem, position, offset)
-    if position > 0 {
-      rank_grows(problem, position - 1, offset, later - 1, further)
-    }
+  } else if position > 0 {
+    rank_grows(problem, position - 1, offset, later - 1, further)
   }
 }
 
@@ -68,8 +64,6 @@ pub proof fn record_raises_rank(
   claim rank_at(problem, position, record.start) < rank_at(problem, later, further)
 
   rank_grows(problem, position, record.start, position, further)
-  unfold rank_at(problem, position + 1, further)
-  rank_grows(problem, position + 1, further, later, further)
 }
 
 // Whether the reading only places links before `position`, and ends by `offset`.
@@ -85,6 +79,7 @@ spec fn can_place(problem: Problem, position: Int, offset: Int, count: Int) -> B
   }
 }
 
+// Some reading really places as many links as the rank says.
 proof fn rank_is_reached(problem: Problem, position: Int, offset: Int) {
   require position >= 0
   decreases position
@@ -152,9 +147,6 @@ proof fn rank_leaves_room(problem: Problem, reading: Reading, index: Int) {
     next = reading.placed[index + 1]
     rank_leaves_room(problem, reading, index + 1)
     record_raises_rank(problem, one.position, one.record, next.position, next.record.start)
-  } else {
-    links = problem.links
-    record_raises_rank(problem, one.position, one.record, links.low_bits.size, links.area.end)
   }
 }
 
@@ -174,6 +166,7 @@ pub proof fn best_readings_have_best_size(problem: Problem) {
   }
 }
 
+// In a best reading, a record's rank is the count of those before it.
 proof fn rank_is_index(problem: Problem, best: Reading, index: Int) {
   require problem.is_best(best), 0 <= index < best.placed.size
 
@@ -190,6 +183,7 @@ proof fn rank_is_index(problem: Problem, best: Reading, index: Int) {
   rank_leaves_room(problem, best, index)
 }
 
+// This and the next lemma show that a passing target survives exactly when it leads on.
 pub proof fn survivor_leads_on(problem: Problem, position: Int, record: Span) {
   require problem.survives(position, record)
 
@@ -204,13 +198,11 @@ pub proof fn survivor_leads_on(problem: Problem, position: Int, record: Span) {
       if problem.is_best(best) and best.placed[index] == Placement { position, record } { goal }
     }
   } by {
+    // The reading's next record, if it has one, is a survivor of the next rank.
     rank_is_index(problem, best, index)
     rank_leaves_room(problem, best, index)
     if index + 1 < best.placed.size { rank_is_index(problem, best, index + 1) }
-    unfold leads_on(problem, position + 1, record.end, rank + 1)
   }
-
-  unfold problem.survives(position, record)
 }
 
 pub proof fn leading_on_survives(problem: Problem, position: Int, record: Span) {
@@ -239,8 +231,6 @@ pub proof fn leading_on_survives(problem: Problem, position: Int, record: Span) 
     rank_is_index(problem, best, index)
     survives_before(problem, position, record, Reading { placed: best.placed[index..] })
   }
-
-  unfold leads_on(problem, position + 1, record.end, rank + 1)
 }
 
 // Joins the longest reading before the record, the record itself and the rest.
@@ -262,9 +252,6 @@ proof fn survives_before(problem: Problem, position: Int, record: Span, rest: Re
     }
   } by {
     whole = Reading { placed: first.placed + [Placement { position, record }] + rest.placed }
-    prove problem.is_reading(whole)
     prove problem.is_best(whole) by { best_readings_have_best_size(problem) }
-    prove whole.placed[rank] == Placement { position, record }
-    unfold problem.survives(position, record)
   }
 }

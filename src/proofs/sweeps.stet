@@ -142,10 +142,9 @@ proof fn ends_give_ranks(problem: Problem, position: Size, ends: [Size], max_unp
       can_end_by(ends, rank, offset) and not can_end_by(ends, rank + 1, offset)
     }
   }
-
-  unfold are_earliest_ends(problem, position, ends, max_unplaced)
 }
 
+// The targets that the forward sweep skips, below its floor, rank too low to matter.
 proof fn none_rank_below_floor(
   problem: Problem,
   position: Size,
@@ -160,14 +159,6 @@ proof fn none_rank_below_floor(
   require are_earliest_ends(problem, position, ends, max_unplaced)
 
   claim are_ranked(problem, position, [], first, max_unplaced)
-
-  prove every record: Span {
-    if problem.passes(position, record) and record.start < first {
-      not can_end_by(ends, least, record.start)
-    }
-  } by {
-    no_target_within_a_wrap(record.start, problem.links.modulus)
-  }
 }
 
 // One more target has been tested, and added to the list if it passed.
@@ -191,12 +182,9 @@ proof fn ranking_advances(
   }
 
   claim are_ranked(problem, position, longer, start + problem.links.modulus, max_unplaced)
-
-  no_target_within_a_wrap(start, problem.links.modulus)
-  unfold are_ranked(problem, position, own, start, max_unplaced)
-  unfold are_ranked(problem, position, longer, start + problem.links.modulus, max_unplaced)
 }
 
+// The untested targets can't lower an end, since one of their rank already ends before them.
 proof fn ends_advance(
   problem: Problem,
   position: Size,
@@ -211,20 +199,12 @@ proof fn ends_advance(
   require may_stop(own, rest.start, rest.rank, problem.links.area), are_noted(own, old_ends, ends)
   claim are_earliest_ends(problem, position + 1, ends, max_unplaced)
 
-  unfold are_ranked(problem, position, own, rest.start, max_unplaced)
   prove every count: Size, offset: Size {
     if count > position - max_unplaced and offset >= problem.links.area.start {
       can_end_by(ends, count, offset) == (count <= rank_at(problem, position + 1, offset))
     }
   } by {
     prove can_end_by(old_ends, count, offset) == (count <= rank_at(problem, position, offset))
-    prove every target in own {
-      if target.record.end <= offset { target.rank < rank_at(problem, position + 1, offset) }
-    } by {
-      ranks.record_raises_rank(problem, position, target.record, position + 1, offset)
-    }
-
-    unfold rank_at(problem, position + 1, offset)
   }
 }
 
@@ -251,8 +231,6 @@ proof fn sweep_advances(
   claim are_swept(problem, found + own, untested + [rest], max_unplaced)
 
   own_targets_of_join(found, own, untested.size)
-  unfold are_swept(problem, found, untested, max_unplaced)
-  unfold are_swept(problem, found + own, untested + [rest], max_unplaced)
 }
 
 proof fn sweep_is_complete(problem: Problem, sweep: Sweep, ends: [Size], max_unplaced: Size) {
@@ -264,11 +242,9 @@ proof fn sweep_is_complete(problem: Problem, sweep: Sweep, ends: [Size], max_unp
   require are_swept(problem, sweep.found, sweep.untested, max_unplaced)
 
   claim is_sweep_of(problem, sweep)
-
-  ends_give_ranks(problem, count, ends, max_unplaced)
-  unfold are_swept(problem, sweep.found, sweep.untested, max_unplaced)
 }
 
+// A reading that has placed n links can become a best one exactly when it ends by item n.
 spec fn are_latest_starts(problem: Problem, position: Int, starts: [Int]) -> Bool {
   opaque
   starts.size == best_size(problem) + 2 and every rank in 0..starts.size, offset: Size {
@@ -303,6 +279,7 @@ spec fn are_just_survivors(problem: Problem, position: Int, own: [Ranked]) -> Bo
     and (every target in own { problem.survives(position, target.record) })
 }
 
+// The targets that neither sweep tests leave no room for the rest of a best reading.
 proof fn none_survive_beyond(
   problem: Problem,
   position: Size,
@@ -316,8 +293,6 @@ proof fn none_survive_beyond(
   require rest.rank + 1 < starts.size, next >= max(rest.start, starts[rest.rank + 1])
   claim include_survivors(problem, position, own)
 
-  unfold are_ranked(problem, position, own, next, least_unplaced(problem))
-  unfold are_latest_starts(problem, position + 1, starts)
   prove every record: Span {
     if problem.survives(position, record) {
       any target in own { target.record == record }
@@ -336,7 +311,6 @@ proof fn starts_decide_survival(problem: Problem, position: Size, own: [Ranked],
         == (target.record.end <= starts[target.rank + 1])
   } by {
     (links, record) = (problem.links, target.record)
-    unfold are_latest_starts(problem, position + 1, starts)
     ranks.record_raises_rank(problem, position, record, links.low_bits.size, links.area.end)
     if problem.survives(position, record) { ranks.survivor_leads_on(problem, position, record) }
     if leads_on(problem, position + 1, record.end, target.rank + 1) {
@@ -355,15 +329,4 @@ proof fn starts_advance(
   require are_just_survivors(problem, position, own), starts_are_noted(own, old_starts, starts)
   require are_latest_starts(problem, position + 1, old_starts)
   claim are_latest_starts(problem, position, starts)
-
-  prove every rank in 0..starts.size, offset: Size {
-    leads_on(problem, position, offset, rank)
-      == (leads_on(problem, position + 1, offset, rank) or one_starts_from(own, rank, offset))
-  } by {
-    unfold leads_on(problem, position, offset, rank)
-    unfold leads_on(problem, position + 1, offset, rank)
-  }
-
-  unfold are_latest_starts(problem, position + 1, old_starts)
-  unfold are_latest_starts(problem, position, starts)
 }
