@@ -56,7 +56,8 @@ neighbors, the look-alike is restored. So put all that you know of the format in
 
 ## The layout
 
-It's JSON, like [demo/survey.json](demo/survey.json). Offsets are bytes from the start of the file.
+It's at most 1 MiB of JSON, like [demo/survey.json](demo/survey.json).
+Offsets are bytes from the start of the file.
 
 | Setting | Meaning | Default |
 |-|-|-|
@@ -101,21 +102,48 @@ links in a sparse terabyte took 0.3 s, and ten million links took 6 s and 1.3 GB
 
 ## What's proved
 
-These hold for any file and layout, in every run that finishes:
-- Every restored offset, and every listed candidate, has the low bits that were read from its link.
+These hold for any file and any layout, whenever `recover` ends with 0 or 1, so long as nothing
+changes the file while it's read. They start from the file's bytes:
+- The table is at the one place that the layout allows, and its entries are the links.
+- Every restored offset, and every candidate, has the low bits that are stored in its link's entry.
+- Each of them passes every test that the layout gives, on the bytes at that offset, and has just
+  the size that the layout, the header or the entry states.
 - No two restored records overlap.
-- A link with more than one surviving target gets the verdict uncertain, with all of them.
-- A target passes its header test only if its record isn't empty, lies in the area for records, and
-  is clear of the table.
-- The index has each restored link's offset and size, and no offset for any other link.
+- A link's verdict names all its surviving targets and no others, though most targets are never read.
+  It's uncertain exactly when several survive, and restored exactly when all best readings agree.
+- So if every link's real record passes its tests, and they lie in recording order without overlap,
+  no look-alike can lose a link, misplace it, or keep its real record off the list of candidates.
+- The index that's saved has each restored link's offset and size, and no offset for any other link.
+- Standard output has a line for each unresolved link and nothing else, and an uncertain link's line
+  has all its candidates. The exit code is 0 exactly when every link is restored.
+
+Also:
+- A file is said not to fit its layout only if it's too short for the area or for the fields that
+  lead to the table, or if those don't leave just one place for the table.
+- `explain` reaches its verdict by the same search, or calls the link lost because no target passes.
 - `recover` writes files only by saving to a path that it has found to be neither input, and
   `explain` writes none.
+- The layout is read with a limit of 1 MiB, and testing a target reads at most its one header.
+
+To see just what that means, read the claims on `recover` in [src/main.stet](src/main.stet), and then
+the definitions in [src/stored.stet](src/stored.stet) and [src/model.stet](src/model.stet). The lemmas
+in src/proofs/ needn't be read. The proofs begin once the command line and the layout are parsed, end
+where bytes are handed over to be saved or printed, and trust Stet's standard library.
 
 ## What's only tested
 
-- Which targets survive, and that a link is restored exactly when all best readings agree. Both are
-  compared with a list of every reading, on small random cases.
-- Reading the layout, the table and the fields, the other header tests, and the printed lines.
-- How little is read, and that the index is saved whole despite a crash or a failing disk.
+- Parsing the command line and the layout, and passing on the exit code. Recordings in random formats
+  are recovered, and compared with where their records were written.
+- That a run finishes, and doesn't panic on a damaged file.
+- The wording of the other lines, the summary, the error messages, and `explain`'s list of targets.
+- How many targets are tested, and so how little is read in all.
+- That the index is saved whole despite a crash or a failing disk.
 
-Indexes and arithmetic that the compiler couldn't prove safe are checked at run time.
+The search is also compared with a list of every reading, on small random cases, which is a check on
+the definitions that the proofs use.
+
+## What's checked at run time
+
+- A layout's own rules, such as that a field lies inside its entry, as it's parsed.
+- That each record which the search is given isn't empty, and ends inside the area.
+- Indexes, arithmetic and `require` lines that the compiler couldn't prove safe.
