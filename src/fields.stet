@@ -17,7 +17,11 @@ pub type BitCount = Int where 1 <= it <= 64
 pub Field is Json
 
 // How many of the low bits belong to the number. Any others may be flags.
-pub fn Field.width(self) -> BitCount { @bits else (8 * @bytes) }
+pub fn Field.width(self) -> BitCount {
+  claim if @bits is some(given) { result == given } else { result == 8 * @bytes }
+
+  @bits else (8 * @bytes)
+}
 
 pub fn Field.fits_in(self, size: Size) -> Bool { 0 <= @at <= size - @bytes }
 

@@ -127,6 +127,12 @@ fn explain(layout: Path, file: Path, number: Size) -> u8 {
           }))
   }
 
+  claim if succeeds {
+    any reports.verdict_line(_, _, finding) returned _ {
+      result == (if finding is :restored(_) { 0 } else { 1 })
+    }
+  }
+
   var recording = recordings.open(file, read_layout(layout))
   links = recording.links()
   link = links.get(number) else fail NoSuchLink { number, count: links.size }

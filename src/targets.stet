@@ -7,7 +7,11 @@ pub type Modulus = Int where 1 <= it <= 1 << 56
 // The bytes from `start` up to `end`, which isn't one of them.
 pub data Span { start: Size, end: Size } where start <= end
 
-pub fn Span.size(self) -> Size { @end - @start }
+pub fn Span.size(self) -> Size {
+  claim @start + result == @end
+
+  @end - @start
+}
 
 // Returns the first offset at or after `floor` that has these low bits.
 pub fn first_target(low_bits: Size, modulus: Modulus, floor: Size) -> Int {
