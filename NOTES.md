@@ -24,4 +24,3 @@
 - If a wrapped pointer leaves several places for the table, the command lists them all and stops.
 - An index is saved even if some links are unresolved, and replaces any file that has its name,
   unless that's the recording or the layout.
-- A layout of more than 1 MiB is refused without being read whole, since it's likely to be the recording.
