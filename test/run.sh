@@ -24,6 +24,14 @@ expect_index() {
   od -A n -v -t u8 -j 16 index | awk 'NF { print $1, $2 }' | cmp - "$1"
 }
 
+# Checks that both commands refuse the file survey under this layout, with this message.
+expect_refusal() {
+  expect_exit 2 "$PROGRAM" recover "$1" survey --index index
+  expect_text err "$2"
+  expect_exit 2 "$PROGRAM" explain "$1" survey 0
+  expect_text err "$2"
+}
+
 expect_exit 2 "$PROGRAM" recover missing missing --index index
 expect_text err 'no such file or folder'
 
@@ -62,6 +70,17 @@ for name in soft hard; do
   expect_exit 2 "$PROGRAM" recover "$demo/survey.json" survey --index "$name"
   expect_text err 'would overwrite an input'
 done
+
+# Sizes that are wrong, but fit in the survey, are refused before that much is read. In the wrong
+# byte order, its count asks for a table of 21 GB.
+sed 's/"little"/"big"/; s/{"pointer": .*/{"at": 0},/; s/4c494e4b/53525659/' "$demo/survey.json" \
+  > count.json
+sed 's/"header_size": 10/&000000000/' "$demo/survey.json" > record_header.json
+sed 's/"header_size": 4/&000000000/' "$demo/survey.json" > table_header.json
+expect_refusal count.json 'its table has 3490119680 links'
+expect_refusal record_header.json '"record.header_size": a header takes at most 1 MiB'
+expect_refusal table_header.json '"table.header_size": a header takes at most 1 MiB'
+expect_index expected
 
 # A million links, of whose offsets only 16 bits are used, so that each has about 1,000 targets.
 python3 "$demo/make_survey.py" dense --pings 1000000 --max-size 100 > truth
