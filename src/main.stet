@@ -40,6 +40,15 @@ claim never uses files except [
   io.save,
 ]
 
+// Whatever a file says, it can't have more than 1 GiB of itself loaded at once, or 2^24 links. Only
+// the user can ask for more, by putting the count in the layout.
+claim before io.File.read_at(_, _, buffer) { buffer.size <= 1 << 30 or has_fixed_count() }
+claim before Recording.links(opened) { opened.link_count() < 1 << 24 or has_fixed_count() }
+
+spec fn has_fixed_count() -> Bool {
+  last read_layout returned given and given.table.count is :fixed(_)
+}
+
 // Returns the exit code, which is 1 if any link is unresolved.
 fn recover(layout: Path, file: Path, index: Path) -> u8 {
   // The index is all that's written, and only once it's known not to be one of the inputs.
