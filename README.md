@@ -87,6 +87,9 @@ Offsets are bytes from the start of the file.
   field × unit + plus bytes.
 - Give at least one of `record.size`, `record.fixed_size` and `entry.record_size`. A target passes
   only if all that are given agree.
+- Each `header_size` is at most 1 MiB.
+- A count that's read from the file is taken for damage if it's 2^24 or more, or if its entries
+  would take over 1 GiB. If it's right, give it as `fixed`, which has no limit.
 
 ## The wide index
 
@@ -120,6 +123,8 @@ changes the file while it's read. They start from the file's bytes:
 Also:
 - A file is said not to fit its layout only if it's too short for the area or for the fields that
   lead to the table, or if those don't leave just one place for the table.
+- Unless the layout fixes the count, fewer than 2^24 links are loaded, and no read takes over 1 GiB.
+  A count is doubted only if it's from the file, and past one of those limits.
 - `explain` reaches its verdict by the same search, or calls the link lost because no target passes.
 - `recover` writes files only by saving to a path that it has found to be neither input, and
   `explain` writes none.

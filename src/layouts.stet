@@ -5,6 +5,9 @@ import ./targets { Modulus }
 
 pub type Positive = Int where 1 <= it <= 1 << 56
 
+// A header is read whole at each target, so a mistyped size mustn't ask for much of the file.
+pub type HeaderSize = Size where it <= 1 << 20, "a header takes at most 1 MiB"
+
 pub data Layout {
   byte_order: ByteOrder,
   table: TableLayout,
@@ -18,8 +21,12 @@ pub data Layout {
     "needs record.size, record.fixed_size or entry.record_size"
 
 // The table of links is a header, which may be empty, and then the entries.
-pub data TableLayout { place: Place, count: Count, header_size: Size = 0, magic: Magic? = none }
-  where magic?.fits_in(header_size) != false, "its magic lies outside header_size"
+pub data TableLayout {
+  place: Place,
+  count: Count,
+  header_size: HeaderSize = 0,
+  magic: Magic? = none,
+} where magic?.fits_in(header_size) != false, "its magic lies outside header_size"
 
 pub type Place =
   | at(Size)
@@ -42,7 +49,7 @@ pub data RecordLayout {
   area_start: Size = 0,
   file_trailer: Size = 0,
   alignment: Positive = 1,
-  header_size: Size = 0,
+  header_size: HeaderSize = 0,
   magic: Magic? = none,
   size: SizeField? = none,
   fixed_size: Positive? = none,

@@ -35,6 +35,13 @@ test "other mistakes are named" {
     == "needs record.size, record.fixed_size or entry.record_size"
 }
 
+test "a header may take 1 MiB, and no more" {
+  (part, given) = each(("table", `"header_size": 4`), ("record", `"header_size": 10`))
+  expect complaint(given, `"header_size": 1048576`) == "nothing"
+  expect complaint(given, `"header_size": 1048577`)
+    == "\"{part}.header_size\": a header takes at most 1 MiB"
+}
+
 test "the largest size field doesn't overflow" {
   size = SizeField { field: Field { at: 0, bytes: 8 }, unit: 1 << 56, plus: 1 << 56 }
   expect size.size_in([u8(0xff); 8], :big) == i128(1) << 120

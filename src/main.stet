@@ -263,6 +263,8 @@ fn main() -> u8 {
       io.Error(e) => "{e}"
       json.Error(e) => "in the layout: {e}"
       recordings.Misfit(misfit) => "{misfit}"
+      recordings.DoubtfulCount(e) =>
+        "the file says that its table has {e.count} links: if so, give that count as `fixed`"
       IndexIsInput(_) => "--index would overwrite an input"
       LayoutTooLarge(_) => "the layout is larger than 1 MiB: are LAYOUT and FILE swapped?"
       NoSuchLink(e) => "there's no link {e.number}: the table has {e.count}, counted from 0"

@@ -27,6 +27,14 @@ pub Misfit is Shown {
   }
 }
 
+// A damaged count can fit in a huge file, and still ask for far more memory than there is. So past
+// these limits, a count has to come from the layout. The first catches any damage to the top byte
+// of a 32-bit count.
+const max_trusted_links = (1 << 24) - 1
+const max_trusted_entry_bytes = 1 << 30
+
+pub data DoubtfulCount { count: Size }
+
 // An open file, with a count of what has been read from it.
 type Source { file: io.File, size: Size, bytes_read: Int = 0 }
 
@@ -86,6 +94,15 @@ pub fn open(path: Path, take layout: Layout) -> Recording {
     }
   }
 
+  // It only doubts a count that's in the file, and is past a limit.
+  claim every contents: List<u8> {
+    if fails DoubtfulCount and io.holds(path.display(), contents) {
+      stated = stored.link_count(layout, contents)
+      layout.table.count is :field(_)
+        and (stated >= 1 << 24 or stated * layout.entry.size > 1 << 30)
+    }
+  }
+
   file = io.open(path)
   size = file.size()
   var source = Source { file, size }
@@ -94,7 +111,12 @@ pub fn open(path: Path, take layout: Layout) -> Recording {
   area = Span { start: layout.record.area_start, end: area_end }
 
   table = source.find_table(layout)
-  var entries = List.filled(table.size() - layout.table.header_size, u8(0))
+  entry_bytes = table.size() - layout.table.header_size
+  count = entry_bytes / layout.entry.size
+  is_huge = count > max_trusted_links or entry_bytes > max_trusted_entry_bytes
+  if is_huge and layout.table.count is :field(_) { fail DoubtfulCount { count } }
+
+  var entries = List.filled(entry_bytes, u8(0))
   source.fill(table.start + layout.table.header_size, edit entries)
   Recording { source, evidence: Evidence { layout, area, table }, entries }
 }

@@ -55,6 +55,27 @@ test "a file that doesn't fit its layout is refused" {
   expect opened(three_pings(), count_field, field) fails Misfit.field_outside_file(_)
 }
 
+// Opens a file that's only a count and a table, with one byte for each link.
+fn opened_table(count: Size, count_setting: Str) -> Recording {
+  layout_text = `
+    {
+      "byte_order": "big", "table": {"place": {"at": 4}, "count": COUNT},
+      "entry": {"size": 1, "offset": {"at": 0, "bytes": 1}}, "record": {"fixed_size": 1}
+    }
+    `
+  var file = List.filled(4 + count, u8(0))
+  file.store_be32(0, u32(count))
+  io.save("survey", file)
+  open("survey", layouts.parse(layout_text.replace("COUNT", count_setting)))
+}
+
+test "a count of 2^24 or more has to come from the layout" {
+  in_file = `{"field": {"at": 0, "bytes": 4}}`
+  expect opened_table(16_777_215, in_file).link_count() == 16_777_215
+  expect opened_table(16_777_216, in_file) fails DoubtfulCount { count: 16_777_216 }
+  expect opened_table(16_777_216, `{"fixed": 16777216}`).link_count() == 16_777_216
+}
+
 test "testing a target reads one header, or nothing if none could be there" {
   var recording = opened(three_pings())
   before = recording.bytes_read()
