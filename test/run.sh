@@ -80,6 +80,13 @@ sed 's/"header_size": 4/&000000000/' "$demo/survey.json" > table_header.json
 expect_refusal count.json 'its table has 3490119680 links'
 expect_refusal record_header.json '"record.header_size": a header takes at most 1 MiB'
 expect_refusal table_header.json '"table.header_size": a header takes at most 1 MiB'
+
+# A field of 4 bits, mistaken for 4 bytes, has too many targets to list.
+sed 's/"pointer": {/&"bits": 4, /' "$demo/survey.json" > pointer.json
+sed 's/"offset": {/&"bits": 4, /' "$demo/survey.json" > offset.json
+expect_refusal pointer.json 'has 2814934568 targets, too many to list'
+expect_exit 2 "$PROGRAM" explain offset.json survey 0
+expect_text err 'has 2814935318 targets, too many to list'
 expect_index expected
 
 # A million links, of whose offsets only 16 bits are used, so that each has about 1,000 targets.
