@@ -29,6 +29,9 @@ expect first_target(0, 1 << 32, 1) == 1 << 32
 // Returns every offset that has these low bits, as far as `last`.
 pub fn up_to(low_bits: Size, modulus: Modulus, last: Size) -> List<Size> {
   require low_bits < modulus
+
+  // However narrow the field and large the file, the list is small enough to hold and to print.
+  claim result.size <= 1 << 20
   claim every j in 0..result.size, i in 0..j { result[i] < result[j] }
   claim every offset: Size {
     result.has(offset) == (offset <= last and offset % modulus == low_bits)
