@@ -90,6 +90,8 @@ Offsets are bytes from the start of the file.
 - Each `header_size` is at most 1 MiB.
 - A count that's read from the file is taken for damage if it's 2^24 or more, or if its entries
   would take over 1 GiB. If it's right, give it as `fixed`, which has no limit.
+- The table's pointer may have at most 2^20 targets, and so may a link that's given to `explain`.
+  That allows 16 bits in a file of 64 GiB. `recover` has no such limit on links.
 
 ## The wide index
 
@@ -125,6 +127,7 @@ Also:
   lead to the table, or if those don't leave just one place for the table.
 - Unless the layout fixes the count, fewer than 2^24 links are loaded, and no read takes over 1 GiB.
   A count is doubted only if it's from the file, and past one of those limits.
+- A list of targets is refused exactly when it would have more than 2^20.
 - `explain` reaches its verdict by the same search, or calls the link lost because no target passes.
 - `recover` writes files only by saving to a path that it has found to be neither input, and
   `explain` writes none.

@@ -10,6 +10,7 @@ import ./recovery { Link }
 import ./reports
 import ./stored
 import ./verdicts { Verdict }
+import ./targets
 
 // Restores the lost high bits of offsets in a file that outgrew its format.
 type Command =
@@ -265,6 +266,8 @@ fn main() -> u8 {
       recordings.Misfit(misfit) => "{misfit}"
       recordings.DoubtfulCount(e) =>
         "the file says that its table has {e.count} links: if so, give that count as `fixed`"
+      targets.TooMany(e) =>
+        "an offset has {e.count} targets, too many to list: does the layout give it too few bits?"
       IndexIsInput(_) => "--index would overwrite an input"
       LayoutTooLarge(_) => "the layout is larger than 1 MiB: are LAYOUT and FILE swapped?"
       NoSuchLink(e) => "there's no link {e.number}: the table has {e.count}, counted from 0"

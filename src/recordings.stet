@@ -86,7 +86,7 @@ pub fn open(path: Path, take layout: Layout) -> Recording {
     if succeeds and io.holds(path.display(), contents) { result.is_of(contents) }
   }
 
-  // It only refuses a file that has no room for records, or not just one place for the table.
+  // A file is only a misfit if it has no room for records, or not just one place for the table.
   claim every contents: List<u8> {
     if fails Misfit and io.holds(path.display(), contents) {
       contents.size < layout.record.area_start + layout.record.file_trailer
