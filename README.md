@@ -119,8 +119,8 @@ changes the file while it's read. They start from the file's bytes:
 - So if every link's real record passes its tests, and they lie in recording order without overlap,
   no look-alike can lose a link, misplace it, or keep its real record off the list of candidates.
 - The index that's saved has each restored link's offset and size, and no offset for any other link.
-- Standard output has a line for each unresolved link and nothing else, and an uncertain link's line
-  has all its candidates. The exit code is 0 exactly when every link is restored.
+- Standard output has a line for each unresolved link and nothing else. The line gives the link's
+  verdict and all its candidates. The exit code is 0 exactly when every link is restored.
 
 Also:
 - A file is said not to fit its layout only if it's too short for the area or for the fields that
@@ -143,7 +143,7 @@ where bytes are handed over to be saved or printed, and trust Stet's standard li
 - Parsing the command line and the layout, and passing on the exit code. Recordings in random formats
   are recovered, and compared with where their records were written.
 - That a run finishes, and doesn't panic on a damaged file.
-- The wording of the other lines, the summary, the error messages, and `explain`'s list of targets.
+- The wording of the summary, the error messages, and `explain`'s list of targets.
 - How many targets are tested, and so how little is read in all.
 - That the index is saved whole despite a crash or a failing disk.
 

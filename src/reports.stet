@@ -53,6 +53,16 @@ pub fn verdict_line(link: Size, low_bits: Size, verdict: Verdict) -> Text {
     result == "link {link} (stored {low_bits}): uncertain: " + listed + "\n"
   }
 
+  // Any other link has its line too, with its record if it has one.
+  claim if verdict is :lost { result == "link {link} (stored {low_bits}): lost\n" }
+  claim if verdict is :contested(record) {
+    result == "link {link} (stored {low_bits}): contested: {record.start}+{record.size()}\n"
+  }
+
+  claim if verdict is :restored(record) {
+    result == "link {link} (stored {low_bits}): restored: {record.start}+{record.size()}\n"
+  }
+
   finding: Text = match verdict {
     :restored(record) => "restored: {describe(record)}"
     :uncertain(records) => "uncertain: " + records.map(describe).join(", ")
