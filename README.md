@@ -101,9 +101,13 @@ ones and a size of 0. `od -A n -v -t u8 -j 16 tmp/index` prints it.
 
 ## Speed
 
-A sound file takes its table and about one header for each link. A damaged link can take a header in
-every wrap, so a layout that matches nothing is slow on a large file. From the page cache, 200,000
-links in a sparse terabyte took 0.3 s, and ten million links took 6 s and 1.3 GB of memory.
+A sound file takes its table and about one header for each link. From the page cache, 200,000 links
+in a sparse terabyte took 0.3 s, and ten million links took 6 s and 1.3 GB of memory.
+
+Each link that can't be placed costs about a header in every wrap, and up to about five if there are
+many such links. So heavy damage, or a layout that matches nothing, is slow on a file with many
+wraps. With a tenth of the links lost, 32-bit offsets in 105 GB took 11 MB of reads. But 16-bit ones
+in 23 MB took 323 MB and 8 s, as the same places were read again and again.
 
 ## What's proved
 

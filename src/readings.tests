@@ -80,8 +80,16 @@ test "an undamaged file takes one test for each link, of its 64 targets" {
   expect tested_offsets([], headers_name_links: each(false, true)).size == 4096
 }
 
-test "a damaged header costs at most a test of each of its link's targets" {
+test "a few damaged headers cost at most a test of each of their links' targets" {
   expect tested_offsets(some_damage, headers_name_links: true).size <= 4096 + 5 * 64
+}
+
+// The forward sweep has to start again, and reach further back from each link.
+test "many damaged headers cost a few times that" {
+  step = each(2, 3, 10, 30, 60)
+  first = each(0, 2048)
+  damaged = List.filled_by((4096 - first) / step, i => first + i * step)
+  expect tested_offsets(damaged, headers_name_links: true).size <= 4096 + 5 * damaged.size * 64
 }
 
 // A reading that jumps a wrap at the damage is only refuted at the end of the file, so until then
