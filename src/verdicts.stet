@@ -1,4 +1,5 @@
 // Decides what can be said of each link, given the targets that survived.
+import cost
 import ./model { Problem }
 import ./proofs/certainty
 import ./targets { Span }
@@ -10,6 +11,9 @@ pub type Verdict =
   | lost                   // None survived.
 
 pub fn Verdict.has_target(self, start: Size) -> Bool {
+  // `explain` asks about every target, so an answer can't take longer than this for any list.
+  claim cost.steps() <= 1000
+
   match self {
     :restored(target) | :contested(target) => target.start == start
     :uncertain(targets) => targets.any(target => target.start == start)
