@@ -14,9 +14,18 @@ pub fn Verdict.has_target(self, start: Size) -> Bool {
   // `explain` asks about every target, so an answer can't take longer than this for any list.
   claim cost.steps() <= 1000
 
+  // The search gives a link's candidates in file order.
+  spec named = named_targets(self)
+  claim if (every j in 0..named.size, i in 0..j { named[i].start < named[j].start }) {
+    result == (any target in named { target.start == start })
+  }
+
   match self {
     :restored(target) | :contested(target) => target.start == start
-    :uncertain(targets) => targets.any(target => target.start == start)
+    :uncertain(targets) => {
+      first = targets.partition_point(target => target.start < start)
+      targets.get(first)?.start == start
+    }
     :lost => false
   }
 }
