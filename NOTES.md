@@ -3,10 +3,19 @@
 ## Open questions about the spec
 - **Where are the links?** The spec names no format. I took them to be the entries of one table in the
   file, which a JSON layout describes. Links that are chained from record to record aren't followed.
-- **May two links name one record?** I took each link to name a record of its own. Two links that can
-  only mean the same record are both left unresolved, and that record is listed for each.
+- **May two links name one record?** I took each link to name a record of its own. If two can only
+  mean the same record, the one that fits better among its neighbors gets it, and the other is lost.
+  If they fit equally well, both are left unresolved, and that record is listed for each.
 - **What survives when the evidence contradicts itself?** One damaged link shouldn't cost the whole
   file. So a target survives if it's part of some reading that places as many links as possible.
+- **Does the table's order settle a tie between sequence numbers?** I took it that it does. If tied
+  records were really written in another order, one can be lost, or a look-alike restored in its
+  place with exit code 0. The alternatives are to refuse ties, or to try each order of the tied links.
+- **Can the count, a size or a sequence number wrap too?** I took it that only offsets do. If the
+  count has wrapped, the index has only that many links, and the exit code can still be 0.
+- **Should `recover` give up once it has read a lot?** It never does. With many lost links and many
+  wraps, it can read more bytes than the file has, and a mistaken layout can keep it busy for hours.
+  The alternative is a budget for reads, which would refuse some files that it can now recover.
 
 ## Rules that must always hold
 1. Every restored offset has exactly the low bits that were stored.
@@ -18,9 +27,10 @@
 6. Only small parts of the recording are read: its table, and headers where a link might point.
 
 ## Other rules
-- Links with the same sequence number are taken to have been recorded in the table's order.
 - There may be gaps between records, and records that no link names.
 - A record that's cut off by the end of the file isn't restored.
 - If a wrapped pointer leaves several places for the table, the command lists them all and stops.
 - An index is saved even if some links are unresolved, and replaces any file that has its name,
-  unless that's the recording or the layout.
+  unless that's the recording or the layout. It's saved first, so it stays if the lines can't be printed.
+- An `--index` that's a device, such as /dev/stdout, is written directly, so rule 5's "whole or not at
+  all" can't cover it.

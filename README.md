@@ -37,6 +37,7 @@ each of one link's targets, which is also the quick way to try a new layout:
     link 1000 (stored 3044590464): restored: 20224459648+19042311
 
 The exit code is 0 if all that was asked about is restored, 1 if not, and 2 after an error.
+It's 141 if the output is a pipe that was closed, and 102 if memory ran out.
 
 ## Verdicts
 
@@ -108,6 +109,9 @@ Each link that can't be placed costs about a header in every wrap, and up to abo
 many such links. So heavy damage, or a layout that matches nothing, is slow on a file with many
 wraps. With a tenth of the links lost, 32-bit offsets in 105 GB took 11 MB of reads. But 16-bit ones
 in 23 MB took 323 MB and 8 s, as the same places were read again and again.
+
+Every target that passes its own tests is kept in memory, so a layout with little evidence can take
+memory in proportion to the links times the wraps.
 
 ## What's proved
 
