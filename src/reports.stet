@@ -47,21 +47,7 @@ spec fn has_entry(index: [u8], at: Int, verdict: Verdict) -> Bool {
 }
 
 pub fn verdict_line(link: Size, low_bits: Size, verdict: Verdict) -> Text {
-  // An uncertain link's line says so, and has all its candidates.
-  claim if verdict is :uncertain(records) {
-    listed = records.map(record => "{record.start}+{record.end - record.start}").join(", ")
-    result == "link {link} (stored {low_bits}): uncertain: " + listed + "\n"
-  }
-
-  // Any other link has its line too, with its record if it has one.
-  claim if verdict is :lost { result == "link {link} (stored {low_bits}): lost\n" }
-  claim if verdict is :contested(record) {
-    result == "link {link} (stored {low_bits}): contested: {record.start}+{record.size()}\n"
-  }
-
-  claim if verdict is :restored(record) {
-    result == "link {link} (stored {low_bits}): restored: {record.start}+{record.size()}\n"
-  }
+  claim is_line_of(result, link, low_bits, verdict)
 
   finding: Text = match verdict {
     :restored(record) => "restored: {describe(record)}"
@@ -71,6 +57,22 @@ pub fn verdict_line(link: Size, low_bits: Size, verdict: Verdict) -> Text {
   }
 
   "link {link} (stored {low_bits}): {finding}\n"
+}
+
+// Whether the line names the link, its verdict and all its candidates.
+spec fn is_line_of(line: Str, link: Size, low_bits: Size, verdict: Verdict) -> Bool {
+  opaque
+  match verdict {
+    :restored(record) =>
+      line == "link {link} (stored {low_bits}): restored: {record.start}+{record.size()}\n"
+    :uncertain(records) => {
+      listed = records.map(record => "{record.start}+{record.end - record.start}").join(", ")
+      line == "link {link} (stored {low_bits}): uncertain: " + listed + "\n"
+    }
+    :contested(record) =>
+      line == "link {link} (stored {low_bits}): contested: {record.start}+{record.size()}\n"
+    :lost => line == "link {link} (stored {low_bits}): lost\n"
+  }
 }
 
 // Says what became of one target, given its own tests' outcome and the verdict on its link.
