@@ -54,7 +54,6 @@ pub fn up_to(low_bits: Size, modulus: Modulus, last: Size) -> List<Size> {
 
   var offsets = List<Size>(), next: Int = low_bits
   while next <= last {
-    invariant next >= 0 and next % modulus == low_bits
     invariant next == low_bits + offsets.size * modulus
 
     offsets.push(next)

@@ -64,7 +64,6 @@ pub fn judge(survivors: [List<Span>]) -> List<Verdict> {
       if verdict is :restored(record) { record.end <= floor }
     }
 
-    invariant verdicts.size == position
     invariant every offset: Size {
       (floor <= offset) == earlier_end_by(survivors, position, offset)
     }

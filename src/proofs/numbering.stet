@@ -37,8 +37,6 @@ proof fn verdicts_are_right(
     prove every position in 0..order.size, record in survivors[position] {
       problem.passes(position, record)
     } by {
-      unfold problem.are_survivors(position, survivors[position])
-
       // A survivor is part of a reading, and all of a reading's records pass.
       ranks.survivor_leads_on(problem, position, record)
     }
