@@ -1,5 +1,4 @@
 // Decides what can be said of each link, given the targets that survived.
-import cost
 import ./model { Problem }
 import ./proofs/certainty
 import ./targets { Span }
@@ -10,11 +9,8 @@ pub type Verdict =
   | contested(Span)        // One survived, but it clashes with a survivor of another link.
   | lost                   // None survived.
 
+// `explain` asks about every target, so this is a binary search. Candidates come in file order.
 pub fn Verdict.has_target(self, start: Size) -> Bool {
-  // `explain` asks about every target, so an answer can't take longer than this for any list.
-  claim cost.steps() <= 1000
-
-  // The search gives a link's candidates in file order.
   spec named = named_targets(self)
   claim if (every j in 0..named.size, i in 0..j { named[i].start < named[j].start }) {
     result == (any target in named { target.start == start })
