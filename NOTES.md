@@ -10,7 +10,7 @@
   file. So a target survives if it's part of some reading that places as many links as possible.
 - **Does the table's order settle a tie between sequence numbers?** I took it that it does. If tied
   records were really written in another order, one can be lost, or a look-alike restored in its
-  place with exit code 0. The alternatives are to refuse ties, or to try each order of the tied links.
+  place with exit code 0. The alternatives are to refuse ties, or to try them in every order.
 - **Can the count, a size or a sequence number wrap too?** I took it that only offsets do. If the
   count has wrapped, the index has only that many links, and the exit code can still be 0.
 - **Should `recover` give up once it has read a lot?** It never does. With many lost links and many
@@ -31,6 +31,6 @@
 - A record that's cut off by the end of the file isn't restored.
 - If a wrapped pointer leaves several places for the table, the command lists them all and stops.
 - An index is saved even if some links are unresolved, and replaces any file that has its name,
-  unless that's the recording or the layout. It's saved first, so it stays if the lines can't be printed.
-- An `--index` that's a device, such as /dev/stdout, is written directly, so rule 5's "whole or not at
-  all" can't cover it.
+  unless that's the recording or the layout. It's saved first, so it stays if printing fails.
+- An `--index` that's a device, such as /dev/stdout, is written directly, so rule 5's "whole or not
+  at all" can't cover it.

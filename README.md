@@ -105,7 +105,7 @@ ones and a size of 0. `od -A n -v -t u8 -j 16 tmp/index` prints it.
 A sound file takes its table and about one header for each link. From the page cache, 200,000 links
 in a sparse terabyte took 0.3 s, and ten million links took 6 s and 1.3 GB of memory.
 
-Each link that can't be placed costs about a header in every wrap, and up to about five if there are
+Each link that can't be placed costs about a header in every wrap, and several times that if there are
 many such links. So heavy damage, or a layout that matches nothing, is slow on a file with many
 wraps. With a tenth of the links lost, 32-bit offsets in 105 GB took 11 MB of reads. But 16-bit ones
 in 23 MB took 323 MB and 8 s, as the same places were read again and again.
@@ -152,7 +152,7 @@ where bytes are handed over to be saved or printed, and trust Stet's standard li
   are recovered, and compared with where their records were written.
 - That a run finishes, and doesn't panic on a damaged file.
 - The wording of the summary, the error messages, and `explain`'s list of targets.
-- How many targets are tested, and so how little is read in all.
+- How many targets are tested, and so how little is read in all, and how long `explain` takes.
 - That the index is saved whole despite a crash or a failing disk.
 
 The search is also compared with a list of every reading, on small random cases, which is a check on

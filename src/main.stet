@@ -9,8 +9,8 @@ import ./recordings { Recording }
 import ./recovery { Link }
 import ./reports
 import ./stored
-import ./verdicts { Verdict }
 import ./targets
+import ./verdicts { Verdict }
 
 // Restores the lost high bits of offsets in a file that outgrew its format.
 type Command =
