@@ -1,21 +1,11 @@
 # Notes
 
 ## Open questions about the spec
-- **Where are the links?** The spec names no format. I took them to be the entries of one table in the
-  file, which a JSON layout describes. Links that are chained from record to record aren't followed.
-- **May two links name one record?** I took each link to name a record of its own. If two can only
-  mean the same record, the one that fits better among its neighbors gets it, and the other is lost.
-  If they fit equally well, both are left unresolved, and that record is listed for each.
-- **What survives when the evidence contradicts itself?** One damaged link shouldn't cost the whole
-  file. So a target survives if it's part of some reading that places as many links as possible.
 - **Does the table's order settle a tie between sequence numbers?** I took it that it does. If tied
   records were really written in another order, one can be lost, or a look-alike restored in its
   place with exit code 0. The alternatives are to refuse ties, or to try them in every order.
-- **Can the count, a size or a sequence number wrap too?** I took it that only offsets do. If the
-  count has wrapped, the index has only that many links, and the exit code can still be 0.
-- **Should `recover` give up once it has read a lot?** It never does. With many lost links and many
-  wraps, it can read more bytes than the file has, and a mistaken layout can keep it busy for hours.
-  The alternative is a budget for reads, which would refuse some files that it can now recover.
+- **Can the count wrap too?** I took it that it can't. If it has wrapped, the index has only that many
+  links, and the exit code can still be 0.
 
 ## Rules that must always hold
 1. Every restored offset has exactly the low bits that were stored.
@@ -27,6 +17,13 @@
 6. Only small parts of the recording are read: its table, and headers where a link might point.
 
 ## Other rules
+- The links are the entries of one table. Links that are chained from record to record aren't followed.
+- Each link names a record of its own. If two can only mean the same record, the one that fits better
+  among its neighbors gets it, and the other is lost. If they fit equally well, both are left
+  unresolved, and that record is listed for each.
+- The readings that place the most links win, so that one damaged link doesn't cost the whole file.
+- Sizes and sequence numbers are taken as stored, and never unwrapped.
+- There's no budget for reads. A recovery is done once, and a slow answer is worth more than none.
 - There may be gaps between records, and records that no link names.
 - A record that's cut off by the end of the file isn't restored.
 - If a wrapped pointer leaves several places for the table, the command lists them all and stops.
