@@ -215,6 +215,62 @@ test "a file whose table can't be found ends with 2, and leaves the old index" w
   })
 }
 
+// A file is a table and then records of four bytes, which start with R. An entry is an offset and a
+// sequence number, each in the low four bits of a character.
+fn sequenced_layout(count: Size) -> Text {
+  template = `
+    {
+      "byte_order": "little", "table": {"place": {"at": 0}, "count": {"fixed": COUNT}},
+      "entry": {
+        "size": 2, "offset": {"at": 0, "bytes": 1, "bits": 4},
+        "sequence": {"at": 1, "bytes": 1, "bits": 4}
+      },
+      "record": {"area_start": START, "header_size": 1, "magic": {"hex": "52"}, "fixed_size": 4}
+    }
+    `
+  template.replace("COUNT", "{count}").replace("START", "{2 * count}")
+}
+
+fn expect_refusal(command: Str, message: Str) {
+  index = read_file_bytes("out")
+  expect run_command(command) == CommandResult { exit_code: 2, stderr: "unwrap: {message}\n" }
+  expect read_file_bytes("out") == index
+}
+
+fn tie_message(sequence: Int, first: Int, second: Int) -> Text {
+  "links {first} and {second} both have sequence number {sequence}, so the counter may have "
+    + "wrapped: if tied links were recorded in the table's order, set `entry.ties_in_table_order`"
+}
+
+test "tied sequence numbers are refused, whichever link is asked about" with scenarios {
+  command = each(recover_command, "explain layout survey 1")
+  with_tool(() => {
+    write_file("layout", sequenced_layout(2))
+    write_file("survey", "8141RaaaRbbb........Rxxx")
+    expect_refusal(command, tie_message(1, 0, 1))
+
+    // No target passes, so explain has no need of the order.
+    write_file("out", "older")
+    write_file("survey", "8141........")
+    expect_refusal(command, tie_message(1, 0, 1))
+
+    // These links aren't neighbors, and differ in the bits above the field.
+    write_file("layout", sequenced_layout(3))
+    write_file("survey", "61:2>ARaaaRbbbRccc")
+    expect_refusal(command, tie_message(1, 0, 2))
+  })
+}
+
+test "sequence numbers that differ rule out a look-alike" with scenarios {
+  with_tool(() => {
+    write_file("layout", sequenced_layout(2))
+    write_file("survey", "8241RaaaRbbb........Rxxx")
+    targets = "4+4: survives\n20+4: doesn't fit among the neighboring links\n"
+    expect run_command("explain layout survey 1")
+      == CommandResult { stdout: "{targets}link 1 (stored 4): restored: 4+4\n" }
+  })
+}
+
 test "a layout may take 1 MiB, and no more" with scenarios {
   command = each(recover_command, "explain layout survey 0")
   with_tool(() => {
