@@ -39,6 +39,7 @@ pub data EntryLayout {
   size: Positive,
   offset: OffsetField,
   sequence: Field? = none,
+  ties_in_table_order: Bool = false,
   record_size: SizeField? = none,
 }
   where offset.fits_in(size), "its offset lies outside the entry",

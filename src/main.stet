@@ -50,6 +50,13 @@ spec fn has_fixed_count() -> Bool {
   last read_layout returned given and given.table.count is :fixed(_)
 }
 
+// The table's order never settles a tie between sequence numbers, unless the layout says that it
+// may.
+claim before recovery.recording_order(links) {
+  last read_layout returned given
+    and (given.entry.ties_in_table_order or not recovery.has_tie(links))
+}
+
 // Returns the exit code, which is 1 if any link is unresolved.
 fn recover(layout: Path, file: Path, index: Path) -> u8 {
   // The index is all that's written, and only once it's known not to be one of the inputs.

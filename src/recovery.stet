@@ -116,6 +116,11 @@ spec fn is_recording_order(order: [Size], links: [Link]) -> Bool {
   }
 }
 
+pub spec fn has_tie(links: [Link]) -> Bool {
+  opaque
+  any j in 0..links.size, i in 0..j { links[i].sequence == links[j].sequence }
+}
+
 // Whether it has each number below its size just once.
 spec fn is_numbering(order: [Size]) -> Bool {
   (every number in order { number < order.size })
