@@ -1,9 +1,6 @@
 # Notes
 
 ## Open questions about the spec
-- **Does the table's order settle a tie between sequence numbers?** I took it that it does. If tied
-  records were really written in another order, one can be lost, or a look-alike restored in its
-  place with exit code 0. The alternatives are to refuse ties, or to try them in every order.
 - **Can the count wrap too?** I took it that it can't. If it has wrapped, the index has only that many
   links, and the exit code can still be 0.
 
@@ -15,6 +12,9 @@
    reading of the file gives it the same target.
 5. The recording is never changed, and the index is written whole or not at all.
 6. Only small parts of the recording are read: its table, and headers where a link might point.
+7. The table's order never settles a tie between sequence numbers unless the layout says that it may.
+8. A file is refused for ties exactly when README.md's rule says so.
+9. A refused run prints nothing on standard output, and leaves any older index untouched.
 
 ## Other rules
 - The links are the entries of one table. Links that are chained from record to record aren't followed.

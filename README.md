@@ -70,6 +70,7 @@ Offsets are bytes from the start of the file.
 | `entry.size` | bytes in each link's entry | required |
 | `entry.offset` | the FIELD with the low bits, of which there are at most 56 | required |
 | `entry.sequence` | a FIELD that rises in recording order, and doesn't wrap | the table's order |
+| `entry.ties_in_table_order` | `true` if links with the same `sequence` were recorded in the table's order | `false` |
 | `entry.record_size` | a SIZE in the entry | none |
 | `record.area_start` | where records may begin | 0 |
 | `record.file_trailer` | bytes at the file's end that hold no records | 0 |
@@ -93,6 +94,16 @@ Offsets are bytes from the start of the file.
   would take over 1 GiB. If it's right, give it as `fixed`, which has no limit.
 - The table's pointer may have at most 2^20 targets, and so may a link that's given to `explain`.
   That allows 16 bits in a file of 64 GiB. `recover` has no such limit on links.
+
+## Tied sequence numbers
+
+If two links have the same `entry.sequence`, the file can't say which came first, and the counter may
+have wrapped. `recover` and `explain` both end with 2, and give the lowest repeated value and the
+first two links that have it. Other errors in the arguments, the layout or the file come first.
+
+If you know that tied links were recorded in the table's order, set `entry.ties_in_table_order`. That
+doesn't unwrap a counter. If yours wrapped, and the table is in recording order, leave out
+`entry.sequence`.
 
 ## The wide index
 

@@ -6,7 +6,7 @@ import system
 import ./layouts { Layout }
 import ./readings
 import ./recordings { Recording }
-import ./recovery { Link }
+import ./recovery { Link, Tie }
 import ./reports
 import ./stored
 import ./targets
@@ -86,10 +86,19 @@ fn recover(layout: Path, file: Path, index: Path) -> u8 {
     }
   }
 
+  claim (fails Tie) == has_forbidden_tie()
+  claim if fails Tie(tie) {
+    last Recording.links returned table and recovery.is_lowest_tie(tie, table)
+  }
+
+  // A run that's refused leaves any older index as it was.
+  claim if io.save called { succeeds or fails io.Error }
+
   if io.is_same_file(index, file) or io.is_same_file(index, layout) { fail IndexIsInput {} }
 
   var recording = recordings.open(file, read_layout(layout))
   links = recording.links()
+  check_ties(recording.evidence.layout, links)
   verdicts = judge_links(edit recording, links)
 
   io.save(index, reports.wide_index(verdicts))
@@ -150,11 +159,17 @@ fn explain(layout: Path, file: Path, number: Size) -> u8 {
     }
   }
 
+  claim if succeeds or fails Tie { (fails Tie) == has_forbidden_tie() }
+  claim if fails Tie(tie) {
+    last Recording.links returned table and recovery.is_lowest_tie(tie, table)
+  }
+
   var recording = recordings.open(file, read_layout(layout))
   links = recording.links()
   link = links.get(number) else fail NoSuchLink { number, count: links.size }
 
   outcomes = recording.test_every_target(number, link.low_bits)
+  check_ties(recording.evidence.layout, links)  // The errors above come first.
 
   // If nothing passes, the other links can't matter. That's usual with a mistaken layout, which is
   // also when judging them would take longest.
@@ -167,6 +182,19 @@ fn explain(layout: Path, file: Path, number: Size) -> u8 {
   })
 
   if verdict is :restored(_) { 0 } else { 1 }
+}
+
+// The file can't say which of two tied links came first, so only the layout can.
+fn check_ties(layout: Layout, links: [Link]) {
+  if not layout.entry.ties_in_table_order and recovery.lowest_tie(links) is some(tie) { fail tie }
+}
+
+// Whether the links were loaded, and have a tie that the layout doesn't settle.
+spec fn has_forbidden_tie() -> Bool {
+  last read_layout returned given
+    and not given.entry.ties_in_table_order
+    and last Recording.links returned links
+    and recovery.has_tie(links)
 }
 
 fn judge_links(edit recording: Recording, links: [Link]) -> List<Verdict> {
@@ -275,6 +303,10 @@ fn main() -> u8 {
         "the file says that its table has {e.count} links: if so, give that count as `fixed`"
       targets.TooMany(e) =>
         "an offset has {e.count} targets, too many to list: does the layout give it too few bits?"
+      Tie(e) =>
+        "links {e.first} and {e.second} both have sequence number {e.sequence}, so the counter may "
+          + "have wrapped: if tied links were recorded in the table's order, set "
+          + "`entry.ties_in_table_order`"
       IndexIsInput(_) => "--index would overwrite an input"
       LayoutTooLarge(_) => "the layout is larger than 1 MiB: are LAYOUT and FILE swapped?"
       NoSuchLink(e) => "there's no link {e.number}: the table has {e.count}, counted from 0"

@@ -271,6 +271,41 @@ test "sequence numbers that differ rule out a look-alike" with scenarios {
   })
 }
 
+fn with_tie_setting(layout: Str, is_allowed: Bool) -> Text {
+  layout.replace(`"size": 2,`, "\"size\": 2, \"ties_in_table_order\": {is_allowed},")
+}
+
+test "the layout may say that tied links were recorded in the table's order" with scenarios {
+  with_tool(() => {
+    write_file("layout", with_tie_setting(sequenced_layout(2), true))
+    write_file("survey", "8141RaaaRbbb........Rxxx")
+    targets = "4+4: doesn't fit among the neighboring links\n20+4: survives\n"
+    expect run_command("explain layout survey 1")
+      == CommandResult { stdout: "{targets}link 1 (stored 4): restored: 20+4\n" }
+    expect run_command(recover_command).exit_code == 0 and saved_index() == [(8, 4), (20, 4)]
+
+    write_file("layout", with_tie_setting(sequenced_layout(2), false))
+    expect_refusal(recover_command, tie_message(1, 0, 1))
+  })
+}
+
+test "without sequence numbers, the setting for ties changes nothing" with scenarios {
+  is_allowed = each(false, true)
+  with_tool(() => {
+    (ran, index) = (run_command(recover_command), saved_index())
+    write_file("layout", with_tie_setting(samples.layout_text, is_allowed))
+    expect run_command(recover_command) == ran and saved_index() == index
+  })
+}
+
+test "a link that isn't there is reported before a tie" with scenarios {
+  with_tool(() => {
+    write_file("layout", sequenced_layout(2))
+    write_file("survey", "8141RaaaRbbb")
+    expect_refusal("explain layout survey 2", "there's no link 2: the table has 2, counted from 0")
+  })
+}
+
 test "a layout may take 1 MiB, and no more" with scenarios {
   command = each(recover_command, "explain layout survey 0")
   with_tool(() => {

@@ -13,6 +13,9 @@ pub data Link {
   sequence: u64,  // Links were recorded in this order, and in the table's order if it's a tie.
 }
 
+// Two links, by their numbers in the table, that have the same sequence number.
+pub data Tie { sequence: u64, first: Size, second: Size }
+
 // Returns the verdicts in the table's order. `record_size(link, offset)` tests a target of the link
 // with that number, as `readings.survivors` describes.
 pub fn recover<E>(
@@ -64,6 +67,36 @@ fn recording_order(links: [Link]) -> List<Size> {
 
   order.sort_by(number => links[number].sequence)
   order
+}
+
+// Returns the lowest sequence number that's repeated, with the first two links that have it.
+pub fn lowest_tie(links: [Link]) -> Tie? {
+  claim (result is not none) == has_tie(links)
+  claim if result is some(tie) { is_lowest_tie(tie, links) }
+
+  sequence = try lowest_repeat(links.map(link => link.sequence))
+  first = links.find_where(link => link.sequence == sequence) else panic("a link has it")
+  gap = links[first + 1..].find_where(link => link.sequence == sequence) else panic("it's repeated")
+  Tie { sequence, first, second: first + 1 + gap }
+}
+
+fn lowest_repeat(take values: List<u64>) -> u64? {
+  claim every j in 0..(old values).size, i in 0..j {
+    if (old values)[i] == (old values)[j] { result is some(lowest) and lowest <= (old values)[i] }
+  }
+
+  claim if result is some(lowest) {
+    any j in 0..(old values).size, i in 0..j {
+      (old values)[i] == lowest and (old values)[j] == lowest
+    }
+  }
+
+  values.sort()
+  for i in 1..values.size {
+    if values[i - 1] == values[i] { return values[i] }
+  }
+
+  none
 }
 
 // Takes the survivors in recording order, and returns the verdicts in the table's.
@@ -119,6 +152,18 @@ spec fn is_recording_order(order: [Size], links: [Link]) -> Bool {
 pub spec fn has_tie(links: [Link]) -> Bool {
   opaque
   any j in 0..links.size, i in 0..j { links[i].sequence == links[j].sequence }
+}
+
+// No lower sequence number is repeated, and these are the first two links that have this one.
+pub spec fn is_lowest_tie(tie: Tie, links: [Link]) -> Bool {
+  opaque
+  tie.first < tie.second < links.size
+    and (every i in 0..=tie.second {
+      (links[i].sequence == tie.sequence) == (i == tie.first or i == tie.second)
+    })
+    and every j in 0..links.size, i in 0..j {
+      if links[i].sequence == links[j].sequence { tie.sequence <= links[i].sequence }
+    }
 }
 
 // Whether it has each number below its size just once.

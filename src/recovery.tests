@@ -35,3 +35,16 @@ test "no links, or no room for records" {
   expect recover_by_order([], 300) == []
   expect recover_by_order([(0, 0)], 0) == [:lost]
 }
+
+fn tie_among(sequences: [u64]) -> Tie? {
+  lowest_tie(sequences.map(sequence => Link { low_bits: 0, sequence }))
+}
+
+test "a tie is given by the lowest repeated number, and the first two links that have it" {
+  expect tie_among([]) is none and tie_among([7]) is none and tie_among([3, 1, 2]) is none
+  expect tie_among([9, 9, 5, 1, 5, 5]) == Tie { sequence: 5, first: 2, second: 4 }
+
+  largest = u64.max_value()
+  expect tie_among([largest, 0, largest]) == Tie { sequence: largest, first: 0, second: 2 }
+  expect tie_among([largest, largest, 0, 0]) == Tie { sequence: 0, first: 2, second: 3 }
+}

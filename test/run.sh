@@ -96,6 +96,15 @@ expect_text narrow.json '"bits": 16'
 expect_exit 0 "$PROGRAM" recover narrow.json dense --index index
 expect_index truth
 
+# Its 16-bit ping numbers repeat, so they can't give the order. Too many targets is reported first.
+sed 's/"size": 6,/& "sequence": {"at": 4, "bytes": 2},/' "$demo/survey.json" > tied.json
+expect_exit 2 "$PROGRAM" recover tied.json dense --index index
+expect_text err 'links 0 and 65536 both have sequence number 0'
+expect_index truth
+sed 's/"offset": {/&"bits": 4, /' tied.json > tied_offset.json
+expect_exit 2 "$PROGRAM" explain tied_offset.json dense 0
+expect_text err 'too many to list'
+
 # One link with as many targets as explain will list, all of which survive. It takes under a second.
 python3 -c 'open("blank", "wb").truncate(1 << 28)'
 cat > blank.json <<END
