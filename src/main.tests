@@ -306,6 +306,61 @@ test "a link that isn't there is reported before a tie" with scenarios {
   })
 }
 
+// A file starts with four bits of the table's offset and two of its count, and ends with END. A
+// record is R and its letter three times. The table is T, and each link's offset and letter.
+const narrow_count_layout = `
+  {
+    "byte_order": "little",
+    "table": {
+      "place": {"pointer": {"at": 0, "bytes": 1, "bits": 4}},
+      "count": {"field": {"at": 1, "bytes": 1, "bits": 2}},
+      "header_size": 1, "magic": {"hex": "54"}
+    },
+    "entry": {"size": 2, "offset": {"at": 0, "bytes": 1, "bits": 4}},
+    "record": {
+      "area_start": 4, "file_trailer": 3, "header_size": 2, "magic": {"hex": "52"}, "fixed_size": 4
+    },
+    "matches": [{"entry": {"at": 1, "bytes": 1}, "header": {"at": 1, "bytes": 1}}]
+  }
+  `
+
+const narrow_count = `{"field": {"at": 1, "bytes": 1, "bits": 2}}`
+const five_counted_as_one = "81..RaaaRbbbRcccRdddReeeT4a8b<c0d4eEND"
+
+fn count_message(stated: Int, raised: Int) -> Text {
+  "the count of links may have wrapped: the file says {stated}, but {raised} would end the table "
+    + "at the file's trailer: give the right count as `fixed`"
+}
+
+test "a count that has wrapped is refused until the layout gives it" with scenarios {
+  with_tool(() => {
+    write_file("layout", narrow_count_layout)
+    write_file("survey", five_counted_as_one)
+    expect_refusal(recover_command, count_message(1, 5))
+    expect run_command("explain layout survey 0").exit_code == 0
+
+    write_file("layout", narrow_count_layout.replace(narrow_count, `{"fixed": 1}`))
+    expect run_command(recover_command).exit_code == 0 and saved_index() == [(4, 4)]
+
+    write_file("layout", narrow_count_layout.replace(narrow_count, `{"fixed": 5}`))
+    expect run_command(recover_command) is CommandResult { exit_code: 0, stdout: "", .. }
+    expect saved_index() == [(4, 4), (8, 4), (12, 4), (16, 4), (20, 4)]
+
+    // This time there's an index to leave alone.
+    write_file("layout", narrow_count_layout)
+    expect_refusal(recover_command, count_message(1, 5))
+  })
+}
+
+test "a table that comes before its records is read, though a longer one would fit" with scenarios {
+  with_tool(() => {
+    write_file("layout", narrow_count_layout)
+    write_file("survey", "21T5aRaaa....END")
+    expect run_command(recover_command) is CommandResult { exit_code: 0, stdout: "", .. }
+    expect saved_index() == [(5, 4)]
+  })
+}
+
 test "a layout may take 1 MiB, and no more" with scenarios {
   command = each(recover_command, "explain layout survey 0")
   with_tool(() => {

@@ -105,6 +105,16 @@ sed 's/"offset": {/&"bits": 4, /' tied.json > tied_offset.json
 expect_exit 2 "$PROGRAM" explain tied_offset.json dense 0
 expect_text err 'too many to list'
 
+# A count of 100,000 doesn't fit in two bytes.
+python3 "$demo/make_survey.py" long --pings 100000 --max-size 500 > long_truth
+sed 's/"at": 8, "bytes": 4/"at": 8, "bytes": 2/' "$demo/survey.json" > short_count.json
+expect_exit 2 "$PROGRAM" recover short_count.json long --index index
+expect_text err 'the file says 34464, but 100000 would'
+expect_index truth
+sed 's/"count": .*/"count": {"fixed": 100000},/' "$demo/survey.json" > fixed_count.json
+expect_exit 0 "$PROGRAM" recover fixed_count.json long --index index
+expect_index long_truth
+
 # One link with as many targets as explain will list, all of which survive. It takes under a second.
 python3 -c 'open("blank", "wb").truncate(1 << 28)'
 cat > blank.json <<END
