@@ -91,6 +91,15 @@ fn recover(layout: Path, file: Path, index: Path) -> u8 {
     last Recording.links returned table and recovery.is_lowest_tie(tie, table)
   }
 
+  // No index is saved with fewer links than the table seems to have.
+  claim before io.save(_, _) {
+    last judge_links(opened, _) returned judged and every contents: List<u8>, count: Size {
+      if io.holds(file.display(), contents) {
+        not stored.is_unwrapped_count(count, judged, opened.evidence, contents)
+      }
+    }
+  }
+
   // A run that's refused leaves any older index as it was.
   claim if io.save called { succeeds or fails io.Error }
 

@@ -361,6 +361,67 @@ test "a table that comes before its records is read, though a longer one would f
   })
 }
 
+// Returns a file for `narrow_count_layout`, and where its table starts. That's often after the
+// records. Some of those are alike or wiped, and there may be padding before the trailer.
+fn random_narrow_count(edit rng: random.Rng) -> (List<u8>, Int) {
+  count = rng.below(10)
+  before_table = if rng.chance(0.5) { count } else { rng.between(0, count) }
+  var records = List<u8>(), table = copy "T".bytes
+  for link in 0..count {
+    start = 4 + 4 * link + if link < before_table { 0 } else { 1 + 2 * count }
+    letter = u8(rng.between(1, 2))
+    records.extend([if rng.chance(0.2) { '.' } else { 'R' }, letter, letter, letter])
+    table.extend([u8(start % 16), letter])
+  }
+
+  split = 4 * before_table
+  head = [u8((4 + split) % 16), u8(count), 0, 0]
+  padding = ".".repeat(if rng.chance(0.5) { 0 } else { rng.below(17) })
+  (concat([head, records[..split], table, records[split..], padding, "END"]), 4 + split)
+}
+
+// Where each target starts that's in the saved index, or in these lines about unresolved links.
+fn surviving_starts(printed: Str) -> List<Int> {
+  saved_index().filter_map(record => record.map(((start, _)) => start))
+    + printed.words().filter(word => word.has('+')).filter_map(word => word.cut('+').0.to_int())
+}
+
+test "a count from the file is either refused as wrapped, or taken as if it were fixed" (seed: u64)
+    with scenarios {
+  var rng = random.new(seed)
+  (file, table_start) = random_narrow_count(edit rng)
+  stated = Int(file[1]) % 4
+  table_end = table_start + 1 + 2 * stated
+  pointer = `{"pointer": {"at": 0, "bytes": 1, "bits": 4}}`
+  places: List<Text> = [
+    pointer,
+    "\{\"at\": {table_start}}",
+    "\{\"before_end\": {file.size - table_end}}",
+  ]
+  place = places[rng.below(3)]
+  layout = narrow_count_layout.replace(pointer, place)
+  longer = List.filled_by(file.size, wraps => stated + 4 * (wraps + 1))
+
+  with_tool(() => {
+    write_file("survey", file)
+    write_file("layout", layout.replace(narrow_count, "\{\"fixed\": {stated}}"))
+    (fixed, index) = (run_command(recover_command), saved_index())
+
+    write_file("layout", layout)
+    is_table_last = surviving_starts(fixed.stdout).all(start => start < table_end)
+    write_file("out", "older")
+    if is_table_last
+        and not place.contains("before_end")
+        and longer.first_where(count => table_start + 1 + 2 * count == file.size - 3)
+          is some(raised) {
+      expect_refusal(recover_command, count_message(stated, raised))
+    } else {
+      ran = run_command(recover_command)
+      expect (ran.exit_code, ran.stdout, saved_index()) == (fixed.exit_code, fixed.stdout, index)
+    }
+  })
+}
+
 test "a layout may take 1 MiB, and no more" with scenarios {
   command = each(recover_command, "explain layout survey 0")
   with_tool(() => {

@@ -91,6 +91,27 @@ pub spec fn link_count(layout: Layout, contents: [u8]) -> Int {
   }
 }
 
+// Whether the file's count of links looks like the low bits of `count`. The verdicts are on the
+// links that it counts.
+pub spec fn is_unwrapped_count(
+  count: Size,
+  judged: [Verdict],
+  evidence: Evidence,
+  contents: [u8],
+) -> Bool {
+  opaque
+  (layout, stated) = (evidence.layout, link_count(evidence.layout, contents))
+  end = evidence.table.start + layout.table.header_size + count * layout.entry.size
+  layout.table.count is :field(field)
+    and layout.table.place is :at(_) | :pointer(_)
+    and count > stated
+    and (count - stated) % (1 << field.width()) == 0
+    and end + layout.record.file_trailer == contents.size
+    and every verdict in judged, target in named_targets(verdict) {
+      target.start < evidence.table.end
+    }
+}
+
 pub spec fn file_field(field: Field, layout: Layout, contents: [u8]) -> Int {
   at = if field.at < 0 { contents.size + field.at } else { field.at }
   Field { ..field, at: 0 }.stored_in(bytes_at(contents, at, field.bytes), layout.byte_order)
