@@ -1,8 +1,7 @@
 # Notes
 
 ## Open questions about the spec
-- **Can the count wrap too?** I took it that it can't. If it has wrapped, the index has only that many
-  links, and the exit code can still be 0.
+None.
 
 ## Rules that must always hold
 1. Every restored offset has exactly the low bits that were stored.
@@ -13,7 +12,7 @@
 5. The recording is never changed, and the index is written whole or not at all.
 6. Only small parts of the recording are read: its table, and headers where a link might point.
 7. The table's order never settles a tie between sequence numbers unless the layout says that it may.
-8. A file is refused for ties exactly when README.md's rule says so.
+8. A file is refused for ties or for a wrapped count exactly when README.md's rules say so.
 9. A refused run prints nothing on standard output, and leaves any older index untouched.
 
 ## Other rules

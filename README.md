@@ -105,6 +105,30 @@ If you know that tied links were recorded in the table's order, set `entry.ties_
 doesn't unwrap a counter. If yours wrapped, and the table is in recording order, leave out
 `entry.sequence`.
 
+## A wrapped count
+
+The count of links can outgrow its field too. After any other error in its inputs, and after ties,
+`recover` ends with 2 if all of these hold:
+
+- The count comes from a field of W bits, and the table is placed by `at` or `pointer`.
+- With the same start, and the count raised by a positive multiple of 2^W, the table would end exactly
+  `record.file_trailer` bytes before the file's end.
+- With the count as stored, no link has a surviving target after the table. So a table that comes
+  before its records is still read.
+
+The message has both counts. Give the right one as `fixed`, which is never doubted. `explain` doesn't
+make this check.
+
+**The rule can't notice every wrapped count.** The index is short, and the exit code can be 0, if:
+
+- The whole table doesn't end exactly at the trailer. Records or padding may follow it, the file may
+  be cut short, or `file_trailer` may be wrong.
+- The table is placed by `before_end`. Only its last entries are then read, though a `table.magic`
+  will usually show that the table doesn't start there.
+- A look-alike survives among the entries that weren't counted, as it can if the layout has little
+  evidence.
+- The wrapped count was given as `fixed`.
+
 ## The wide index
 
 It has the 8 bytes `WIDEIDX1`, the count of links, and then each link's offset and size, in the

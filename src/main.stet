@@ -3,6 +3,7 @@ import cli
 import io
 import json
 import system
+import ./counts { WrappedCount }
 import ./layouts { Layout }
 import ./readings
 import ./recordings { Recording }
@@ -86,6 +87,7 @@ fn recover(layout: Path, file: Path, index: Path) -> u8 {
     }
   }
 
+  // Once the table is loaded, a tie is refused exactly when the layout doesn't settle it.
   claim (fails Tie) == has_forbidden_tie()
   claim if fails Tie(tie) {
     last Recording.links returned table and recovery.is_lowest_tie(tie, table)
@@ -100,6 +102,16 @@ fn recover(layout: Path, file: Path, index: Path) -> u8 {
     }
   }
 
+  // No other count is called wrapped.
+  claim if fails WrappedCount(wrap) {
+    last judge_links(opened, _) returned judged and every contents: List<u8> {
+      if io.holds(file.display(), contents) {
+        wrap.stated == stored.link_count(opened.evidence.layout, contents)
+          and stored.is_unwrapped_count(wrap.raised, judged, opened.evidence, contents)
+      }
+    }
+  }
+
   // A run that's refused leaves any older index as it was.
   claim if io.save called { succeeds or fails io.Error }
 
@@ -109,6 +121,7 @@ fn recover(layout: Path, file: Path, index: Path) -> u8 {
   links = recording.links()
   check_ties(recording.evidence.layout, links)
   verdicts = judge_links(edit recording, links)
+  if counts.find_wrap(recording.evidence, verdicts) is some(wrap) { fail wrap }
 
   io.save(index, reports.wide_index(verdicts))
   print_unresolved(links, verdicts)
@@ -168,6 +181,7 @@ fn explain(layout: Path, file: Path, number: Size) -> u8 {
     }
   }
 
+  // It refuses the ties that `recover` does, unless it has another error to report.
   claim if succeeds or fails Tie { (fails Tie) == has_forbidden_tie() }
   claim if fails Tie(tie) {
     last Recording.links returned table and recovery.is_lowest_tie(tie, table)
@@ -316,6 +330,8 @@ fn main() -> u8 {
         "links {e.first} and {e.second} both have sequence number {e.sequence}, so the counter may "
           + "have wrapped: if tied links were recorded in the table's order, set "
           + "`entry.ties_in_table_order`"
+      WrappedCount(e) => "the count of links may have wrapped: the file says {e.stated}, but {e.raised} would end the "
+        + "table at the file's trailer: give the right count as `fixed`"
       IndexIsInput(_) => "--index would overwrite an input"
       LayoutTooLarge(_) => "the layout is larger than 1 MiB: are LAYOUT and FILE swapped?"
       NoSuchLink(e) => "there's no link {e.number}: the table has {e.count}, counted from 0"

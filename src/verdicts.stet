@@ -26,6 +26,17 @@ pub fn Verdict.has_target(self, start: Size) -> Bool {
   }
 }
 
+// Whether any of its targets starts at or after this offset.
+pub fn Verdict.has_target_from(self, offset: Size) -> Bool {
+  claim result == (any target in named_targets(self) { target.start >= offset })
+
+  match self {
+    :restored(target) | :contested(target) => target.start >= offset
+    :uncertain(targets) => targets.any(target => target.start >= offset)
+    :lost => false
+  }
+}
+
 // The targets that a verdict names.
 pub spec fn named_targets(verdict: Verdict) -> [Span] {
   match verdict {
