@@ -35,6 +35,12 @@ test "other mistakes are named" {
     == "needs record.size, record.fixed_size or entry.record_size"
 }
 
+test "a magic needs at least one byte" {
+  (part, hex) = each(("table", "4c494e4b"), ("record", "50494e47"))
+  expect complaint(hex, "00") == "nothing"
+  expect complaint(hex, "") == "\"{part}.magic\": needs at least one byte"
+}
+
 test "a header may take 1 MiB, and no more" {
   (part, given) = each(("table", `"header_size": 4`), ("record", `"header_size": 10`))
   expect complaint(given, `"header_size": 1048576`) == "nothing"

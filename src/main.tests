@@ -422,6 +422,15 @@ test "a count from the file is either refused as wrapped, or taken as if it were
   })
 }
 
+test "an empty magic is a mistake in the layout" with scenarios {
+  command = each(recover_command, "explain layout survey 1")
+  with_tool(() => {
+    write_file("layout", sequenced_layout(2).replace(`"52"`, `""`))
+    write_file("survey", "8241RaaaRbbb")
+    expect_refusal(command, `in the layout: "record.magic": needs at least one byte`)
+  })
+}
+
 test "a layout may take 1 MiB, and no more" with scenarios {
   command = each(recover_command, "explain layout survey 0")
   with_tool(() => {
