@@ -74,3 +74,10 @@ pub fn Magic.is_in(self, block: [u8]) -> Bool {
 
   block[@at..].starts_with(@hex.bytes)
 }
+
+// Every magic is evidence: wherever it's found, some other byte there would have ruled it out.
+pub proof fn magic_can_fail(magic: Magic, block: [u8], other: u8) {
+  require appears_at(block, magic.hex.bytes, magic.at), block.get(magic.at) != other
+  claim magic.at < block.size
+    and not appears_at(block.with_item_at(magic.at, other), magic.hex.bytes, magic.at)
+}
