@@ -84,7 +84,7 @@ Offsets are bytes from the start of the file.
 
 - A FIELD is an unsigned number, `{"at": N, "bytes": 1 to 8}`, with `"bits": N` if only its low bits
   count. Those in `table` are placed from the file's start, or from its end if `at` is negative.
-- A MAGIC is `{"at": N, "hex": "50494e47"}`, where `at` defaults to 0.
+- A MAGIC is `{"at": N, "hex": "50494e47"}`, with at least one byte. `at` defaults to 0.
 - A SIZE is `{"field": FIELD, "unit": 1, "plus": 0}`. The record, with its header, takes
   field × unit + plus bytes.
 - Give at least one of `record.size`, `record.fixed_size` and `entry.record_size`. A target passes

@@ -51,6 +51,7 @@ pub fn Field.value_in(self, block: [u8], order: ByteOrder) -> u64 {
 
 // Bytes that are always the same, such as a sync word.
 pub data Magic { at: Size = 0, hex: HexBytes }
+  where not hex.bytes.is_empty(), "needs at least one byte"
 
 pub data HexBytes { bytes: List<u8> }
 
