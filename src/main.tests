@@ -352,6 +352,19 @@ test "a count that has wrapped is refused until the layout gives it" with scenar
   })
 }
 
+test "a tie is reported before a wrapped count" with scenarios {
+  layout =
+    narrow_count_layout.replace(`"size": 2,`, `"size": 2, "sequence": {"at": 1, "bytes": 1},`)
+  with_tool(() => {
+    write_file("layout", layout)
+    write_file("survey", "<2..RaaaRaaaRcccRdddReeeRfffT4a8a<c0d4e8fEND")
+    expect_refusal(recover_command, tie_message(97, 0, 1))
+
+    write_file("layout", with_tie_setting(layout, true))
+    expect_refusal(recover_command, count_message(2, 6))
+  })
+}
+
 test "a table that comes before its records is read, though a longer one would fit" with scenarios {
   with_tool(() => {
     write_file("layout", narrow_count_layout)
