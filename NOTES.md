@@ -28,5 +28,7 @@ None.
 - If a wrapped pointer leaves several places for the table, the command lists them all and stops.
 - An index is saved even if some links are unresolved, and replaces any file that has its name,
   unless that's the recording or the layout. It's saved first, so it stays if printing fails.
+- An index that can't be saved is only found out by saving it, so a tie or a wrapped count is reported
+  before that. An empty magic is reported with the layout's other mistakes, before the file is opened.
 - An `--index` that's a device, such as /dev/stdout, is written directly, so rule 5's "whole or not
   at all" can't cover it.

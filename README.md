@@ -166,6 +166,13 @@ changes the file while it's read. They start from the file's bytes:
   verdict and all its candidates. The exit code is 0 exactly when every link is restored.
 
 Also:
+- The table's order never settles a tie between sequence numbers unless the layout says that it may.
+  Unless another error stops them, both commands refuse exactly the ties that it doesn't allow, and
+  find the lowest repeated value and its first two links.
+- Unless another error stops it, `recover` refuses a count as wrapped exactly when the three conditions
+  above hold, and finds both counts.
+- A run that's refused doesn't try to save an index. Only a failure to read or write can follow a save.
+- No magic passes whatever the bytes are.
 - A file is said not to fit its layout only if it's too short for the area or for the fields that
   lead to the table, or if those don't leave just one place for the table.
 - Unless the layout fixes the count, fewer than 2^24 links are loaded, and no read takes over 1 GiB.
@@ -187,6 +194,7 @@ where bytes are handed over to be saved or printed, and trust Stet's standard li
   are recovered, and compared with where their records were written.
 - That a run finishes, and doesn't panic on a damaged file.
 - The wording of the summary, the error messages, and `explain`'s list of targets.
+- That a refusal prints nothing on standard output, and that other errors come before ties.
 - How many targets are tested, and so how little is read in all, and how long `explain` takes.
 - That the index is saved whole despite a crash or a failing disk.
 
