@@ -1,7 +1,9 @@
 # Notes
 
 ## Open questions about the spec
-None.
+- Does "the count is ignored" for a table that's not found cover a count whose field lies outside the
+  file? For now it doesn't: `salvage` refuses a file that's too short for the count's field or the
+  pointer's, as `recover` does.
 
 ## Rules that must always hold
 1. Every restored offset has exactly the low bits that were stored.
@@ -11,9 +13,14 @@ None.
    reading of the file gives it the same target.
 5. The recording is never changed, and the index is written whole or not at all.
 6. Only small parts of the recording are read: its table, and headers where a link might point.
+   `salvage` also reads one header for each found record, and at most one more for each gap.
 7. The table's order never settles a tie between sequence numbers unless the layout says that it may.
 8. A file is refused for ties or for a wrapped count exactly when README.md's rules say so.
 9. A refused run prints nothing on standard output, and leaves any older index untouched.
+10. A found record never shares a byte with another record in `salvage`'s index, or with the table.
+11. After `salvage`, every byte of the area is in exactly one of: the table, a record in the index,
+    padding, or a stretch printed as unaccounted.
+12. Wherever `recover` gives verdicts, `salvage` gives the same ones, unless it refuses the layout.
 
 ## Other rules
 - The links are the entries of one table. Links that are chained from record to record aren't followed.
@@ -32,3 +39,9 @@ None.
   before that. An empty magic is reported with the layout's other mistakes, before the file is opened.
 - An `--index` that's a device, such as /dev/stdout, is written directly, so rule 5's "whole or not
   at all" can't cover it.
+- A cut table's entries run to the file's last byte, even through `file_trailer`, which only bounds
+  the records.
+- A table with no header and no entries has no bytes, so it doesn't split a gap.
+- The limit of 2^20 on the pointer's targets also holds in the search for a cut table, where it counts
+  every target with room for the table's header. Several cut places are reported before a doubtful count.
+- Numbers on standard output have no commas, as in `found 5076 records`.
