@@ -6,7 +6,13 @@ pub data Evidence {
   layout: Layout,
   area: Span,   // where records may lie
   table: Span,  // where the table of links lies, which may be inside the area
+  table_state: TableState = :whole,
 }
+
+pub type TableState =
+  | whole
+  | cut_short(count: u64)  // It takes the rest of the file, and should have had this many links.
+  | not_found              // It takes no bytes.
 
 pub type Outcome = passes(size: Size) | rejected(Rejection)
 

@@ -1,6 +1,6 @@
 // Reads the few parts of a recording that are needed: the table of links, and single headers.
 import io
-import ./evidence { Evidence, Outcome }
+import ./evidence { Evidence, Outcome, TableState }
 import ./fields { Field }
 import ./layouts { Layout }
 import ./recovery { Link }
@@ -33,7 +33,7 @@ pub Misfit is Shown {
 const max_trusted_links = (1 << 24) - 1
 const max_trusted_entry_bytes = 1 << 30
 
-pub data DoubtfulCount { count: Size }
+pub data DoubtfulCount { count: u64 }
 
 // An open file, with a count of what has been read from it.
 type Source { file: io.File, size: Size, bytes_read: Int = 0 }
@@ -103,22 +103,20 @@ pub fn open(path: Path, take layout: Layout) -> Recording {
     }
   }
 
-  file = io.open(path)
-  size = file.size()
-  var source = Source { file, size }
-  area_end = size - layout.record.file_trailer
-  if area_end < layout.record.area_start { fail Misfit.no_room_for_records }
-  area = Span { start: layout.record.area_start, end: area_end }
-
+  var source = open_source(path)
+  area = source.area(layout)
   table = source.find_table(layout)
-  entry_bytes = table.size() - layout.table.header_size
-  count = entry_bytes / layout.entry.size
-  is_huge = count > max_trusted_links or entry_bytes > max_trusted_entry_bytes
-  if is_huge and layout.table.count is :field(_) { fail DoubtfulCount { count } }
-
-  var entries = List.filled(entry_bytes, u8(0))
-  source.fill(table.start + layout.table.header_size, edit entries)
+  entries = source.read_entries(layout, table, :whole)
   Recording { source, evidence: Evidence { layout, area, table }, entries }
+}
+
+// Like `open`, but it makes do with a table that's cut short or not found.
+pub fn open_damaged(path: Path, take layout: Layout) -> Recording {
+  var source = open_source(path)
+  area = source.area(layout)
+  (table, table_state) = source.find_damaged_table(layout)
+  entries = source.read_entries(layout, table, table_state)
+  Recording { source, evidence: Evidence { layout, area, table, table_state }, entries }
 }
 
 pub fn Recording.size(self) -> Size { @source.size }
@@ -216,6 +214,32 @@ fn Recording.entry(self, number: Size) -> [u8] {
   @entries[number * size..(number + 1) * size]
 }
 
+fn open_source(path: Path) -> Source {
+  file = io.open(path)
+  size = file.size()
+  Source { file, size }
+}
+
+fn Source.area(self, layout: Layout) -> Span {
+  end = @size - layout.record.file_trailer
+  if end < layout.record.area_start { fail Misfit.no_room_for_records }
+  Span { start: layout.record.area_start, end }
+}
+
+// Returns the bytes of the table's whole entries.
+fn Source.read_entries(edit self, layout: Layout, table: Span, state: TableState) -> List<u8> {
+  if state is :not_found { return [] }
+
+  whole_entries = (table.size() - layout.table.header_size) / layout.entry.size
+  count = if state is :cut_short(stated) { stated } else { u64(whole_entries) }
+  is_huge = count > max_trusted_links or i128(count) * layout.entry.size > max_trusted_entry_bytes
+  if is_huge and layout.table.count is :field(_) { fail DoubtfulCount { count } }
+
+  var entries = List.filled(whole_entries * layout.entry.size, u8(0))
+  @fill(table.start + layout.table.header_size, edit entries)
+  entries
+}
+
 // The pointer to the table may have wrapped too. As with a link, we don't guess among its targets.
 fn Source.find_table(edit self, layout: Layout) -> Span {
   claim every contents: List<u8> {
@@ -231,17 +255,46 @@ fn Source.find_table(edit self, layout: Layout) -> Span {
     }
   }
 
-  count = match layout.table.count {
-    :fixed(fixed) => u64(fixed)
-    :field(field) => @read_field(field, layout)
-  }
-
+  count = @read_count(layout)
   wide_size = i128(count) * i128(layout.entry.size) + i128(layout.table.header_size)
   if wide_size > @size { fail Misfit.table_too_large(count) }
   size = Size(wide_size)
 
+  start = @find_table_start(layout, @size - size) else fail Misfit.table_not_found
+  Span { start, end: start + size }
+}
+
+// A place that holds the whole table outranks any that hold only part of one.
+fn Source.find_damaged_table(edit self, layout: Layout) -> (Span, TableState) {
+  table = @find_table(layout) catch Misfit.table_too_large(_) | Misfit.table_not_found {
+    return @find_cut_table(layout)
+  }
+
+  (table, :whole)
+}
+
+// It's only called once no place has been found to hold the whole table.
+fn Source.find_cut_table(edit self, layout: Layout) -> (Span, TableState) {
+  if layout.table.place is :at(_) | :pointer(_)
+      and layout.table.header_size <= @size
+      and @find_table_start(layout, @size - layout.table.header_size) is some(start) {
+    (Span { start, end: @size }, :cut_short(@read_count(layout)))
+  } else {
+    (Span { start: 0, end: 0 }, :not_found)
+  }
+}
+
+fn Source.read_count(edit self, layout: Layout) -> u64 {
+  match layout.table.count {
+    :fixed(fixed) => u64(fixed)
+    :field(field) => @read_field(field, layout)
+  }
+}
+
+// Returns the one place up to `last_start` that the layout allows, and that has the table's magic.
+fn Source.find_table_start(edit self, layout: Layout, last_start: Size) -> Size? {
   var starts = List<Size>()
-  places = @table_targets(layout, @size - size)
+  places = @table_targets(layout, last_start)
   for tried, start in places {
     invariant every contents: List<u8> {
       if io.holds(@file.name, contents) and contents.size == @size {
@@ -253,8 +306,8 @@ fn Source.find_table(edit self, layout: Layout) -> Span {
   }
 
   match starts {
-    [] => fail Misfit.table_not_found
-    [start] => Span { start, end: start + size }
+    [] => none
+    [start] => start
     else => fail Misfit.table_uncertain(starts)
   }
 }

@@ -76,6 +76,77 @@ test "a count of 2^24 or more has to come from the layout" {
   expect opened_table(16_777_216, `{"fixed": 16777216}`).link_count() == 16_777_216
 }
 
+fn opened_damaged(file: [u8], part: Str = pointer, replacement: Str = pointer) -> Recording {
+  io.save("survey", file)
+  open_damaged("survey", layouts.parse(samples.layout_text.replace(part, replacement)))
+}
+
+test "a table that's cut short has its whole entries, and takes the rest of the file" {
+  (size, links) = each((604, 0), (605, 0), (606, 1), (609, 2))
+  recording = opened_damaged(three_pings()[..size], pointer, each(pointer, `{"at": 602}`))
+  expect recording.evidence.table_state == :cut_short(3)
+  expect recording.evidence.table == Span { start: 602, end: size }
+  expect recording.low_bits() == opened(three_pings()).low_bits()[..links]
+}
+
+test "a table isn't found without its whole header, or by counting back from a cut" {
+  (size, place) = each(
+    (603, pointer),
+    (500, pointer),
+    (609, `{"at": 601}`),
+    (609, `{"before_end": 0}`),
+    (604, `{"before_end": 0}`),
+  )
+  recording = opened_damaged(three_pings()[..size], pointer, place)
+  expect recording.evidence.table_state == :not_found and recording.evidence.table.size() == 0
+  expect recording.links().is_empty()
+}
+
+test "a whole table outranks a cut one, and two of either kind are refused" {
+  var file = three_pings()
+  file[346..348].copy_from("TB")
+  expect opened_damaged(file) fails Misfit.table_uncertain([346, 602])
+  expect opened_damaged(file[..609]).evidence == opened(file[..609]).evidence
+
+  file[1] = 200
+  expect opened_damaged(file) fails Misfit.table_uncertain([346, 602])
+}
+
+// Opens a file that's only a count and the first three bytes of a table.
+fn opened_stub(count: u64, entry_size: Int, count_setting: Str, table: Str = "T..") -> Recording {
+  template = `
+    {
+      "byte_order": "big",
+      "table": {"place": {"at": 8}, "count": COUNT, "header_size": 1, "magic": {"hex": "54"}},
+      "entry": {"size": SIZE, "offset": {"at": 0, "bytes": 1}}, "record": {"fixed_size": 1}
+    }
+    `
+  layout_text = template.replace("COUNT", count_setting).replace("SIZE", "{entry_size}")
+  io.save("survey", concat([count.be_bytes(), table]))
+  open_damaged("survey", layouts.parse(layout_text))
+}
+
+test "the limits apply to a cut table's full count, and not to a missing table's" {
+  in_file = `{"field": {"at": 0, "bytes": 8}}`
+  expect opened_stub(16_777_215, 1, in_file).link_count() == 2
+  expect opened_stub(1024, 1 << 20, in_file).link_count() == 0
+  expect opened_stub(0, 1 << 56, `{"fixed": 16777216}`).link_count() == 0
+
+  (count, size) = each((u64(16_777_216), 1), (u64(1025), 1 << 20), (u64.max_value(), 1 << 56))
+  expect opened_stub(count, size, in_file) fails DoubtfulCount(doubt) and doubt.count == count
+  expect opened_stub(count, size, in_file, "...").evidence.table_state == :not_found
+}
+
+test "a damaged file still needs room for its area and its fields" {
+  expect opened_damaged([0]) fails Misfit.no_room_for_records
+  part = each(pointer, count_field)
+  expect opened_damaged(
+    [9, 9],
+    part,
+    part.replace(`"bytes": 1`, `"bytes": 3`),
+  ) fails Misfit.field_outside_file(_)
+}
+
 test "testing a target reads one header, or nothing if none could be there" {
   var recording = opened(three_pings())
   before = recording.bytes_read()
