@@ -27,20 +27,22 @@ pub table Rejection | reason: Str {
   too_large         | "larger than max_size"
 }
 
-// Whether this entry and header agree on a record of this size, which is one that the layout
-// allows.
-pub spec fn is_header(layout: Layout, entry: [u8], header: [u8], size: Int) -> Bool {
+// Whether this header, and the entry if there is one, agree on a record of this size, which is one
+// that the layout allows.
+pub spec fn is_header(layout: Layout, entry: [u8]?, header: [u8], size: Int) -> Bool {
   order = layout.byte_order
   record = layout.record
   (if record.magic is some(magic) { appears_at(header, magic.hex.bytes, magic.at) })
-    and (every pair in layout.matches {
-      pair.entry.stored_in(entry, order) == pair.header.stored_in(header, order)
-    })
     and (if record.fixed_size is some(fixed) { size == fixed })
     and (if record.size is some(field) { size == field.stated_in(header, order) })
-    and (if layout.entry.record_size is some(field) { size == field.stated_in(entry, order) })
     and (if record.max_size is some(max_size) { size <= max_size })
     and size >= max(record.header_size, 1)
+    and (if entry is some(bytes) {
+      (if layout.entry.record_size is some(field) { size == field.stated_in(bytes, order) })
+        and every pair in layout.matches {
+          pair.entry.stored_in(bytes, order) == pair.header.stored_in(header, order)
+        }
+    })
 }
 
 // Whether these bytes lie in the area for records, clear of the table.
@@ -57,8 +59,16 @@ pub fn Evidence.objection_to_start(self, start: Size) -> Rejection? {
   none
 }
 
-// Tests the bytes at `start` as the header of the record that this table entry describes.
-pub fn Evidence.test_header(self, entry: [u8], header: [u8], start: Size) -> Outcome {
+// Returns the first offset at or after `floor` where a record may start.
+pub fn Evidence.first_aligned(self, floor: Size) -> Int {
+  targets.first_target(@area.start, @layout.record.alignment, floor)
+}
+
+// Tests the bytes at `start` as the header of the record that this table entry describes. With no
+// entry, it makes all the tests that don't need one.
+pub fn Evidence.test_header(self, entry: [u8]?, header: [u8], start: Size) -> Outcome {
+  require entry is not none or @layout.record.gives_size()
+
   // Whatever a header says, its record is never empty, outside the area or on top of the table.
   claim if result is :passes(length) { length > 0 and @has_room(start, length) }
 
@@ -71,9 +81,11 @@ pub fn Evidence.test_header(self, entry: [u8], header: [u8], start: Size) -> Out
   order = @layout.byte_order
   record = @layout.record
   if record.magic is some(magic) and not magic.is_in(header) { return :rejected(:wrong_magic) }
-  for pair in @layout.matches {
-    if pair.entry.value_in(entry, order) != pair.header.value_in(header, order) {
-      return :rejected(:mismatch)
+  if entry is some(bytes) {
+    for pair in @layout.matches {
+      if pair.entry.value_in(bytes, order) != pair.header.value_in(header, order) {
+        return :rejected(:mismatch)
+      }
     }
   }
 
@@ -87,11 +99,12 @@ pub fn Evidence.test_header(self, entry: [u8], header: [u8], start: Size) -> Out
 fn Evidence.min_size(self) -> Size { max(@layout.record.header_size, 1) }
 
 // A layout has one to three ways to tell a record's size. Returns none if they differ.
-fn Evidence.agreed_size(self, entry: [u8], header: [u8]) -> i128? {
+fn Evidence.agreed_size(self, entry: [u8]?, header: [u8]) -> i128? {
+  order = @layout.byte_order
   stated = [
     @layout.record.fixed_size.map(size => i128(size)),
-    @layout.record.size?.size_in(header, @layout.byte_order),
-    @layout.entry.record_size?.size_in(entry, @layout.byte_order),
+    @layout.record.size?.size_in(header, order),
+    if entry is some(bytes) { @layout.entry.record_size?.size_in(bytes, order) } else { none },
   ]
   first = stated[0] else stated[1] else stated[2] else panic("a layout always gives a size")
   if stated.all(size => size is none or size == first) { first } else { none }

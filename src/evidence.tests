@@ -64,3 +64,14 @@ test "sizes at each limit" {
   expect outcome(994, 8) == :rejected(:outside_area) and outcome(994, 6) == :passes(6)
   expect outcome(394, 100) == :rejected(:in_table)
 }
+
+test "with no entry, a header takes every test but those against one" {
+  var evidence = sample()
+  expect evidence.test_header(none, [0xaa, 8, 10], 16) == :passes(20)
+  expect evidence.test_header(none, [0xab, 8, 10], 16) == :rejected(:wrong_magic)
+  expect evidence.test_header(none, [0xaa, 8, 1], 16) == :rejected(:too_small)
+  expect evidence.test_header(none, [0xaa, 8, 51], 16) == :rejected(:too_large)
+
+  evidence.layout.record.fixed_size = 22
+  expect evidence.test_header(none, [0xaa, 8, 10], 16) == :rejected(:sizes_disagree)
+}

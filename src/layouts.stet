@@ -81,6 +81,9 @@ pub SizeField is Json
 
 pub fn parse(text: [u8]) -> Layout { json.decode_strict<Layout>(text) }
 
+// Whether a record's size can be told without its entry.
+pub fn RecordLayout.gives_size(self) -> Bool { @size is not none or @fixed_size is not none }
+
 pub fn modulus_of(field: OffsetField) -> Modulus {
   claim result == 1 << (field.bits else (8 * field.bytes))
 

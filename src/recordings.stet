@@ -156,10 +156,17 @@ pub fn Recording.test_target(edit self, number: Size, start: Size) -> Outcome {
 
   if @evidence.objection_to_start(start) is some(rejection) { return :rejected(rejection) }
 
-  // The layout's header size is only now known to fit in the file.
-  @header.grow_to(@evidence.layout.record.header_size, 0)
-  @source.fill(start, edit @header)
+  @read_header(start)
   @evidence.test_header(@entry(number), @header, start)
+}
+
+// Returns the record at the start of `room`, if one passes there with no entry and ends within it.
+pub fn Recording.record_in(edit self, room: Span) -> Span? {
+  if room.size() < @evidence.layout.record.header_size { return none }
+
+  @read_header(room.start)
+  :passes(size) = @evidence.test_header(none, @header, room.start) else return none
+  if size <= room.size() { Span { start: room.start, end: room.start + size } } else { none }
 }
 
 // Returns each offset in the file that has these low bits, with its outcome.
@@ -207,6 +214,12 @@ pub fn Recording.record_size(edit self, number: Size, start: Size) -> Size? {
   }
 
   if @test_target(number, start) is :passes(size) { size } else { none }
+}
+
+// Callers have found that a header fits in the file there.
+fn Recording.read_header(edit self, start: Size) {
+  @header.grow_to(@evidence.layout.record.header_size, 0)
+  @source.fill(start, edit @header)
 }
 
 fn Recording.entry(self, number: Size) -> [u8] {
