@@ -1,0 +1,34 @@
+import io
+import system { FakeDisk }
+import ./layouts
+import ./samples
+
+with Fs, Disk, FileInfo, FileControl = FakeDisk.new()
+
+// The records are at 2, 12, 22, 32 and 42, and the table is at 52.
+fn inventory(judged: [Verdict]) -> Inventory {
+  io.save("survey", samples.recording([10; 5]))
+  var recording = recordings.open("survey", layouts.parse(samples.layout_text))
+  make(edit recording, judged)
+}
+
+fn ping_at(start: Size) -> Span { Span { start, end: start + 10 } }
+
+test "restored and found records are merged in file order" {
+  made = inventory([:restored(ping_at(32)), :lost, :restored(ping_at(12))])
+  expect made.rows.map(row => row.record) == [2, 12, 22, 32, 42].map(start => ping_at(start))
+  expect made.rows.map(row => row.link) == [none, some(2), none, some(0), none]
+  expect made.found_count() == 3 and made.unaccounted_bytes() == 0
+}
+
+test "a restored record bounds a gap, and a candidate doesn't" {
+  crossed = inventory([:contested(ping_at(17)), :uncertain([ping_at(2), ping_at(37)])])
+  expect crossed.found_count() == 5 and crossed.walks.size == 1
+
+  stopped = inventory([:restored(ping_at(17))])
+  expect stopped.walks == [
+    Walk { found: [ping_at(2)], unaccounted: Span { start: 12, end: 17 } },
+    Walk { found: [], unaccounted: Span { start: 27, end: 52 } },
+  ]
+  expect stopped.unaccounted_bytes() == 30
+}
