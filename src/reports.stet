@@ -1,12 +1,16 @@
-// What a recovery writes: the wide index, and the lines about links.
+// What the commands write: the two indexes, and the lines about the table, links and gaps.
 //
-// The index is "WIDEIDX1" and the count of links, and then each link's offset and size, in the
-// table's order. Every number has 64 bits, little-endian.
-import ./evidence { Outcome }
+// The wide index is "WIDEIDX1" and the count of links, and then each link's offset and size, in the
+// table's order. The record index is "WIDEREC1" and the count of records, and then each one's
+// offset, size and link, in file order. Every number has 64 bits, little-endian.
+import ./evidence { Outcome, TableState }
+import ./inventories { Inventory, Row }
 import ./targets { Span }
 import ./verdicts { Verdict }
+import ./walks { Walk }
 
 const no_offset = u64.max_value()
+const no_link = u64.max_value()
 
 pub fn wide_index(verdicts: [Verdict]) -> List<u8> {
   // The index holds each restored record exactly, and no offset for any other link.
@@ -44,6 +48,39 @@ spec fn has_entry(index: [u8], at: Int, verdict: Verdict) -> Bool {
   } else {
     index.le64(at) == u64.max_value() and index.le64(at + 8) == 0
   }
+}
+
+pub fn record_index(rows: [Row]) -> List<u8> {
+  var index = copy "WIDEREC1".bytes
+  index.put_le64(u64(rows.size))
+  for row in rows {
+    index.put_le64(u64(row.record.start))
+    index.put_le64(u64(row.record.size()))
+    index.put_le64(if row.link is some(link) { u64(link) } else { no_link })
+  }
+
+  index
+}
+
+// It's empty for a whole table.
+pub fn table_line(state: TableState, whole_entries: Size) -> Text {
+  match state {
+    :whole => ""
+    :cut_short(count) => "table: cut short: {whole_entries} of {count}\n"
+    :not_found => "table: not found\n"
+  }
+}
+
+pub fn walk_lines(walk: Walk) -> Text {
+  var lines = ""
+  if walk.found.first() is some(first) and walk.found.last() is some(last) {
+    noun = if walk.found.size == 1 { "record" } else { "records" }
+    extent = Span { start: first.start, end: last.end }
+    lines.add("found {walk.found.size} {noun}: {describe(extent)}\n")
+  }
+
+  if walk.unaccounted.size() > 0 { lines.add("unaccounted: {describe(walk.unaccounted)}\n") }
+  lines
 }
 
 pub fn verdict_line(link: Size, low_bits: Size, verdict: Verdict) -> Text {
@@ -93,4 +130,10 @@ pub fn summary(verdicts: [Verdict]) -> Text {
   contested = verdicts.count(verdict => verdict is :contested(_))
   lost = verdicts.count(verdict => verdict is :lost)
   "{links}: {restored} restored, {uncertain} uncertain, {contested} contested, {lost} lost"
+}
+
+pub fn gap_summary(inventory: Inventory) -> Text {
+  found = inventory.found_count().with_noun("record", "records")
+  unaccounted = inventory.unaccounted_bytes().with_noun("byte", "bytes")
+  "{found} found, {unaccounted} unaccounted"
 }

@@ -22,3 +22,19 @@ test "the summary counts each kind of verdict" {
   expect summary([:lost, :restored(near), :lost, :uncertain([near, far])])
     == "4 links: 1 restored, 1 uncertain, 0 contested, 2 lost"
 }
+
+test "the record index, worked by hand" {
+  index = record_index([Row { record: near, link: none }, Row { record: far, link: 3 }])
+  expect index.starts_with("WIDEREC1")
+  expect codec.hex(index[8..16]) == "0200000000000000"
+  expect codec.hex(index[16..40]) == "10000000000000001800000000000000ffffffffffffffff"
+  expect codec.hex(index[40..]) == "100000000100000000010000000000000300000000000000"
+}
+
+test "large counts are printed without commas" {
+  expect table_line(:cut_short(100_000), 99_900) == "table: cut short: 99900 of 100000\n"
+
+  found = List.filled_by(1000, i => Span { start: 16 + 8 * i, end: 21 + 8 * i })
+  expect walk_lines(Walk { found, unaccounted: Span { start: 8016, end: 9999 } })
+    == "found 1000 records: 16+7997\nunaccounted: 8016+1983\n"
+}
