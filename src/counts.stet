@@ -21,6 +21,7 @@ pub fn find_wrap(evidence: Evidence, judged: [Verdict]) -> WrappedCount? {
   }
 
   (layout, table) = (evidence.layout, evidence.table)
+  if evidence.table_state is not :whole { return none }
   :field(field) = layout.table.count else return none
   if layout.table.place is :before_end(_) { return none }
 

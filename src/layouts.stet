@@ -84,6 +84,16 @@ pub fn parse(text: [u8]) -> Layout { json.decode_strict<Layout>(text) }
 // Whether a record's size can be told without its entry.
 pub fn RecordLayout.gives_size(self) -> Bool { @size is not none or @fixed_size is not none }
 
+// Names the settings that it would take to recognize a record without its entry.
+pub fn RecordLayout.missing_for_salvage(self) -> Str? {
+  match (@magic is not none, @gives_size()) {
+    (true, true) => none
+    (false, true) => "record.magic"
+    (true, false) => "record.size or record.fixed_size"
+    (false, false) => "record.magic, and record.size or record.fixed_size"
+  }
+}
+
 pub fn modulus_of(field: OffsetField) -> Modulus {
   claim result == 1 << (field.bits else (8 * field.bytes))
 

@@ -4,6 +4,8 @@ import io
 import json
 import system
 import ./counts { WrappedCount }
+import ./evidence { TableState }
+import ./inventories
 import ./layouts { Layout }
 import ./readings
 import ./recordings { Recording }
@@ -12,11 +14,13 @@ import ./reports
 import ./stored
 import ./targets
 import ./verdicts { Verdict }
+import ./walks { Walk }
 
 // Restores the lost high bits of offsets in a file that outgrew its format.
 type Command =
   | recover(layout: cli.File, file: cli.File, Output)      // write a wide index
   | explain(layout: cli.File, file: cli.File, link: Size)  // list one link's targets
+  | salvage(layout: cli.File, file: cli.File, Output)      // index the unlinked records too
 
 data Output {
   index: cli.File,  // where to write the wide index
@@ -30,6 +34,7 @@ const max_layout_bytes = 1 << 20
 
 type IndexIsInput {}
 type LayoutTooLarge {}
+type MissingSettings { names: Text }
 type NoSuchLink { number: Size, count: Size }
 
 // Every read of the recording goes through `Source.fill`, which keeps the count that tests look at.
@@ -126,9 +131,12 @@ fn recover(layout: Path, file: Path, index: Path) -> u8 {
   io.save(index, reports.wide_index(verdicts))
   print_unresolved(links, verdicts)
 
-  share = "{recording.bytes_read().with_commas()} of {recording.size().with_commas()} bytes"
   exit_code: u8 = if verdicts.all(verdict => verdict is :restored(_)) { 0 } else { 1 }
-  report(exit_code, "{reports.summary(verdicts)}; read {share}")
+  report(exit_code, "{reports.summary(verdicts)}; read {share_read(recording)}")
+}
+
+fn share_read(recording: Recording) -> Text {
+  "{recording.bytes_read().with_commas()} of {recording.size().with_commas()} bytes"
 }
 
 fn print_unresolved(links: [Link], verdicts: [Verdict]) {
@@ -150,6 +158,43 @@ spec fn unresolved_lines(links: [Link], verdicts: [Verdict]) -> [u8] {
       reports.verdict_line(number, links[number].low_bits, verdicts[number]).bytes
     }
   })
+}
+
+// Returns the exit code, which is 1 unless the table is whole, every link is restored and nothing
+// is unaccounted.
+fn salvage(layout: Path, file: Path, index: Path) -> u8 {
+  if io.is_same_file(index, file) or io.is_same_file(index, layout) { fail IndexIsInput {} }
+
+  settings = read_layout(layout)
+  if settings.record.missing_for_salvage() is some(names) { fail MissingSettings { names } }
+
+  var recording = recordings.open_damaged(file, settings)
+  links = recording.links()
+  check_ties(recording.evidence.layout, links)
+  verdicts = judge_links(edit recording, links)
+  if counts.find_wrap(recording.evidence, verdicts) is some(wrap) { fail wrap }
+
+  inventory = inventories.make(edit recording, verdicts)
+  io.save(index, reports.record_index(inventory.rows))
+
+  table_state = recording.evidence.table_state
+  print_table_state(table_state, links.size)
+  print_unresolved(links, verdicts)
+  print_walks(inventory.walks)
+
+  is_complete = table_state is :whole
+    and verdicts.all(verdict => verdict is :restored(_))
+    and inventory.unaccounted_bytes() == 0
+  summary = "{reports.summary(verdicts)}; {reports.gap_summary(inventory)}"
+  report(if is_complete { 0 } else { 1 }, "{summary}; read {share_read(recording)}")
+}
+
+fn print_table_state(state: TableState, whole_entries: Size) {
+  io.with_stdout(add => add(reports.table_line(state, whole_entries)))
+}
+
+fn print_walks(walked: [Walk]) {
+  io.with_stdout(add => for walk in walked { add(reports.walk_lines(walk)) })
 }
 
 // Prints what became of each of a link's targets. Returns 1 if the link is unresolved.
@@ -312,6 +357,7 @@ fn run(command: Command) -> u8 {
   match command {
     :recover(layout, file, output) => recover(layout.path(), file.path(), output.index.path())
     :explain(layout, file, link) => explain(layout.path(), file.path(), link)
+    :salvage(layout, file, output) => salvage(layout.path(), file.path(), output.index.path())
   }
 }
 
@@ -334,6 +380,7 @@ fn main() -> u8 {
         + "table at the file's trailer: give the right count as `fixed`"
       IndexIsInput(_) => "--index would overwrite an input"
       LayoutTooLarge(_) => "the layout is larger than 1 MiB: are LAYOUT and FILE swapped?"
+      MissingSettings(e) => "in the layout: salvage needs {e.names}"
       NoSuchLink(e) => "there's no link {e.number}: the table has {e.count}, counted from 0"
     })
   }

@@ -470,3 +470,119 @@ test "two recoveries into one index act as if one ran after the other" with scen
     check_concurrent(recover_command, "recover layout other --index out")
   })
 }
+
+const salvage_command = "salvage layout survey --index out"
+
+// A file starts with four bits each of the table's offset and its count. A record is R, four bits
+// of its size and a letter. The table is T, and each link's offset and letter.
+const lettered_layout = `
+  {
+    "byte_order": "little",
+    "table": {
+      "place": {"pointer": {"at": 0, "bytes": 1, "bits": 4}},
+      "count": {"field": {"at": 1, "bytes": 1, "bits": 4}},
+      "header_size": 1, "magic": {"hex": "54"}
+    },
+    "entry": {"size": 2, "offset": {"at": 0, "bytes": 1, "bits": 4}},
+    "record": {
+      "area_start": 4, "header_size": 3, "magic": {"hex": "52"},
+      "size": {"field": {"at": 1, "bytes": 1, "bits": 4}}
+    },
+    "matches": [{"entry": {"at": 1, "bytes": 1}, "header": {"at": 2, "bytes": 1}}]
+  }
+  `
+
+const two_skipped = "42..R4a.R5b..R3cR4d.T4a0d"
+const found = -1  // the link's number that's all ones
+
+fn with_record_setting(setting: Str) -> Text {
+  lettered_layout.replace(`"area_start"`, "{setting}, \"area_start\"")
+}
+
+// Returns each record's offset, size and link from the index that was saved.
+fn saved_rows() -> List<(Int, Int, Int)> {
+  index = read_file_bytes("out") else panic("there's no index")
+  expect index.starts_with("WIDEREC1") and index.size == 16 + 24 * Int(index.load_le64(8))
+  index[16..].chunks(24).map(row => {
+    (Int(row.load_le64(0)), Int(row.load_le64(8)), Int.wrap(row.load_le64(16)))
+  })
+}
+
+// Returns the exit code and standard output.
+fn salvaged(survey: [u8], layout: Str = lettered_layout) -> (Int, Text) {
+  write_file("layout", layout)
+  write_file("survey", survey)
+  ran = run_command(salvage_command)
+  (ran.exit_code, ran.stdout)
+}
+
+test "salvage finds the records that the table skips" with scenarios {
+  with_tool(() => {
+    expect salvaged(two_skipped) == (0, "found 2 records: 8+8\n")
+    expect saved_rows() == [(4, 4, 0), (8, 5, found), (13, 3, found), (16, 4, 1)]
+  })
+}
+
+test "salvage reads a cut table, which recover and explain still refuse" with scenarios {
+  with_tool(() => {
+    expect salvaged("44..R4a.R5b..R3cR4d.T4a8b=")
+      == (1, "table: cut short: 2 of 4\nfound 2 records: 13+7\n")
+    expect saved_rows() == [(4, 4, 0), (8, 5, 1), (13, 3, found), (16, 4, found)]
+    expect_refusal(recover_command, "the table of links isn't where the layout says")
+    expect_refusal("explain layout survey 0", "the table of links isn't where the layout says")
+  })
+}
+
+test "with no table, salvage walks the whole area" with scenarios {
+  with_tool(() => {
+    expect salvaged("00..R5a.....R3b.R9c..", with_record_setting(`"alignment": 4`))
+      == (1, "table: not found\nfound 2 records: 4+11\nunaccounted: 16+5\n")
+    expect saved_rows() == [(4, 5, found), (12, 3, found)]
+    expect run_command(salvage_command).stderr
+      == "unwrap: 0 links: 0 restored, 0 uncertain, 0 contested, 0 lost; "
+        + "2 records found, 5 bytes unaccounted; read 16 of 21 bytes\n"
+  })
+}
+
+test "a walk stops at a wiped header, and the next gap is walked" with scenarios {
+  with_tool(() => {
+    expect salvaged("73..R4a......R3cR4d.R3eT4a8b0d")
+      == (1, "link 1 (stored 8): lost\nunaccounted: 8+8\nfound 1 record: 20+3\n")
+    expect saved_rows() == [(4, 4, 0), (16, 4, 2), (20, 3, found)]
+  })
+}
+
+test "a link stays uncertain though its candidates are found" with scenarios {
+  with_tool(() => {
+    expect salvaged("81..R4a.R<b.........R4a.T4a")
+      == (1, "link 0 (stored 4): uncertain: 4+4, 20+4\nfound 3 records: 4+20\n")
+    expect saved_rows() == [(4, 4, found), (8, 12, found), (20, 4, found)]
+  })
+}
+
+test "no record is found across a restored one, or in the trailer" with scenarios {
+  with_tool(() => {
+    expect salvaged("41..T>cR3aR6b.R4c.R3dR3e", with_record_setting(`"file_trailer": 3`))
+      == (1, "found 1 record: 7+3\nunaccounted: 10+4\nfound 1 record: 18+3\n")
+    expect saved_rows() == [(7, 3, found), (14, 4, 0), (18, 3, found)]
+  })
+}
+
+test "salvage names what the layout lacks, before it opens the file" with scenarios {
+  size_in_entry = lettered_layout
+    .replace(`"size": {"field": {"at": 1, "bytes": 1, "bits": 4}}`, `"size": null`)
+    .replace(`"size": 2,`, `"size": 2, "record_size": {"field": {"at": 1, "bytes": 1}},`)
+  (magic, size) = (`{"hex": "52"}`, "record.size or record.fixed_size")
+  with_tool(() => {
+    write_file("out", "older")
+    for (layout, names) in [
+      (size_in_entry.replace(magic, "null"), "record.magic, and {size}"),
+      (lettered_layout.replace(magic, "null"), "record.magic"),
+      (size_in_entry, size),
+    ] {
+      write_file("layout", layout)
+      expect_refusal("salvage layout missing --index out", "in the layout: salvage needs {names}")
+      expect salvaged(two_skipped, layout) == (2, "")
+    }
+  })
+}
