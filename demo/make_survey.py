@@ -14,6 +14,7 @@ parser.add_argument("file")
 parser.add_argument("--pings", type=int, default=2000)
 parser.add_argument("--max-size", type=int, default=40_000_000, help="of a ping, in bytes")
 parser.add_argument("--mishaps", action="store_true", help="spoil pings 500, 1000 and 1500")
+parser.add_argument("--skip-every", type=int, metavar="N", help="give every Nth ping no entry")
 options = parser.parse_args()
 
 
@@ -29,11 +30,13 @@ def header(ping, size):
 rng = random.Random(1)
 with open(options.file, "wb") as file:
     table = bytearray(b"LINK")
-    offset = 16
+    offset, count = 16, 0
     for ping in range(options.pings):
         size = rng.randint(HEADER_SIZE, options.max_size)
         write_at(offset, header(ping, size))
-        table += struct.pack("<IH", offset % WRAP, ping % 65536)
+        if not options.skip_every or ping % options.skip_every:
+            table += struct.pack("<IH", offset % WRAP, ping % 65536)
+            count += 1
         print(offset, size)
 
         if options.mishaps and ping == 500:  # Its header is wiped.
@@ -47,4 +50,4 @@ with open(options.file, "wb") as file:
         offset += (size + 7) // 8 * 8
 
     write_at(offset, table)
-    write_at(0, struct.pack("<4sII", b"SRVY", offset % WRAP, options.pings))
+    write_at(0, struct.pack("<4sII", b"SRVY", offset % WRAP, count))

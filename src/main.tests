@@ -5,6 +5,7 @@ import server/scenarios {
 }
 import ./formats
 import ./samples
+import ./wrecks
 
 const recover_command = "recover layout survey --index out"
 
@@ -458,9 +459,10 @@ test "a layout may take 1 MiB, and no more" with scenarios {
 }
 
 test "whatever fails, the index is the old one or the new one" with scenarios {
+  command = each(recover_command, salvage_command)
   with_tool(() => {
     write_file("out", "an older index")
-    check_all_or_nothing(recover_command)
+    check_all_or_nothing(command)
   })
 }
 
@@ -585,4 +587,121 @@ test "salvage names what the layout lacks, before it opens the file" with scenar
       expect salvaged(two_skipped, layout) == (2, "")
     }
   })
+}
+
+test "salvage keeps recover's refusals, and refuses two cut tables" with scenarios {
+  wide_count = lettered_layout.replace(
+    `"count": {"field": {"at": 1, "bytes": 1, "bits": 4}}`,
+    `"count": {"field": {"at": 0, "bytes": 4}}`,
+  )
+  with_tool(() => {
+    write_file("out", "older")
+    for input in ["survey", "./layout"] {
+      expect_refusal("salvage layout survey --index {input}", "--index would overwrite an input")
+    }
+
+    cases: List<(Text, Str, Text)> = [
+      (narrow_count_layout, five_counted_as_one, count_message(1, 5)),
+      (lettered_layout, "42.", "the file is shorter than area_start and file_trailer together"),
+      (
+        lettered_layout,
+        "4?..T...............T4a",
+        "the table of links may be at any of [4, 20]: choose one by `at`",
+      ),
+      (
+        wide_count,
+        two_skipped,
+        "the file says that its table has 774779444 links: if so, give that count as `fixed`",
+      ),
+    ]
+    for (layout, survey, message) in cases {
+      write_file("layout", layout)
+      write_file("survey", survey)
+      expect_refusal(salvage_command, message)
+    }
+  })
+}
+
+test "a cut table's ties are among its whole entries" with scenarios {
+  layout = lettered_layout.replace(`"size": 2,`, `"size": 3, "sequence": {"at": 1, "bytes": 1},`)
+  with_tool(() => {
+    expect salvaged("<3..R4a.R4a.T4a.8a", layout)
+      == (1, "table: cut short: 1 of 3\nfound 1 record: 8+4\n")
+
+    write_file("survey", "<3..R4a.R4a.T4a.8a.")
+    expect_refusal(salvage_command, tie_message(97, 0, 1))
+  })
+}
+
+test "a missing table's count isn't called wrapped, though the area would fit whole wraps"
+    with scenarios {
+  with_tool(() => {
+    expect salvaged("81..RaaaEND", narrow_count_layout)
+      == (1, "table: not found\nfound 1 record: 4+4\n")
+  })
+}
+
+test "salvage gives recover's verdicts, and walks as the model does" (seed: u64) with scenarios {
+  var rng = random.new(seed)
+  wreck = wrecks.random_wreck(edit rng)
+  layout =
+    with_record_setting("\"alignment\": {wreck.alignment}, \"file_trailer\": {wreck.trailer}")
+  with_tool(() => {
+    if wreck.table_starts().size > 1 {
+      expect salvaged(wreck.file, layout) == (2, "") and read_file_bytes("out") is none
+      return
+    }
+
+    var opening = "table: not found\n", table = (0, 0), rows = List<(Int, Int, Int)>()
+    if wreck.table_starts() is [start] {
+      table = (start, min(1 + 2 * wreck.count(), wreck.file.size - start))
+      whole_entries = (table.1 - 1) / 2
+      is_cut = whole_entries < wreck.count()
+
+      // Recover can judge a cut table's links, if it's told which they are.
+      write_file("layout", if is_cut { with_table(layout, start, whole_entries) } else { layout })
+      write_file("survey", wreck.file)
+      opening = if is_cut { "table: cut short: {whole_entries} of {wreck.count()}\n" } else { "" }
+      opening.add(run_command(recover_command).stdout)
+      for link, record in saved_index() {
+        if record is some((offset, size)) { rows.push((offset, size, link)) }
+      }
+    }
+
+    (records, lines) = wreck.walked(rows.map(row => (row.0, row.1)) + [table])
+    rows.extend(records.map(((offset, size)) => (offset, size, found)))
+    exit_code = if opening.is_empty() and not lines.contains("unaccounted") { 0 } else { 1 }
+    expect salvaged(wreck.file, layout) == (exit_code, opening + lines)
+    expect saved_rows() == rows.sorted()
+  })
+}
+
+fn with_table(layout: Str, start: Int, count: Int) -> Text {
+  layout
+    .replace(`"pointer": {"at": 0, "bytes": 1, "bits": 4}`, "\"at\": {start}")
+    .replace(
+      `"count": {"field": {"at": 1, "bytes": 1, "bits": 4}`,
+      "\"count\": \{\"fixed\": {count}",
+    )
+}
+
+test "in any format, salvage restores each record where it was written" (seed: u64) with scenarios {
+  var rng = random.new(seed)
+  survey = formats.random_survey(edit rng)
+  rows = List.filled_by(survey.records.size, link => {
+    (survey.records[link].0, survey.records[link].1, link)
+  })
+
+  with_tool(() => {
+    ran = salvaged(survey.file, survey.layout_text)
+    if survey.layout_text.contains(`"size": null, "fixed_size": null`) {
+      expect ran == (2, "")
+    } else {
+      expect saved_rows() == rows.sorted()
+    }
+  })
+}
+
+test "a salvage and a recovery into one index act as if one ran after the other" with scenarios {
+  with_tool(() => check_concurrent(salvage_command, recover_command))
 }

@@ -24,6 +24,11 @@ expect_index() {
   od -A n -v -t u8 -j 16 index | awk 'NF { print $1, $2 }' | cmp - "$1"
 }
 
+# The same, for an index that salvage saved.
+expect_rows() {
+  od -A n -v -t u8 -j 16 -w24 index | awk 'NF { print $1, $2 }' | cmp - "$1"
+}
+
 # Checks that both commands refuse the file survey under this layout, with this message.
 expect_refusal() {
   expect_exit 2 "$PROGRAM" recover "$1" survey --index index
@@ -114,6 +119,28 @@ expect_index truth
 sed 's/"count": .*/"count": {"fixed": 100000},/' "$demo/survey.json" > fixed_count.json
 expect_exit 0 "$PROGRAM" recover fixed_count.json long --index index
 expect_index long_truth
+
+# Salvage gets all 100,000 pings though the table's last 100 entries are cut off. It reads the two
+# fields twice, the table, and one header for each ping.
+truncate -s -600 long
+expect_exit 1 "$PROGRAM" salvage "$demo/survey.json" long --index index
+expect_text out 'table: cut short: 99900 of 100000'
+expect_text out 'found 100 records: '
+expect_text err '100 records found, 0 bytes unaccounted; read 1,599,420 of'
+expect_rows long_truth
+
+# It gets them all if the table skips every twentieth, too.
+python3 "$demo/make_survey.py" skipping --pings 100000 --max-size 500 --skip-every 20 > long_truth
+expect_exit 0 "$PROGRAM" salvage "$demo/survey.json" skipping --index index
+expect_text err '95000 restored, 0 uncertain, 0 contested, 0 lost; 5,000 records found, 0 bytes'
+expect_rows long_truth
+
+# A million pings with no table at all.
+truncate -s -6000004 dense
+expect_exit 1 "$PROGRAM" salvage "$demo/survey.json" dense --index index
+expect_text out 'table: not found'
+expect_text out 'found 1000000 records: 16+'
+expect_rows truth
 
 # One link with as many targets as explain will list, all of which survive. It takes under a second.
 python3 -c 'open("blank", "wb").truncate(1 << 28)'
