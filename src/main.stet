@@ -74,7 +74,9 @@ fn recover(layout: Path, file: Path, index: Path) -> u8 {
   // The index, the printed lines and the exit code all come from one set of verdicts, the right
   // one.
   claim before judge_links(opened, _) {
-    last read_layout(layout) returned given and given == opened.evidence.layout
+    last read_layout(layout) returned given
+      and given == opened.evidence.layout
+      and opened.evidence.table_state is :whole
   }
 
   claim judge_links.calls.size <= 1
@@ -201,7 +203,9 @@ fn print_walks(walked: [Walk]) {
 fn explain(layout: Path, file: Path, number: Size) -> u8 {
   claim never uses files except [files.read]
   claim before judge_links(opened, _) {
-    last read_layout(layout) returned given and given == opened.evidence.layout
+    last read_layout(layout) returned given
+      and given == opened.evidence.layout
+      and opened.evidence.table_state is :whole
   }
 
   claim if succeeds { has_judged_rightly(file) }

@@ -51,9 +51,11 @@ pub spec fn Recording.name(self) -> Str { @source.file.name }
 // Whether what it keeps in memory is true of a file that has these contents.
 pub spec fn Recording.is_of(self, contents: [u8]) -> Bool {
   first_entry = @evidence.table.start + @evidence.layout.table.header_size
+  entry_bytes = stored.entry_count(@evidence, contents) * @evidence.layout.entry.size
   @size() == contents.size
     and stored.describes(@evidence, contents)
-    and @entries == stored.bytes_at(contents, first_entry, @evidence.table.end - first_entry)
+    and @entries.size == entry_bytes
+    and @entries == stored.bytes_at(contents, first_entry, @entries.size)
 }
 
 // Whether it has the same file, layout and table, whatever headers have been read since.
@@ -79,7 +81,9 @@ pub spec fn Recording.would_answer(
 
 pub fn open(path: Path, take layout: Layout) -> Recording {
   claim if succeeds {
-    result.name() == path.display() and result.evidence.layout == layout
+    result.name() == path.display()
+      and result.evidence.layout == layout
+      and result.evidence.table_state is :whole
   }
 
   claim every contents: List<u8> {
@@ -94,13 +98,8 @@ pub fn open(path: Path, take layout: Layout) -> Recording {
     }
   }
 
-  // It only doubts a count that's in the file, and is past a limit.
   claim every contents: List<u8> {
-    if fails DoubtfulCount and io.holds(path.display(), contents) {
-      stated = stored.link_count(layout, contents)
-      layout.table.count is :field(_)
-        and (stated >= 1 << 24 or stated * layout.entry.size > 1 << 30)
-    }
+    if fails DoubtfulCount and io.holds(path.display(), contents) { is_doubtful(layout, contents) }
   }
 
   var source = open_source(path)
@@ -112,11 +111,39 @@ pub fn open(path: Path, take layout: Layout) -> Recording {
 
 // Like `open`, but it makes do with a table that's cut short or not found.
 pub fn open_damaged(path: Path, take layout: Layout) -> Recording {
+  claim if succeeds {
+    result.name() == path.display() and result.evidence.layout == layout
+  }
+
+  claim every contents: List<u8> {
+    if succeeds and io.holds(path.display(), contents) { result.is_of(contents) }
+  }
+
+  // A file is only a misfit if it has no room for records or fields, or several places for the
+  // table.
+  claim every contents: List<u8>, span: Span, state: TableState {
+    if fails Misfit and io.holds(path.display(), contents) {
+      contents.size < layout.record.area_start + layout.record.file_trailer
+        or not stored.has_fields(layout, contents)
+        or not stored.is_table(layout, contents, span, state)
+    }
+  }
+
+  claim every contents: List<u8> {
+    if fails DoubtfulCount and io.holds(path.display(), contents) { is_doubtful(layout, contents) }
+  }
+
   var source = open_source(path)
   area = source.area(layout)
   (table, table_state) = source.find_damaged_table(layout)
   entries = source.read_entries(layout, table, table_state)
   Recording { source, evidence: Evidence { layout, area, table, table_state }, entries }
+}
+
+// A count is only doubted if it's in the file, and is past a limit.
+spec fn is_doubtful(layout: Layout, contents: [u8]) -> Bool {
+  stated = stored.link_count(layout, contents)
+  layout.table.count is :field(_) and (stated >= 1 << 24 or stated * layout.entry.size > 1 << 30)
 }
 
 pub fn Recording.size(self) -> Size { @source.size }
@@ -241,10 +268,16 @@ fn Source.area(self, layout: Layout) -> Span {
 
 // Returns the bytes of the table's whole entries.
 fn Source.read_entries(edit self, layout: Layout, table: Span, state: TableState) -> List<u8> {
+  spec is_fixed = layout.table.count is :fixed(_)
+  claim before io.File.read_at(_, _, buffer) { buffer.size <= 1 << 30 or is_fixed }
+  claim if succeeds { result.size / layout.entry.size < 1 << 24 or is_fixed }
+
   if state is :not_found { return [] }
 
   whole_entries = (table.size() - layout.table.header_size) / layout.entry.size
   count = if state is :cut_short(stated) { stated } else { u64(whole_entries) }
+  if count < whole_entries { fail @file.error(:changed) }  // It didn't fit when it was first read.
+
   is_huge = count > max_trusted_links or i128(count) * layout.entry.size > max_trusted_entry_bytes
   if is_huge and layout.table.count is :field(_) { fail DoubtfulCount { count } }
 
@@ -268,6 +301,16 @@ fn Source.find_table(edit self, layout: Layout) -> Span {
     }
   }
 
+  claim every contents: List<u8> {
+    if fails Misfit(misfit) and io.holds(@file.name, contents) and contents.size == @size {
+      match misfit {
+        :table_too_large(_) | :table_not_found => not stored.has_whole_table(layout, contents)
+        :table_uncertain(_) => stored.has_whole_table(layout, contents)
+        else => not stored.has_fields(layout, contents)
+      }
+    }
+  }
+
   count = @read_count(layout)
   wide_size = i128(count) * i128(layout.entry.size) + i128(layout.table.header_size)
   if wide_size > @size { fail Misfit.table_too_large(count) }
@@ -279,6 +322,18 @@ fn Source.find_table(edit self, layout: Layout) -> Span {
 
 // A place that holds the whole table outranks any that hold only part of one.
 fn Source.find_damaged_table(edit self, layout: Layout) -> (Span, TableState) {
+  claim every contents: List<u8> {
+    if succeeds and io.holds(@file.name, contents) and contents.size == @size {
+      stored.is_table(layout, contents, result.0, result.1)
+    }
+  }
+
+  claim every contents: List<u8>, span: Span, state: TableState {
+    if fails Misfit and io.holds(@file.name, contents) and contents.size == @size {
+      not stored.has_fields(layout, contents) or not stored.is_table(layout, contents, span, state)
+    }
+  }
+
   table = @find_table(layout) catch Misfit.table_too_large(_) | Misfit.table_not_found {
     return @find_cut_table(layout)
   }
@@ -306,6 +361,26 @@ fn Source.read_count(edit self, layout: Layout) -> u64 {
 
 // Returns the one place up to `last_start` that the layout allows, and that has the table's magic.
 fn Source.find_table_start(edit self, layout: Layout, last_start: Size) -> Size? {
+  proved require last_start + layout.table.header_size <= @size
+  claim if succeeds and result is some(start) { start <= last_start }
+  claim every contents: List<u8>, start: Size {
+    if succeeds and io.holds(@file.name, contents) and contents.size == @size {
+      (result == start) == stored.is_marked_target(layout, contents, last_start, start)
+    }
+  }
+
+  claim every contents: List<u8> {
+    if fails Misfit(misfit) and io.holds(@file.name, contents) and contents.size == @size {
+      if misfit is :table_uncertain(listed) {
+        listed.size > 1 and listed[0] < listed[1] and every start: Size {
+          listed.has(start) == stored.is_marked_target(layout, contents, last_start, start)
+        }
+      } else {
+        misfit is :field_outside_file(_) and not stored.has_fields(layout, contents)
+      }
+    }
+  }
+
   var starts = List<Size>()
   places = @table_targets(layout, last_start)
   for tried, start in places {

@@ -1,10 +1,11 @@
 // What a recording's bytes mean under its layout. Only claims use this module, and they suppose
 // that `contents` is the whole file.
 import ./answers { Answers }
-import ./evidence { Evidence, is_header }
+import ./evidence { Evidence, TableState, is_header }
 import ./fields { Field }
 import ./layouts { Layout }
 import ./recovery { Link }
+import ./targets { Span }
 import ./verdicts { Verdict, named_targets }
 
 // All that's promised of a file's links and their verdicts.
@@ -36,15 +37,45 @@ pub spec fn describes(evidence: Evidence, contents: [u8]) -> Bool {
   layout = evidence.layout
   evidence.area.start == layout.record.area_start
     and evidence.area.end == contents.size - layout.record.file_trailer
-    and is_only_table_start(layout, contents, evidence.table.start)
-    and evidence.table.end == evidence.table.start + table_size(layout, contents)
+    and is_table(layout, contents, evidence.table, evidence.table_state)
+}
+
+// Whether the file's table takes these bytes, and is in this state.
+pub spec fn is_table(layout: Layout, contents: [u8], table: Span, state: TableState) -> Bool {
+  match state {
+    :whole => is_only_table_start(layout, contents, table.start)
+      and table.end == table.start + table_size(layout, contents)
+    :cut_short(count) => not has_whole_table(layout, contents)
+      and is_cut_start(layout, contents, table.start)
+      and (every other: Size {
+        other == table.start or not is_cut_start(layout, contents, other)
+      })
+      and table.end == contents.size
+      and count == link_count(layout, contents)
+    :not_found => not has_whole_table(layout, contents)
+      and (every start: Size { not is_cut_start(layout, contents, start) })
+      and table.end == table.start
+  }
+}
+
+pub spec fn has_whole_table(layout: Layout, contents: [u8]) -> Bool {
+  any start: Size { is_table_start(layout, contents, start) }
+}
+
+// Whether `at` or `pointer` allows this place, and the table's header is whole there.
+pub spec fn is_cut_start(layout: Layout, contents: [u8], start: Size) -> Bool {
+  layout.table.place is :at(_) | :pointer(_)
+    and is_marked_target(layout, contents, contents.size - layout.table.header_size, start)
 }
 
 // Whether the file has the fields that lead to its table, and they leave just one place for it.
 pub spec fn has_table(layout: Layout, contents: [u8]) -> Bool {
+  has_fields(layout, contents) and any start: Size { is_only_table_start(layout, contents, start) }
+}
+
+pub spec fn has_fields(layout: Layout, contents: [u8]) -> Bool {
   (if layout.table.count is :field(field) { has_field(contents, field) })
     and (if layout.table.place is :pointer(field) { has_field(contents, field) })
-    and (any start: Size { is_only_table_start(layout, contents, start) })
 }
 
 spec fn has_field(contents: [u8], field: Field) -> Bool {
@@ -62,8 +93,11 @@ pub spec fn is_only_table_start(layout: Layout, contents: [u8], start: Size) -> 
 }
 
 pub spec fn is_table_start(layout: Layout, contents: [u8], start: Size) -> Bool {
-  is_table_target(layout, contents, contents.size - table_size(layout, contents), start)
-    and has_table_magic(layout, contents, start)
+  is_marked_target(layout, contents, contents.size - table_size(layout, contents), start)
+}
+
+pub spec fn is_marked_target(layout: Layout, contents: [u8], last_start: Int, start: Size) -> Bool {
+  is_table_target(layout, contents, last_start, start) and has_table_magic(layout, contents, start)
 }
 
 // The table would end with the file if it began at `last_start`.
@@ -91,6 +125,17 @@ pub spec fn link_count(layout: Layout, contents: [u8]) -> Int {
   }
 }
 
+// How many of the table's entries are whole.
+pub spec fn entry_count(evidence: Evidence, contents: [u8]) -> Int {
+  layout = evidence.layout
+  match evidence.table_state {
+    :whole => link_count(layout, contents)
+    :cut_short(_) =>
+      (contents.size - evidence.table.start - layout.table.header_size) / layout.entry.size
+    :not_found => 0
+  }
+}
+
 // Whether the file's count of links looks like the low bits of `count`. The verdicts are on the
 // links that it counts.
 pub spec fn is_unwrapped_count(
@@ -102,7 +147,8 @@ pub spec fn is_unwrapped_count(
   opaque
   (layout, stated) = (evidence.layout, link_count(evidence.layout, contents))
   end = evidence.table.start + layout.table.header_size + count * layout.entry.size
-  layout.table.count is :field(field)
+  evidence.table_state is :whole
+    and layout.table.count is :field(field)
     and layout.table.place is :at(_) | :pointer(_)
     and count > stated
     and (count - stated) % (1 << field.width()) == 0
@@ -120,7 +166,7 @@ pub spec fn file_field(field: Field, layout: Layout, contents: [u8]) -> Int {
 // Whether these are all the links in the file's table, in its order.
 pub spec fn are_links(links: [Link], evidence: Evidence, contents: [u8]) -> Bool {
   opaque
-  links.size == link_count(evidence.layout, contents) and every number, link in links {
+  links.size == entry_count(evidence, contents) and every number, link in links {
     is_link(link, evidence.layout, entry(evidence, contents, number), number)
   }
 }
@@ -171,11 +217,11 @@ pub spec fn record_size(evidence: Evidence, contents: [u8], number: Int, start: 
 pub spec fn all_answers(evidence: Evidence, contents: [u8]) -> Answers {
   opaque
 
-  claim every number in 0..link_count(evidence.layout, contents), start: Size {
+  claim every number in 0..entry_count(evidence, contents), start: Size {
     result.at(number, start) == record_size(evidence, contents, number, start)
   }
 
-  numbers = range_list(0, link_count(evidence.layout, contents))
+  numbers = range_list(0, entry_count(evidence, contents))
   starts = range_list(0, evidence.area.end)
   Answers {
     sizes: numbers.map(
