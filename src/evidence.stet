@@ -59,8 +59,19 @@ pub fn Evidence.objection_to_start(self, start: Size) -> Rejection? {
   none
 }
 
-// Returns the first offset at or after `floor` where a record may start.
+// The first offset at or after `floor` where a record may start.
+pub spec fn Evidence.aligned(self, floor: Int) -> Int {
+  opaque
+
+  claim floor <= result < floor + @layout.record.alignment
+  claim (result - @area.start) % @layout.record.alignment == 0
+
+  floor + (@area.start - floor).floor_mod(@layout.record.alignment)
+}
+
 pub fn Evidence.first_aligned(self, floor: Size) -> Int {
+  claim result == @aligned(floor)
+
   targets.first_target(@area.start, @layout.record.alignment, floor)
 }
 

@@ -26,9 +26,8 @@ test "a restored record bounds a gap, and a candidate doesn't" {
   expect crossed.found_count() == 5 and crossed.walks.size == 1
 
   stopped = inventory([:restored(ping_at(17))])
-  expect stopped.walks == [
-    Walk { found: [ping_at(2)], unaccounted: Span { start: 12, end: 17 } },
-    Walk { found: [], unaccounted: Span { start: 27, end: 52 } },
-  ]
+  expect stopped.walks.map(walk => walk.found) == [[ping_at(2)], []]
+  expect stopped.walks.map(walk => walk.unaccounted)
+    == [Span { start: 12, end: 17 }, Span { start: 27, end: 52 }]
   expect stopped.unaccounted_bytes() == 30
 }

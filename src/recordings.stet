@@ -189,6 +189,24 @@ pub fn Recording.test_target(edit self, number: Size, start: Size) -> Outcome {
 
 // Returns the record at the start of `room`, if one passes there with no entry and ends within it.
 pub fn Recording.record_in(edit self, room: Span) -> Span? {
+  claim @is_same_as(old self)
+  claim if succeeds {
+    @bytes_read() <= (old self).bytes_read() + @evidence.layout.record.header_size
+  }
+
+  claim if succeeds and result is some(record) {
+    room.start == record.start and record.start < record.end <= room.end
+  }
+
+  claim every contents: List<u8> {
+    if succeeds and io.holds(@name(), contents) and @evidence.has_room(room.start, room.size()) {
+      every length in 1..=room.size() {
+        (result?.size() == length)
+          == stored.passes_alone(@evidence.layout, contents, room.start, length)
+      }
+    }
+  }
+
   if room.size() < @evidence.layout.record.header_size { return none }
 
   @read_header(room.start)

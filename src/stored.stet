@@ -185,6 +185,12 @@ pub spec fn passes(evidence: Evidence, contents: [u8], number: Int, start: Int, 
     and is_header(layout, entry(evidence, contents, number), header, size)
 }
 
+// Whether the header at `start` passes the tests that need no entry, for a record of this size.
+pub spec fn passes_alone(layout: Layout, contents: [u8], start: Int, size: Int) -> Bool {
+  opaque
+  is_header(layout, none, bytes_at(contents, start, layout.record.header_size), size)
+}
+
 // Whether every offset that has the link's low bits fails its tests.
 pub spec fn has_no_header(evidence: Evidence, contents: [u8], number: Int) -> Bool {
   opaque

@@ -13,6 +13,12 @@ pub fn Span.size(self) -> Size {
   @end - @start
 }
 
+pub spec fn Span.has(self, offset: Int) -> Bool { @start <= offset < @end }
+
+pub spec fn Span.overlaps(self, other: Span) -> Bool {
+  max(@start, other.start) < min(@end, other.end)
+}
+
 // Returns the first offset at or after `floor` that has these low bits.
 pub fn first_target(low_bits: Size, modulus: Modulus, floor: Size) -> Int {
   claim result % modulus == low_bits % modulus

@@ -21,7 +21,7 @@ const layout_text = `
 fn walked(file: Str, start: Size, end: Size) -> (List<(Int, Int)>, (Int, Int), Int) {
   io.save("survey", file)
   var recording = recordings.open("survey", layouts.parse(layout_text))
-  Walk { found, unaccounted } = walk(edit recording, Span { start, end })
+  Walk { found, unaccounted, .. } = walk(edit recording, Span { start, end })
   (found.map(offset_and_size), offset_and_size(unaccounted), recording.bytes_read() / 2)
 }
 
