@@ -1,5 +1,8 @@
 // Accounts for all of the area for records, once the links have been judged.
+import io
+import ./accounts
 import ./gaps
+import ./proofs/coverage
 import ./recordings { Recording }
 import ./targets { Span }
 import ./verdicts { Verdict }
@@ -15,15 +18,50 @@ pub data Inventory {
 }
 
 pub fn make(edit recording: Recording, judged: [Verdict]) -> Inventory {
+  spec evidence = old recording.evidence
+  claim never uses files except [files.read]
+  claim recording.is_same_as(old recording)
+  claim if succeeds { accounts.is_inventory(result, judged, evidence) }
+  claim every contents: List<u8> {
+    if succeeds and io.holds(recording.name(), contents) {
+      every walk in result.walks { walk.is_of(evidence, contents) }
+    }
+  }
+
+  // No byte is given to two things, and none is passed over without a word.
+  claim if succeeds and accounts.are_sound(judged, evidence) {
+    accounts.are_apart(result.rows, evidence) and accounts.accounts_for_area(result, evidence)
+  }
+
   restored = restored_rows(judged)
-  taken = restored.map(row => row.record) + [recording.evidence.table]
-  walked = walk_gaps(edit recording, gaps.between(recording.area(), taken))
-  Inventory { rows: with_found(restored, walked), walks: walked }
+  free =
+    gaps.between(recording.area(), restored.map(row => row.record) + [recording.evidence.table])
+  proof coverage.gaps_are_right(free, restored, judged, evidence)
+
+  walked = walk_gaps(edit recording, free)
+  inventory = Inventory { rows: in_file_order(restored, found_rows(walked)), walks: walked }
+  spec survey = coverage.Survey { inventory, free, judged, evidence }
+  prove if accounts.are_sound(judged, evidence) {
+    accounts.are_apart(inventory.rows, evidence) and accounts.accounts_for_area(inventory, evidence)
+  } by {
+    coverage.rows_are_apart(survey)
+    coverage.area_is_accounted_for(survey)
+  }
+
+  inventory
 }
 
 fn restored_rows(judged: [Verdict]) -> List<Row> {
+  claim are_distinct(result)
+  claim every row: Row { result.has(row) == accounts.is_restored_row(row, judged) }
+
   var rows = List<Row>()
   for link, verdict in judged {
+    invariant are_distinct(rows)
+    invariant every row: Row {
+      rows.has(row) == accounts.is_restored_row(row, judged[..link])
+    }
+
     if verdict is :restored(record) { rows.push(Row { record, link }) }
   }
 
@@ -31,8 +69,27 @@ fn restored_rows(judged: [Verdict]) -> List<Row> {
 }
 
 fn walk_gaps(edit recording: Recording, free: [Span]) -> List<Walk> {
+  spec evidence = old recording.evidence
+  proved require gaps.are_separate(free)
+  proved require every gap in free { recording.evidence.has_room(gap.start, gap.size()) }
+  claim recording.is_same_as(old recording)
+  claim if succeeds { accounts.are_walks(result, free, evidence) }
+  claim every contents: List<u8> {
+    if succeeds and io.holds(recording.name(), contents) {
+      every walk in result { walk.is_of(evidence, contents) }
+    }
+  }
+
   var walked = List<Walk>()
-  for gap in free {
+  for done, gap in free {
+    invariant recording.is_same_as(old recording)
+    invariant accounts.are_walks(walked, free[..done], evidence)
+    invariant every contents: List<u8> {
+      if io.holds(recording.name(), contents) {
+        every walk in walked { walk.is_of(evidence, contents) }
+      }
+    }
+
     if without_padding(recording.evidence, gap).size() == 0 { continue }
     walked.push(walks.walk(edit recording, gap))
   }
@@ -40,11 +97,42 @@ fn walk_gaps(edit recording: Recording, free: [Span]) -> List<Walk> {
   walked
 }
 
-fn with_found(take restored: List<Row>, walked: [Walk]) -> List<Row> {
-  found = walked.flat_map(walk => walk.found)
-  var rows = restored + found.map(record => Row { record, link: none })
+fn found_rows(walked: [Walk]) -> List<Row> {
+  proved require every j in 0..walked.size, i in 0..j { walked[i].gap.end < walked[j].gap.start }
+  proved require every walk in walked { walks.lie_in_order(walk.found, walk.gap) }
+  claim are_distinct(result)
+  claim every row: Row { result.has(row) == accounts.is_found_row(row, walked) }
+
+  var rows = List<Row>()
+  for done, walk in walked {
+    invariant are_distinct(rows)
+    invariant every row in rows, i in done..walked.size { row.record.end <= walked[i].gap.start }
+    invariant every row: Row { rows.has(row) == accounts.is_found_row(row, walked[..done]) }
+
+    rows.append(walk.found.map(record => Row { record, link: none }))
+  }
+
+  rows
+}
+
+fn in_file_order(take restored: List<Row>, found: [Row]) -> List<Row> {
+  proved require are_distinct(restored) and every row in restored { row.link is not none }
+  proved require are_distinct(found) and every row in found { row.link is none }
+  claim every row: Row {
+    result.has(row) == ((old restored).has(row) or found.has(row))
+  }
+
+  claim are_distinct(result)
+  claim every j in 0..result.size, i in 0..j { result[i].record.start <= result[j].record.start }
+
+  var rows = restored + found
+  prove are_distinct(rows)
   rows.sort_by_int(row => row.record.start)
   rows
+}
+
+spec fn are_distinct(rows: [Row]) -> Bool {
+  every j in 0..rows.size, i in 0..j { rows[i] != rows[j] }
 }
 
 pub fn Inventory.found_count(self) -> Int { @walks.sum(walk => walk.found.size) }

@@ -20,10 +20,13 @@ pub spec fn Walk.follows_gap(self, evidence: Evidence) -> Bool {
 }
 
 pub spec fn are_chained(found: [Span], gap: Span, evidence: Evidence) -> Bool {
-  every i, record in found {
-    record.start == evidence.aligned(reached(found, gap, i))
-      and gap.start <= record.start < record.end <= gap.end
-  }
+  lie_in_order(found, gap)
+    and every i, record in found { record.start == evidence.aligned(reached(found, gap, i)) }
+}
+
+pub spec fn lie_in_order(found: [Span], gap: Span) -> Bool {
+  (every record in found { gap.start <= record.start < record.end <= gap.end })
+    and every j in 0..found.size, i in 0..j { found[i].end <= found[j].start }
 }
 
 // Where the first `count` records end.

@@ -1,0 +1,122 @@
+// What's promised of an inventory. Only claims use this module.
+import ./evidence { Evidence }
+import ./gaps { are_separate, covers }
+import ./inventories { Inventory, Row }
+import ./recovery
+import ./targets { Span }
+import ./verdicts { Verdict }
+import ./walks { Walk }
+
+// Whether it has a walk of each gap that isn't all padding, and a row for just the restored and
+// the found records.
+pub spec fn is_inventory(inventory: Inventory, judged: [Verdict], evidence: Evidence) -> Bool {
+  opaque
+  are_rows(inventory.rows, judged, inventory.walks) and any free: List<Span> {
+    are_gaps(free, judged, evidence) and are_walks(inventory.walks, free, evidence)
+  }
+}
+
+pub spec fn are_gaps(free: [Span], judged: [Verdict], evidence: Evidence) -> Bool {
+  opaque
+  are_separate(free) and every offset: Size {
+    covers(free, offset)
+      == (evidence.area.has(offset)
+        and not evidence.table.has(offset)
+        and not is_restored(offset, judged))
+  }
+}
+
+pub spec fn is_restored(offset: Int, judged: [Verdict]) -> Bool {
+  any verdict in judged { verdict is :restored(record) and record.has(offset) }
+}
+
+pub spec fn are_walks(walked: [Walk], free: [Span], evidence: Evidence) -> Bool {
+  opaque
+  (every walk in walked { free.has(walk.gap) and walk.follows_gap(evidence) })
+    and (every gap in free {
+      evidence.aligned(gap.start) >= gap.end or any walk in walked { walk.gap == gap }
+    })
+    and every j in 0..walked.size, i in 0..j { walked[i].gap.end < walked[j].gap.start }
+}
+
+pub spec fn are_rows(rows: [Row], judged: [Verdict], walked: [Walk]) -> Bool {
+  opaque
+  every row: Row {
+    rows.has(row) == (is_restored_row(row, judged) or is_found_row(row, walked))
+  }
+}
+
+pub spec fn is_restored_row(row: Row, judged: [Verdict]) -> Bool {
+  row.link is some(link)
+    and link < judged.size
+    and judged[link] is :restored(record)
+    and record == row.record
+}
+
+pub spec fn is_found_row(row: Row, walked: [Walk]) -> Bool {
+  row.link is none and any walk in walked { walk.found.has(row.record) }
+}
+
+// The records are in file order and inside the area, and none shares a byte with another or with
+// the table.
+pub spec fn are_apart(rows: [Row], evidence: Evidence) -> Bool {
+  opaque
+  (every j in 0..rows.size, i in 0..j { rows[i].record.end <= rows[j].record.start })
+    and every row in rows { is_placed(row.record, evidence) }
+}
+
+// It's aligned, and has at least one byte, all inside the area and clear of the table.
+pub spec fn is_placed(span: Span, evidence: Evidence) -> Bool {
+  evidence.aligned(span.start) == span.start
+    and evidence.area.start <= span.start < span.end <= evidence.area.end
+    and not span.overlaps(evidence.table)
+}
+
+// Every byte of the area is in exactly one of the table, a record, padding or what's unaccounted.
+pub spec fn accounts_for_area(inventory: Inventory, evidence: Evidence) -> Bool {
+  opaque
+  every offset in evidence.area.start..evidence.area.end {
+    has_one_role(offset, inventory, evidence)
+  }
+}
+
+pub spec fn has_one_role(offset: Int, inventory: Inventory, evidence: Evidence) -> Bool {
+  opaque
+  one_if(evidence.table.has(offset))
+      + one_if(is_indexed(offset, inventory.rows))
+      + one_if(is_padding(offset, inventory.rows, evidence))
+      + one_if(is_unaccounted(offset, inventory.walks))
+    == 1
+}
+
+spec fn one_if(condition: Bool) -> Int {
+  if condition { 1 } else { 0 }
+}
+
+pub spec fn is_indexed(offset: Int, rows: [Row]) -> Bool {
+  any row in rows { row.record.has(offset) }
+}
+
+pub spec fn is_unaccounted(offset: Int, walked: [Walk]) -> Bool {
+  any walk in walked { walk.unaccounted.has(offset) }
+}
+
+// Padding runs from the end of a record or of the table up to the next aligned offset. The table
+// needn't be aligned, so it may lie there instead.
+pub spec fn is_padding(offset: Int, rows: [Row], evidence: Evidence) -> Bool {
+  not evidence.table.has(offset)
+    and (pads(offset, evidence.table, evidence)
+      or any row in rows { pads(offset, row.record, evidence) })
+}
+
+pub spec fn pads(offset: Int, span: Span, evidence: Evidence) -> Bool {
+  span.start < span.end <= offset < evidence.aligned(span.end)
+}
+
+// What an inventory relies on: the restored records are placed well, and don't overlap.
+pub spec fn are_sound(judged: [Verdict], evidence: Evidence) -> Bool {
+  opaque
+  recovery.are_apart(judged) and every verdict in judged {
+    if verdict is :restored(record) { is_placed(record, evidence) }
+  }
+}

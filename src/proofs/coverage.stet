@@ -1,0 +1,337 @@
+// Shows that an inventory which follows the rules for gaps and walks gives each byte one role.
+import ../accounts {
+  accounts_for_area, are_apart, are_gaps, are_rows, are_sound, are_walks, has_one_role,
+  is_found_row, is_indexed, is_padding, is_placed, is_restored, is_restored_row, is_unaccounted,
+  pads,
+}
+import ../evidence { Evidence }
+import ../gaps { covers }
+import ../inventories { Inventory, Row }
+import ../recovery { Link }
+import ../stored
+import ../targets { Span }
+import ../verdicts { Verdict }
+import ../walks { Walk, are_chained, reached }
+
+// Everything that goes into an inventory, and comes out.
+pub spec data Survey {
+  inventory: Inventory,
+  free: List<Span>,
+  judged: List<Verdict>,
+  evidence: Evidence,
+}
+
+pub spec fn Survey.follows_rules(self) -> Bool {
+  @judged.size <= 1 << 56
+    and are_sound(@judged, @evidence)
+    and are_gaps(@free, @judged, @evidence)
+    and are_walks(@inventory.walks, @free, @evidence)
+    and are_rows(@inventory.rows, @judged, @inventory.walks)
+}
+
+pub proof fn recovery_is_sound(
+  links: [Link],
+  judged: [Verdict],
+  evidence: Evidence,
+  contents: [u8],
+) {
+  require stored.is_recovery(links, judged, evidence, contents)
+  claim are_sound(judged, evidence)
+
+  prove stored.have_headers(judged, evidence, contents)
+  prove every number in 0..judged.size {
+    if judged[number] is :restored(record) { is_placed(record, evidence) }
+  } by {
+    if judged[number] is :restored(own) {
+      prove verdicts.named_targets(judged[number])[0] == own
+      prove stored.passes(evidence, contents, number, own.start, own.end - own.start)
+      aligned_is_first(evidence, own.start, own.start)
+    }
+  }
+}
+
+pub proof fn gaps_are_right(free: [Span], restored: [Row], judged: [Verdict], evidence: Evidence) {
+  spec taken = restored.map(row => row.record) + [evidence.table]
+
+  require judged.size <= 1 << 56, gaps.are_separate(free)
+  require every row: Row { restored.has(row) == is_restored_row(row, judged) }
+  require every offset: Size {
+    covers(free, offset) == (evidence.area.has(offset) and not covers(taken, offset))
+  }
+
+  claim are_gaps(free, judged, evidence)
+  claim every gap in free { evidence.has_room(gap.start, gap.size()) }
+
+  prove taken[restored.size] == evidence.table
+  prove every i, row in restored { taken[i] == row.record and is_restored_row(row, judged) }
+  prove every link, verdict in judged {
+    if verdict is :restored(record) { restored.has(Row { record, link }) }
+  }
+
+  prove every offset: Size {
+    covers(taken, offset) == (evidence.table.has(offset) or is_restored(offset, judged))
+  }
+
+  prove every gap in free { evidence.has_room(gap.start, gap.size()) } by {
+    prove covers(free, gap.start) and covers(free, gap.end - 1)
+    prove if gap.has(evidence.table.start) { covers(free, evidence.table.start) }
+  }
+}
+
+proof fn aligned_is_first(evidence: Evidence, floor: Int, other: Int) {
+  require (other - evidence.area.start) % evidence.layout.record.alignment == 0
+  claim if floor <= other { evidence.aligned(floor) <= other }
+}
+
+// What's aligned can't start in padding, so it can only reach it through what's padded.
+proof fn padding_is_clear(evidence: Evidence, offset: Int, padded: Span, other: Span) {
+  claim if pads(offset, padded, evidence) and is_placed(other, evidence) and other.has(offset) {
+    other.has(padded.end - 1)
+  }
+
+  aligned_is_first(evidence, padded.end, evidence.aligned(other.start))
+}
+
+proof fn chain_covers(found: [Span], gap: Span, evidence: Evidence, count: Int, offset: Int) {
+  require are_chained(found, gap, evidence), 0 <= count <= found.size
+  require evidence.aligned(gap.start) <= offset < evidence.aligned(reached(found, gap, count))
+  claim any record in found { record.has(offset) or pads(offset, record, evidence) }
+
+  if count > 0 and offset < found[count - 1].start {
+    chain_covers(found, gap, evidence, count - 1, offset)
+  }
+}
+
+proof fn walked_bytes_are_free(survey: Survey, walk: Walk, offset: Int) {
+  require survey.follows_rules(), survey.inventory.walks.has(walk)
+  claim if walk.gap.has(offset) {
+    survey.evidence.area.has(offset)
+      and not survey.evidence.table.has(offset)
+      and not is_restored(offset, survey.judged)
+  }
+
+  prove survey.free.has(walk.gap)
+  prove if walk.gap.has(offset) { covers(survey.free, offset) }
+}
+
+proof fn part_of_gap_is_placed(survey: Survey, walk: Walk, span: Span, floor: Int) {
+  require survey.follows_rules(), survey.inventory.walks.has(walk)
+  require walk.gap.start <= span.start < span.end <= walk.gap.end
+  require span.start == survey.evidence.aligned(floor)
+  claim is_placed(span, survey.evidence)
+
+  aligned_is_first(survey.evidence, span.start, span.start)
+  walked_bytes_are_free(survey, walk, span.start)
+  walked_bytes_are_free(survey, walk, span.end - 1)
+  walked_bytes_are_free(survey, walk, max(span.start, survey.evidence.table.start))
+}
+
+proof fn row_is_placed(survey: Survey, row: Row) {
+  require survey.follows_rules(), survey.inventory.rows.has(row)
+  claim is_placed(row.record, survey.evidence)
+
+  prove is_restored_row(row, survey.judged) or is_found_row(row, survey.inventory.walks)
+  prove every walk in survey.inventory.walks, i in 0..walk.found.size {
+    is_placed(walk.found[i], survey.evidence)
+  } by {
+    prove walk.follows_gap(survey.evidence)
+    part_of_gap_is_placed(survey, walk, walk.found[i], reached(walk.found, walk.gap, i))
+  }
+}
+
+// A record with a byte in a walk's gap was found by that walk.
+proof fn row_in_gap_is_found(survey: Survey, walk: Walk, row: Row, offset: Int) {
+  require survey.follows_rules(), survey.inventory.walks.has(walk), survey.inventory.rows.has(row)
+  claim if walk.gap.has(offset) and row.record.has(offset) {
+    row.link is none and walk.found.has(row.record)
+  }
+
+  walked_bytes_are_free(survey, walk, offset)
+  prove is_restored_row(row, survey.judged) or is_found_row(row, survey.inventory.walks)
+}
+
+proof fn byte_has_one_row(survey: Survey, a: Row, b: Row, offset: Int) {
+  require survey.follows_rules(), survey.inventory.rows.has(a), survey.inventory.rows.has(b)
+  require a.record.has(offset), b.record.has(offset)
+  claim a == b
+
+  prove every walk in survey.inventory.walks {
+    if walk.found.has(a.record) or walk.found.has(b.record) { a == b }
+  } by {
+    prove walk.follows_gap(survey.evidence)
+    row_in_gap_is_found(survey, walk, a, offset)
+    row_in_gap_is_found(survey, walk, b, offset)
+  }
+
+  prove a == b or (is_restored_row(a, survey.judged) and is_restored_row(b, survey.judged))
+}
+
+pub proof fn rows_are_apart(survey: Survey) {
+  spec rows = survey.inventory.rows
+
+  require survey.follows_rules()
+  require every j in 0..rows.size, i in 0..j {
+    rows[i] != rows[j] and rows[i].record.start <= rows[j].record.start
+  }
+
+  claim are_apart(rows, survey.evidence)
+
+  prove every row in rows { is_placed(row.record, survey.evidence) } by {
+    row_is_placed(survey, row)
+  }
+
+  prove every j in 0..rows.size, i in 0..j { rows[i].record.end <= rows[j].record.start } by {
+    if rows[j].record.start < rows[i].record.end {
+      byte_has_one_row(survey, rows[i], rows[j], rows[j].record.start)
+    }
+  }
+}
+
+proof fn indexed_byte_has_no_other_role(survey: Survey, row: Row, offset: Int) {
+  spec evidence = survey.evidence
+
+  require survey.follows_rules(), survey.inventory.rows.has(row), row.record.has(offset)
+
+  claim not evidence.table.has(offset) and not is_padding(offset, survey.inventory.rows, evidence)
+
+  row_is_placed(survey, row)
+  padding_is_clear(evidence, offset, evidence.table, row.record)
+  prove every other in survey.inventory.rows { not pads(offset, other.record, evidence) } by {
+    padding_is_clear(evidence, offset, other.record, row.record)
+    if pads(offset, other.record, evidence) {
+      byte_has_one_row(survey, row, other, other.record.end - 1)
+    }
+  }
+}
+
+proof fn unaccounted_byte_has_no_other_role(survey: Survey, walk: Walk, offset: Int) {
+  spec evidence = survey.evidence
+  spec rows = survey.inventory.rows
+
+  require survey.follows_rules(), survey.inventory.walks.has(walk), walk.unaccounted.has(offset)
+
+  claim not evidence.table.has(offset)
+    and not is_indexed(offset, rows)
+    and not is_padding(offset, rows, evidence)
+
+  prove walk.follows_gap(evidence)
+  prove every record in walk.found { record.end <= walk.unaccounted.start }
+  part_of_gap_is_placed(
+    survey,
+    walk,
+    walk.unaccounted,
+    reached(walk.found, walk.gap, walk.found.size),
+  )
+  padding_is_clear(evidence, offset, evidence.table, walk.unaccounted)
+  prove every row in rows {
+    not row.record.has(offset) and not pads(offset, row.record, evidence)
+  } by {
+    padding_is_clear(evidence, offset, row.record, walk.unaccounted)
+    row_in_gap_is_found(survey, walk, row, offset)
+    row_in_gap_is_found(survey, walk, row, row.record.end - 1)
+  }
+}
+
+proof fn restored_byte_is_indexed(survey: Survey, offset: Int) {
+  require survey.follows_rules()
+  claim if is_restored(offset, survey.judged) {
+    any row in survey.inventory.rows {
+      is_restored_row(row, survey.judged) and row.record.has(offset)
+    }
+  }
+
+  if survey.judged.find_where(verdict => verdict is :restored(own) and own.has(offset))
+        is some(link)
+      and survey.judged[link] is :restored(record) {
+    prove survey.inventory.rows.has(Row { record, link })
+  }
+}
+
+// A gap starts with the area, which is aligned, or where the table or a restored record ends.
+proof fn gap_starts_with_padding(survey: Survey, gap: Span, offset: Int) {
+  spec evidence = survey.evidence
+
+  require survey.follows_rules(),
+    survey.free.has(gap),
+    gap.has(offset),
+    offset < evidence.aligned(gap.start)
+
+  claim is_padding(offset, survey.inventory.rows, evidence)
+
+  aligned_is_first(evidence, gap.start, evidence.area.start)
+  prove covers(survey.free, offset) and covers(survey.free, gap.start)
+  prove not covers(survey.free, gap.start - 1)
+  prove not evidence.table.has(offset)
+    and not evidence.table.has(gap.start)
+    and not is_restored(gap.start, survey.judged)
+  prove evidence.table.has(gap.start - 1) or is_restored(gap.start - 1, survey.judged)
+  restored_byte_is_indexed(survey, gap.start - 1)
+}
+
+proof fn walked_byte_has_role(survey: Survey, walk: Walk, offset: Int) {
+  spec evidence = survey.evidence
+  spec rows = survey.inventory.rows
+
+  require survey.follows_rules(), survey.inventory.walks.has(walk)
+  require evidence.aligned(walk.gap.start) <= offset < walk.gap.end
+
+  claim is_indexed(offset, rows)
+    or is_padding(offset, rows, evidence)
+    or walk.unaccounted.has(offset)
+
+  prove walk.follows_gap(evidence)
+  walked_bytes_are_free(survey, walk, offset)
+  if offset < walk.unaccounted.start {
+    chain_covers(walk.found, walk.gap, evidence, walk.found.size, offset)
+    prove every record in walk.found { rows.has(Row { record, link: none }) }
+  }
+}
+
+proof fn byte_has_role(survey: Survey, offset: Int) {
+  spec evidence = survey.evidence
+  spec rows = survey.inventory.rows
+  spec has_role = is_indexed(offset, rows)
+    or is_padding(offset, rows, evidence)
+    or is_unaccounted(offset, survey.inventory.walks)
+
+  require survey.follows_rules(), evidence.area.has(offset)
+
+  claim evidence.table.has(offset) or has_role
+
+  restored_byte_is_indexed(survey, offset)
+  prove evidence.table.has(offset)
+    or is_restored(offset, survey.judged)
+    or covers(survey.free, offset)
+  if survey.free.first_where(span => span.has(offset)) is some(gap) {
+    if offset < evidence.aligned(gap.start) {
+      gap_starts_with_padding(survey, gap, offset)
+    } else {
+      prove any walk in survey.inventory.walks { walk.gap == gap }
+      if survey.inventory.walks.first_where(each => each.gap == gap) is some(walk) {
+        walked_byte_has_role(survey, walk, offset)
+      }
+    }
+  }
+}
+
+pub proof fn area_is_accounted_for(survey: Survey) {
+  spec evidence = survey.evidence
+  spec inventory = survey.inventory
+
+  require survey.follows_rules()
+
+  claim accounts_for_area(inventory, evidence)
+
+  prove every offset in evidence.area.start..evidence.area.end {
+    has_one_role(offset, inventory, evidence)
+  } by {
+    byte_has_role(survey, offset)
+    if inventory.rows.first_where(each => each.record.has(offset)) is some(row) {
+      indexed_byte_has_no_other_role(survey, row, offset)
+    }
+
+    if inventory.walks.first_where(each => each.unaccounted.has(offset)) is some(walk) {
+      unaccounted_byte_has_no_other_role(survey, walk, offset)
+    }
+  }
+}
