@@ -2,10 +2,36 @@
 import ./evidence { Evidence }
 import ./gaps { are_separate, covers }
 import ./inventories { Inventory, Row }
-import ./recovery
+import ./proofs/coverage
+import ./recovery { Link }
+import ./stored
 import ./targets { Span }
 import ./verdicts { Verdict }
 import ./walks { Walk }
+
+// All that's promised of a salvage, where `contents` is the whole file.
+pub spec fn is_salvage(
+  inventory: Inventory,
+  links: [Link],
+  judged: [Verdict],
+  evidence: Evidence,
+  contents: [u8],
+) -> Bool {
+  opaque
+  stored.is_recovery(links, judged, evidence, contents)
+    and is_inventory(inventory, judged, evidence)
+    and (every walk in inventory.walks { walk.is_of(evidence, contents) })
+    and are_apart(inventory.rows, evidence)
+    and accounts_for_area(inventory, evidence)
+}
+
+// The table is whole, every link is restored and nothing is unaccounted.
+pub spec fn is_complete(inventory: Inventory, judged: [Verdict], evidence: Evidence) -> Bool {
+  opaque
+  evidence.table_state is :whole
+    and (every verdict in judged { verdict is :restored(_) })
+    and (every walk in inventory.walks { walk.unaccounted.start == walk.unaccounted.end })
+}
 
 // Whether it has a walk of each gap that isn't all padding, and a row for just the restored and
 // the found records.
@@ -118,5 +144,26 @@ pub spec fn are_sound(judged: [Verdict], evidence: Evidence) -> Bool {
   opaque
   recovery.are_apart(judged) and every verdict in judged {
     if verdict is :restored(record) { is_placed(record, evidence) }
+  }
+}
+
+pub proof fn inventory_is_of_file(
+  inventory: Inventory,
+  links: [Link],
+  judged: [Verdict],
+  evidence: Evidence,
+) {
+  require is_inventory(inventory, judged, evidence)
+  require if are_sound(judged, evidence) {
+    are_apart(inventory.rows, evidence) and accounts_for_area(inventory, evidence)
+  }
+
+  claim every contents: List<u8> {
+    if stored.is_recovery(links, judged, evidence, contents)
+        and (every walk in inventory.walks { walk.is_of(evidence, contents) }) {
+      is_salvage(inventory, links, judged, evidence, contents)
+    }
+  } by {
+    coverage.recovery_is_sound(links, judged, evidence, contents)
   }
 }

@@ -1,6 +1,7 @@
 // Accounts for all of the area for records, once the links have been judged.
 import io
 import ./accounts
+import ./evidence { Evidence }
 import ./gaps
 import ./proofs/coverage
 import ./recordings { Recording }
@@ -133,6 +134,14 @@ fn in_file_order(take restored: List<Row>, found: [Row]) -> List<Row> {
 
 spec fn are_distinct(rows: [Row]) -> Bool {
   every j in 0..rows.size, i in 0..j { rows[i] != rows[j] }
+}
+
+pub fn Inventory.is_complete(self, judged: [Verdict], evidence: Evidence) -> Bool {
+  claim result == accounts.is_complete(self, judged, evidence)
+
+  evidence.table_state is :whole
+    and judged.all(verdict => verdict is :restored(_))
+    and @walks.all(walk => walk.unaccounted.size() == 0)
 }
 
 pub fn Inventory.found_count(self) -> Int { @walks.sum(walk => walk.found.size) }

@@ -3,9 +3,10 @@ import cli
 import io
 import json
 import system
+import ./accounts
 import ./counts { WrappedCount }
 import ./evidence { TableState }
-import ./inventories
+import ./inventories { Inventory }
 import ./layouts { Layout }
 import ./readings
 import ./recordings { Recording }
@@ -101,23 +102,10 @@ fn recover(layout: Path, file: Path, index: Path) -> u8 {
   }
 
   // No index is saved with fewer links than the table seems to have.
-  claim before io.save(_, _) {
-    last judge_links(opened, _) returned judged and every contents: List<u8>, count: Size {
-      if io.holds(file.display(), contents) {
-        not stored.is_unwrapped_count(count, judged, opened.evidence, contents)
-      }
-    }
-  }
+  claim before io.save(_, _) { has_no_wrapped_count(file) }
 
   // No other count is called wrapped.
-  claim if fails WrappedCount(wrap) {
-    last judge_links(opened, _) returned judged and every contents: List<u8> {
-      if io.holds(file.display(), contents) {
-        wrap.stated == stored.link_count(opened.evidence.layout, contents)
-          and stored.is_unwrapped_count(wrap.raised, judged, opened.evidence, contents)
-      }
-    }
-  }
+  claim if fails WrappedCount(wrap) { has_wrapped_count(file, wrap) }
 
   // A run that's refused leaves any older index as it was.
   claim if io.save called { succeeds or fails io.Error }
@@ -165,6 +153,48 @@ spec fn unresolved_lines(links: [Link], verdicts: [Verdict]) -> [u8] {
 // Returns the exit code, which is 1 unless the table is whole, every link is restored and nothing
 // is unaccounted.
 fn salvage(layout: Path, file: Path, index: Path) -> u8 {
+  // It saves and refuses by `recover`'s rules.
+  claim never uses files except [files.read, io.save]
+  claim before io.save(saved, _) {
+    io.is_same_file(saved, file) returned false and io.is_same_file(saved, layout) returned false
+  }
+
+  claim if succeeds { io.save(index) returned _ }
+  claim if io.save called { succeeds or fails io.Error }
+  claim (fails Tie) == has_forbidden_tie()
+  claim before io.save(_, _) { has_no_wrapped_count(file) }
+  claim if fails WrappedCount(wrap) { has_wrapped_count(file, wrap) }
+
+  // The index, the printed lines and the exit code all come from one set of verdicts and one
+  // inventory, the right ones.
+  claim judge_links.calls.size <= 1 and inventories.make.calls.size <= 1
+  claim before judge_links(opened, _) {
+    last read_layout(layout) returned given and given == opened.evidence.layout
+  }
+
+  claim before io.save(_, bytes) {
+    last inventories.make(opened, judged) returned made
+      and last read_layout(layout) returned given
+      and given == opened.evidence.layout
+      and reports.is_record_index_of(bytes, made.rows)
+      and last judge_links(_, table) returned _
+      and every contents: List<u8> {
+        if io.holds(file.display(), contents) {
+          accounts.is_salvage(made, table, judged, opened.evidence, contents)
+        }
+      }
+  }
+
+  claim if succeeds {
+    last inventories.make(opened, judged) returned made
+      and last judge_links(_, table) returned _
+      and io.printed()
+        == reports.table_line(opened.evidence.table_state, table.size).bytes
+          + unresolved_lines(table, judged)
+          + gap_lines(made.walks)
+      and result == (if accounts.is_complete(made, judged, opened.evidence) { 0 } else { 1 })
+  }
+
   if io.is_same_file(index, file) or io.is_same_file(index, layout) { fail IndexIsInput {} }
 
   settings = read_layout(layout)
@@ -177,26 +207,34 @@ fn salvage(layout: Path, file: Path, index: Path) -> u8 {
   if counts.find_wrap(recording.evidence, verdicts) is some(wrap) { fail wrap }
 
   inventory = inventories.make(edit recording, verdicts)
+  proof accounts.inventory_is_of_file(inventory, links, verdicts, recording.evidence)
   io.save(index, reports.record_index(inventory.rows))
 
-  table_state = recording.evidence.table_state
-  print_table_state(table_state, links.size)
+  print_table_state(recording.evidence.table_state, links.size)
   print_unresolved(links, verdicts)
   print_walks(inventory.walks)
 
-  is_complete = table_state is :whole
-    and verdicts.all(verdict => verdict is :restored(_))
-    and inventory.unaccounted_bytes() == 0
+  exit_code: u8 = if inventory.is_complete(verdicts, recording.evidence) { 0 } else { 1 }
   summary = "{reports.summary(verdicts)}; {reports.gap_summary(inventory)}"
-  report(if is_complete { 0 } else { 1 }, "{summary}; read {share_read(recording)}")
+  report(exit_code, "{summary}; read {share_read(recording)}")
 }
 
 fn print_table_state(state: TableState, whole_entries: Size) {
+  claim if succeeds {
+    io.printed() == reports.table_line(state, whole_entries).bytes
+  }
+
   io.with_stdout(add => add(reports.table_line(state, whole_entries)))
 }
 
 fn print_walks(walked: [Walk]) {
+  claim if succeeds { io.printed() == gap_lines(walked) }
+
   io.with_stdout(add => for walk in walked { add(reports.walk_lines(walk)) })
+}
+
+spec fn gap_lines(walked: [Walk]) -> [u8] {
+  walked.flat_map(walk => reports.walk_lines(walk).bytes)
 }
 
 // Prints what became of each of a link's targets. Returns 1 if the link is unresolved.
@@ -267,6 +305,23 @@ spec fn has_forbidden_tie() -> Bool {
     and not given.entry.ties_in_table_order
     and last Recording.links returned links
     and recovery.has_tie(links)
+}
+
+spec fn has_no_wrapped_count(file: Path) -> Bool {
+  last judge_links(opened, _) returned judged and every contents: List<u8>, count: Size {
+    if io.holds(file.display(), contents) {
+      not stored.is_unwrapped_count(count, judged, opened.evidence, contents)
+    }
+  }
+}
+
+spec fn has_wrapped_count(file: Path, wrap: WrappedCount) -> Bool {
+  last judge_links(opened, _) returned judged and every contents: List<u8> {
+    if io.holds(file.display(), contents) {
+      wrap.stated == stored.link_count(opened.evidence.layout, contents)
+        and stored.is_unwrapped_count(wrap.raised, judged, opened.evidence, contents)
+    }
+  }
 }
 
 fn judge_links(edit recording: Recording, links: [Link]) -> List<Verdict> {
@@ -354,6 +409,8 @@ fn read_layout(path: Path) -> Layout {
 
 // Prints the message on standard error, and returns the code.
 fn report(exit_code: u8, message: Str) -> u8 {
+  claim result == exit_code
+
   io.report(exit_code, "unwrap: {system.unquoted_line(message)}")
 }
 

@@ -51,15 +51,34 @@ spec fn has_entry(index: [u8], at: Int, verdict: Verdict) -> Bool {
 }
 
 pub fn record_index(rows: [Row]) -> List<u8> {
+  claim is_record_index_of(result, rows)
+
   var index = copy "WIDEREC1".bytes
   index.put_le64(u64(rows.size))
-  for row in rows {
+  for done, row in rows {
+    invariant index.size == 16 + 24 * done
+    invariant every i in 0..done { has_row(index, 16 + 24 * i, rows[i]) }
+
     index.put_le64(u64(row.record.start))
     index.put_le64(u64(row.record.size()))
     index.put_le64(if row.link is some(link) { u64(link) } else { no_link })
   }
 
   index
+}
+
+pub spec fn is_record_index_of(index: [u8], rows: [Row]) -> Bool {
+  opaque
+  index.size == 16 + 24 * rows.size
+    and appears_at(index, "WIDEREC1", 0)
+    and (index.le64(8) is some(count) and count == rows.size)
+    and (every i in 0..rows.size { has_row(index, 16 + 24 * i, rows[i]) })
+}
+
+spec fn has_row(index: [u8], at: Int, row: Row) -> Bool {
+  index.le64(at) == u64(row.record.start)
+    and index.le64(at + 8) == u64(row.record.end - row.record.start)
+    and index.le64(at + 16) == (if row.link is some(link) { u64(link) } else { u64.max_value() })
 }
 
 // It's empty for a whole table.
@@ -72,6 +91,13 @@ pub fn table_line(state: TableState, whole_entries: Size) -> Text {
 }
 
 pub fn walk_lines(walk: Walk) -> Text {
+  spec rest = walk.unaccounted
+  claim if rest.start < rest.end {
+    result.ends_with("unaccounted: {rest.start}+{rest.size()}\n")
+  }
+
+  claim result.is_empty() == (walk.found.is_empty() and rest.start == rest.end)
+
   var lines = ""
   if walk.found.first() is some(first) and walk.found.last() is some(last) {
     noun = if walk.found.size == 1 { "record" } else { "records" }

@@ -272,6 +272,38 @@ pub proof fn recovery_is_of_file(
   prove have_headers(judged, evidence, contents)
 }
 
+// A file with a whole table has just one recovery. So wherever `recover` gives verdicts, `salvage`
+// can only give the same ones.
+pub proof fn recoveries_agree(
+  links: [Link],
+  judged: [Verdict],
+  evidence: Evidence,
+  other_links: [Link],
+  other_judged: [Verdict],
+  other: Evidence,
+  contents: [u8],
+) {
+  require is_recovery(links, judged, evidence, contents), evidence.table_state is :whole
+  require is_recovery(other_links, other_judged, other, contents), other.layout == evidence.layout
+  claim other == evidence and other_links == links and other_judged == judged
+
+  prove describes(evidence, contents) and describes(other, contents)
+  prove has_whole_table(evidence.layout, contents)
+  prove identical(other, evidence)
+  prove are_links(links, evidence, contents) and are_links(other_links, evidence, contents)
+  prove other_links == links
+
+  modulus = layouts.modulus_of(evidence.layout.entry.offset)
+  recovery.verdicts_are_unique(
+    judged,
+    other_judged,
+    links,
+    modulus,
+    evidence.area,
+    all_answers(evidence, contents),
+  )
+}
+
 pub spec fn entry(evidence: Evidence, contents: [u8], number: Int) -> [u8] {
   size = evidence.layout.entry.size
   bytes_at(contents, evidence.table.start + evidence.layout.table.header_size + number * size, size)

@@ -42,3 +42,62 @@ proof fn verdicts_are_right(
     }
   }
 }
+
+pub proof fn verdicts_are_unique(
+  judged: [Verdict],
+  other: [Verdict],
+  links: [Link],
+  modulus: Modulus,
+  area: Span,
+  answers: Answers,
+) {
+  require are_verdicts(judged, links, modulus, area, answers)
+  require are_verdicts(other, links, modulus, area, answers)
+  claim judged == other
+
+  prove every a: List<Size>, b: List<Size> {
+    if is_recording_order(a, links) and is_recording_order(b, links) { a == b }
+  } by {
+    order_is_unique(a, b, links)
+  }
+
+  prove every order: List<Size> {
+    if is_recording_order(order, links) { judged == other }
+  } by {
+    in_order = readings.Links {
+      numbers: order,
+      low_bits: order.map(each => links[each].low_bits),
+      modulus,
+      area,
+    }
+
+    problem = Problem { links: in_order, answers }
+    prove every position, number in order { problem.is_verdict(position, judged[number]) }
+    prove every position, number in order { problem.is_verdict(position, other[number]) }
+    prove every position, number in order { judged[number] == other[number] } by {
+      verdict_is_unique(problem, position, judged[number], other[number])
+    }
+
+    pigeonhole_in_range(order, number => number, 0, order.size)
+  }
+}
+
+proof fn order_is_unique(a: [Size], b: [Size], links: [Link]) {
+  require is_recording_order(a, links), is_recording_order(b, links)
+  claim a == b
+
+  pigeonhole_in_range(a, number => number, 0, links.size)
+  pigeonhole_in_range(b, number => number, 0, links.size)
+  same_members_sorted(
+    a,
+    b,
+    (i, j) => (links.get(i)?.sequence else 0, i) < (links.get(j)?.sequence else 0, j),
+  )
+}
+
+proof fn verdict_is_unique(problem: Problem, position: Int, a: Verdict, b: Verdict) {
+  require problem.is_verdict(position, a), problem.is_verdict(position, b)
+  claim a == b
+
+  same_members_sorted(named_targets(a), named_targets(b), (x, y) => x.start < y.start)
+}
