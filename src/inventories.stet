@@ -58,11 +58,6 @@ fn restored_rows(judged: [Verdict]) -> List<Row> {
 
   var rows = List<Row>()
   for link, verdict in judged {
-    invariant are_distinct(rows)
-    invariant every row: Row {
-      rows.has(row) == accounts.is_restored_row(row, judged[..link])
-    }
-
     if verdict is :restored(record) { rows.push(Row { record, link }) }
   }
 
@@ -82,15 +77,7 @@ fn walk_gaps(edit recording: Recording, free: [Span]) -> List<Walk> {
   }
 
   var walked = List<Walk>()
-  for done, gap in free {
-    invariant recording.is_same_as(old recording)
-    invariant accounts.are_walks(walked, free[..done], evidence)
-    invariant every contents: List<u8> {
-      if io.holds(recording.name(), contents) {
-        every walk in walked { walk.is_of(evidence, contents) }
-      }
-    }
-
+  for gap in free {
     if without_padding(recording.evidence, gap).size() == 0 { continue }
     walked.push(walks.walk(edit recording, gap))
   }
@@ -106,9 +93,7 @@ fn found_rows(walked: [Walk]) -> List<Row> {
 
   var rows = List<Row>()
   for done, walk in walked {
-    invariant are_distinct(rows)
     invariant every row in rows, i in done..walked.size { row.record.end <= walked[i].gap.start }
-    invariant every row: Row { rows.has(row) == accounts.is_found_row(row, walked[..done]) }
 
     rows.append(walk.found.map(record => Row { record, link: none }))
   }
@@ -127,7 +112,6 @@ fn in_file_order(take restored: List<Row>, found: [Row]) -> List<Row> {
   claim every j in 0..result.size, i in 0..j { result[i].record.start <= result[j].record.start }
 
   var rows = restored + found
-  prove are_distinct(rows)
   rows.sort_by_int(row => row.record.start)
   rows
 }

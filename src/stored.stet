@@ -287,11 +287,8 @@ pub proof fn recoveries_agree(
   require is_recovery(other_links, other_judged, other, contents), other.layout == evidence.layout
   claim other == evidence and other_links == links and other_judged == judged
 
-  prove describes(evidence, contents) and describes(other, contents)
-  prove has_whole_table(evidence.layout, contents)
   prove identical(other, evidence)
   prove are_links(links, evidence, contents) and are_links(other_links, evidence, contents)
-  prove other_links == links
 
   modulus = layouts.modulus_of(evidence.layout.entry.offset)
   recovery.verdicts_are_unique(

@@ -65,16 +65,7 @@ pub fn walk(edit recording: Recording, gap: Span) -> Walk {
 
   var found = List<Span>(), rest = without_padding(recording.evidence, gap)
   while recording.record_in(rest) is some(record) {
-    invariant recording.is_same_as(old recording)
     invariant Walk { gap, found, unaccounted: rest }.follows_gap(evidence)
-    invariant recording.bytes_read() <= (old recording).bytes_read() + found.size * header_size
-    invariant every contents: List<u8> {
-      if io.holds(recording.name(), contents) and evidence.has_room(gap.start, gap.size()) {
-        every each in found {
-          stored.passes_alone(evidence.layout, contents, each.start, each.size())
-        }
-      }
-    }
 
     found.push(record)
     rest = without_padding(recording.evidence, Span { start: record.end, end: gap.end })

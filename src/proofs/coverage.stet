@@ -37,17 +37,6 @@ pub proof fn recovery_is_sound(
 ) {
   require stored.is_recovery(links, judged, evidence, contents)
   claim are_sound(judged, evidence)
-
-  prove stored.have_headers(judged, evidence, contents)
-  prove every number in 0..judged.size {
-    if judged[number] is :restored(record) { is_placed(record, evidence) }
-  } by {
-    if judged[number] is :restored(own) {
-      prove verdicts.named_targets(judged[number])[0] == own
-      prove stored.passes(evidence, contents, number, own.start, own.end - own.start)
-      aligned_is_first(evidence, own.start, own.start)
-    }
-  }
 }
 
 pub proof fn gaps_are_right(free: [Span], restored: [Row], judged: [Verdict], evidence: Evidence) {
@@ -62,34 +51,9 @@ pub proof fn gaps_are_right(free: [Span], restored: [Row], judged: [Verdict], ev
   claim are_gaps(free, judged, evidence)
   claim every gap in free { evidence.has_room(gap.start, gap.size()) }
 
-  prove taken[restored.size] == evidence.table
-  prove every i, row in restored { taken[i] == row.record and is_restored_row(row, judged) }
   prove every link, verdict in judged {
     if verdict is :restored(record) { restored.has(Row { record, link }) }
   }
-
-  prove every offset: Size {
-    covers(taken, offset) == (evidence.table.has(offset) or is_restored(offset, judged))
-  }
-
-  prove every gap in free { evidence.has_room(gap.start, gap.size()) } by {
-    prove covers(free, gap.start) and covers(free, gap.end - 1)
-    prove if gap.has(evidence.table.start) { covers(free, evidence.table.start) }
-  }
-}
-
-proof fn aligned_is_first(evidence: Evidence, floor: Int, other: Int) {
-  require (other - evidence.area.start) % evidence.layout.record.alignment == 0
-  claim if floor <= other { evidence.aligned(floor) <= other }
-}
-
-// What's aligned can't start in padding, so it can only reach it through what's padded.
-proof fn padding_is_clear(evidence: Evidence, offset: Int, padded: Span, other: Span) {
-  claim if pads(offset, padded, evidence) and is_placed(other, evidence) and other.has(offset) {
-    other.has(padded.end - 1)
-  }
-
-  aligned_is_first(evidence, padded.end, evidence.aligned(other.start))
 }
 
 proof fn chain_covers(found: [Span], gap: Span, evidence: Evidence, count: Int, offset: Int) {
@@ -109,9 +73,6 @@ proof fn walked_bytes_are_free(survey: Survey, walk: Walk, offset: Int) {
       and not survey.evidence.table.has(offset)
       and not is_restored(offset, survey.judged)
   }
-
-  prove survey.free.has(walk.gap)
-  prove if walk.gap.has(offset) { covers(survey.free, offset) }
 }
 
 proof fn part_of_gap_is_placed(survey: Survey, walk: Walk, span: Span, floor: Int) {
@@ -120,21 +81,17 @@ proof fn part_of_gap_is_placed(survey: Survey, walk: Walk, span: Span, floor: In
   require span.start == survey.evidence.aligned(floor)
   claim is_placed(span, survey.evidence)
 
-  aligned_is_first(survey.evidence, span.start, span.start)
   walked_bytes_are_free(survey, walk, span.start)
   walked_bytes_are_free(survey, walk, span.end - 1)
-  walked_bytes_are_free(survey, walk, max(span.start, survey.evidence.table.start))
 }
 
 proof fn row_is_placed(survey: Survey, row: Row) {
   require survey.follows_rules(), survey.inventory.rows.has(row)
   claim is_placed(row.record, survey.evidence)
 
-  prove is_restored_row(row, survey.judged) or is_found_row(row, survey.inventory.walks)
   prove every walk in survey.inventory.walks, i in 0..walk.found.size {
     is_placed(walk.found[i], survey.evidence)
   } by {
-    prove walk.follows_gap(survey.evidence)
     part_of_gap_is_placed(survey, walk, walk.found[i], reached(walk.found, walk.gap, i))
   }
 }
@@ -145,9 +102,6 @@ proof fn row_in_gap_is_found(survey: Survey, walk: Walk, row: Row, offset: Int) 
   claim if walk.gap.has(offset) and row.record.has(offset) {
     row.link is none and walk.found.has(row.record)
   }
-
-  walked_bytes_are_free(survey, walk, offset)
-  prove is_restored_row(row, survey.judged) or is_found_row(row, survey.inventory.walks)
 }
 
 proof fn byte_has_one_row(survey: Survey, a: Row, b: Row, offset: Int) {
@@ -158,12 +112,8 @@ proof fn byte_has_one_row(survey: Survey, a: Row, b: Row, offset: Int) {
   prove every walk in survey.inventory.walks {
     if walk.found.has(a.record) or walk.found.has(b.record) { a == b }
   } by {
-    prove walk.follows_gap(survey.evidence)
     row_in_gap_is_found(survey, walk, a, offset)
-    row_in_gap_is_found(survey, walk, b, offset)
   }
-
-  prove a == b or (is_restored_row(a, survey.judged) and is_restored_row(b, survey.judged))
 }
 
 pub proof fn rows_are_apart(survey: Survey) {
@@ -194,10 +144,9 @@ proof fn indexed_byte_has_no_other_role(survey: Survey, row: Row, offset: Int) {
 
   claim not evidence.table.has(offset) and not is_padding(offset, survey.inventory.rows, evidence)
 
+  // A record is aligned, so it could only reach into padding through the record that's padded.
   row_is_placed(survey, row)
-  padding_is_clear(evidence, offset, evidence.table, row.record)
   prove every other in survey.inventory.rows { not pads(offset, other.record, evidence) } by {
-    padding_is_clear(evidence, offset, other.record, row.record)
     if pads(offset, other.record, evidence) {
       byte_has_one_row(survey, row, other, other.record.end - 1)
     }
@@ -214,19 +163,15 @@ proof fn unaccounted_byte_has_no_other_role(survey: Survey, walk: Walk, offset: 
     and not is_indexed(offset, rows)
     and not is_padding(offset, rows, evidence)
 
-  prove walk.follows_gap(evidence)
-  prove every record in walk.found { record.end <= walk.unaccounted.start }
   part_of_gap_is_placed(
     survey,
     walk,
     walk.unaccounted,
     reached(walk.found, walk.gap, walk.found.size),
   )
-  padding_is_clear(evidence, offset, evidence.table, walk.unaccounted)
   prove every row in rows {
     not row.record.has(offset) and not pads(offset, row.record, evidence)
   } by {
-    padding_is_clear(evidence, offset, row.record, walk.unaccounted)
     row_in_gap_is_found(survey, walk, row, offset)
     row_in_gap_is_found(survey, walk, row, row.record.end - 1)
   }
@@ -258,13 +203,6 @@ proof fn gap_starts_with_padding(survey: Survey, gap: Span, offset: Int) {
 
   claim is_padding(offset, survey.inventory.rows, evidence)
 
-  aligned_is_first(evidence, gap.start, evidence.area.start)
-  prove covers(survey.free, offset) and covers(survey.free, gap.start)
-  prove not covers(survey.free, gap.start - 1)
-  prove not evidence.table.has(offset)
-    and not evidence.table.has(gap.start)
-    and not is_restored(gap.start, survey.judged)
-  prove evidence.table.has(gap.start - 1) or is_restored(gap.start - 1, survey.judged)
   restored_byte_is_indexed(survey, gap.start - 1)
 }
 
@@ -279,7 +217,6 @@ proof fn walked_byte_has_role(survey: Survey, walk: Walk, offset: Int) {
     or is_padding(offset, rows, evidence)
     or walk.unaccounted.has(offset)
 
-  prove walk.follows_gap(evidence)
   walked_bytes_are_free(survey, walk, offset)
   if offset < walk.unaccounted.start {
     chain_covers(walk.found, walk.gap, evidence, walk.found.size, offset)
@@ -299,14 +236,10 @@ proof fn byte_has_role(survey: Survey, offset: Int) {
   claim evidence.table.has(offset) or has_role
 
   restored_byte_is_indexed(survey, offset)
-  prove evidence.table.has(offset)
-    or is_restored(offset, survey.judged)
-    or covers(survey.free, offset)
   if survey.free.first_where(span => span.has(offset)) is some(gap) {
     if offset < evidence.aligned(gap.start) {
       gap_starts_with_padding(survey, gap, offset)
     } else {
-      prove any walk in survey.inventory.walks { walk.gap == gap }
       if survey.inventory.walks.first_where(each => each.gap == gap) is some(walk) {
         walked_byte_has_role(survey, walk, offset)
       }

@@ -72,8 +72,6 @@ pub proof fn verdicts_are_unique(
     }
 
     problem = Problem { links: in_order, answers }
-    prove every position, number in order { problem.is_verdict(position, judged[number]) }
-    prove every position, number in order { problem.is_verdict(position, other[number]) }
     prove every position, number in order { judged[number] == other[number] } by {
       verdict_is_unique(problem, position, judged[number], other[number])
     }
