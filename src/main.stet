@@ -162,6 +162,10 @@ fn salvage(layout: Path, file: Path, index: Path) -> u8 {
   claim if succeeds { io.save(index) returned _ }
   claim if io.save called { succeeds or fails io.Error }
   claim (fails Tie) == has_forbidden_tie()
+  claim if fails Tie(tie) {
+    last Recording.links returned table and recovery.is_lowest_tie(tie, table)
+  }
+
   claim before io.save(_, _) { has_no_wrapped_count(file) }
   claim if fails WrappedCount(wrap) { has_wrapped_count(file, wrap) }
 

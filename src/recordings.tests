@@ -161,3 +161,12 @@ test "a file that shrinks is an error, and not a failed header" {
   io.open_to_write("survey").resize(404)
   expect recording.test_target(2, 402) fails io.Error { reason: :changed, .. }
 }
+
+test "a count that shrinks between reads is an error, and not a way past the limits" {
+  var recording = opened(three_pings())
+  (layout, table) = (recording.evidence.layout, recording.evidence.table)
+  expect recording.source.read_entries(layout, table, :cut_short(2)) fails io.Error {
+    reason: :changed,
+    ..,
+  }
+}
