@@ -5,6 +5,7 @@ Restores the lost high bits of the offsets in a file that outgrew its format.
 The file has a table of links, each holding the low bits of a record's offset. Given the file's
 layout, `unwrap` tests each link's possible targets against alignment, headers, sizes and recording
 order. It writes an index with 64-bit offsets, and lists the links that it couldn't settle.
+It can also [salvage](#salvage) the records that the table doesn't name.
 
 ## Try it
 
@@ -93,12 +94,12 @@ Offsets are bytes from the start of the file.
 - A count that's read from the file is taken for damage if it's 2^24 or more, or if its entries
   would take over 1 GiB. If it's right, give it as `fixed`, which has no limit.
 - The table's pointer may have at most 2^20 targets, and so may a link that's given to `explain`.
-  That allows 16 bits in a file of 64 GiB. `recover` has no such limit on links.
+  That allows 16 bits in a file of 64 GiB. The other commands have no such limit on links.
 
 ## Tied sequence numbers
 
 If two links have the same `entry.sequence`, the file can't say which came first, and the counter may
-have wrapped. `recover` and `explain` both end with 2, and give the lowest repeated value and the
+have wrapped. Every command ends with 2, and gives the lowest repeated value and the
 first two links that have it. Other errors in the arguments, the layout or the file come first.
 
 If you know that tied links were recorded in the table's order, set `entry.ties_in_table_order`. That
@@ -108,7 +109,7 @@ doesn't unwrap a counter. If yours wrapped, and the table is in recording order,
 ## A wrapped count
 
 The count of links can outgrow its field too. After any other error in its inputs, and after ties,
-`recover` ends with 2 if all of these hold:
+`recover` and `salvage` end with 2 if all of these hold:
 
 - The count comes from a field of W bits, and the table is placed by `at` or `pointer`.
 - With the same start, and the count raised by a positive multiple of 2^W, the table would end exactly
@@ -135,10 +136,58 @@ It has the 8 bytes `WIDEIDX1`, the count of links, and then each link's offset a
 table's order. Every number has 64 bits, little-endian. An unresolved link has an offset of all
 ones and a size of 0. `od -A n -v -t u8 -j 16 tmp/index` prints it.
 
+## Salvage
+
+Recorders skip entries and lose power. `salvage` judges the links as `recover` does, and then finds
+the records between them. Here the table's last 100 entries are cut off:
+
+    $ python3 demo/make_survey.py tmp/cut --pings 100000 --max-size 500 > tmp/truth
+    $ truncate -s -600 tmp/cut
+    $ tmp/unwrap salvage demo/survey.json tmp/cut --index tmp/index
+    table: cut short: 99900 of 100000
+    found 100 records: 25805208+25688
+    unwrap: 99,900 links: 99900 restored, 0 uncertain, 0 contested, 0 lost; 100 records found, 0 bytes unaccounted; read 1,599,420 of 26,430,300 bytes
+
+The layout needs `record.magic`, and `record.size` or `record.fixed_size`.
+
+**The table.** If no place holds the whole table, it's one of these:
+
+- *Cut short*, if `at` or `pointer` allows a place where its header is whole, with its magic if it has
+  one. The links are its whole entries, and it takes the rest of the file. Several such places are
+  refused, and listed. Ties are among its whole entries, and a count's limits apply to the full count.
+- *Not found* otherwise. There are no links, and the count is ignored.
+
+**The walk.** A *gap* is a longest stretch of the area for records with no byte of the table or of a
+restored record. An unresolved link's candidates don't bound one. From a gap's first aligned offset, a
+record is *found* if it passes all the tests that need no entry, and ends within the gap. The walk goes
+on at the next aligned offset, and stops at the first failure. The rest of the gap is *unaccounted*.
+Bytes that are skipped for alignment are padding.
+
+**The output** has the table's line unless it's whole, the unresolved links, and then for each gap
+`found N records: OFFSET+SIZE` and `unaccounted: OFFSET+SIZE`, where they apply. The exit code is 0 if
+the table is whole, every link is restored and nothing is unaccounted, 1 if not, and 2 after an error.
+
+**The index** has every restored or found record once, in file order. It's the 8 bytes `WIDEREC1`, the
+count of records, and then each one's offset, size and link number, which is all ones for a found
+record. Every number has 64 bits, little-endian. `od -A n -v -t u8 -j 16 -w24 tmp/index` prints it.
+
+**Its limits:**
+
+- **Nothing is searched for past a failure.** One bad header leaves the rest of its gap unaccounted,
+  however many whole records follow. With no table, that's the rest of the area.
+- `file_trailer` always applies. If the trailer was cut off, set it to 0, or the last records may be
+  left unaccounted.
+- Without a `table.magic`, any place that the layout allows passes for the table. In a cut file, an
+  earlier target of the pointer, or the place that `before_end` now gives, is taken for a whole table.
+
 ## Speed
 
 A sound file takes its table and about one header for each link. From the page cache, 200,000 links
 in a sparse terabyte took 0.3 s, and ten million links took 6 s and 1.3 GB of memory.
+
+`salvage` reads one more header for each found record, and at most one more for each gap. With ten
+million links it took a second longer than `recover`, and no more memory. With those records and no
+table, it took 6 s and 0.65 GB.
 
 Each link that can't be placed costs about a header in every wrap, and several times that if there are
 many such links. So heavy damage, or a layout that matches nothing, is slow on a file with many
@@ -165,12 +214,25 @@ changes the file while it's read. They start from the file's bytes:
 - Standard output has a line for each unresolved link and nothing else. The line gives the link's
   verdict and all its candidates. The exit code is 0 exactly when every link is restored.
 
+On the same terms, whenever `salvage` ends with 0 or 1:
+- The table is whole, cut short or not found just as described above, and its whole entries are the
+  links. All that's said above of the verdicts holds for them.
+- If `recover` gives verdicts on the same file and layout, they're the same ones.
+- The gaps, the found records and the unaccounted stretches are just those described above.
+- The index that's saved has each restored or found record once, in file order, and no others.
+- No record in the index shares a byte with another, or with the table.
+- Every byte of the area is in exactly one of the table, a record in the index, padding, or a stretch
+  that's printed as unaccounted.
+- The table's line, the unresolved links and the gaps' lines are printed in that order, with nothing
+  else. The exit code is 0 exactly when the table is whole, every link is restored and nothing is
+  unaccounted.
+
 Also:
 - The table's order never settles a tie between sequence numbers unless the layout says that it may.
-  Unless another error stops them, both commands refuse exactly the ties that it doesn't allow, and
+  Unless another error stops them, all commands refuse exactly the ties that it doesn't allow, and
   find the lowest repeated value and its first two links.
-- Unless another error stops it, `recover` refuses a count as wrapped exactly when the three conditions
-  above hold, and finds both counts.
+- Unless another error stops them, `recover` and `salvage` refuse a count as wrapped exactly when the
+  table is whole and the three conditions above hold, and find both counts.
 - A run that's refused doesn't try to save an index. Only a failure to read or write can follow a save.
 - No magic passes whatever the bytes are.
 - A file is said not to fit its layout only if it's too short for the area or for the fields that
@@ -179,12 +241,14 @@ Also:
   A count is doubted only if it's from the file, and past one of those limits.
 - A list of targets is refused exactly when it would have more than 2^20.
 - `explain` reaches its verdict by the same search, or calls the link lost because no target passes.
-- `recover` writes files only by saving to a path that it has found to be neither input, and
-  `explain` writes none.
+- `recover` and `salvage` write files only by saving to a path that they've found to be neither input,
+  and `explain` writes none.
 - The layout is read with a limit of 1 MiB, and testing a target reads at most its one header.
+- Walking a gap reads at most a header's bytes for each found record, and one header more.
 
-To see just what that means, read the claims on `recover` in [src/main.stet](src/main.stet), and then
-the definitions in [src/stored.stet](src/stored.stet) and [src/model.stet](src/model.stet). The lemmas
+To see just what that means, read the claims on `recover` and `salvage` in
+[src/main.stet](src/main.stet), and then the definitions in [src/stored.stet](src/stored.stet),
+[src/model.stet](src/model.stet) and [src/accounts.stet](src/accounts.stet). The lemmas
 in src/proofs/ needn't be read. The proofs begin once the command line and the layout are parsed, end
 where bytes are handed over to be saved or printed, and trust Stet's standard library.
 
@@ -194,12 +258,15 @@ where bytes are handed over to be saved or printed, and trust Stet's standard li
   are recovered, and compared with where their records were written.
 - That a run finishes, and doesn't panic on a damaged file.
 - The wording of the summary, the error messages, and `explain`'s list of targets.
+- The wording and the numbers of `salvage`'s `table:` and `found` lines.
+- That `salvage` refuses a layout just when it lacks a magic or a size, and a cut table whose full
+  count is past the limits, and that it takes every file that `recover` does.
 - That a refusal prints nothing on standard output, and that other errors come before ties.
 - How many targets are tested, and so how little is read in all, and how long `explain` takes.
 - That the index is saved whole despite a crash or a failing disk.
 
 The search is also compared with a list of every reading, on small random cases, which is a check on
-the definitions that the proofs use.
+the definitions that the proofs use. `salvage` is compared in the same way with a byte-by-byte model.
 
 ## What's checked at run time
 
