@@ -175,6 +175,7 @@ record. Every number has 64 bits, little-endian. `od -A n -v -t u8 -j 16 -w24 tm
 
 - **Nothing is searched for past a failure.** One bad header leaves the rest of its gap unaccounted,
   however many whole records follow. With no table, that's the rest of the area.
+- Found records don't clear a count that seems to have wrapped. Give the count as `fixed`.
 - `file_trailer` always applies. If the trailer was cut off, set it to 0, or the last records may be
   left unaccounted.
 - Without a `table.magic`, any place that the layout allows passes for the table. In a cut file, an

@@ -602,6 +602,7 @@ test "salvage keeps recover's refusals, and refuses two cut tables" with scenari
 
     cases: List<(Text, Str, Text)> = [
       (narrow_count_layout, five_counted_as_one, count_message(1, 5)),
+      (lettered_layout, "40..TR8a.....R8b.....R8c.....R8d.....", count_message(0, 16)),
       (lettered_layout, "42.", "the file is shorter than area_start and file_trailer together"),
       (
         lettered_layout,
@@ -661,8 +662,14 @@ test "salvage gives recover's verdicts, and walks as the model does" (seed: u64)
       // Recover can judge a cut table's links, if it's told which they are.
       write_file("layout", if is_cut { with_table(layout, start, whole_entries) } else { layout })
       write_file("survey", wreck.file)
+      recovered = run_command(recover_command)
+      if not is_cut and recovered.stderr.contains("the count of links may have wrapped") {
+        expect run_command(salvage_command) == recovered and read_file_bytes("out") is none
+        return
+      }
+
       opening = if is_cut { "table: cut short: {whole_entries} of {wreck.count()}\n" } else { "" }
-      opening.add(run_command(recover_command).stdout)
+      opening.add(recovered.stdout)
       for link, record in saved_index() {
         if record is some((offset, size)) { rows.push((offset, size, link)) }
       }
