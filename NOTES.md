@@ -1,9 +1,12 @@
 # Notes
 
 ## Open questions about the spec
-- Does "the count is ignored" for a table that's not found cover a count whose field lies outside the
-  file? For now it doesn't: `salvage` refuses a file that's too short for the count's field or the
-  pointer's, as `recover` does.
+- Should a `--from` offset bound the walk from a lower one? For now it doesn't: the lower walk goes
+  first, and runs on through higher offsets. One that starts a record of that walk gets no `found` line
+  of its own, and one inside such a record gets `no record at`, even if a header there would pass.
+- Should `salvage` refuse a file that's too short for the pointer's field, if it's also shorter than
+  `table.header_size`? It has always said `table: not found` there, without looking for the pointer.
+  That's the one exception to rule 13, and it stays for now, since no answer without `--from` may change.
 
 ## Rules that must always hold
 1. Every restored offset has exactly the low bits that were stored.
@@ -13,7 +16,8 @@
    reading of the file gives it the same target.
 5. The recording is never changed, and the index is written whole or not at all.
 6. Only small parts of the recording are read: its table, and headers where a link might point.
-   `salvage` also reads one header for each found record, and at most one more for each gap.
+   `salvage` also reads one header for each found record, and at most one more for each gap and for
+   each distinct `--from` offset.
 7. The table's order never settles a tie between sequence numbers unless the layout says that it may.
 8. A file is refused for ties or for a wrapped count exactly when README.md's rules say so.
 9. A refused run prints nothing on standard output, and leaves any older index untouched.
@@ -21,6 +25,11 @@
 11. After `salvage`, every byte of the area is in exactly one of: the table, a record in the index,
     padding, or a stretch printed as unaccounted.
 12. Wherever `recover` gives verdicts, `salvage` gives the same ones, unless it refuses the layout.
+13. `salvage` refuses a file that's too short for the count's field or the pointer's, as `recover`
+    does. The open questions have one exception.
+14. Every `--from` offset either starts a record in the index, or is named in a `no record at` line.
+15. `--from` changes no link's verdict, and the index keeps every record that it has without the option.
+16. Without `--from`, no walk starts anywhere but at a gap's first aligned offset.
 
 ## Other rules
 - The links are the entries of one table. Links that are chained from record to record aren't followed.
@@ -45,3 +54,6 @@
 - The limit of 2^20 on the pointer's targets also holds in the search for a cut table, where it counts
   every target with room for the table's header. Several cut places are reported before a doubtful count.
 - Numbers on standard output have no commas, as in `found 5076 records`.
+- A `--from` offset that's misaligned, outside the area, or inside the table or a record of the index
+  finds nothing. An offset that finds nothing doesn't split an unaccounted stretch.
+- A negative OFFSET is a bad argument. One that's too large for 64 bits is just past the file's end.
