@@ -58,11 +58,11 @@ pub spec fn is_restored(offset: Int, judged: [Verdict]) -> Bool {
 
 pub spec fn are_walks(walked: [Walk], free: [Span], evidence: Evidence) -> Bool {
   opaque
-  (every walk in walked { free.has(walk.gap) and walk.follows_gap(evidence) })
+  (every walk in walked { free.has(walk.room) and walk.follows_room(evidence) })
     and (every gap in free {
-      evidence.aligned(gap.start) >= gap.end or any walk in walked { walk.gap == gap }
+      evidence.aligned(gap.start) >= gap.end or any walk in walked { walk.room == gap }
     })
-    and every j in 0..walked.size, i in 0..j { walked[i].gap.end < walked[j].gap.start }
+    and every j in 0..walked.size, i in 0..j { walked[i].room.end < walked[j].room.start }
 }
 
 pub spec fn are_rows(rows: [Row], judged: [Verdict], walked: [Walk]) -> Bool {

@@ -86,14 +86,14 @@ fn walk_gaps(edit recording: Recording, free: [Span]) -> List<Walk> {
 }
 
 fn found_rows(walked: [Walk]) -> List<Row> {
-  proved require every j in 0..walked.size, i in 0..j { walked[i].gap.end < walked[j].gap.start }
-  proved require every walk in walked { walks.lie_in_order(walk.found, walk.gap) }
+  proved require every j in 0..walked.size, i in 0..j { walked[i].room.end < walked[j].room.start }
+  proved require every walk in walked { walks.lie_in_order(walk.found, walk.room) }
   claim are_distinct(result)
   claim every row: Row { result.has(row) == accounts.is_found_row(row, walked) }
 
   var rows = List<Row>()
   for done, walk in walked {
-    invariant every row in rows, i in done..walked.size { row.record.end <= walked[i].gap.start }
+    invariant every row in rows, i in done..walked.size { row.record.end <= walked[i].room.start }
 
     rows.append(walk.found.map(record => Row { record, link: none }))
   }

@@ -36,6 +36,6 @@ test "large counts are printed without commas" {
 
   gap = Span { start: 13, end: 9999 }
   found = List.filled_by(1000, i => Span { start: 16 + 8 * i, end: 21 + 8 * i })
-  expect walk_lines(Walk { gap, found, unaccounted: Span { start: 8016, end: 9999 } })
+  expect walk_lines(Walk { room: gap, found, unaccounted: Span { start: 8016, end: 9999 } })
     == "found 1000 records: 16+7997\nunaccounted: 8016+1983\n"
 }

@@ -6,32 +6,32 @@ import ./stored
 import ./targets { Span }
 
 pub data Walk {
-  gap: Span,
+  room: Span,  // from where the walk starts to its gap's end
   found: List<Span>,
-  unaccounted: Span,  // from the first failure to the gap's end, which may be no bytes
+  unaccounted: Span,  // from the first failure to the next walk or the gap's end, and may be empty
 }
 
 // Each record starts at the first aligned offset after the one before, and so does what's
 // unaccounted.
-pub spec fn Walk.follows_gap(self, evidence: Evidence) -> Bool {
-  are_chained(@found, @gap, evidence)
-    and @unaccounted.start == min(evidence.aligned(reached(@found, @gap, @found.size)), @gap.end)
-    and @unaccounted.end == @gap.end
+pub spec fn Walk.follows_room(self, evidence: Evidence) -> Bool {
+  are_chained(@found, @room, evidence)
+    and @unaccounted.start == min(evidence.aligned(reached(@found, @room, @found.size)), @room.end)
+    and @unaccounted.end <= @room.end
 }
 
-pub spec fn are_chained(found: [Span], gap: Span, evidence: Evidence) -> Bool {
-  lie_in_order(found, gap)
-    and every i, record in found { record.start == evidence.aligned(reached(found, gap, i)) }
+pub spec fn are_chained(found: [Span], room: Span, evidence: Evidence) -> Bool {
+  lie_in_order(found, room)
+    and every i, record in found { record.start == evidence.aligned(reached(found, room, i)) }
 }
 
-pub spec fn lie_in_order(found: [Span], gap: Span) -> Bool {
-  (every record in found { gap.start <= record.start < record.end <= gap.end })
+pub spec fn lie_in_order(found: [Span], room: Span) -> Bool {
+  (every record in found { room.start <= record.start < record.end <= room.end })
     and every j in 0..found.size, i in 0..j { found[i].end <= found[j].start }
 }
 
 // Where the first `count` records end.
-pub spec fn reached(found: [Span], gap: Span, count: Int) -> Int {
-  if 1 <= count <= found.size { found[count - 1].end } else { gap.start }
+pub spec fn reached(found: [Span], room: Span, count: Int) -> Int {
+  if 1 <= count <= found.size { found[count - 1].end } else { room.start }
 }
 
 // Each record passes its tests, and where the walk stops, none does that ends within the gap.
@@ -39,21 +39,49 @@ pub spec fn Walk.is_of(self, evidence: Evidence, contents: [u8]) -> Bool {
   opaque
   (every record in @found {
     stored.passes_alone(evidence.layout, contents, record.start, record.size())
-  })
-    and every size in 1..=@unaccounted.size() {
-      not stored.passes_alone(evidence.layout, contents, @unaccounted.start, size)
-    }
+  }) and has_no_record(@unaccounted.start, @room.end, evidence, contents)
 }
 
-pub fn walk(edit recording: Recording, gap: Span) -> Walk {
+// No record passes its tests at `start`, and ends by `end`.
+pub spec fn has_no_record(start: Int, end: Int, evidence: Evidence, contents: [u8]) -> Bool {
+  every size in 1..=end - start {
+    not stored.passes_alone(evidence.layout, contents, start, size)
+  }
+}
+
+// Returns the walk from the gap's start, and then each walk that finds records from one of these
+// offsets. They're in rising order, with no repeats.
+pub fn walk_gap(edit recording: Recording, gap: Span, starts: [Size]) -> List<Walk> {
+  var walked = List<Walk>(), latest = walk(edit recording, gap)
+  for start in starts[starts.partition_point(offset => offset < gap.start)..] {
+    if start >= gap.end { break }
+
+    // An earlier walk has passed this offset, or has failed there.
+    if start <= latest.unaccounted.start { continue }
+    if recording.evidence.first_aligned(start) != start { continue }
+
+    next = walk(edit recording, Span { start, end: gap.end })
+    if next.found.is_empty() { continue }
+
+    latest.unaccounted = Span { start: latest.unaccounted.start, end: start }
+    walked.push(latest)
+    latest = next
+  }
+
+  walked.push(latest)
+  walked
+}
+
+pub fn walk(edit recording: Recording, room: Span) -> Walk {
   spec evidence = old recording.evidence
   spec header_size = evidence.layout.record.header_size
   claim recording.is_same_as(old recording)
-  claim if succeeds { result.gap == gap and result.follows_gap(evidence) }
+  claim if succeeds { result.room == room and result.follows_room(evidence) }
+  claim if succeeds { result.unaccounted.end == room.end }
   claim every contents: List<u8> {
     if succeeds
         and io.holds(recording.name(), contents)
-        and evidence.has_room(gap.start, gap.size()) {
+        and evidence.has_room(room.start, room.size()) {
       result.is_of(evidence, contents)
     }
   }
@@ -63,15 +91,15 @@ pub fn walk(edit recording: Recording, gap: Span) -> Walk {
     recording.bytes_read() <= (old recording).bytes_read() + (result.found.size + 1) * header_size
   }
 
-  var found = List<Span>(), rest = without_padding(recording.evidence, gap)
+  var found = List<Span>(), rest = without_padding(recording.evidence, room)
   while recording.record_in(rest) is some(record) {
-    invariant Walk { gap, found, unaccounted: rest }.follows_gap(evidence)
+    invariant Walk { room, found, unaccounted: rest }.follows_room(evidence)
 
     found.push(record)
-    rest = without_padding(recording.evidence, Span { start: record.end, end: gap.end })
+    rest = without_padding(recording.evidence, Span { start: record.end, end: room.end })
   }
 
-  Walk { gap, found, unaccounted: rest }
+  Walk { room, found, unaccounted: rest }
 }
 
 // Returns the part of the span from its first aligned offset on, which is empty if it has none.

@@ -68,7 +68,7 @@ proof fn chain_covers(found: [Span], gap: Span, evidence: Evidence, count: Int, 
 
 proof fn walked_bytes_are_free(survey: Survey, walk: Walk, offset: Int) {
   require survey.follows_rules(), survey.inventory.walks.has(walk)
-  claim if walk.gap.has(offset) {
+  claim if walk.room.has(offset) {
     survey.evidence.area.has(offset)
       and not survey.evidence.table.has(offset)
       and not is_restored(offset, survey.judged)
@@ -77,7 +77,7 @@ proof fn walked_bytes_are_free(survey: Survey, walk: Walk, offset: Int) {
 
 proof fn part_of_gap_is_placed(survey: Survey, walk: Walk, span: Span, floor: Int) {
   require survey.follows_rules(), survey.inventory.walks.has(walk)
-  require walk.gap.start <= span.start < span.end <= walk.gap.end
+  require walk.room.start <= span.start < span.end <= walk.room.end
   require span.start == survey.evidence.aligned(floor)
   claim is_placed(span, survey.evidence)
 
@@ -92,14 +92,14 @@ proof fn row_is_placed(survey: Survey, row: Row) {
   prove every walk in survey.inventory.walks, i in 0..walk.found.size {
     is_placed(walk.found[i], survey.evidence)
   } by {
-    part_of_gap_is_placed(survey, walk, walk.found[i], reached(walk.found, walk.gap, i))
+    part_of_gap_is_placed(survey, walk, walk.found[i], reached(walk.found, walk.room, i))
   }
 }
 
 // A record with a byte in a walk's gap was found by that walk.
 proof fn row_in_gap_is_found(survey: Survey, walk: Walk, row: Row, offset: Int) {
   require survey.follows_rules(), survey.inventory.walks.has(walk), survey.inventory.rows.has(row)
-  claim if walk.gap.has(offset) and row.record.has(offset) {
+  claim if walk.room.has(offset) and row.record.has(offset) {
     row.link is none and walk.found.has(row.record)
   }
 }
@@ -167,7 +167,7 @@ proof fn unaccounted_byte_has_no_other_role(survey: Survey, walk: Walk, offset: 
     survey,
     walk,
     walk.unaccounted,
-    reached(walk.found, walk.gap, walk.found.size),
+    reached(walk.found, walk.room, walk.found.size),
   )
   prove every row in rows {
     not row.record.has(offset) and not pads(offset, row.record, evidence)
@@ -211,7 +211,7 @@ proof fn walked_byte_has_role(survey: Survey, walk: Walk, offset: Int) {
   spec rows = survey.inventory.rows
 
   require survey.follows_rules(), survey.inventory.walks.has(walk)
-  require evidence.aligned(walk.gap.start) <= offset < walk.gap.end
+  require evidence.aligned(walk.room.start) <= offset < walk.room.end
 
   claim is_indexed(offset, rows)
     or is_padding(offset, rows, evidence)
@@ -219,7 +219,7 @@ proof fn walked_byte_has_role(survey: Survey, walk: Walk, offset: Int) {
 
   walked_bytes_are_free(survey, walk, offset)
   if offset < walk.unaccounted.start {
-    chain_covers(walk.found, walk.gap, evidence, walk.found.size, offset)
+    chain_covers(walk.found, walk.room, evidence, walk.found.size, offset)
     prove every record in walk.found { rows.has(Row { record, link: none }) }
   }
 }
@@ -240,7 +240,7 @@ proof fn byte_has_role(survey: Survey, offset: Int) {
     if offset < evidence.aligned(gap.start) {
       gap_starts_with_padding(survey, gap, offset)
     } else {
-      if survey.inventory.walks.first_where(each => each.gap == gap) is some(walk) {
+      if survey.inventory.walks.first_where(each => each.room == gap) is some(walk) {
         walked_byte_has_role(survey, walk, offset)
       }
     }
