@@ -1,8 +1,10 @@
 // Accounts for all of the area for records, once the links have been judged.
+import big { Nat }
 import io
 import ./accounts
 import ./evidence { Evidence }
 import ./gaps
+import ./offsets
 import ./proofs/coverage
 import ./recordings { Recording }
 import ./targets { Span }
@@ -12,13 +14,15 @@ import ./walks { Walk, without_padding }
 // A record has its link's number if it was restored, and none if it was found.
 pub data Row { record: Span, link: Size? }
 
-// Both lists are in file order.
+// The lists are in file order.
 pub data Inventory {
   rows: List<Row>,
-  walks: List<Walk>,  // one for each gap that isn't all padding, as most are in a sound file
+  walks: List<Walk>,  // none for a gap that's all padding, as most are in a sound file
+  missed: List<Nat>,  // the given offsets where no row starts
 }
 
-pub fn make(edit recording: Recording, judged: [Verdict]) -> Inventory {
+// Walks start at each gap, and at the given offsets.
+pub fn make(edit recording: Recording, judged: [Verdict], given: [Nat]) -> Inventory {
   spec evidence = old recording.evidence
   claim never uses files except [files.read]
   claim recording.is_same_as(old recording)
@@ -39,8 +43,11 @@ pub fn make(edit recording: Recording, judged: [Verdict]) -> Inventory {
     gaps.between(recording.area(), restored.map(row => row.record) + [recording.evidence.table])
   proof coverage.gaps_are_right(free, restored, judged, evidence)
 
-  walked = walk_gaps(edit recording, free)
-  inventory = Inventory { rows: in_file_order(restored, found_rows(walked)), walks: walked }
+  ordered = offsets.in_order(given)
+  walked = walk_gaps(edit recording, free, ordered.filter_map(offset => offsets.as_size(offset)))
+  rows = in_file_order(restored, found_rows(walked))
+  missed = ordered.filter(offset => not has_row_at(rows, offset))
+  inventory = Inventory { rows, walks: walked, missed }
   spec survey = coverage.Survey { inventory, free, judged, evidence }
   prove if accounts.are_sound(judged, evidence) {
     accounts.are_apart(inventory.rows, evidence) and accounts.accounts_for_area(inventory, evidence)
@@ -64,7 +71,7 @@ fn restored_rows(judged: [Verdict]) -> List<Row> {
   rows
 }
 
-fn walk_gaps(edit recording: Recording, free: [Span]) -> List<Walk> {
+fn walk_gaps(edit recording: Recording, free: [Span], starts: [Size]) -> List<Walk> {
   spec evidence = old recording.evidence
   proved require gaps.are_separate(free)
   proved require every gap in free { recording.evidence.has_room(gap.start, gap.size()) }
@@ -79,7 +86,7 @@ fn walk_gaps(edit recording: Recording, free: [Span]) -> List<Walk> {
   var walked = List<Walk>()
   for gap in free {
     if without_padding(recording.evidence, gap).size() == 0 { continue }
-    walked.push(walks.walk(edit recording, gap))
+    walked.append(walks.walk_gap(edit recording, gap, starts))
   }
 
   walked
@@ -114,6 +121,11 @@ fn in_file_order(take restored: List<Row>, found: [Row]) -> List<Row> {
   var rows = restored + found
   rows.sort_by_int(row => row.record.start)
   rows
+}
+
+fn has_row_at(rows: [Row], offset: Nat) -> Bool {
+  start = offsets.as_size(offset) else return false
+  rows.get(rows.partition_point(row => row.record.start < start))?.record.start == start
 }
 
 spec fn are_distinct(rows: [Row]) -> Bool {

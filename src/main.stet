@@ -210,7 +210,7 @@ fn salvage(layout: Path, file: Path, index: Path) -> u8 {
   verdicts = judge_links(edit recording, links)
   if counts.find_wrap(recording.evidence, verdicts) is some(wrap) { fail wrap }
 
-  inventory = inventories.make(edit recording, verdicts)
+  inventory = inventories.make(edit recording, verdicts, [])
   proof accounts.inventory_is_of_file(inventory, links, verdicts, recording.evidence)
   io.save(index, reports.record_index(inventory.rows))
 
