@@ -25,12 +25,13 @@ pub spec fn is_salvage(
     and accounts_for_area(inventory, evidence)
 }
 
-// The table is whole, every link is restored and nothing is unaccounted.
+// The table is whole, every link is restored, nothing is unaccounted and no offset is missed.
 pub spec fn is_complete(inventory: Inventory, judged: [Verdict], evidence: Evidence) -> Bool {
   opaque
   evidence.table_state is :whole
     and (every verdict in judged { verdict is :restored(_) })
     and (every walk in inventory.walks { walk.unaccounted.start == walk.unaccounted.end })
+    and inventory.missed.size == 0
 }
 
 // Whether it has a walk of each gap that isn't all padding, and a row for just the restored and

@@ -138,6 +138,7 @@ pub fn Inventory.is_complete(self, judged: [Verdict], evidence: Evidence) -> Boo
   evidence.table_state is :whole
     and judged.all(verdict => verdict is :restored(_))
     and @walks.all(walk => walk.unaccounted.size() == 0)
+    and @missed.is_empty()
 }
 
 pub fn Inventory.found_count(self) -> Int { @walks.sum(walk => walk.found.size) }

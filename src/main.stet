@@ -1,4 +1,5 @@
 // unwrap: restores the lost high bits of the offsets in a file that outgrew its format.
+import big { Nat }
 import cli
 import io
 import json
@@ -21,14 +22,20 @@ import ./walks { Walk }
 type Command =
   | recover(layout: cli.File, file: cli.File, Output)      // write a wide index
   | explain(layout: cli.File, file: cli.File, link: Size)  // list one link's targets
-  | salvage(layout: cli.File, file: cli.File, Output)      // index the unlinked records too
+  | salvage(layout: cli.File, file: cli.File, Salvage)     // index the unlinked records too
 
 data Output {
   index: cli.File,  // where to write the wide index
 }
 
+data Salvage {
+  index: cli.File,  // where to write the wide index
+  from: List<Nat>,  // also walk from this offset, in decimal bytes
+}
+
 Command is cli.Cli
 Output is cli.Cli { index as "--index OUT" }
+Salvage is cli.Cli { index as "--index OUT", from as "--from OFFSET" }
 
 // A layout takes a few hundred bytes. A larger file than this is likely to be the recording.
 const max_layout_bytes = 1 << 20
@@ -150,9 +157,9 @@ spec fn unresolved_lines(links: [Link], verdicts: [Verdict]) -> [u8] {
   })
 }
 
-// Returns the exit code, which is 1 unless the table is whole, every link is restored and nothing
-// is unaccounted.
-fn salvage(layout: Path, file: Path, index: Path) -> u8 {
+// Returns the exit code, which is 1 unless the table is whole, every link is restored, nothing is
+// unaccounted and a record starts at each offset in `from`.
+fn salvage(layout: Path, file: Path, index: Path, from: [Nat]) -> u8 {
   // It saves and refuses by `recover`'s rules.
   claim never uses files except [files.read, io.save]
   claim before io.save(saved, _) {
@@ -196,6 +203,7 @@ fn salvage(layout: Path, file: Path, index: Path) -> u8 {
         == reports.table_line(opened.evidence.table_state, table.size).bytes
           + unresolved_lines(table, judged)
           + gap_lines(made.walks)
+          + missed_lines(made.missed)
       and result == (if accounts.is_complete(made, judged, opened.evidence) { 0 } else { 1 })
   }
 
@@ -210,13 +218,14 @@ fn salvage(layout: Path, file: Path, index: Path) -> u8 {
   verdicts = judge_links(edit recording, links)
   if counts.find_wrap(recording.evidence, verdicts) is some(wrap) { fail wrap }
 
-  inventory = inventories.make(edit recording, verdicts, [])
+  inventory = inventories.make(edit recording, verdicts, from)
   proof accounts.inventory_is_of_file(inventory, links, verdicts, recording.evidence)
   io.save(index, reports.record_index(inventory.rows))
 
   print_table_state(recording.evidence.table_state, links.size)
   print_unresolved(links, verdicts)
   print_walks(inventory.walks)
+  print_missed(inventory.missed)
 
   exit_code: u8 = if inventory.is_complete(verdicts, recording.evidence) { 0 } else { 1 }
   summary = "{reports.summary(verdicts)}; {reports.gap_summary(inventory)}"
@@ -239,6 +248,16 @@ fn print_walks(walked: [Walk]) {
 
 spec fn gap_lines(walked: [Walk]) -> [u8] {
   walked.flat_map(walk => reports.walk_lines(walk).bytes)
+}
+
+fn print_missed(missed: [Nat]) {
+  claim if succeeds { io.printed() == missed_lines(missed) }
+
+  io.with_stdout(add => for offset in missed { add(reports.missed_line(offset)) })
+}
+
+spec fn missed_lines(missed: [Nat]) -> [u8] {
+  missed.flat_map(offset => reports.missed_line(offset).bytes)
 }
 
 // Prints what became of each of a link's targets. Returns 1 if the link is unresolved.
@@ -422,7 +441,8 @@ fn run(command: Command) -> u8 {
   match command {
     :recover(layout, file, output) => recover(layout.path(), file.path(), output.index.path())
     :explain(layout, file, link) => explain(layout.path(), file.path(), link)
-    :salvage(layout, file, output) => salvage(layout.path(), file.path(), output.index.path())
+    :salvage(layout, file, options) =>
+      salvage(layout.path(), file.path(), options.index.path(), options.from)
   }
 }
 

@@ -1,8 +1,10 @@
-// What the commands write: the two indexes, and the lines about the table, links and gaps.
+// What the commands write: the two indexes, and the lines about the table, links, gaps and
+// given offsets.
 //
 // The wide index is "WIDEIDX1" and the count of links, and then each link's offset and size, in the
 // table's order. The record index is "WIDEREC1" and the count of records, and then each one's
 // offset, size and link, in file order. Every number has 64 bits, little-endian.
+import big { Nat }
 import ./evidence { Outcome, TableState }
 import ./inventories { Inventory, Row }
 import ./targets { Span }
@@ -108,6 +110,8 @@ pub fn walk_lines(walk: Walk) -> Text {
   if walk.unaccounted.size() > 0 { lines.add("unaccounted: {describe(walk.unaccounted)}\n") }
   lines
 }
+
+pub fn missed_line(offset: Nat) -> Text { "no record at {offset.decimal()}\n" }
 
 pub fn verdict_line(link: Size, low_bits: Size, verdict: Verdict) -> Text {
   claim is_line_of(result, link, low_bits, verdict)
