@@ -768,6 +768,7 @@ test "--from takes a decimal number, and only salvage takes it" with scenarios {
 test "salvage gives recover's verdicts, and walks as the model does" (seed: u64) with scenarios {
   var rng = random.new(seed)
   wreck = wrecks.random_wreck(edit rng)
+  offsets = wreck.random_offsets(edit rng)
   layout =
     with_record_setting("\"alignment\": {wreck.alignment}, \"file_trailer\": {wreck.trailer}")
   with_tool(() => {
@@ -798,11 +799,21 @@ test "salvage gives recover's verdicts, and walks as the model does" (seed: u64)
       }
     }
 
-    (records, lines) = wreck.walked(rows.map(row => (row.0, row.1)) + [table])
-    rows.extend(records.map(((offset, size)) => (offset, size, found)))
-    exit_code = if opening.is_empty() and not lines.contains("unaccounted") { 0 } else { 1 }
-    expect salvaged(wreck.file, layout) == (exit_code, opening + lines)
-    expect saved_rows() == rows.sorted()
+    var earlier_rows = List<(Int, Int, Int)>()
+    for from in [List<Int>(), offsets] {
+      (records, lines) = wreck.walked(rows.map(row => (row.0, row.1)) + [table], from)
+      indexed = rows + records.map(((offset, size)) => (offset, size, found))
+      missed = Set.of(from).keys().sorted().filter(at => not indexed.any(row => row.0 == at))
+      closing = missed.map(at => "no record at {at}\n").join("")
+      is_complete = opening.is_empty() and not lines.contains("unaccounted") and missed.is_empty()
+      expect salvaged(wreck.file, layout, from)
+        == (if is_complete { 0 } else { 1 }, opening + lines + closing)
+      expect saved_rows() == indexed.sorted()
+
+      // The option loses none of the rows that were saved without it.
+      expect earlier_rows.all(row => saved_rows().has(row))
+      earlier_rows = saved_rows()
+    }
   })
 }
 

@@ -44,9 +44,18 @@ pub fn Wreck.table_starts(self) -> List<Int> {
   if whole.is_empty() { starts } else { whole }
 }
 
-// Takes the offset and size of the table and of each restored record. Returns those of the found
-// records, and the lines about the gaps.
-pub fn Wreck.walked(self, taken: [(Int, Int)]) -> (List<(Int, Int)>, Text) {
+// Most of what looks like a header, and a few offsets anywhere, in any order and with repeats.
+pub fn Wreck.random_offsets(self, edit rng: random.Rng) -> List<Int> {
+  var offsets =
+    List.filled_by(@file.size, at => at).filter(at => @file[at] == 'R' and rng.chance(0.7))
+  for _ in 0..rng.below(4) { offsets.push(rng.below(@file.size + 3)) }
+  rng.shuffle(edit offsets)
+  offsets
+}
+
+// Takes the offset and size of the table and of each restored record, and the offsets given by
+// --from. Returns the offset and size of each found record, and the lines about the gaps.
+pub fn Wreck.walked(self, taken: [(Int, Int)], from: [Int]) -> (List<(Int, Int)>, Text) {
   is_free = List.filled_by(@file.size + 1, at => {
     4 <= at < @file.size - @trailer and not taken.any(((start, size)) => start <= at < start + size)
   })
@@ -54,28 +63,38 @@ pub fn Wreck.walked(self, taken: [(Int, Int)]) -> (List<(Int, Int)>, Text) {
   var found = List<(Int, Int)>(), lines = ""
   for start in 4..@file.size {
     if is_free[start - 1] or not is_free[start] { continue }
-    var end = start, at = start, records = List<(Int, Int)>()
+    var end = start, at = start
     while is_free[end] { end += 1 }
 
     while at < end {
-      if (at - 4) % @alignment != 0 {
-        at += 1
-      } else if @file[at..end] is ['R', size, ..] and 3 <= size % 16 <= end - at {
-        records.push((at, size % 16))
-        at += size % 16
-      } else {
-        break
+      var records = List<(Int, Int)>()
+      while at < end {
+        if (at - 4) % @alignment != 0 {
+          at += 1
+        } else if @size_at(at, end) is some(size) {
+          records.push((at, size))
+          at += size
+        } else {
+          break
+        }
       }
-    }
 
-    if records.last() is some((last, size)) {
-      noun = if records.size > 1 { "records" } else { "record" }
-      lines.add("found {records.size} {noun}: {records[0].0}+{last + size - records[0].0}\n")
-    }
+      if records.last() is some((last, size)) {
+        noun = if records.size > 1 { "records" } else { "record" }
+        lines.add("found {records.size} {noun}: {records[0].0}+{last + size - records[0].0}\n")
+      }
 
-    if at < end { lines.add("unaccounted: {at}+{end - at}\n") }
-    found.append(records)
+      failure = at
+      while at < end and not (from.has(at) and @size_at(at, end) is not none) { at += 1 }
+      if failure < at { lines.add("unaccounted: {failure}+{at - failure}\n") }
+      found.append(records)
+    }
   }
 
   (found, lines)
+}
+
+fn Wreck.size_at(self, at: Int, end: Int) -> Int? {
+  ['R', size, ..] = @file[at..end] else return none
+  if (at - 4) % @alignment == 0 and 3 <= size % 16 <= end - at { Int(size % 16) } else { none }
 }
