@@ -1,7 +1,9 @@
 // What's promised of an inventory. Only claims use this module.
+import big { Nat }
 import ./evidence { Evidence }
 import ./gaps { are_separate, covers }
 import ./inventories { Inventory, Row }
+import ./offsets { is_given }
 import ./proofs/coverage
 import ./recovery { Link }
 import ./stored
@@ -9,9 +11,10 @@ import ./targets { Span }
 import ./verdicts { Verdict }
 import ./walks { Walk }
 
-// All that's promised of a salvage, where `contents` is the whole file.
+// All that's promised of a salvage from the given offsets, where `contents` is the whole file.
 pub spec fn is_salvage(
   inventory: Inventory,
+  given: [Nat],
   links: [Link],
   judged: [Verdict],
   evidence: Evidence,
@@ -19,8 +22,9 @@ pub spec fn is_salvage(
 ) -> Bool {
   opaque
   stored.is_recovery(links, judged, evidence, contents)
-    and is_inventory(inventory, judged, evidence)
-    and (every walk in inventory.walks { walk.is_of(evidence, contents) })
+    and evidence.layout.record.gives_size()
+    and is_inventory(inventory, given, judged, evidence)
+    and are_of_file(inventory.walks, given, evidence, contents)
     and are_apart(inventory.rows, evidence)
     and accounts_for_area(inventory, evidence)
 }
@@ -34,12 +38,41 @@ pub spec fn is_complete(inventory: Inventory, judged: [Verdict], evidence: Evide
     and inventory.missed.size == 0
 }
 
-// Whether it has a walk of each gap that isn't all padding, and a row for just the restored and
-// the found records.
-pub spec fn is_inventory(inventory: Inventory, judged: [Verdict], evidence: Evidence) -> Bool {
+// Whether it has the walks of each gap that isn't all padding, a row for just the restored and the
+// found records, and the given offsets that start no row.
+pub spec fn is_inventory(
+  inventory: Inventory,
+  given: [Nat],
+  judged: [Verdict],
+  evidence: Evidence,
+) -> Bool {
   opaque
-  are_rows(inventory.rows, judged, inventory.walks) and any free: List<Span> {
-    are_gaps(free, judged, evidence) and are_walks(inventory.walks, free, evidence)
+  are_rows(inventory.rows, judged, inventory.walks)
+    and are_missed(inventory.missed, given, inventory.rows)
+    and any free: List<Span> {
+      are_gaps(free, judged, evidence)
+        and are_walks(inventory.walks, free, evidence)
+        and every walk in inventory.walks {
+          free.has(walk.room) or is_given(walk.room.start, given)
+        }
+    }
+}
+
+// Each given offset either starts a row or is missed, and never both. They're listed lowest first.
+pub spec fn are_missed(missed: [Nat], given: [Nat], rows: [Row]) -> Bool {
+  opaque
+  offsets.are_rising(missed) and every offset: Nat {
+    missed.has(offset)
+      == (given.has(offset) and not any row in rows { row.record.start == offset.value() })
+  }
+}
+
+// Each walk finds what the file holds, and no record at a given offset is left unaccounted.
+pub spec fn are_of_file(walked: [Walk], given: [Nat], evidence: Evidence, contents: [u8]) -> Bool {
+  opaque
+  every walk in walked {
+    walk.is_of(evidence, contents)
+      and every offset in given { walk.hides_nothing_at(offset.value(), evidence, contents) }
   }
 }
 
@@ -59,11 +92,13 @@ pub spec fn is_restored(offset: Int, judged: [Verdict]) -> Bool {
 
 pub spec fn are_walks(walked: [Walk], free: [Span], evidence: Evidence) -> Bool {
   opaque
-  (every walk in walked { free.has(walk.room) and walk.follows_room(evidence) })
+  (every walk in walked {
+    any gap in free { walk.lies_in(gap, evidence) }
+  })
     and (every gap in free {
-      evidence.aligned(gap.start) >= gap.end or any walk in walked { walk.room == gap }
+      evidence.aligned(gap.start) >= gap.end or walks.cover(walked, gap)
     })
-    and every j in 0..walked.size, i in 0..j { walked[i].room.end < walked[j].room.start }
+    and walks.are_in_order(walked)
 }
 
 pub spec fn are_rows(rows: [Row], judged: [Verdict], walked: [Walk]) -> Bool {
@@ -150,19 +185,20 @@ pub spec fn are_sound(judged: [Verdict], evidence: Evidence) -> Bool {
 
 pub proof fn inventory_is_of_file(
   inventory: Inventory,
+  given: [Nat],
   links: [Link],
   judged: [Verdict],
   evidence: Evidence,
 ) {
-  require is_inventory(inventory, judged, evidence)
+  require is_inventory(inventory, given, judged, evidence), evidence.layout.record.gives_size()
   require if are_sound(judged, evidence) {
     are_apart(inventory.rows, evidence) and accounts_for_area(inventory, evidence)
   }
 
   claim every contents: List<u8> {
     if stored.is_recovery(links, judged, evidence, contents)
-        and (every walk in inventory.walks { walk.is_of(evidence, contents) }) {
-      is_salvage(inventory, links, judged, evidence, contents)
+        and are_of_file(inventory.walks, given, evidence, contents) {
+      is_salvage(inventory, given, links, judged, evidence, contents)
     }
   } by {
     coverage.recovery_is_sound(links, judged, evidence, contents)

@@ -26,10 +26,10 @@ pub fn make(edit recording: Recording, judged: [Verdict], given: [Nat]) -> Inven
   spec evidence = old recording.evidence
   claim never uses files except [files.read]
   claim recording.is_same_as(old recording)
-  claim if succeeds { accounts.is_inventory(result, judged, evidence) }
+  claim if succeeds { accounts.is_inventory(result, given, judged, evidence) }
   claim every contents: List<u8> {
     if succeeds and io.holds(recording.name(), contents) {
-      every walk in result.walks { walk.is_of(evidence, contents) }
+      accounts.are_of_file(result.walks, given, evidence, contents)
     }
   }
 
@@ -44,9 +44,9 @@ pub fn make(edit recording: Recording, judged: [Verdict], given: [Nat]) -> Inven
   proof coverage.gaps_are_right(free, restored, judged, evidence)
 
   ordered = offsets.in_order(given)
-  walked = walk_gaps(edit recording, free, ordered.filter_map(offset => offsets.as_size(offset)))
+  walked = walk_gaps(edit recording, free, ordered)
   rows = in_file_order(restored, found_rows(walked))
-  missed = ordered.filter(offset => not has_row_at(rows, offset))
+  missed = without_row(ordered, rows)
   inventory = Inventory { rows, walks: walked, missed }
   spec survey = coverage.Survey { inventory, free, judged, evidence }
   prove if accounts.are_sound(judged, evidence) {
@@ -71,20 +71,47 @@ fn restored_rows(judged: [Verdict]) -> List<Row> {
   rows
 }
 
-fn walk_gaps(edit recording: Recording, free: [Span], starts: [Size]) -> List<Walk> {
+fn walk_gaps(edit recording: Recording, free: [Span], ordered: [Nat]) -> List<Walk> {
   spec evidence = old recording.evidence
-  proved require gaps.are_separate(free)
+  proved require gaps.are_separate(free) and offsets.are_rising(ordered)
   proved require every gap in free { recording.evidence.has_room(gap.start, gap.size()) }
   claim recording.is_same_as(old recording)
   claim if succeeds { accounts.are_walks(result, free, evidence) }
-  claim every contents: List<u8> {
-    if succeeds and io.holds(recording.name(), contents) {
-      every walk in result { walk.is_of(evidence, contents) }
+  claim if succeeds {
+    every walk in result {
+      free.has(walk.room) or offsets.is_given(walk.room.start, ordered)
     }
   }
 
+  claim every contents: List<u8> {
+    if succeeds and io.holds(recording.name(), contents) {
+      accounts.are_of_file(result, ordered, evidence, contents)
+    }
+  }
+
+  starts = offsets.as_sizes(ordered)
   var walked = List<Walk>()
-  for gap in free {
+  for done, gap in free {
+    invariant recording.is_same_as(old recording) and walks.are_in_order(walked)
+    invariant every walk in walked, i in done..free.size { walk.unaccounted.end <= free[i].start }
+    invariant every walk in walked {
+      any i in 0..done { walk.lies_in(free[i], evidence) }
+    }
+
+    invariant every walk in walked { free.has(walk.room) or starts.has(walk.room.start) }
+    invariant every i in 0..done {
+      evidence.aligned(free[i].start) >= free[i].end or walks.cover(walked, free[i])
+    }
+
+    invariant every contents: List<u8> {
+      if io.holds(recording.name(), contents) {
+        every walk in walked {
+          walk.is_of(evidence, contents)
+            and every start in starts { walk.hides_nothing_at(start, evidence, contents) }
+        }
+      }
+    }
+
     if without_padding(recording.evidence, gap).size() == 0 { continue }
     walked.append(walks.walk_gap(edit recording, gap, starts))
   }
@@ -93,8 +120,12 @@ fn walk_gaps(edit recording: Recording, free: [Span], starts: [Size]) -> List<Wa
 }
 
 fn found_rows(walked: [Walk]) -> List<Row> {
-  proved require every j in 0..walked.size, i in 0..j { walked[i].room.end < walked[j].room.start }
-  proved require every walk in walked { walks.lie_in_order(walk.found, walk.room) }
+  proved require walks.are_in_order(walked)
+  proved require every walk in walked {
+    walks.lie_in_order(walk.found, walk.room)
+      and every record in walk.found { record.end <= walk.unaccounted.end }
+  }
+
   claim are_distinct(result)
   claim every row: Row { result.has(row) == accounts.is_found_row(row, walked) }
 
@@ -115,17 +146,30 @@ fn in_file_order(take restored: List<Row>, found: [Row]) -> List<Row> {
     result.has(row) == ((old restored).has(row) or found.has(row))
   }
 
-  claim are_distinct(result)
-  claim every j in 0..result.size, i in 0..j { result[i].record.start <= result[j].record.start }
+  claim are_distinct(result) and are_sorted(result)
 
   var rows = restored + found
   rows.sort_by_int(row => row.record.start)
   rows
 }
 
+fn without_row(ordered: [Nat], rows: [Row]) -> List<Nat> {
+  proved require offsets.are_rising(ordered) and are_sorted(rows)
+  claim accounts.are_missed(result, ordered, rows)
+
+  ordered.filter(offset => not has_row_at(rows, offset))
+}
+
 fn has_row_at(rows: [Row], offset: Nat) -> Bool {
+  proved require are_sorted(rows)
+  claim result == any row in rows { row.record.start == offset.value() }
+
   start = offsets.as_size(offset) else return false
   rows.get(rows.partition_point(row => row.record.start < start))?.record.start == start
+}
+
+spec fn are_sorted(rows: [Row]) -> Bool {
+  every j in 0..rows.size, i in 0..j { rows[i].record.start <= rows[j].record.start }
 }
 
 spec fn are_distinct(rows: [Row]) -> Bool {

@@ -184,20 +184,20 @@ fn salvage(layout: Path, file: Path, index: Path, from: [Nat]) -> u8 {
   }
 
   claim before io.save(_, bytes) {
-    last inventories.make(opened, judged) returned made
+    last inventories.make(opened, judged, _) returned made
       and last read_layout(layout) returned given
       and given == opened.evidence.layout
       and reports.is_record_index_of(bytes, made.rows)
       and last judge_links(_, table) returned _
       and every contents: List<u8> {
         if io.holds(file.display(), contents) {
-          accounts.is_salvage(made, table, judged, opened.evidence, contents)
+          accounts.is_salvage(made, from, table, judged, opened.evidence, contents)
         }
       }
   }
 
   claim if succeeds {
-    last inventories.make(opened, judged) returned made
+    last inventories.make(opened, judged, _) returned made
       and last judge_links(_, table) returned _
       and io.printed()
         == reports.table_line(opened.evidence.table_state, table.size).bytes
@@ -219,7 +219,7 @@ fn salvage(layout: Path, file: Path, index: Path, from: [Nat]) -> u8 {
   if counts.find_wrap(recording.evidence, verdicts) is some(wrap) { fail wrap }
 
   inventory = inventories.make(edit recording, verdicts, from)
-  proof accounts.inventory_is_of_file(inventory, links, verdicts, recording.evidence)
+  proof accounts.inventory_is_of_file(inventory, from, links, verdicts, recording.evidence)
   io.save(index, reports.record_index(inventory.rows))
 
   print_table_state(recording.evidence.table_state, links.size)

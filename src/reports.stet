@@ -111,7 +111,11 @@ pub fn walk_lines(walk: Walk) -> Text {
   lines
 }
 
-pub fn missed_line(offset: Nat) -> Text { "no record at {offset.decimal()}\n" }
+pub fn missed_line(offset: Nat) -> Text {
+  claim result == "no record at {offset.value()}\n"
+
+  "no record at {offset.decimal()}\n"
+}
 
 pub fn verdict_line(link: Size, low_bits: Size, verdict: Verdict) -> Text {
   claim is_line_of(result, link, low_bits, verdict)

@@ -19,6 +19,29 @@ pub spec fn Walk.follows_room(self, evidence: Evidence) -> Bool {
     and @unaccounted.end <= @room.end
 }
 
+// Whether the offset lies between the walk's start and the end of what it leaves unaccounted.
+pub spec fn Walk.has(self, offset: Int) -> Bool { @room.start <= offset < @unaccounted.end }
+
+// It starts with the gap, or else exactly at a record that it finds.
+pub spec fn Walk.lies_in(self, gap: Span, evidence: Evidence) -> Bool {
+  @follows_room(evidence)
+    and gap.start <= @room.start < @unaccounted.end
+    and @room.end == gap.end
+    and (@room == gap or (@found.size > 0 and evidence.aligned(@room.start) == @room.start))
+}
+
+// Each walk ends before the next begins.
+pub spec fn are_in_order(walked: [Walk]) -> Bool {
+  every j in 0..walked.size, i in 0..j { walked[i].unaccounted.end <= walked[j].room.start }
+}
+
+// One walk starts with the gap, and each of its bytes belongs to some walk.
+pub spec fn cover(walked: [Walk], gap: Span) -> Bool {
+  (any walk in walked { walk.room == gap }) and every offset in gap.start..gap.end {
+    any walk in walked { walk.has(offset) }
+  }
+}
+
 pub spec fn are_chained(found: [Span], room: Span, evidence: Evidence) -> Bool {
   lie_in_order(found, room)
     and every i, record in found { record.start == evidence.aligned(reached(found, room, i)) }
@@ -42,6 +65,13 @@ pub spec fn Walk.is_of(self, evidence: Evidence, contents: [u8]) -> Bool {
   }) and has_no_record(@unaccounted.start, @room.end, evidence, contents)
 }
 
+// If the walk leaves this offset unaccounted, then a walk from there would find nothing.
+pub spec fn Walk.hides_nothing_at(self, start: Int, evidence: Evidence, contents: [u8]) -> Bool {
+  if @unaccounted.has(start) and evidence.aligned(start) == start {
+    has_no_record(start, @room.end, evidence, contents)
+  }
+}
+
 // No record passes its tests at `start`, and ends by `end`.
 pub spec fn has_no_record(start: Int, end: Int, evidence: Evidence, contents: [u8]) -> Bool {
   every size in 1..=end - start {
@@ -52,9 +82,68 @@ pub spec fn has_no_record(start: Int, end: Int, evidence: Evidence, contents: [u
 // Returns the walk from the gap's start, and then each walk that finds records from one of these
 // offsets. They're in rising order, with no repeats.
 pub fn walk_gap(edit recording: Recording, gap: Span, starts: [Size]) -> List<Walk> {
+  spec evidence = old recording.evidence
+  spec header_size = evidence.layout.record.header_size
+  proved require every j in 0..starts.size, i in 0..j { starts[i] < starts[j] }
+  proved require gap.start < gap.end and recording.evidence.has_room(gap.start, gap.size())
+  claim recording.is_same_as(old recording)
+  claim if succeeds { are_in_order(result) and cover(result, gap) }
+  claim if succeeds {
+    every each_walk in result {
+      each_walk.lies_in(gap, evidence)
+        and (each_walk.room == gap or starts.has(each_walk.room.start))
+    }
+  }
+
+  claim every contents: List<u8> {
+    if succeeds and io.holds(recording.name(), contents) {
+      every each_walk in result {
+        each_walk.is_of(evidence, contents)
+          and every start in starts { each_walk.hides_nothing_at(start, evidence, contents) }
+      }
+    }
+  }
+
+  // It reads one header for each found record, and at most one more for the gap and for each
+  // offset.
+  claim if succeeds {
+    recording.bytes_read()
+      <= (old recording).bytes_read()
+        + (found_in(result) + 1 + inside(starts, gap).size) * header_size
+  }
+
   var walked = List<Walk>(), latest = walk(edit recording, gap)
-  for start in starts[starts.partition_point(offset => offset < gap.start)..] {
-    if start >= gap.end { break }
+  candidates = inside(starts, gap)
+  for done, start in candidates {
+    invariant recording.is_same_as(old recording)
+    invariant latest.lies_in(gap, evidence) and latest.unaccounted.end == gap.end
+    invariant latest.room == gap or starts.has(latest.room.start)
+    invariant latest.room == gap or any each_walk in walked { each_walk.room == gap }
+    invariant are_in_order(walked) and every each_walk in walked {
+      each_walk.lies_in(gap, evidence)
+        and (each_walk.room == gap or starts.has(each_walk.room.start))
+        and each_walk.unaccounted.end <= latest.room.start
+    }
+
+    invariant every offset in gap.start..latest.room.start {
+      any each_walk in walked { each_walk.has(offset) }
+    }
+
+    invariant every contents: List<u8> {
+      if io.holds(recording.name(), contents) {
+        latest.is_of(evidence, contents)
+          and (every i in 0..done { latest.hides_nothing_at(candidates[i], evidence, contents) })
+          and every each_walk in walked {
+            each_walk.is_of(evidence, contents) and every other in candidates {
+              each_walk.hides_nothing_at(other, evidence, contents)
+            }
+          }
+      }
+    }
+
+    invariant recording.bytes_read()
+      <= (old recording).bytes_read()
+        + (found_in(walked) + latest.found.size + 1 + done) * header_size
 
     // An earlier walk has passed this offset, or has failed there.
     if start <= latest.unaccounted.start { continue }
@@ -70,6 +159,17 @@ pub fn walk_gap(edit recording: Recording, gap: Span, starts: [Size]) -> List<Wa
 
   walked.push(latest)
   walked
+}
+
+spec fn found_in(walked: [Walk]) -> Int { walked.sum(each_walk => each_walk.found.size) }
+
+fn inside(starts: [Size], gap: Span) -> [Size] {
+  proved require every j in 0..starts.size, i in 0..j { starts[i] < starts[j] }
+  claim every j in 0..result.size, i in 0..j { result[i] < result[j] }
+  claim every start: Size { result.has(start) == (starts.has(start) and gap.has(start)) }
+
+  rest = starts[starts.partition_point(start => start < gap.start)..]
+  rest[..rest.partition_point(start => start < gap.end)]
 }
 
 pub fn walk(edit recording: Recording, room: Span) -> Walk {

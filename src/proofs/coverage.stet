@@ -68,7 +68,7 @@ proof fn chain_covers(found: [Span], gap: Span, evidence: Evidence, count: Int, 
 
 proof fn walked_bytes_are_free(survey: Survey, walk: Walk, offset: Int) {
   require survey.follows_rules(), survey.inventory.walks.has(walk)
-  claim if walk.room.has(offset) {
+  claim if walk.has(offset) {
     survey.evidence.area.has(offset)
       and not survey.evidence.table.has(offset)
       and not is_restored(offset, survey.judged)
@@ -77,7 +77,7 @@ proof fn walked_bytes_are_free(survey: Survey, walk: Walk, offset: Int) {
 
 proof fn part_of_gap_is_placed(survey: Survey, walk: Walk, span: Span, floor: Int) {
   require survey.follows_rules(), survey.inventory.walks.has(walk)
-  require walk.room.start <= span.start < span.end <= walk.room.end
+  require walk.room.start <= span.start < span.end <= walk.unaccounted.end
   require span.start == survey.evidence.aligned(floor)
   claim is_placed(span, survey.evidence)
 
@@ -96,10 +96,10 @@ proof fn row_is_placed(survey: Survey, row: Row) {
   }
 }
 
-// A record with a byte in a walk's gap was found by that walk.
-proof fn row_in_gap_is_found(survey: Survey, walk: Walk, row: Row, offset: Int) {
+// A record with a byte that belongs to a walk was found by that walk.
+proof fn row_in_walk_is_found(survey: Survey, walk: Walk, row: Row, offset: Int) {
   require survey.follows_rules(), survey.inventory.walks.has(walk), survey.inventory.rows.has(row)
-  claim if walk.room.has(offset) and row.record.has(offset) {
+  claim if walk.has(offset) and row.record.has(offset) {
     row.link is none and walk.found.has(row.record)
   }
 }
@@ -112,7 +112,7 @@ proof fn byte_has_one_row(survey: Survey, a: Row, b: Row, offset: Int) {
   prove every walk in survey.inventory.walks {
     if walk.found.has(a.record) or walk.found.has(b.record) { a == b }
   } by {
-    row_in_gap_is_found(survey, walk, a, offset)
+    row_in_walk_is_found(survey, walk, a, offset)
   }
 }
 
@@ -172,8 +172,8 @@ proof fn unaccounted_byte_has_no_other_role(survey: Survey, walk: Walk, offset: 
   prove every row in rows {
     not row.record.has(offset) and not pads(offset, row.record, evidence)
   } by {
-    row_in_gap_is_found(survey, walk, row, offset)
-    row_in_gap_is_found(survey, walk, row, row.record.end - 1)
+    row_in_walk_is_found(survey, walk, row, offset)
+    row_in_walk_is_found(survey, walk, row, row.record.end - 1)
   }
 }
 
@@ -211,7 +211,7 @@ proof fn walked_byte_has_role(survey: Survey, walk: Walk, offset: Int) {
   spec rows = survey.inventory.rows
 
   require survey.follows_rules(), survey.inventory.walks.has(walk)
-  require evidence.aligned(walk.room.start) <= offset < walk.room.end
+  require evidence.aligned(walk.room.start) <= offset < walk.unaccounted.end
 
   claim is_indexed(offset, rows)
     or is_padding(offset, rows, evidence)
@@ -240,7 +240,7 @@ proof fn byte_has_role(survey: Survey, offset: Int) {
     if offset < evidence.aligned(gap.start) {
       gap_starts_with_padding(survey, gap, offset)
     } else {
-      if survey.inventory.walks.first_where(each => each.room == gap) is some(walk) {
+      if survey.inventory.walks.first_where(each => each.has(offset)) is some(walk) {
         walked_byte_has_role(survey, walk, offset)
       }
     }
