@@ -5,6 +5,7 @@ import ./gaps { are_separate, covers }
 import ./inventories { Inventory, Row }
 import ./offsets { is_given }
 import ./proofs/coverage
+import ./proofs/reruns
 import ./recovery { Link }
 import ./stored
 import ./targets { Span }
@@ -203,4 +204,33 @@ pub proof fn inventory_is_of_file(
   } by {
     coverage.recovery_is_sound(links, judged, evidence, contents)
   }
+}
+
+// Take two salvages of one file under one layout, of which the `plain` one was given no offsets.
+// The other has the same verdicts, and all of its rows.
+pub proof fn offsets_only_add_rows(
+  plain: Inventory,
+  plain_links: [Link],
+  plain_judged: [Verdict],
+  plain_evidence: Evidence,
+  inventory: Inventory,
+  given: [Nat],
+  links: [Link],
+  judged: [Verdict],
+  evidence: Evidence,
+  contents: [u8],
+) {
+  require is_salvage(plain, [], plain_links, plain_judged, plain_evidence, contents)
+  require is_salvage(inventory, given, links, judged, evidence, contents)
+  require plain_evidence.layout == evidence.layout
+  claim judged == plain_judged
+  claim every row in plain.rows { inventory.rows.has(row) }
+
+  stored.recoveries_agree(
+    links, judged, evidence, plain_links, plain_judged, plain_evidence, contents,
+  )
+  prove identical(plain_evidence, evidence)
+  prove is_inventory(plain, [], judged, evidence)
+    and are_of_file(plain.walks, [], evidence, contents)
+  reruns.rows_are_kept(plain, inventory, given, judged, evidence, contents)
 }

@@ -54,7 +54,8 @@ pub spec fn is_table(layout: Layout, contents: [u8], table: Span, state: TableSt
       and count == link_count(layout, contents)
     :not_found => not has_whole_table(layout, contents)
       and (every start: Size { not is_cut_start(layout, contents, start) })
-      and table.end == table.start
+      and table.start == 0
+      and table.end == 0
   }
 }
 
@@ -272,8 +273,8 @@ pub proof fn recovery_is_of_file(
   prove have_headers(judged, evidence, contents)
 }
 
-// A file with a whole table has just one recovery. So wherever `recover` gives verdicts, `salvage`
-// can only give the same ones.
+// A file has just one recovery. So wherever `recover` gives verdicts, `salvage` can only give the
+// same ones.
 pub proof fn recoveries_agree(
   links: [Link],
   judged: [Verdict],
@@ -283,7 +284,7 @@ pub proof fn recoveries_agree(
   other: Evidence,
   contents: [u8],
 ) {
-  require is_recovery(links, judged, evidence, contents), evidence.table_state is :whole
+  require is_recovery(links, judged, evidence, contents)
   require is_recovery(other_links, other_judged, other, contents), other.layout == evidence.layout
   claim other == evidence and other_links == links and other_judged == judged
 
