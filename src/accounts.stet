@@ -229,8 +229,5 @@ pub proof fn offsets_only_add_rows(
   stored.recoveries_agree(
     links, judged, evidence, plain_links, plain_judged, plain_evidence, contents,
   )
-  prove identical(plain_evidence, evidence)
-  prove is_inventory(plain, [], judged, evidence)
-    and are_of_file(plain.walks, [], evidence, contents)
   reruns.rows_are_kept(plain, inventory, given, judged, evidence, contents)
 }

@@ -92,6 +92,7 @@ fn walk_gaps(edit recording: Recording, free: [Span], ordered: [Nat]) -> List<Wa
   starts = offsets.as_sizes(ordered)
   var walked = List<Walk>()
   for done, gap in free {
+    // The walks so far cover the gaps that are done, and lie before all the others.
     invariant recording.is_same_as(old recording) and walks.are_in_order(walked)
     invariant every walk in walked, i in done..free.size { walk.unaccounted.end <= free[i].start }
     invariant every walk in walked {

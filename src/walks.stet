@@ -115,6 +115,7 @@ pub fn walk_gap(edit recording: Recording, gap: Span, starts: [Size]) -> List<Wa
   var walked = List<Walk>(), latest = walk(edit recording, gap)
   candidates = inside(starts, gap)
   for done, start in candidates {
+    // The finished walks cover the gap up to the latest one, which has all the rest for now.
     invariant recording.is_same_as(old recording)
     invariant latest.lies_in(gap, evidence) and latest.unaccounted.end == gap.end
     invariant latest.room == gap or starts.has(latest.room.start)
@@ -193,6 +194,7 @@ pub fn walk(edit recording: Recording, room: Span) -> Walk {
 
   var found = List<Span>(), rest = without_padding(recording.evidence, room)
   while recording.record_in(rest) is some(record) {
+    // If it stopped here, it would be a whole walk.
     invariant Walk { room, found, unaccounted: rest }.follows_room(evidence)
 
     found.push(record)

@@ -82,7 +82,6 @@ proof fn part_of_gap_is_placed(survey: Survey, walk: Walk, span: Span, floor: In
   claim is_placed(span, survey.evidence)
 
   walked_bytes_are_free(survey, walk, span.start)
-  walked_bytes_are_free(survey, walk, span.end - 1)
 }
 
 proof fn row_is_placed(survey: Survey, row: Row) {

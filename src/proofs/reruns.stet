@@ -15,11 +15,6 @@ proof fn gaps_agree(free: [Span], other: [Span], gap: Span) {
   claim other.has(gap)
 
   prove covers(free, gap.start) and not covers(free, gap.end) and not covers(free, gap.start - 1)
-
-  if other.first_where(span => span.has(gap.start)) is some(same) {
-    prove not covers(other, same.end) and not covers(other, same.start - 1)
-    prove same == gap
-  }
 }
 
 proof fn size_is_unique(evidence: Evidence, contents: [u8], start: Int, a: Int, b: Int) {
@@ -36,8 +31,6 @@ proof fn walks_agree(a: Walk, b: Walk, evidence: Evidence, contents: [u8], i: In
   claim i < b.found.size and b.found[i] == a.found[i]
 
   if i > 0 { walks_agree(a, b, evidence, contents, i - 1) }
-  prove stored.passes_alone(evidence.layout, contents, a.found[i].start, a.found[i].size())
-  prove i < b.found.size
   size_is_unique(evidence, contents, a.found[i].start, a.found[i].size(), b.found[i].size())
 }
 
@@ -60,7 +53,6 @@ proof fn walk_is_kept(
   }
 
   gaps_agree(plain_free, free, plain.room)
-  prove if plain.found.size > 0 { evidence.aligned(plain.room.start) == plain.found[0].start }
   if walked.first_where(each => each.room == plain.room) is some(walk) {
     prove every i in 0..plain.found.size { walk.found.has(plain.found[i]) } by {
       walks_agree(plain, walk, evidence, contents, i)
@@ -94,9 +86,5 @@ pub proof fn rows_are_kept(
     }
   } by {
     walk_is_kept(walk, plain_free, inventory.walks, free, judged, evidence, contents)
-  }
-
-  prove every row in plain.rows {
-    if is_found_row(row, plain.walks) { is_found_row(row, inventory.walks) }
   }
 }
