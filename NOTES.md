@@ -29,7 +29,6 @@
     does. The open questions have one exception.
 14. Every `--from` offset either starts a record in the index, or is named in a `no record at` line.
 15. `--from` changes no link's verdict, and the index keeps every record that it has without the option.
-16. Without `--from`, no walk starts anywhere but at a gap's first aligned offset.
 
 ## Other rules
 - The links are the entries of one table. Links that are chained from record to record aren't followed.
@@ -54,6 +53,5 @@
 - The limit of 2^20 on the pointer's targets also holds in the search for a cut table, where it counts
   every target with room for the table's header. Several cut places are reported before a doubtful count.
 - Numbers on standard output have no commas, as in `found 5076 records`.
-- A `--from` offset that's misaligned, outside the area, or inside the table or a record of the index
-  finds nothing. An offset that finds nothing doesn't split an unaccounted stretch.
+- A `--from` offset that finds nothing doesn't split an unaccounted stretch.
 - A negative OFFSET is a bad argument. One that's too large for 64 bits is just past the file's end.

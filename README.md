@@ -148,7 +148,8 @@ the records between them. Here the table's last 100 entries are cut off:
     found 100 records: 25805208+25688
     unwrap: 99,900 links: 99900 restored, 0 uncertain, 0 contested, 0 lost; 100 records found, 0 bytes unaccounted; read 1,599,420 of 26,430,300 bytes
 
-The layout needs `record.magic`, and `record.size` or `record.fixed_size`.
+The layout needs `record.magic`, and `record.size` or `record.fixed_size`. A file that's too short for
+the count's field or the pointer's is refused. NOTES.md has one exception.
 
 **The table.** If no place holds the whole table, it's one of these:
 
@@ -160,12 +161,15 @@ The layout needs `record.magic`, and `record.size` or `record.fixed_size`.
 **The walk.** A *gap* is a longest stretch of the area for records with no byte of the table or of a
 restored record. An unresolved link's candidates don't bound one. From a gap's first aligned offset, a
 record is *found* if it passes all the tests that need no entry, and ends within the gap. The walk goes
-on at the next aligned offset, and stops at the first failure. The rest of the gap is *unaccounted*.
-Bytes that are skipped for alignment are padding.
+on at the next aligned offset, and stops at the first failure. The rest of the gap is *unaccounted*,
+up to any [walk from an offset](#walking-from-an-offset) that finds records. Bytes that are skipped
+for alignment are padding.
 
-**The output** has the table's line unless it's whole, the unresolved links, and then for each gap
-`found N records: OFFSET+SIZE` and `unaccounted: OFFSET+SIZE`, where they apply. The exit code is 0 if
-the table is whole, every link is restored and nothing is unaccounted, 1 if not, and 2 after an error.
+**The output** has the table's line unless it's whole, the unresolved links, and then for each walk
+`found N records: OFFSET+SIZE` and `unaccounted: OFFSET+SIZE`, where they apply, in file order. Last is
+`no record at OFFSET` for each `--from` offset where no record in the index starts, lowest first. The
+exit code is 0 if the table is whole, every link is restored, nothing is unaccounted and there's no
+such line, 1 if not, and 2 after an error.
 
 **The index** has every restored or found record once, in file order. It's the 8 bytes `WIDEREC1`, the
 count of records, and then each one's offset, size and link number, which is all ones for a found
@@ -174,21 +178,52 @@ record. Every number has 64 bits, little-endian. `od -A n -v -t u8 -j 16 -w24 tm
 **Its limits:**
 
 - **Nothing is searched for past a failure.** One bad header leaves the rest of its gap unaccounted,
-  however many whole records follow. With no table, that's the rest of the area.
+  however many whole records follow. With no table, that's the rest of the area. If you can see where
+  the next record starts, give that as `--from`.
 - Found records don't clear a count that seems to have wrapped. Give the count as `fixed`.
 - `file_trailer` always applies. If the trailer was cut off, set it to 0, or the last records may be
   left unaccounted.
 - Without a `table.magic`, any place that the layout allows passes for the table. In a cut file, an
   earlier target of the pointer, or the place that `before_end` now gives, is taken for a whole table.
 
+### Walking from an offset
+
+This survey has no table, and ping 1,000's header is wiped, so the walk stops there:
+
+    $ python3 demo/make_survey.py tmp/wiped --pings 100000 --max-size 500 > tmp/truth
+    $ truncate -s -600004 tmp/wiped
+    $ dd if=/dev/zero of=tmp/wiped bs=1 seek=261704 count=10 conv=notrunc status=none
+    $ tmp/unwrap salvage demo/survey.json tmp/wiped --index tmp/index 2> /dev/null
+    table: not found
+    found 1000 records: 16+261686
+    unaccounted: 261704+25569192
+
+A hex viewer shows the next `PING` at 261872. `--from` starts another walk there:
+
+    $ tmp/unwrap salvage demo/survey.json tmp/wiped --index tmp/index --from 261872
+    table: not found
+    found 1000 records: 16+261686
+    unaccounted: 261704+168
+    found 98999 records: 261872+25569024
+    unwrap: 0 links: 0 restored, 0 uncertain, 0 contested, 0 lost; 99,999 records found, 168 bytes unaccounted; read 1,000,012 of 25,830,896 bytes
+
+OFFSET is in decimal bytes from the file's start, with at most 5,000 digits. Give the option as often
+as you like, in any order. The walk starts exactly there, so a misaligned offset finds nothing. It
+tests and steps as the others do, and its records have to end within the gap.
+
+An offset only starts a walk in bytes that are still unaccounted after the gap's own walk and those
+from lower offsets. So it never displaces a record, and one that an earlier walk reaches adds no
+`found` line. If a lower offset finds a look-alike that covers a higher one, leave the lower one out.
+
 ## Speed
 
 A sound file takes its table and about one header for each link. From the page cache, 200,000 links
 in a sparse terabyte took 0.3 s, and ten million links took 6 s and 1.3 GB of memory.
 
-`salvage` reads one more header for each found record, and at most one more for each gap. With ten
-million links it took a second longer than `recover`, and no more memory. With those records and no
-table, it took 6 s and 0.65 GB.
+`salvage` reads one more header for each found record, and at most one more for each gap and each
+`--from` offset. With ten million links it took a second longer than `recover`, and no more memory.
+With those records and no table, it took 6 s and 0.65 GB. Among ten million records, 66,000 offsets
+added about a second.
 
 Each link that can't be placed costs about a header in every wrap, and several times that if there are
 many such links. So heavy damage, or a layout that matches nothing, is slow on a file with many
@@ -219,14 +254,19 @@ On the same terms, whenever `salvage` ends with 0 or 1:
 - The table is whole, cut short or not found just as described above, and its whole entries are the
   links. All that's said above of the verdicts holds for them.
 - If `recover` gives verdicts on the same file and layout, they're the same ones.
-- The gaps, the found records and the unaccounted stretches are just those described above.
+- The gaps, the found records and the unaccounted stretches are just those described above, with
+  or without `--from`.
+- Every `--from` offset either starts a record in the index or has a `no record at` line, and never
+  both. Those lines name no other offset, and come once each, lowest first.
+- If a run without `--from` also ends with 0 or 1, it has the same verdicts, and every record in its
+  index is in this one, with the same size and link.
 - The index that's saved has each restored or found record once, in file order, and no others.
 - No record in the index shares a byte with another, or with the table.
 - Every byte of the area is in exactly one of the table, a record in the index, padding, or a stretch
   that's printed as unaccounted.
-- The table's line, the unresolved links and the gaps' lines are printed in that order, with nothing
-  else. The exit code is 0 exactly when the table is whole, every link is restored and nothing is
-  unaccounted.
+- The table's line, the unresolved links, the walks' lines and the `no record at` lines are printed in
+  that order, with nothing else. The exit code is 0 exactly when the table is whole, every link is
+  restored, nothing is unaccounted and a record starts at every `--from` offset.
 
 Also:
 - The table's order never settles a tie between sequence numbers unless the layout says that it may.
@@ -245,7 +285,8 @@ Also:
 - `recover` and `salvage` write files only by saving to a path that they've found to be neither input,
   and `explain` writes none.
 - The layout is read with a limit of 1 MiB, and testing a target reads at most its one header.
-- Walking a gap reads at most a header's bytes for each found record, and one header more.
+- Walking a gap reads at most a header's bytes for each found record, one header more, and one for
+  each distinct `--from` offset in the gap.
 
 To see just what that means, read the claims on `recover` and `salvage` in
 [src/main.stet](src/main.stet), and then the definitions in [src/stored.stet](src/stored.stet),
@@ -262,6 +303,8 @@ where bytes are handed over to be saved or printed, and trust Stet's standard li
 - The wording and the numbers of `salvage`'s `table:` and `found` lines.
 - That `salvage` refuses a layout just when it lacks a magic or a size, and a cut table whose full
   count is past the limits, and that it takes every file that `recover` does.
+- That `salvage` refuses a file that's too short for the count's field or the pointer's, and that
+  `--from` makes it refuse no other file.
 - That a refusal prints nothing on standard output, and that other errors come before ties.
 - How many targets are tested, and so how little is read in all, and how long `explain` takes.
 - That the index is saved whole despite a crash or a failing disk.
