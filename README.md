@@ -235,17 +235,21 @@ memory in proportion to the links times the wraps.
 
 ## What's proved
 
+The proofs show that the answers follow from the file's bytes and the layout. In a damaged file, a
+restored or found record can still be a look-alike, and a count that's too low can leave links out.
+
 These hold for any file and any layout, whenever `recover` ends with 0 or 1, so long as nothing
-changes the file while it's read. They start from the file's bytes:
+changes the file while it's read:
 - The table is at the one place that the layout allows, and its entries are the links.
 - Every restored offset, and every candidate, has the low bits that are stored in its link's entry.
-- Each of them passes every test that the layout gives, on the bytes at that offset, and has just
-  the size that the layout, the header or the entry states.
+- The bytes at each of those offsets pass every test that the layout gives. The record has just the
+  size that the layout, the header or the entry states.
 - No two restored records overlap.
-- A link's verdict names all its surviving targets and no others, though most targets are never read.
-  It's uncertain exactly when several survive, and restored exactly when all best readings agree.
-- So if every link's real record passes its tests, and they lie in recording order without overlap,
-  no look-alike can lose a link, misplace it, or keep its real record off the list of candidates.
+- A link's verdict names all its surviving targets and no others. It's uncertain exactly when several
+  survive, and restored exactly when all best readings give it the same target.
+- In an undamaged file, no look-alike can lose a link, misplace it, or keep its real record off the
+  list of candidates. Undamaged means that every link's real record passes its tests, and that those
+  records lie in recording order without overlap. One bad header voids this for every link.
 - The index that's saved has each restored link's offset and size, and no offset for any other link.
 - Standard output has a line for each unresolved link and nothing else. The line gives the link's
   verdict and all its candidates. The exit code is 0 exactly when every link is restored.
@@ -258,15 +262,16 @@ On the same terms, whenever `salvage` ends with 0 or 1:
   or without `--from`.
 - Every `--from` offset either starts a record in the index or has a `no record at` line, and never
   both. Those lines name no other offset, and come once each, lowest first.
-- If a run without `--from` also ends with 0 or 1, it has the same verdicts, and every record in its
-  index is in this one, with the same size and link.
+- `--from` changes no verdict, and the index keeps every record that it has without the option, with
+  the same size and link. This is proved where both runs end with 0 or 1.
 - The index that's saved has each restored or found record once, in file order, and no others.
 - No record in the index shares a byte with another, or with the table.
 - Every byte of the area is in exactly one of the table, a record in the index, padding, or a stretch
   that's printed as unaccounted.
-- The table's line, the unresolved links, the walks' lines and the `no record at` lines are printed in
-  that order, with nothing else. The exit code is 0 exactly when the table is whole, every link is
-  restored, nothing is unaccounted and a record starts at every `--from` offset.
+- Every unresolved link, unaccounted stretch and `--from` offset with no record gets its line, in
+  that order. The `table:` and `found` lines are only tested, as is that no other line is printed.
+- The exit code is 0 exactly when the table is whole, every link is restored, nothing is unaccounted
+  and a record starts at every `--from` offset.
 
 Also:
 - The table's order never settles a tie between sequence numbers unless the layout says that it may.
@@ -275,13 +280,15 @@ Also:
 - Unless another error stops them, `recover` and `salvage` refuse a count as wrapped exactly when the
   table is whole and the three conditions above hold, and find both counts.
 - A run that's refused doesn't try to save an index. Only a failure to read or write can follow a save.
-- No magic passes whatever the bytes are.
-- A file is said not to fit its layout only if it's too short for the area or for the fields that
-  lead to the table, or if those don't leave just one place for the table.
+- A magic is never empty, so it always tests at least one byte.
+- A file is refused as not fitting its layout only if it's too short for the area, the count's field
+  or the pointer's, or if the table has no place or several.
 - Unless the layout fixes the count, fewer than 2^24 links are loaded, and no read takes over 1 GiB.
-  A count is doubted only if it's from the file, and past one of those limits.
-- A list of targets is refused exactly when it would have more than 2^20.
-- `explain` reaches its verdict by the same search, or calls the link lost because no target passes.
+  A count is taken for damage only if it's from the file, and past one of those limits.
+- The table's pointer, or the link that's given to `explain`, is refused for having too many targets
+  exactly when it has more than 2^20.
+- `explain` reaches its verdict by `recover`'s search, or calls the link lost because no target passes.
+  What it prints is only tested.
 - `recover` and `salvage` write files only by saving to a path that they've found to be neither input,
   and `explain` writes none.
 - The layout is read with a limit of 1 MiB, and testing a target reads at most its one header.
@@ -299,8 +306,10 @@ where bytes are handed over to be saved or printed, and trust Stet's standard li
 - Parsing the command line and the layout, and passing on the exit code. Recordings in random formats
   are recovered, and compared with where their records were written.
 - That a run finishes, and doesn't panic on a damaged file.
-- The wording of the summary, the error messages, and `explain`'s list of targets.
-- The wording and the numbers of `salvage`'s `table:` and `found` lines.
+- The summary and the error messages, with their numbers.
+- `explain`'s output, including each target's reason and whether it's said to survive.
+- That `salvage` prints its `table:` and `found` lines where they apply, with the right numbers, and
+  no stray lines.
 - That `salvage` refuses a layout just when it lacks a magic or a size, and a cut table whose full
   count is past the limits, and that it takes every file that `recover` does.
 - That `salvage` refuses a file that's too short for the count's field or the pointer's, and that
