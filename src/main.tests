@@ -846,3 +846,17 @@ test "in any format, salvage restores each record where it was written" (seed: u
 test "a salvage and a recovery into one index act as if one ran after the other" with scenarios {
   with_tool(() => check_concurrent(salvage_command, recover_command))
 }
+
+const not_an_index = "OUT isn't an index, so it won't be replaced: are FILE and OUT swapped?"
+
+test "a survey that's given as OUT is refused, and kept" with scenarios {
+  with_tool(() => {
+    write_file("layout", lettered_layout)
+    write_file("out", two_skipped)
+    write_file("old", "WIDEREC1........")
+    expect_refusal("salvage layout old --index out", not_an_index)
+
+    write_file("survey", "<2..R4a.R4b.T4a8b")
+    expect_refusal(recover_command, not_an_index)
+  })
+}
