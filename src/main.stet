@@ -55,6 +55,20 @@ claim never uses files except [
   io.save,
 ]
 
+// No run replaces an ordinary file that had anything in it, unless it began as an index does.
+claim before io.save(path, _) {
+  last io.stat(path) returned found and (found?.kind != :file or has_just_read_index(path))
+}
+
+// Whether the latest read of any file showed that this one is empty, or begins as an index does.
+spec fn has_just_read_index(path: Path) -> Bool {
+  last io.File.read_at(file, at, buffer) returned count
+    and file.name == path.display()
+    and at == 0
+    and buffer.size == 8
+    and (count == 0 or (count == 8 and (buffer == "WIDEIDX1".bytes or buffer == "WIDEREC1".bytes)))
+}
+
 // Whatever a file says, it can't have more than 1 GiB of itself loaded at once, or 2^24 links. Only
 // the user can ask for more, by putting the count in the layout.
 claim before io.File.read_at(_, _, buffer) { buffer.size <= 1 << 30 or has_fixed_count() }

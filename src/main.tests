@@ -1,4 +1,5 @@
 // These tests run the real main on a simulated machine.
+import file_details
 import random
 import server/scenarios {
   CommandResult, check_all_or_nothing, check_concurrent, read_file_bytes, run_command, write_file,
@@ -858,5 +859,29 @@ test "a survey that's given as OUT is refused, and kept" with scenarios {
 
     write_file("survey", "<2..R4a.R4b.T4a8b")
     expect_refusal(recover_command, not_an_index)
+  })
+}
+
+test "OUT is replaced only if it's empty or begins as an index does" (seed: u64) with scenarios {
+  var rng = random.new(seed)
+  var older = copy ["WIDEIDX1", "WIDEREC1"][rng.below(2)].bytes
+  older.grow_by(rng.below(4), u8(rng.below(256)))
+  if rng.chance(0.3) { older[rng.below(older.size)] = u8(rng.below(256)) }
+  if rng.chance(0.3) { older.truncate(rng.below(9)) }
+  if rng.chance(0.1) { older.insert(0, 0) }
+  may_go = older.is_empty() or older.starts_with("WIDEIDX1") or older.starts_with("WIDEREC1")
+  (command, name) = (["recover", "salvage"][rng.below(2)], ["out", "link"][rng.below(2)])
+
+  with_tool(() => {
+    ran = run_command("{command} layout survey --index new")
+    write_file("out", older)
+    file_details.make_symlink("out", "link")
+    if may_go {
+      expect run_command("{command} layout survey --index {name}") == ran
+      expect read_file_bytes("out") == read_file_bytes("new")
+    } else {
+      expect_refusal("{command} layout survey --index {name}", not_an_index)
+      expect_refusal("{command} missing absent --index {name}", not_an_index)
+    }
   })
 }
