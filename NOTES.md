@@ -20,7 +20,7 @@
    each distinct `--from` offset.
 7. The table's order never settles a tie between sequence numbers unless the layout says that it may.
 8. A file is refused for ties or for a wrapped count exactly when README.md's rules say so.
-9. A refused run prints nothing on standard output, and leaves any older index untouched.
+9. A refused run prints nothing on standard output, and leaves OUT as it was.
 10. A found record never shares a byte with another record in `salvage`'s index, or with the table.
 11. After `salvage`, every byte of the area is in exactly one of: the table, a record in the index,
     padding, or a stretch printed as unaccounted.
@@ -29,6 +29,7 @@
     does. The open questions have one exception.
 14. Every `--from` offset either starts a record in the index, or is named in a `no record at` line.
 15. `--from` changes no link's verdict, and the index keeps every record that it has without the option.
+16. No run replaces an ordinary file that had anything in it, unless it began as an index does.
 
 ## Other rules
 - The links are the entries of one table. Links that are chained from record to record aren't followed.
@@ -41,12 +42,12 @@
 - There may be gaps between records, and records that no link names.
 - A record that's cut off by the end of the file isn't restored.
 - If a wrapped pointer leaves several places for the table, the command lists them all and stops.
-- An index is saved even if some links are unresolved, and replaces any file that has its name,
-  unless that's the recording or the layout. It's saved first, so it stays if printing fails.
+- An index is saved even if some links are unresolved. It's saved first, so it stays if printing fails.
+- An OUT that's one of the inputs is reported as that, before it's asked whether it's an index.
 - An index that can't be saved is only found out by saving it, so a tie or a wrapped count is reported
   before that. An empty magic is reported with the layout's other mistakes, before the file is opened.
 - An `--index` that's a device, such as /dev/stdout, is written directly, so rule 5's "whole or not
-  at all" can't cover it.
+  at all" can't cover it. If /dev/stdout leads to an ordinary file, rule 16 applies to that file.
 - A cut table's entries run to the file's last byte, even through `file_trailer`, which only bounds
   the records.
 - A table with no header and no entries has no bytes, so it doesn't split a gap.

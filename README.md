@@ -40,6 +40,10 @@ each of one link's targets, which is also the quick way to try a new layout:
 The exit code is 0 if all that was asked about is restored, 1 if not, and 2 after an error.
 It's 141 if the output is a pipe that was closed, and 102 if memory ran out.
 
+`--index OUT` only replaces an ordinary file, or one that a link leads to, if it's empty or begins
+with `WIDEIDX1` or `WIDEREC1`, as the two kinds of index do. Any other, and one that can't be read, is
+refused before either input is read. OUT is looked at again just before the index is saved.
+
 ## Verdicts
 
 A *reading* of the file gives links targets that pass their own tests, so that the records lie in
@@ -291,6 +295,8 @@ Also:
   What it prints is only tested.
 - `recover` and `salvage` write files only by saving to a path that they've found to be neither input,
   and `explain` writes none.
+- Nothing is saved over an ordinary file unless the last read before the save showed that it's empty,
+  or begins as an index does. Another program could still change it between that read and the save.
 - The layout is read with a limit of 1 MiB, and testing a target reads at most its one header.
 - Walking a gap reads at most a header's bytes for each found record, one header more, and one for
   each distinct `--from` offset in the gap.
@@ -314,6 +320,7 @@ where bytes are handed over to be saved or printed, and trust Stet's standard li
   count is past the limits, and that it takes every file that `recover` does.
 - That `salvage` refuses a file that's too short for the count's field or the pointer's, and that
   `--from` makes it refuse no other file.
+- That OUT is refused before the inputs are read, and that an older index or an empty file isn't.
 - That a refusal prints nothing on standard output, and that other errors come before ties.
 - How many targets are tested, and so how little is read in all, and how long `explain` takes.
 - That the index is saved whole despite a crash or a failing disk.

@@ -41,6 +41,7 @@ Salvage is cli.Cli { index as "--index OUT", from as "--from OFFSET" }
 const max_layout_bytes = 1 << 20
 
 type IndexIsInput {}
+type NotAnIndex { unreadable: io.Error? = none }
 type LayoutTooLarge {}
 type MissingSettings { names: Text }
 type NoSuchLink { number: Size, count: Size }
@@ -49,6 +50,7 @@ type NoSuchLink { number: Size, count: Size }
 claim never uses files except [
   read_layout,
   io.is_same_file,
+  check_replaceable,
   io.open,
   io.File.size,
   recordings.Source.fill,
@@ -132,6 +134,7 @@ fn recover(layout: Path, file: Path, index: Path) -> u8 {
   claim if io.save called { succeeds or fails io.Error }
 
   if io.is_same_file(index, file) or io.is_same_file(index, layout) { fail IndexIsInput {} }
+  check_replaceable(index)
 
   var recording = recordings.open(file, read_layout(layout))
   links = recording.links()
@@ -139,11 +142,28 @@ fn recover(layout: Path, file: Path, index: Path) -> u8 {
   verdicts = judge_links(edit recording, links)
   if counts.find_wrap(recording.evidence, verdicts) is some(wrap) { fail wrap }
 
-  io.save(index, reports.wide_index(verdicts))
+  save_index(index, reports.wide_index(verdicts))
   print_unresolved(links, verdicts)
 
   exit_code: u8 = if verdicts.all(verdict => verdict is :restored(_)) { 0 } else { 1 }
   report(exit_code, "{reports.summary(verdicts)}; read {share_read(recording)}")
+}
+
+// A search can be long, so this looks again at what it's about to replace.
+fn save_index(path: Path, index: [u8]) {
+  check_replaceable(path)
+  io.save(path, index)
+}
+
+// Refuses an ordinary file, unless it's empty or begins as an index does.
+fn check_replaceable(path: Path) {
+  claim never uses files except [files.read]
+
+  if io.stat(path)?.kind != :file { return }
+
+  var start = [u8(0); 8]
+  count = io.open(path).read_at(0, edit start) catch e { fail NotAnIndex { unreadable: e } }
+  if count > 0 and not reports.is_index_magic(start[..count]) { fail NotAnIndex {} }
 }
 
 fn share_read(recording: Recording) -> Text {
@@ -222,6 +242,7 @@ fn salvage(layout: Path, file: Path, index: Path, from: [Nat]) -> u8 {
   }
 
   if io.is_same_file(index, file) or io.is_same_file(index, layout) { fail IndexIsInput {} }
+  check_replaceable(index)
 
   settings = read_layout(layout)
   if settings.record.missing_for_salvage() is some(names) { fail MissingSettings { names } }
@@ -234,7 +255,7 @@ fn salvage(layout: Path, file: Path, index: Path, from: [Nat]) -> u8 {
 
   inventory = inventories.make(edit recording, verdicts, from)
   proof accounts.inventory_is_of_file(inventory, from, links, verdicts, recording.evidence)
-  io.save(index, reports.record_index(inventory.rows))
+  save_index(index, reports.record_index(inventory.rows))
 
   print_table_state(recording.evidence.table_state, links.size)
   print_unresolved(links, verdicts)
@@ -478,6 +499,8 @@ fn main() -> u8 {
       WrappedCount(e) => "the count of links may have wrapped: the file says {e.stated}, but {e.raised} would end the "
         + "table at the file's trailer: give the right count as `fixed`"
       IndexIsInput(_) => "--index would overwrite an input"
+      NotAnIndex { unreadable: some(e) } => "OUT isn't an index that can be read: {e}"
+      NotAnIndex(_) => "OUT isn't an index, so it won't be replaced: are FILE and OUT swapped?"
       LayoutTooLarge(_) => "the layout is larger than 1 MiB: are LAYOUT and FILE swapped?"
       MissingSettings(e) => "in the layout: salvage needs {e.names}"
       NoSuchLink(e) => "there's no link {e.number}: the table has {e.count}, counted from 0"

@@ -9,6 +9,7 @@ import ./samples
 import ./wrecks
 
 const recover_command = "recover layout survey --index out"
+const older_index = "WIDEIDX1, an older one"
 
 // The survey starts with records at 2, 202, 402 and 1002.
 fn with_tool(scene: fn()) {
@@ -198,7 +199,7 @@ test "a file whose table can't be found ends with 2, and leaves the old index" w
   var two_tables = four_pings()
   two_tables[78..80].copy_from("TB")
   with_tool(() => {
-    write_file("out", "older")
+    write_file("out", older_index)
     write_file("two", two_tables)
     write_file("stub", four_pings()[..9])
     write_file("cut", four_pings()[..1111])
@@ -213,7 +214,7 @@ test "a file whose table can't be found ends with 2, and leaves the old index" w
         == CommandResult { exit_code: 2, stderr: "unwrap: {message}\n" }
     }
 
-    expect scenarios.read_file("out") == "older"
+    expect scenarios.read_file("out") == older_index
   })
 }
 
@@ -252,7 +253,7 @@ test "tied sequence numbers are refused, whichever link is asked about" with sce
     expect_refusal(command, tie_message(1, 0, 1))
 
     // No target passes, so explain has no need of the order.
-    write_file("out", "older")
+    write_file("out", older_index)
     write_file("survey", "8141........")
     expect_refusal(command, tie_message(1, 0, 1))
 
@@ -424,7 +425,7 @@ test "a count from the file is either refused as wrapped, or taken as if it were
 
     write_file("layout", layout)
     is_table_last = surviving_starts(fixed.stdout).all(start => start < table_end)
-    write_file("out", "older")
+    write_file("out", older_index)
     if is_table_last
         and not place.contains("before_end")
         and longer.first_where(count => table_start + 1 + 2 * count == file.size - 3)
@@ -462,7 +463,7 @@ test "a layout may take 1 MiB, and no more" with scenarios {
 test "whatever fails, the index is the old one or the new one" with scenarios {
   command = each(recover_command, salvage_command)
   with_tool(() => {
-    write_file("out", "an older index")
+    write_file("out", older_index)
     check_all_or_nothing(command)
   })
 }
@@ -581,7 +582,7 @@ test "salvage names what the layout lacks, before it opens the file" with scenar
     .replace(`"size": 2,`, `"size": 2, "record_size": {"field": {"at": 1, "bytes": 1}},`)
   (magic, size) = (`{"hex": "52"}`, "record.size or record.fixed_size")
   with_tool(() => {
-    write_file("out", "older")
+    write_file("out", older_index)
     for (layout, names) in [
       (size_in_entry.replace(magic, "null"), "record.magic, and {size}"),
       (lettered_layout.replace(magic, "null"), "record.magic"),
@@ -600,7 +601,7 @@ test "salvage keeps recover's refusals, and refuses two cut tables" with scenari
     `"count": {"field": {"at": 0, "bytes": 4}}`,
   )
   with_tool(() => {
-    write_file("out", "older")
+    write_file("out", older_index)
     for input in ["survey", "./layout"] {
       expect_refusal("salvage layout survey --index {input}", "--index would overwrite an input")
     }
@@ -651,7 +652,7 @@ test "salvage refuses a file that's too short for the count's field or the point
     with scenarios {
   field = each(`"pointer": {"at": 0`, `"count": {"field": {"at": 1`)
   with_tool(() => {
-    write_file("out", "older")
+    write_file("out", older_index)
     write_file("layout", lettered_layout.replace(field, field[..field.size - 1] + "8"))
     write_file("survey", "00..R4a.")
     expect_refusal(salvage_command, "the file is too short for the field at 8")
@@ -752,7 +753,7 @@ test "a look-alike at a given offset never displaces a record or the table" with
 
 test "--from takes a decimal number, and only salvage takes it" with scenarios {
   with_tool(() => {
-    write_file("out", "older")
+    write_file("out", older_index)
     for offset in ["next", "-1", "0x10", "1.5", "1,000"] {
       expect_refusal(
         "{salvage_command} --from {offset}",
@@ -883,5 +884,31 @@ test "OUT is replaced only if it's empty or begins as an index does" (seed: u64)
       expect_refusal("{command} layout survey --index {name}", not_an_index)
       expect_refusal("{command} missing absent --index {name}", not_an_index)
     }
+  })
+}
+
+test "an OUT that's cut off in its magic is refused, and one with anything after it isn't"
+    with scenarios {
+  with_tool(() => {
+    write_file("layout", lettered_layout)
+    write_file("survey", "<2..R4a.R4b.T4a8b")
+    write_file("out", "WIDEIDX")
+    expect_refusal(recover_command, not_an_index)
+
+    write_file("out", "WIDEREC1 and anything")
+    expect run_command(recover_command).exit_code == 0 and saved_index() == [(4, 4), (8, 4)]
+  })
+}
+
+test "an OUT that can't be read is refused, whatever it holds" with scenarios {
+  (command, older) = (each(recover_command, salvage_command), each(older_index, ""))
+  with_tool(() => {
+    write_file("out", older)
+    file_details.chmod("out", 0o200)
+    message = `unwrap: OUT isn't an index that can be read: "out": access is denied`
+    expect run_command(command) == CommandResult { exit_code: 2, stderr: "{message}\n" }
+
+    file_details.chmod("out", 0o600)
+    expect scenarios.read_file("out") == older
   })
 }

@@ -11,14 +11,20 @@ import ./targets { Span }
 import ./verdicts { Verdict }
 import ./walks { Walk }
 
+const wide_magic = "WIDEIDX1"
+const record_magic = "WIDEREC1"
 const no_offset = u64.max_value()
 const no_link = u64.max_value()
+
+pub fn is_index_magic(bytes: [u8]) -> Bool {
+  bytes == wide_magic.bytes or bytes == record_magic.bytes
+}
 
 pub fn wide_index(verdicts: [Verdict]) -> List<u8> {
   // The index holds each restored record exactly, and no offset for any other link.
   claim is_index_of(result, verdicts)
 
-  var index = copy "WIDEIDX1".bytes
+  var index = copy wide_magic.bytes
   index.put_le64(u64(verdicts.size))
   for done, verdict in verdicts {
     invariant index.size == 16 + 16 * done
@@ -55,7 +61,7 @@ spec fn has_entry(index: [u8], at: Int, verdict: Verdict) -> Bool {
 pub fn record_index(rows: [Row]) -> List<u8> {
   claim is_record_index_of(result, rows)
 
-  var index = copy "WIDEREC1".bytes
+  var index = copy record_magic.bytes
   index.put_le64(u64(rows.size))
   for done, row in rows {
     invariant index.size == 16 + 24 * done

@@ -76,6 +76,26 @@ for name in soft hard; do
   expect_text err 'would overwrite an input'
 done
 
+# And it's safe when it isn't an input, as when FILE and OUT are swapped.
+for name in survey soft hard; do
+  expect_exit 2 "$PROGRAM" salvage "$demo/survey.json" index --index "$name"
+  expect_text err "OUT isn't an index"
+done
+
+# A file that takes OUT's name during a run is kept too. The run waits for its layout until then.
+mkfifo slow_layout
+{ echo precious > late; cat "$demo/survey.json"; } > slow_layout &
+expect_exit 2 "$PROGRAM" recover slow_layout survey --index late
+wait
+expect_text err "OUT isn't an index"
+expect_text late precious
+
+# A device, a pipe and a new file on standard output are all written directly.
+expect_exit 1 "$PROGRAM" recover "$demo/survey.json" survey --index /dev/null
+expect_exit 1 "$PROGRAM" recover "$demo/survey.json" survey --index /dev/stdout
+cmp -n "$(wc -c < index)" out index
+"$PROGRAM" recover "$demo/survey.json" survey --index /dev/stdout 2> err | cmp - out
+
 # Sizes that are wrong, but fit in the survey, are refused before that much is read. In the wrong
 # byte order, its count asks for a table of 21 GB.
 sed 's/"little"/"big"/; s/{"pointer": .*/{"at": 0},/; s/4c494e4b/53525659/' "$demo/survey.json" \
