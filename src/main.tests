@@ -912,3 +912,14 @@ test "an OUT that can't be read is refused, whatever it holds" with scenarios {
     expect scenarios.read_file("out") == older
   })
 }
+
+const zero_count = "the file says that its table has no links, but there's room for records: "
+  + "try `salvage`, or give the right count as `fixed`"
+
+test "a count that was left at 0 is refused" with scenarios {
+  with_tool(() => {
+    write_file("layout", lettered_layout)
+    write_file("survey", "<0..R4a.R4b.T4a8b")
+    expect_refusal(recover_command, zero_count)
+  })
+}
