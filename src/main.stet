@@ -130,6 +130,9 @@ fn recover(layout: Path, file: Path, index: Path) -> u8 {
   // No other count is called wrapped.
   claim if fails WrappedCount(wrap) { has_wrapped_count(file, wrap) }
 
+  // An empty index is only saved if the layout asks for one, or the file has no byte for a record.
+  claim before io.save(_, _) { has_no_blank_count(file) }
+
   // A run that's refused leaves any older index as it was.
   claim if io.save called { succeeds or fails io.Error }
 
@@ -379,6 +382,12 @@ spec fn has_wrapped_count(file: Path, wrap: WrappedCount) -> Bool {
       wrap.stated == stored.link_count(opened.evidence.layout, contents)
         and stored.is_unwrapped_count(wrap.raised, judged, opened.evidence, contents)
     }
+  }
+}
+
+spec fn has_no_blank_count(file: Path) -> Bool {
+  last judge_links(opened, _) returned _ and every contents: List<u8> {
+    if io.holds(file.display(), contents) { not stored.is_count_blank(opened.evidence, contents) }
   }
 }
 

@@ -159,6 +159,14 @@ pub spec fn is_unwrapped_count(
     }
 }
 
+// Whether the file counts no links, though its area for records has a byte outside the table.
+pub spec fn is_count_blank(evidence: Evidence, contents: [u8]) -> Bool {
+  opaque
+  evidence.layout.table.count is :field(_)
+    and link_count(evidence.layout, contents) == 0
+    and any offset: Size { evidence.area.has(offset) and not evidence.table.has(offset) }
+}
+
 pub spec fn file_field(field: Field, layout: Layout, contents: [u8]) -> Int {
   at = if field.at < 0 { contents.size + field.at } else { field.at }
   Field { ..field, at: 0 }.stored_in(bytes_at(contents, at, field.bytes), layout.byte_order)
