@@ -19,7 +19,7 @@
    `salvage` also reads one header for each found record, and at most one more for each gap and for
    each distinct `--from` offset.
 7. The table's order never settles a tie between sequence numbers unless the layout says that it may.
-8. A file is refused for ties or for a wrapped count exactly when README.md's rules say so.
+8. A file is refused for ties, a wrapped count or a count of 0 exactly when README.md's rules say so.
 9. A refused run prints nothing on standard output, and leaves OUT as it was.
 10. A found record never shares a byte with another record in `salvage`'s index, or with the table.
 11. After `salvage`, every byte of the area is in exactly one of: the table, a record in the index,
@@ -44,8 +44,9 @@
 - If a wrapped pointer leaves several places for the table, the command lists them all and stops.
 - An index is saved even if some links are unresolved. It's saved first, so it stays if printing fails.
 - An OUT that's one of the inputs is reported as that, before it's asked whether it's an index.
-- An index that can't be saved is only found out by saving it, so a tie or a wrapped count is reported
-  before that. An empty magic is reported with the layout's other mistakes, before the file is opened.
+- An index that can't be saved is only found out by saving it, so a tie, a wrapped count or a count of 0
+  is reported before that.
+- An empty magic is reported with the layout's other mistakes, before the file is opened.
 - An `--index` that's a device, such as /dev/stdout, is written directly, so rule 5's "whole or not
   at all" can't cover it. If /dev/stdout leads to an ordinary file, rule 16 applies to that file.
 - A cut table's entries run to the file's last byte, even through `file_trailer`, which only bounds

@@ -134,6 +134,15 @@ make this check.
   evidence.
 - The wrapped count was given as `fixed`.
 
+## A count of 0
+
+A recorder that stops early may never write the count. After all its other refusals, `recover` ends
+with 2 if the count is read from the file and is 0, and the area for records has any byte outside the
+table. Use `salvage`, or give the count as `fixed`. `salvage` and `explain` don't make this check.
+
+**Other counts that are too low can still go unnoticed.** If the recorder last wrote the count part
+way through, the index is short, and the exit code can be 0. `salvage` finds the other records.
+
 ## The wide index
 
 It has the 8 bytes `WIDEIDX1`, the count of links, and then each link's offset and size, in the
@@ -283,6 +292,8 @@ Also:
   find the lowest repeated value and its first two links.
 - Unless another error stops them, `recover` and `salvage` refuse a count as wrapped exactly when the
   table is whole and the three conditions above hold, and find both counts.
+- Unless another error stops it, `recover` refuses a count of 0 exactly when it's from the file, doesn't
+  seem to have wrapped, and the area has a byte outside the table.
 - A run that's refused doesn't try to save an index. Only a failure to read or write can follow a save.
 - A magic is never empty, so it always tests at least one byte.
 - A file is refused as not fitting its layout only if it's too short for the area, the count's field

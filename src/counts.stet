@@ -1,4 +1,4 @@
-// Notices a count of links that has lost its high bits, as the offsets have.
+// Notices a count of links that has lost its high bits, as the offsets have, or was never written.
 import ./evidence { Evidence }
 import ./stored
 import ./verdicts { Verdict }
@@ -35,4 +35,20 @@ pub fn find_wrap(evidence: Evidence, judged: [Verdict]) -> WrappedCount? {
 
   stated = (table.size() - layout.table.header_size) / layout.entry.size
   WrappedCount { stated, raised: stated + missing }
+}
+
+// Whether the file counts no links in its whole table, though a record could have a byte outside
+// it.
+pub fn is_blank(evidence: Evidence) -> Bool {
+  claim every contents: List<u8> {
+    if stored.describes(evidence, contents) and evidence.table_state is :whole {
+      result == stored.is_count_blank(evidence, contents)
+    }
+  }
+
+  (layout, area, table) = (evidence.layout, evidence.area, evidence.table)
+  layout.table.count is :field(_)
+    and table.size() == layout.table.header_size
+    and area.size() > 0
+    and (area.start < table.start or table.end < area.end)
 }

@@ -40,6 +40,7 @@ Salvage is cli.Cli { index as "--index OUT", from as "--from OFFSET" }
 // A layout takes a few hundred bytes. A larger file than this is likely to be the recording.
 const max_layout_bytes = 1 << 20
 
+type BlankCount {}
 type IndexIsInput {}
 type NotAnIndex { unreadable: io.Error? = none }
 type LayoutTooLarge {}
@@ -131,7 +132,12 @@ fn recover(layout: Path, file: Path, index: Path) -> u8 {
   claim if fails WrappedCount(wrap) { has_wrapped_count(file, wrap) }
 
   // An empty index is only saved if the layout asks for one, or the file has no byte for a record.
-  claim before io.save(_, _) { has_no_blank_count(file) }
+  claim before io.save(_, _) { has_blank_count(file, is_blank: false) }
+
+  // No other count is called blank, and nor is one that seems to have wrapped.
+  claim if fails BlankCount(_) {
+    has_blank_count(file, is_blank: true) and has_no_wrapped_count(file)
+  }
 
   // A run that's refused leaves any older index as it was.
   claim if io.save called { succeeds or fails io.Error }
@@ -144,6 +150,7 @@ fn recover(layout: Path, file: Path, index: Path) -> u8 {
   check_ties(recording.evidence.layout, links)
   verdicts = judge_links(edit recording, links)
   if counts.find_wrap(recording.evidence, verdicts) is some(wrap) { fail wrap }
+  if counts.is_blank(recording.evidence) { fail BlankCount {} }
 
   save_index(index, reports.wide_index(verdicts))
   print_unresolved(links, verdicts)
@@ -385,9 +392,11 @@ spec fn has_wrapped_count(file: Path, wrap: WrappedCount) -> Bool {
   }
 }
 
-spec fn has_no_blank_count(file: Path) -> Bool {
+spec fn has_blank_count(file: Path, is_blank: Bool) -> Bool {
   last judge_links(opened, _) returned _ and every contents: List<u8> {
-    if io.holds(file.display(), contents) { not stored.is_count_blank(opened.evidence, contents) }
+    if io.holds(file.display(), contents) {
+      stored.is_count_blank(opened.evidence, contents) == is_blank
+    }
   }
 }
 
@@ -507,6 +516,8 @@ fn main() -> u8 {
           + "`entry.ties_in_table_order`"
       WrappedCount(e) => "the count of links may have wrapped: the file says {e.stated}, but {e.raised} would end the "
         + "table at the file's trailer: give the right count as `fixed`"
+      BlankCount(_) => "the file says that its table has no links, but there's room for records: "
+        + "try `salvage`, or give the right count as `fixed`"
       IndexIsInput(_) => "--index would overwrite an input"
       NotAnIndex { unreadable: some(e) } => "OUT isn't an index that can be read: {e}"
       NotAnIndex(_) => "OUT isn't an index, so it won't be replaced: are FILE and OUT swapped?"

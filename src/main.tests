@@ -107,7 +107,7 @@ test "damage anywhere gives an index that keeps the rules, or a refusal" (change
   with_tool(() => {
     write_file("survey", file)
     exit_code = run_command(recover_command).exit_code
-    if not has_table {
+    if not has_table or file[1] == 0 {
       expect exit_code == 2 and read_file_bytes("out") is none
       return
     }
@@ -402,8 +402,9 @@ fn surviving_starts(printed: Str) -> List<Int> {
     + printed.words().filter(word => word.has('+')).filter_map(word => word.cut('+').0.to_int())
 }
 
-test "a count from the file is either refused as wrapped, or taken as if it were fixed" (seed: u64)
-    with scenarios {
+test "a count from the file is refused as wrapped or blank, or taken as if it were fixed" (
+  seed: u64,
+) with scenarios {
   var rng = random.new(seed)
   (file, table_start) = random_narrow_count(edit rng)
   stated = Int(file[1]) % 4
@@ -431,6 +432,8 @@ test "a count from the file is either refused as wrapped, or taken as if it were
         and longer.first_where(count => table_start + 1 + 2 * count == file.size - 3)
           is some(raised) {
       expect_refusal(recover_command, count_message(stated, raised))
+    } else if stated == 0 and file != concat([file[..4], "TEND"]) {
+      expect_refusal(recover_command, zero_count)
     } else {
       ran = run_command(recover_command)
       expect (ran.exit_code, ran.stdout, saved_index()) == (fixed.exit_code, fixed.stdout, index)
@@ -788,10 +791,16 @@ test "salvage gives recover's verdicts, and walks as the model does" (seed: u64)
       // Recover can judge a cut table's links, if it's told which they are.
       write_file("layout", if is_cut { with_table(layout, start, whole_entries) } else { layout })
       write_file("survey", wreck.file)
-      recovered = run_command(recover_command)
+      var recovered = run_command(recover_command)
       if not is_cut and recovered.stderr.contains("the count of links may have wrapped") {
         expect run_command(salvage_command) == recovered and read_file_bytes("out") is none
         return
+      }
+
+      // Only recover refuses a count of 0.
+      if wreck.count() == 0 and recovered.stderr.contains(zero_count) {
+        write_file("layout", with_table(layout, start, 0))
+        recovered = run_command(recover_command)
       }
 
       opening = if is_cut { "table: cut short: {whole_entries} of {wreck.count()}\n" } else { "" }
@@ -921,5 +930,38 @@ test "a count that was left at 0 is refused" with scenarios {
     write_file("layout", lettered_layout)
     write_file("survey", "<0..R4a.R4b.T4a8b")
     expect_refusal(recover_command, zero_count)
+
+    // The other commands don't doubt it.
+    expect_refusal("explain layout survey 0", "there's no link 0: the table has 0, counted from 0")
+    expect run_command(salvage_command).stdout == "found 2 records: 4+8\nunaccounted: 13+4\n"
+  })
+}
+
+test "a count of 0 is taken if it's fixed, or the area has no byte outside the table"
+    with scenarios {
+  with_tool(() => {
+    for (layout, survey) in [
+      (with_record_setting(`"file_trailer": 0`), "40..T"),
+      (with_record_setting(`"file_trailer": 2`), "40..T.."),
+      (with_record_setting(`"file_trailer": 0`), "20T."),
+      (with_table(lettered_layout, 12, 0), "<0..R4a.R4b.T4a8b"),
+    ] {
+      write_file("layout", layout)
+      write_file("survey", survey)
+      write_file("out", "")
+      expect run_command(recover_command) is CommandResult { exit_code: 0, stdout: "", .. }
+      expect saved_index() == []
+    }
+
+    // One byte on either side is enough, and a count that may have wrapped is reported as that.
+    write_file("layout", lettered_layout)
+    for (survey, message) in [
+      ("40..T.", copy zero_count),
+      ("50...T", copy zero_count),
+      ("40..T" + ".".repeat(32), count_message(0, 16)),
+    ] {
+      write_file("survey", survey)
+      expect_refusal(recover_command, message)
+    }
   })
 }
