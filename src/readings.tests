@@ -158,3 +158,41 @@ test "survivors and restored links match a list of all the best readings" (seed:
     }
   }
 }
+
+// Pings that lie end to end. A header passes for any link whose number is the same as its own,
+// apart from a multiple of `period`, so a period of 1 is a layout with no matches.
+data Survey { sizes: List<Size>, wiped: List<Int>, period: Int, modulus: Modulus, spare: Size = 0 }
+
+fn Survey.area(self) -> Span { Span { start: 0, end: @sizes.sum() + @spare } }
+
+// Returns each link's survivors, and how many tests it took to find them.
+fn Survey.solve(self) -> (List<List<Span>>, Int) {
+  var pings = Map<Int, Int>(), low_bits = List<Size>(), start = 0
+  for ping, size in @sizes {
+    if not @wiped.has(ping) { pings[start] = ping }
+    low_bits.push(start % @modulus)
+    start += size
+  }
+
+  var tests = 0
+  kept = survivors(in_table_order(low_bits, @modulus, @area()), (position, target) => {
+    tests += 1
+    ping = try pings.get(target)
+    if (ping - position) % @period == 0 { @sizes[ping] } else { none }
+  })
+
+  (kept, tests)
+}
+
+test "ten wiped headers take few tests, though their links have look-alikes" {
+  var rng = random.new(1)
+  wiped = List.filled_by(10, n => 300 * (n + 1))
+  even = Survey { sizes: List.filled(16_384, Size(16)), wiped, period: 256, modulus: 1024 }
+  sizes = List.filled_by(16_384, _ => Size(rng.between(1, 15)))
+  survey = each(even, Survey { sizes, wiped, period: 1, modulus: 256 })
+
+  (kept, tests) = survey.solve()
+  expect wiped.all(ping => kept[ping].is_empty())
+  expect kept.count(records => records.size == 1) == 16_384 - 10
+  expect tests <= 2 * 16_384
+}
