@@ -196,3 +196,25 @@ test "ten wiped headers take few tests, though their links have look-alikes" {
   expect kept.count(records => records.size == 1) == 16_384 - 10
   expect tests <= 2 * 16_384
 }
+
+// However far off the look-alikes lie, and however long they keep coming.
+test "a few wiped headers cost at most one more test for each link, and two of their own targets" (
+  seed: u64,
+) {
+  var rng = random.new(seed)
+  (count, wraps) = (4096, rng.between(16, 48))
+  largest = 1 << rng.between(1, 4)
+  is_even = rng.chance(0.5)
+  sizes =
+    List.filled_by(count, _ => Size(if is_even { largest / 2 } else { rng.between(1, largest) }))
+  survey = Survey {
+    sizes,
+    wiped: List.filled_by(rng.between(1, 10), _ => rng.below(count >> rng.below(4))),
+    period: if rng.chance(0.3) { 1 } else { 1 << rng.below(11) },
+    modulus: 1 << (sizes.sum() / wraps).to_radix(2, 0).size,
+    spare: if rng.chance(0.5) { 0 } else { rng.below(sizes.sum()) },
+  }
+
+  targets = survey.area().size().ceil_div(survey.modulus)
+  expect survey.solve().1 <= 2 * count + 2 * survey.wiped.size * targets
+}
