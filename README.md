@@ -238,10 +238,17 @@ in a sparse terabyte took 0.3 s, and ten million links took 6 s and 1.3 GB of me
 With those records and no table, it took 6 s and 0.65 GB. Among ten million records, 66,000 offsets
 added about a second.
 
-Each link that can't be placed costs about a header in every wrap, and several times that if there are
-many such links. So heavy damage, or a layout that matches nothing, is slow on a file with many
-wraps. With a tenth of the links lost, 32-bit offsets in 105 GB took 11 MB of reads. But 16-bit ones
-in 23 MB took 323 MB and 8 s, as the same places were read again and again.
+A wiped header costs up to a header in every wrap. If other pings can pass for its link, as they do
+when there are no `matches` or the ping numbers repeat, the run also reads about a quarter more
+headers, and at worst one more for each link besides. That's paid once, and not for each wiped header.
+With 16-bit offsets, ten wiped headers took three million equal pings from 2 s and 48 MB of reads to
+3 s and 56 MB. They took ten million varied pings with no `matches` from 9 s and 160 MB to 11 s and
+186 MB. Some of those reads go backward, so from the disk that was 22 s, against 11 s when sound.
+
+Once the links that can't be placed outnumber half of those in an average wrap, the search has to
+start again, and each costs several headers in every wrap. So heavy damage, or a mistaken layout, is
+slow on a file with many wraps. With a tenth of the links lost, 32-bit offsets in 105 GB took 11 MB of
+reads. But 16-bit ones in 23 MB took 323 MB and 8 s, as the same places were read again and again.
 
 Every target that passes its own tests is kept in memory, so a layout with little evidence can take
 memory in proportion to the links times the wraps.
@@ -334,6 +341,7 @@ where bytes are handed over to be saved or printed, and trust Stet's standard li
 - That OUT is refused before the inputs are read, and that an older index or an empty file isn't.
 - That a refusal prints nothing on standard output, and that other errors come before ties.
 - How many targets are tested, and so how little is read in all, and how long `explain` takes.
+  slow/wiped.sh tries the two large surveys with wiped headers.
 - That the index is saved whole despite a crash or a failing disk.
 
 The search is also compared with a list of every reading, on small random cases, which is a check on

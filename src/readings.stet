@@ -7,12 +7,14 @@
 // This is a longest increasing subsequence. A forward sweep ranks each target by how many links
 // can be placed before it, and a backward sweep keeps the targets that lead on to a best reading.
 // Testing a target costs a read, so each sweep skips those that the neighboring links already rule
-// out. The answer is the same as if all were tested.
+// out. If look-alikes make that too few, the forward sweep also skips those above each link's
+// ceiling. The answer is the same as if all were tested.
 part proofs/sweeps
 
 import ./answers { Answers }
+import ./ceilings { are_ceilings, is_ceiling }
 import ./model { Problem }
-import ./proofs/ranks { best_size, leads_on, least_unplaced, rank_at }
+import ./proofs/ranks { best_size, leads_on, least_unplaced, matters, rank_at }
 import ./targets { Modulus, Span, first_target }
 
 // Both lists are in recording order.
@@ -27,7 +29,7 @@ pub data Links {
 data Ranked {
   position: Size,  // of its link, in recording order
   record: Span,
-  rank: Size,  // the most earlier links that can be placed before it
+  rank: Size,  // how many earlier links can be placed before it, which is the most if it survives
 }
 
 // Where the forward sweep stopped testing a link's targets. All the rest would have the same rank.
@@ -88,6 +90,7 @@ fn sweep_forward<E>(
   // Item n is the earliest that a reading can end if it places n of the links so far.
   var earliest_ends: List<Size> = [links.area.start]
   var found = List<Ranked>(), untested = List<Untested>()
+  var link_ceilings = List<Int>(), extra_tests = 0
   for position in 0..links.low_bits.size {
     invariant untested.size == position and is_by_link(found, position)
     invariant rise_within(earliest_ends, links.area)
@@ -96,12 +99,26 @@ fn sweep_forward<E>(
       if fits_tests(problem, links) {
         are_earliest_ends(problem, position, earliest_ends, max_unplaced)
           and are_swept(problem, found, untested, max_unplaced)
+          and are_ceilings(problem, link_ceilings, max_unplaced)
       }
+    }
+
+    // Ceilings aren't worth finding until look-alikes have cost about as much time as they take.
+    if link_ceilings.is_empty() and extra_tests > links.low_bits.size / 4 {
+      link_ceilings = try ceilings.find(links, position, max_unplaced, record_size)
     }
 
     spec (old_ends, old_found, old_untested) = (earliest_ends, found, untested)
     first_own = found.size
-    rest = rank_targets(links, position, earliest_ends, max_unplaced, edit found, record_size)
+    ceiling = link_ceilings.get(position) else links.area.end
+    prove every problem: Problem {
+      if fits_tests(problem, links) { is_ceiling(problem, position, ceiling, max_unplaced) }
+    } by {
+      ranks.survivors_pass(problem, position)
+    }
+
+    rest =
+      rank_targets(links, position, earliest_ends, ceiling, max_unplaced, edit found, record_size)
     untested.push(rest)
 
     // This comes last, so that no target is ranked after another of the same link.
@@ -115,6 +132,11 @@ fn sweep_forward<E>(
     } by {
       ends_advance(problem, position, own, rest, old_ends, earliest_ends, max_unplaced)
       sweep_advances(problem, old_found, old_untested, own, rest, max_unplaced)
+    }
+
+    // If a target passed with too low a rank, the tests went on in search of a higher one.
+    if link_ceilings.is_empty() and own.first() is some(first) and first.rank < rest.rank {
+      extra_tests += (rest.start - first.record.start) / links.modulus - 1
     }
 
     unplaced = untested.size - (earliest_ends.size - 1)
@@ -131,11 +153,12 @@ fn sweep_forward<E>(
   sweep
 }
 
-// Adds one link's targets to `found`, until one ranks as high as any could.
+// Adds one link's targets to `found`, up to the ceiling or until one ranks as high as any could.
 fn rank_targets<E>(
   links: Links,
   position: Size,
   earliest_ends: [Size],
+  ceiling: Int,
   max_unplaced: Size,
   edit found: List<Ranked>,
   record_size: fn(Size, Size) -> Size? fails E,
@@ -155,7 +178,8 @@ fn rank_targets<E>(
   claim every problem: Problem {
     if succeeds
         and fits_tests(problem, links)
-        and are_earliest_ends(problem, position, earliest_ends, max_unplaced) {
+        and are_earliest_ends(problem, position, earliest_ends, max_unplaced)
+        and is_ceiling(problem, position, ceiling, max_unplaced) {
       is_swept(problem, position, found[first_own..], result, max_unplaced)
     }
   }
@@ -172,14 +196,15 @@ fn rank_targets<E>(
     none_rank_below_floor(problem, position, earliest_ends, start, max_unplaced)
   }
 
-  while start < limit {
+  while start < limit and start <= ceiling {
     invariant (old found).is_prefix_of(found) and floor <= start
     invariant are_own(links, position, found[first_own..], start)
     invariant follow(found[first_own..], earliest_ends, links.area)
     invariant may_stop(found[first_own..], limit, top_rank, links.area)
     invariant every problem: Problem {
       if fits_tests(problem, links)
-          and are_earliest_ends(problem, position, earliest_ends, max_unplaced) {
+          and are_earliest_ends(problem, position, earliest_ends, max_unplaced)
+          and is_ceiling(problem, position, ceiling, max_unplaced) {
         are_ranked(problem, position, found[first_own..], start, max_unplaced)
       }
     }
@@ -195,7 +220,8 @@ fn rank_targets<E>(
 
     prove every problem: Problem {
       if fits_tests(problem, links)
-          and are_earliest_ends(problem, position, earliest_ends, max_unplaced) {
+          and are_earliest_ends(problem, position, earliest_ends, max_unplaced)
+          and is_ceiling(problem, position, ceiling, max_unplaced) {
         are_ranked(problem, position, found[first_own..], start + links.modulus, max_unplaced)
       }
     } by {
@@ -206,11 +232,16 @@ fn rank_targets<E>(
     start += links.modulus
   }
 
+  // What lies above the ceiling isn't left for the backward sweep either.
+  if start > ceiling {
+    start = first_target(links.low_bits[position], links.modulus, links.area.end)
+  }
+
   rest = Untested { start, rank: top_rank }
   prove every problem: Problem {
     if problem.links == links
         and are_earliest_ends(problem, position, earliest_ends, max_unplaced) {
-      has_one_rank(problem, position, rest)
+      has_one_rank(problem, position, rest, max_unplaced)
     }
   } by {
     ends_give_ranks(problem, position, earliest_ends, max_unplaced)
@@ -354,7 +385,7 @@ fn test_rest<E>(
 
   prove every problem: Problem {
     if are_ranked(problem, position, own, start, least_unplaced(problem))
-        and has_one_rank(problem, position, rest)
+        and has_one_rank(problem, position, rest, least_unplaced(problem))
         and are_latest_starts(problem, position + 1, latest_starts) {
       include_survivors(problem, position, own)
     }
@@ -410,7 +441,7 @@ fn keep_survivors(
 }
 
 // Every test goes through here, so that claims can ask what it answered.
-fn test_target<E>(
+pub fn test_target<E>(
   area: Span,
   number: Size,
   start: Size,
@@ -435,11 +466,11 @@ pub spec fn are_all_survivors(kept: [List<Span>], links: Links, answers: Answers
 }
 
 // Whether the search could be solving this problem, for all that it has seen so far.
-spec fn fits_tests(problem: Problem, links: Links) -> Bool {
+pub spec fn fits_tests(problem: Problem, links: Links) -> Bool {
   problem.links == links and were_given(problem.answers)
 }
 
-spec fn has_low_bits(links: Links, position: Int, offset: Int) -> Bool {
+pub spec fn has_low_bits(links: Links, position: Int, offset: Int) -> Bool {
   0 <= position < links.low_bits.size
     and offset % links.modulus == links.low_bits[position] % links.modulus
 }

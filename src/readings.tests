@@ -92,8 +92,8 @@ test "many damaged headers cost a few times that" {
   expect tested_offsets(damaged, headers_name_links: true).size <= 4096 + 5 * damaged.size * 64
 }
 
-// A reading that jumps a wrap at the damage is only refuted at the end of the file, so until then
-// each link is tested there too.
+// A reading may jump a wrap at the damage, and until the ceilings refute it, each link is tested
+// there too.
 test "with order as the only evidence, damage repeats tests but reads nothing new" {
   expect Set.of(tested_offsets(some_damage, headers_name_links: false)).size == 4096
 }

@@ -180,6 +180,20 @@ expect_exit 1 timeout 30 "$PROGRAM" salvage "$demo/survey.json" dense --index in
 cmp out lines
 expect_rows expected
 
+# Ten wiped headers among a million pings of one size, whose numbers repeat every 16 wraps. Sound, the
+# file takes 16 MB of reads.
+python3 "$demo/make_survey.py" even --pings 1000000 --max-size 10 > truth
+for n in $(seq 10); do
+  dd if=/dev/zero of=even bs=16 seek=$((1 + 30000 * n)) count=1 conv=notrunc status=none
+done
+awk 'NR == 1 || NR > 300001 || NR % 30000 != 1' truth > expected
+sed 's/"matches": .*/"matches": []/' narrow.json > bare.json
+for layout in narrow.json bare.json; do
+  expect_exit 1 "$PROGRAM" salvage "$layout" even --index index
+  expect_text err '10 lost; 0 records found, 160 bytes unaccounted; read 18,'
+  expect_rows expected
+done
+
 # One link with as many targets as explain will list, all of which survive. It takes under a second.
 python3 -c 'open("blank", "wb").truncate(1 << 28)'
 cat > blank.json <<END

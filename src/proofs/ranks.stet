@@ -41,6 +41,23 @@ pub spec fn leads_on(problem: Problem, position: Int, offset: Int, count: Int) -
     }
 }
 
+// The search supposes that a best reading leaves out at most `max_unplaced` links. If so, it
+// mustn't skip a survivor, and it may skip any other target.
+pub spec fn matters(problem: Problem, position: Int, record: Span, max_unplaced: Int) -> Bool {
+  least_unplaced(problem) <= max_unplaced and problem.survives(position, record)
+}
+
+// Whether some best reading has `count` records of the links before `position`, which end by
+// `offset`.
+pub spec fn is_led_to(problem: Problem, position: Int, offset: Int, count: Int) -> Bool {
+  opaque
+  count == 0 or any earlier in 0..position, previous: Span {
+    problem.survives(earlier, previous)
+      and previous.end <= offset
+      and rank_at(problem, earlier, previous.start) + 1 == count
+  }
+}
+
 pub proof fn rank_grows(problem: Problem, position: Int, offset: Int, later: Int, further: Int) {
   require 0 <= position <= later, offset <= further
   decreases later
@@ -181,6 +198,59 @@ proof fn rank_is_index(problem: Problem, best: Reading, index: Int) {
 
   rank_counts_earlier(problem, best, index)
   rank_leaves_room(problem, best, index)
+}
+
+pub proof fn survivors_pass(problem: Problem, position: Int) {
+  claim every record: Span {
+    if problem.survives(position, record) { problem.passes(position, record) }
+  } by {
+    survivor_leads_on(problem, position, record)
+  }
+}
+
+pub proof fn survivor_is_led_to(problem: Problem, position: Int, record: Span) {
+  require problem.survives(position, record)
+
+  spec goal = is_led_to(problem, position, record.start, rank_at(problem, position, record.start))
+  claim goal
+
+  prove every best: Reading {
+    every index in 0..best.placed.size {
+      if problem.is_best(best) and best.placed[index] == Placement { position, record } { goal }
+    }
+  } by {
+    // The reading's previous record, if it has one, is a survivor of the rank below.
+    rank_is_index(problem, best, index)
+    if index > 0 { rank_is_index(problem, best, index - 1) }
+  }
+}
+
+pub proof fn end_is_led_to(problem: Problem) {
+  spec goal =
+    is_led_to(problem, problem.links.low_bits.size, problem.links.area.end, best_size(problem))
+  claim goal
+
+  best_readings_have_best_size(problem)
+  prove every best: Reading {
+    if problem.is_best(best) { goal }
+  } by {
+    if best.placed.size > 0 { rank_is_index(problem, best, best.placed.size - 1) }
+  }
+}
+
+// A reading can't lead on from a record with fewer links than its rank allows.
+pub proof fn leading_on_bounds_rank(problem: Problem, position: Int, record: Span, count: Int) {
+  require problem.passes(position, record), leads_on(problem, position + 1, record.end, count)
+  claim rank_at(problem, position, record.start) < count
+
+  record_raises_rank(problem, position, record, problem.links.low_bits.size, problem.links.area.end)
+  prove every later in position + 1..problem.links.low_bits.size, next: Span {
+    if record.end <= next.start {
+      rank_at(problem, position, record.start) < rank_at(problem, later, next.start)
+    }
+  } by {
+    record_raises_rank(problem, position, record, later, next.start)
+  }
 }
 
 // This and the next lemma show that a passing target survives exactly when it leads on.

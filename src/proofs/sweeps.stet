@@ -51,7 +51,7 @@ spec fn are_noted(own: [Ranked], old_ends: [Size], ends: [Size]) -> Bool {
   }
 }
 
-// The ends are exact for the readings that leave out few enough of the links before `position`.
+// Some reading of the links before `position` ends by each item, and no best reading ends sooner.
 spec fn are_earliest_ends(
   problem: Problem,
   position: Int,
@@ -59,20 +59,32 @@ spec fn are_earliest_ends(
   max_unplaced: Int,
 ) -> Bool {
   opaque
-  every count: Size, offset: Size {
-    if count >= position - max_unplaced and offset >= problem.links.area.start {
-      can_end_by(ends, count, offset) == (count <= rank_at(problem, position, offset))
+  (every count: Size, offset: Size {
+    if can_end_by(ends, count, offset) { count <= rank_at(problem, position, offset) }
+  })
+    and every earlier in 0..position, record: Span {
+      if matters(problem, earlier, record, max_unplaced) {
+        can_end_by(ends, rank_at(problem, earlier, record.start) + 1, record.end)
+      }
     }
-  }
 }
 
-spec fn is_ranked(problem: Problem, position: Int, target: Ranked) -> Bool {
-  problem.passes(position, target.record)
-    and target.rank == rank_at(problem, position, target.record.start)
+// Skipped targets can leave a rank too low, but never a survivor's.
+spec fn is_ranked(
+  problem: Problem,
+  position: Int,
+  record: Span,
+  rank: Int,
+  max_unplaced: Int,
+) -> Bool {
+  most = rank_at(problem, position, record.start)
+  problem.passes(position, record)
+    and rank <= most
+    and (rank == most or not matters(problem, position, record, max_unplaced))
 }
 
 // Whether these are the link's passing targets before `next`, in file order, except perhaps for
-// those that rank too low to matter.
+// those that don't matter.
 spec fn are_ranked(
   problem: Problem,
   position: Int,
@@ -82,21 +94,22 @@ spec fn are_ranked(
 ) -> Bool {
   opaque
   (every target in own {
-    is_ranked(problem, position, target) and target.record.start < next
+    is_ranked(problem, position, target.record, target.rank, max_unplaced)
+      and target.record.start < next
   })
     and (every j in 0..own.size, i in 0..j { own[i].record.start < own[j].record.start })
     and every record: Span {
-      if problem.passes(position, record)
-          and record.start < next
-          and position - rank_at(problem, position, record.start) <= max_unplaced {
+      if matters(problem, position, record, max_unplaced) and record.start < next {
         any target in own { target.record == record }
       }
     }
 }
 
-spec fn has_one_rank(problem: Problem, position: Int, rest: Untested) -> Bool {
-  rest.start >= problem.links.area.start and every offset in rest.start..problem.links.area.end {
-    rank_at(problem, position, offset) == rest.rank
+spec fn has_one_rank(problem: Problem, position: Int, rest: Untested, max_unplaced: Int) -> Bool {
+  rest.start >= problem.links.area.start and every record: Span {
+    if problem.passes(position, record) and rest.start <= record.start {
+      is_ranked(problem, position, record, rest.rank, max_unplaced)
+    }
   }
 }
 
@@ -108,7 +121,7 @@ spec fn is_swept(
   max_unplaced: Int,
 ) -> Bool {
   are_ranked(problem, position, own, rest.start, max_unplaced)
-    and has_one_rank(problem, position, rest)
+    and has_one_rank(problem, position, rest, max_unplaced)
 }
 
 spec fn are_swept(
@@ -129,18 +142,23 @@ spec fn is_sweep_of(problem: Problem, sweep: Sweep) -> Bool {
 }
 
 proof fn ends_give_ranks(problem: Problem, position: Size, ends: [Size], max_unplaced: Size) {
-  spec least = max(position - max_unplaced, 0)
-
-  require rise_within(ends, problem.links.area),
-    least < ends.size,
-    position <= problem.links.low_bits.size
+  require rise_within(ends, problem.links.area)
   require are_earliest_ends(problem, position, ends, max_unplaced)
 
-  claim every offset: Size {
-    rank = rank_at(problem, position, offset)
-    if ends[least] <= offset {
-      can_end_by(ends, rank, offset) and not can_end_by(ends, rank + 1, offset)
+  claim every count: Size, offset: Size {
+    if can_end_by(ends, count, offset) { count <= rank_at(problem, position, offset) }
+  }
+
+  claim every record: Span {
+    rank = rank_at(problem, position, record.start)
+    if matters(problem, position, record, max_unplaced) {
+      problem.passes(position, record)
+        and rank >= position - max_unplaced
+        and can_end_by(ends, rank, record.start)
     }
+  } by {
+    ranks.survivor_leads_on(problem, position, record)
+    ranks.survivor_is_led_to(problem, position, record)
   }
 }
 
@@ -154,11 +172,14 @@ proof fn none_rank_below_floor(
 ) {
   spec least = max(position - max_unplaced, 0)
 
-  require least < ends.size, has_low_bits(problem.links, position, first)
+  require rise_within(ends, problem.links.area), least < ends.size
+  require has_low_bits(problem.links, position, first)
   require ends[least] <= first < ends[least] + problem.links.modulus
   require are_earliest_ends(problem, position, ends, max_unplaced)
 
   claim are_ranked(problem, position, [], first, max_unplaced)
+
+  ends_give_ranks(problem, position, ends, max_unplaced)
 }
 
 // One more target has been tested, and added to the list if it passed.
@@ -178,10 +199,12 @@ proof fn ranking_advances(
     longer.last() is some(added)
       and longer == own + [added]
       and added.record.start == start
-      and is_ranked(problem, position, added)
+      and is_ranked(problem, position, added.record, added.rank, max_unplaced)
   }
 
   claim are_ranked(problem, position, longer, start + problem.links.modulus, max_unplaced)
+
+  ranks.survivors_pass(problem, position)
 }
 
 // The untested targets can't lower an end, since one of their rank already ends before them.
@@ -199,12 +222,16 @@ proof fn ends_advance(
   require may_stop(own, rest.start, rest.rank, problem.links.area), are_noted(own, old_ends, ends)
   claim are_earliest_ends(problem, position + 1, ends, max_unplaced)
 
+  ranks.survivors_pass(problem, position)
   prove every count: Size, offset: Size {
-    if count > position - max_unplaced and offset >= problem.links.area.start {
-      can_end_by(ends, count, offset) == (count <= rank_at(problem, position + 1, offset))
-    }
+    if can_end_by(ends, count, offset) { count <= rank_at(problem, position + 1, offset) }
   } by {
-    prove can_end_by(old_ends, count, offset) == (count <= rank_at(problem, position, offset))
+    ranks.rank_grows(problem, position, offset, position + 1, offset)
+    prove every target in own {
+      if target.record.end <= offset { target.rank < rank_at(problem, position + 1, offset) }
+    } by {
+      ranks.record_raises_rank(problem, position, target.record, position + 1, offset)
+    }
   }
 }
 
@@ -242,6 +269,10 @@ proof fn sweep_is_complete(problem: Problem, sweep: Sweep, ends: [Size], max_unp
   require are_swept(problem, sweep.found, sweep.untested, max_unplaced)
 
   claim is_sweep_of(problem, sweep)
+
+  prove can_end_by(ends, sweep.most_placed, problem.links.area.end)
+  prove sweep.most_placed <= best_size(problem)
+  prove sweep.most_placed == best_size(problem) by { ranks.end_is_led_to(problem) }
 }
 
 // A reading that has placed n links can become a best one exactly when it ends by item n.
@@ -265,7 +296,9 @@ spec fn one_starts_from(own: [Ranked], rank: Int, offset: Int) -> Bool {
 }
 
 spec fn include_survivors(problem: Problem, position: Int, own: [Ranked]) -> Bool {
-  (every target in own { is_ranked(problem, position, target) })
+  (every target in own {
+    is_ranked(problem, position, target.record, target.rank, least_unplaced(problem))
+  })
     and (every j in 0..own.size, i in 0..j { own[i].record.start < own[j].record.start })
     and every record: Span {
       if problem.survives(position, record) {
@@ -289,7 +322,8 @@ proof fn none_survive_beyond(
   starts: [Int],
 ) {
   require are_ranked(problem, position, own, next, least_unplaced(problem))
-  require has_one_rank(problem, position, rest), are_latest_starts(problem, position + 1, starts)
+  require has_one_rank(problem, position, rest, least_unplaced(problem))
+  require are_latest_starts(problem, position + 1, starts)
   require rest.rank + 1 < starts.size, next >= max(rest.start, starts[rest.rank + 1])
   claim include_survivors(problem, position, own)
 
@@ -314,6 +348,7 @@ proof fn starts_decide_survival(problem: Problem, position: Size, own: [Ranked],
     ranks.record_raises_rank(problem, position, record, links.low_bits.size, links.area.end)
     if problem.survives(position, record) { ranks.survivor_leads_on(problem, position, record) }
     if leads_on(problem, position + 1, record.end, target.rank + 1) {
+      ranks.leading_on_bounds_rank(problem, position, record, target.rank + 1)
       ranks.leading_on_survives(problem, position, record)
     }
   }
