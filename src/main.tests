@@ -965,3 +965,12 @@ test "a count of 0 is taken if it's fixed, or the area has no byte outside the t
     }
   })
 }
+
+test "explain --quick judges a link's targets by their own tests alone" with scenarios {
+  with_tool(() => {
+    write_file("layout", sequenced_layout(2))
+    write_file("survey", "8241RaaaRbbb........Rxxx............zzzz")
+    expect run_command("explain layout survey 1 --quick")
+      == CommandResult { stdout: "4+4: passes\n20+4: passes\n36: no magic\n" }
+  })
+}

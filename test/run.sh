@@ -121,6 +121,11 @@ expect_text narrow.json '"bits": 16'
 expect_exit 0 "$PROGRAM" recover narrow.json dense --index index
 expect_index truth
 
+# With a wrong `plus`, each ping runs into the next, and judging all the links takes many minutes.
+sed 's/"plus": 10/"plus": 20/' narrow.json > wrong.json
+expect_exit 0 timeout 10 "$PROGRAM" explain wrong.json dense 0 --quick
+expect_text out "16+$(awk 'NR == 1 { print $2 + 10 }' truth): passes"
+
 # Its 16-bit ping numbers repeat, so they can't give the order. Too many targets is reported first.
 sed 's/"size": 6,/& "sequence": {"at": 4, "bytes": 2},/' "$demo/survey.json" > tied.json
 expect_exit 2 "$PROGRAM" recover tied.json dense --index index
