@@ -974,3 +974,30 @@ test "explain --quick judges a link's targets by their own tests alone" with sce
       == CommandResult { stdout: "4+4: passes\n20+4: passes\n36: no magic\n" }
   })
 }
+
+test "explain --quick gives explain's refusals and lines, less the verdicts" (seed: u64)
+    with scenarios {
+  var rng = random.new(seed)
+  wreck = wrecks.random_wreck(edit rng)
+  var layout = with_record_setting("\"alignment\": {wreck.alignment}")
+  if rng.chance(0.3) {
+    layout = layout.replace(`"size": 2,`, `"size": 2, "sequence": {"at": 1, "bytes": 1},`)
+  }
+
+  command = "explain layout survey {rng.below(wreck.count() + 1)}"
+  with_tool(() => {
+    write_file("layout", layout)
+    write_file("survey", wreck.file)
+    (plain, quick) = (run_command(command), run_command("{command} --quick"))
+    if plain.exit_code == 2 {
+      expect quick == plain
+      return
+    }
+
+    lines = plain.stdout.lines().filter(line => not line.starts_with("link "))
+    stdout = lines
+      .map(line => if line.has('+') { "{line.cut(':').0}: passes\n" } else { "{line}\n" })
+      .join("")
+    expect quick == CommandResult { exit_code: if stdout.has('+') { 0 } else { 1 }, stdout }
+  })
+}
