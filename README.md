@@ -22,7 +22,7 @@ Then recover it:
     unwrap: 2,000 links: 1998 restored, 1 uncertain, 0 contested, 1 lost; read 33,052 of 45,038,965,076 bytes
 
 Links are counted from 0, and a record is written as `OFFSET+SIZE`. `explain` says what became of
-each of one link's targets, which is also the quick way to try a new layout:
+each of one link's targets:
 
     $ tmp/unwrap explain demo/survey.json tmp/survey 1000
     3044590464: no magic
@@ -37,7 +37,17 @@ each of one link's targets, which is also the quick way to try a new layout:
     41699296128: no magic
     link 1000 (stored 3044590464): restored: 20224459648+19042311
 
-The exit code is 0 if all that was asked about is restored, 1 if not, and 2 after an error.
+That judges all the links, so it can take as long as `recover`, which is minutes if the layout has a
+mistake. **To try a new layout, use `explain --quick`.** It judges the link's targets by their own tests
+alone, and beyond the table it reads at most one header for each. A target that passes gets
+`OFFSET+SIZE: passes`, and there's no verdict. It refuses what `explain` refuses.
+
+    $ tmp/unwrap explain demo/survey.json tmp/survey 1000 --quick | grep -v 'no magic'
+    20224459648+19042311: passes
+    28814394240+19042311: passes
+
+The exit code is 0 if all that was asked about is restored, 1 if not, and 2 after an error. With
+`--quick`, it's 0 if any target passes, and 1 if none does.
 It's 141 if the output is a pipe that was closed, and 102 if memory ran out.
 
 `--index OUT` only replaces an ordinary file, or one that a link leads to, if it's empty or begins
@@ -311,6 +321,8 @@ Also:
   exactly when it has more than 2^20.
 - `explain` reaches its verdict by `recover`'s search, or calls the link lost because no target passes.
   What it prints is only tested.
+- `explain --quick` never makes that search. Beyond loading the table, it reads at most a header's
+  bytes for each target.
 - `recover` and `salvage` write files only by saving to a path that they've found to be neither input,
   and `explain` writes none.
 - Nothing is saved over an ordinary file unless the last read before the save showed that it's empty,
@@ -332,6 +344,7 @@ where bytes are handed over to be saved or printed, and trust Stet's standard li
 - That a run finishes, and doesn't panic on a damaged file.
 - The summary and the error messages, with their numbers.
 - `explain`'s output, including each target's reason and whether it's said to survive.
+- `explain --quick`'s output and exit code, and that it refuses just what `explain` does.
 - That `salvage` prints its `table:` and `found` lines where they apply, with the right numbers, and
   no stray lines.
 - That `salvage` refuses a layout just when it lacks a magic or a size, and a cut table whose full

@@ -20,12 +20,16 @@ import ./walks { Walk }
 
 // Restores the lost high bits of offsets in a file that outgrew its format.
 type Command =
-  | recover(layout: cli.File, file: cli.File, Output)      // write a wide index
-  | explain(layout: cli.File, file: cli.File, link: Size)  // list one link's targets
-  | salvage(layout: cli.File, file: cli.File, Salvage)     // index the unlinked records too
+  | recover(layout: cli.File, file: cli.File, Output)  // write a wide index
+  | explain(layout: cli.File, file: cli.File, link: Size, Explain)  // list one link's targets
+  | salvage(layout: cli.File, file: cli.File, Salvage)  // index the unlinked records too
 
 data Output {
   index: cli.File,  // where to write the wide index
+}
+
+data Explain {
+  quick: Bool,  // judge the targets by their own tests alone
 }
 
 data Salvage {
@@ -35,6 +39,7 @@ data Salvage {
 
 Command is cli.Cli
 Output is cli.Cli { index as "--index OUT" }
+Explain is cli.Cli
 Salvage is cli.Cli { index as "--index OUT", from as "--from OFFSET" }
 
 // A layout takes a few hundred bytes. A larger file than this is likely to be the recording.
@@ -305,9 +310,21 @@ spec fn missed_lines(missed: [Nat]) -> [u8] {
   missed.flat_map(offset => reports.missed_line(offset).bytes)
 }
 
-// Prints what became of each of a link's targets. Returns 1 if the link is unresolved.
-fn explain(layout: Path, file: Path, number: Size) -> u8 {
+// Prints what became of each of a link's targets. Returns 1 if the link is unresolved or, in a
+// quick run, if none of its targets passes.
+fn explain(layout: Path, file: Path, number: Size, is_quick: Bool) -> u8 {
   claim never uses files except [files.read]
+
+  // Beyond the layout and the table, a quick run only reads to test the link's targets, once.
+  claim never uses files except [
+    read_layout,
+    recordings.open,
+    Recording.test_every_target,
+    judge_links,
+  ]
+  claim Recording.test_every_target.calls.size <= 1
+  claim if is_quick { judge_links never called }
+
   claim before judge_links(opened, _) {
     last read_layout(layout) returned given
       and given == opened.evidence.layout
@@ -330,7 +347,7 @@ fn explain(layout: Path, file: Path, number: Size) -> u8 {
           }))
   }
 
-  claim if succeeds {
+  claim if succeeds and not is_quick {
     any reports.verdict_line(_, _, finding) returned _ {
       result == (if finding is :restored(_) { 0 } else { 1 })
     }
@@ -349,9 +366,16 @@ fn explain(layout: Path, file: Path, number: Size) -> u8 {
   outcomes = recording.test_every_target(number, link.low_bits)
   check_ties(recording.evidence.layout, links)  // The errors above come first.
 
+  any_passes = outcomes.any(((_, outcome)) => outcome is :passes(_))
+  if is_quick {
+    io.with_stdout(
+      add => for (start, outcome) in outcomes { add(reports.outcome_line(start, outcome)) }
+    )
+    return if any_passes { 0 } else { 1 }
+  }
+
   // If nothing passes, the other links can't matter. That's usual with a mistaken layout, which is
   // also when judging them would take longest.
-  any_passes = outcomes.any(((_, outcome)) => outcome is :passes(_))
   verdict: Verdict = if any_passes { judge_links(edit recording, links)[number] } else { :lost }
 
   io.with_stdout(add => {
@@ -493,7 +517,8 @@ fn report(exit_code: u8, message: Str) -> u8 {
 fn run(command: Command) -> u8 {
   match command {
     :recover(layout, file, output) => recover(layout.path(), file.path(), output.index.path())
-    :explain(layout, file, link) => explain(layout.path(), file.path(), link)
+    :explain(layout, file, link, options) =>
+      explain(layout.path(), file.path(), link, options.quick)
     :salvage(layout, file, options) =>
       salvage(layout.path(), file.path(), options.index.path(), options.from)
   }

@@ -221,6 +221,10 @@ pub fn Recording.test_every_target(
   low_bits: Size,
 ) -> List<(Size, Outcome)> {
   claim @is_same_as(old self)
+  claim if succeeds {
+    @bytes_read() <= (old self).bytes_read() + result.size * @evidence.layout.record.header_size
+  }
+
   claim every contents: List<u8> {
     if succeeds
         and io.holds(@name(), contents)
@@ -235,6 +239,7 @@ pub fn Recording.test_every_target(
   var outcomes = List<(Size, Outcome)>()
   for done, start in starts {
     invariant @is_same_as(old self) and outcomes.size == done
+    invariant @bytes_read() <= (old self).bytes_read() + done * @evidence.layout.record.header_size
     invariant every contents: List<u8> {
       if io.holds(@name(), contents) and @is_of(contents) {
         every i in 0..done, size: Size {

@@ -152,10 +152,18 @@ spec fn is_line_of(line: Str, link: Size, low_bits: Size, verdict: Verdict) -> B
   }
 }
 
+// Says how one target fared in its own tests.
+pub fn outcome_line(start: Size, outcome: Outcome) -> Text {
+  match outcome {
+    :rejected(rejection) => "{start}: {rejection.reason}\n"
+    :passes(size) => "{start}+{size}: passes\n"
+  }
+}
+
 // Says what became of one target, given its own tests' outcome and the verdict on its link.
 pub fn target_line(start: Size, outcome: Outcome, verdict: Verdict) -> Text {
   match outcome {
-    :rejected(rejection) => "{start}: {rejection.reason}\n"
+    :rejected(_) => outcome_line(start, outcome)
     :passes(size) if verdict.has_target(start) => "{start}+{size}: survives\n"
     :passes(size) => "{start}+{size}: doesn't fit among the neighboring links\n"
   }
