@@ -1001,3 +1001,22 @@ test "explain --quick gives explain's refusals and lines, less the verdicts" (se
     expect quick == CommandResult { exit_code: if stdout.has('+') { 0 } else { 1 }, stdout }
   })
 }
+
+test "salvage refuses a file that's too short for the pointer's field, whatever the table's header"
+    with scenarios {
+  layout = `
+    {
+      "byte_order": "little",
+      "table": {
+        "place": {"pointer": {"at": 8, "bytes": 4}}, "count": {"fixed": 1}, "header_size": SIZE
+      },
+      "entry": {"size": 1, "offset": {"at": 0, "bytes": 1}},
+      "record": {"header_size": 1, "magic": {"hex": "52"}, "fixed_size": 3}
+    }
+    `.replace("SIZE", each("2", "6", "7", "16"))
+  with_tool(() => {
+    write_file("layout", layout)
+    write_file("survey", "RaaRbb")
+    expect_refusal(salvage_command, "the file is too short for the field at 8")
+  })
+}
