@@ -31,12 +31,14 @@ pub spec fn is_recovery(
     )
 }
 
-// Whether the evidence has this file's area for records, and its table.
+// Whether the evidence has this file's area for records and its table, and the file has the fields
+// that lead to the table.
 pub spec fn describes(evidence: Evidence, contents: [u8]) -> Bool {
   opaque
   layout = evidence.layout
   evidence.area.start == layout.record.area_start
     and evidence.area.end == contents.size - layout.record.file_trailer
+    and has_fields(layout, contents)
     and is_table(layout, contents, evidence.table, evidence.table_state)
 }
 
