@@ -1,12 +1,7 @@
 # Notes
 
 ## Open questions about the spec
-- Should a `--from` offset bound the walk from a lower one? For now it doesn't: the lower walk goes
-  first, and runs on through higher offsets. One that starts a record of that walk gets no `found` line
-  of its own, and one inside such a record gets `no record at`, even if a header there would pass.
-- Should `salvage` refuse a file that's too short for the pointer's field, if it's also shorter than
-  `table.header_size`? It has always said `table: not found` there, without looking for the pointer.
-  That's the one exception to rule 13, and it stays for now, since no answer without `--from` may change.
+None.
 
 ## Rules that must always hold
 1. Every restored offset has exactly the low bits that were stored.
@@ -26,7 +21,7 @@
     padding, or a stretch printed as unaccounted.
 12. Wherever `recover` gives verdicts, `salvage` gives the same ones, unless it refuses the layout.
 13. `salvage` refuses a file that's too short for the count's field or the pointer's, as `recover`
-    does. The open questions have one exception.
+    does.
 14. Every `--from` offset either starts a record in the index, or is named in a `no record at` line.
 15. `--from` changes no link's verdict, and the index keeps every record that it has without the option.
 16. No run replaces an ordinary file that had anything in it, unless it began as an index does.
@@ -55,5 +50,8 @@
 - The limit of 2^20 on the pointer's targets also holds in the search for a cut table, where it counts
   every target with room for the table's header. Several cut places are reported before a doubtful count.
 - Numbers on standard output have no commas, as in `found 5076 records`.
+- A `--from` offset doesn't bound the walk from a lower one. The lower walk goes first, and runs on
+  through higher offsets. One that starts a record of that walk gets no `found` line of its own, and one
+  inside such a record gets `no record at`, even if a header there would pass.
 - A `--from` offset that finds nothing doesn't split an unaccounted stretch.
 - A negative OFFSET is a bad argument. One that's too large for 64 bits is just past the file's end.

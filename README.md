@@ -172,7 +172,7 @@ the records between them. Here the table's last 100 entries are cut off:
     unwrap: 99,900 links: 99900 restored, 0 uncertain, 0 contested, 0 lost; 100 records found, 0 bytes unaccounted; read 1,599,420 of 26,430,300 bytes
 
 The layout needs `record.magic`, and `record.size` or `record.fixed_size`. A file that's too short for
-the count's field or the pointer's is refused. NOTES.md has one exception.
+the count's field or the pointer's is refused.
 
 **The table.** If no place holds the whole table, it's one of these:
 
@@ -285,6 +285,7 @@ changes the file while it's read:
   verdict and all its candidates. The exit code is 0 exactly when every link is restored.
 
 On the same terms, whenever `salvage` ends with 0 or 1:
+- The file is long enough for the count's field and the pointer's.
 - The table is whole, cut short or not found just as described above, and its whole entries are the
   links. All that's said above of the verdicts holds for them.
 - If `recover` gives verdicts on the same file and layout, they're the same ones.
@@ -349,8 +350,7 @@ where bytes are handed over to be saved or printed, and trust Stet's standard li
   no stray lines.
 - That `salvage` refuses a layout just when it lacks a magic or a size, and a cut table whose full
   count is past the limits, and that it takes every file that `recover` does.
-- That `salvage` refuses a file that's too short for the count's field or the pointer's, and that
-  `--from` makes it refuse no other file.
+- That `--from` makes `salvage` refuse no file that it takes without it.
 - That OUT is refused before the inputs are read, and that an older index or an empty file isn't.
 - That a refusal prints nothing on standard output, and that other errors come before ties.
 - How many targets are tested, and so how little is read in all, and how long `explain` takes.

@@ -313,7 +313,8 @@ fn Source.read_entries(edit self, layout: Layout, table: Span, state: TableState
 fn Source.find_table(edit self, layout: Layout) -> Span {
   claim every contents: List<u8> {
     if succeeds and io.holds(@file.name, contents) and contents.size == @size {
-      stored.is_only_table_start(layout, contents, result.start)
+      stored.has_fields(layout, contents)
+        and stored.is_only_table_start(layout, contents, result.start)
         and result.size() == stored.table_size(layout, contents)
     }
   }
@@ -347,7 +348,7 @@ fn Source.find_table(edit self, layout: Layout) -> Span {
 fn Source.find_damaged_table(edit self, layout: Layout) -> (Span, TableState) {
   claim every contents: List<u8> {
     if succeeds and io.holds(@file.name, contents) and contents.size == @size {
-      stored.is_table(layout, contents, result.0, result.1)
+      stored.has_fields(layout, contents) and stored.is_table(layout, contents, result.0, result.1)
     }
   }
 
@@ -366,6 +367,9 @@ fn Source.find_damaged_table(edit self, layout: Layout) -> (Span, TableState) {
 
 // It's only called once no place has been found to hold the whole table.
 fn Source.find_cut_table(edit self, layout: Layout) -> (Span, TableState) {
+  // The file has to hold the pointer, even if it has no room for anything to point to.
+  if layout.table.place is :pointer(field) { _ = @locate(field) }
+
   if layout.table.place is :at(_) | :pointer(_)
       and layout.table.header_size <= @size
       and @find_table_start(layout, @size - layout.table.header_size) is some(start) {
@@ -468,11 +472,17 @@ fn Source.read_field(edit self, field: Field, layout: Layout) -> u64 {
     }
   }
 
-  at = if field.at < 0 { @size + field.at } else { field.at }
-  if at < 0 or at > @size - field.bytes { fail Misfit.field_outside_file(field.at) }
+  at = @locate(field)
   var bytes = List.filled(field.bytes, u8(0))
   @fill(at, edit bytes)
   Field { ..field, at: 0 }.value_in(bytes, layout.byte_order)
+}
+
+// Returns where the field starts, or fails if the file is too short for it.
+fn Source.locate(self, field: Field) -> Size {
+  at = if field.at < 0 { @size + field.at } else { field.at }
+  if at < 0 or at > @size - field.bytes { fail Misfit.field_outside_file(field.at) }
+  at
 }
 
 // Callers stay inside the size that the file had when it was opened.
