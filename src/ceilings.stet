@@ -119,7 +119,6 @@ fn note_starts(edit latest_starts: List<Size>, links: Links, position: Size, cei
 
   var start = ceiling
   while start >= links.area.start {
-    invariant start <= ceiling and is_target_or_negative(links, position, start)
     invariant fall_from(latest_starts, links.area.end)
     invariant are_raised(old latest_starts, latest_starts)
     invariant every count, later in old latest_starts, target in links.area.start..=ceiling {

@@ -203,8 +203,6 @@ proof fn rank_is_index(problem: Problem, best: Reading, index: Int) {
 pub proof fn survivors_pass(problem: Problem, position: Int) {
   claim every record: Span {
     if problem.survives(position, record) { problem.passes(position, record) }
-  } by {
-    survivor_leads_on(problem, position, record)
   }
 }
 
@@ -235,21 +233,6 @@ pub proof fn end_is_led_to(problem: Problem) {
     if problem.is_best(best) { goal }
   } by {
     if best.placed.size > 0 { rank_is_index(problem, best, best.placed.size - 1) }
-  }
-}
-
-// A reading can't lead on from a record with fewer links than its rank allows.
-pub proof fn leading_on_bounds_rank(problem: Problem, position: Int, record: Span, count: Int) {
-  require problem.passes(position, record), leads_on(problem, position + 1, record.end, count)
-  claim rank_at(problem, position, record.start) < count
-
-  record_raises_rank(problem, position, record, problem.links.low_bits.size, problem.links.area.end)
-  prove every later in position + 1..problem.links.low_bits.size, next: Span {
-    if record.end <= next.start {
-      rank_at(problem, position, record.start) < rank_at(problem, later, next.start)
-    }
-  } by {
-    record_raises_rank(problem, position, record, later, next.start)
   }
 }
 

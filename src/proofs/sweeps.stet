@@ -203,8 +203,6 @@ proof fn ranking_advances(
   }
 
   claim are_ranked(problem, position, longer, start + problem.links.modulus, max_unplaced)
-
-  ranks.survivors_pass(problem, position)
 }
 
 // The untested targets can't lower an end, since one of their rank already ends before them.
@@ -222,11 +220,9 @@ proof fn ends_advance(
   require may_stop(own, rest.start, rest.rank, problem.links.area), are_noted(own, old_ends, ends)
   claim are_earliest_ends(problem, position + 1, ends, max_unplaced)
 
-  ranks.survivors_pass(problem, position)
   prove every count: Size, offset: Size {
     if can_end_by(ends, count, offset) { count <= rank_at(problem, position + 1, offset) }
   } by {
-    ranks.rank_grows(problem, position, offset, position + 1, offset)
     prove every target in own {
       if target.record.end <= offset { target.rank < rank_at(problem, position + 1, offset) }
     } by {
@@ -256,8 +252,6 @@ proof fn sweep_advances(
   require are_swept(problem, found, untested, max_unplaced)
   require is_swept(problem, untested.size, own, rest, max_unplaced)
   claim are_swept(problem, found + own, untested + [rest], max_unplaced)
-
-  own_targets_of_join(found, own, untested.size)
 }
 
 proof fn sweep_is_complete(problem: Problem, sweep: Sweep, ends: [Size], max_unplaced: Size) {
@@ -270,8 +264,6 @@ proof fn sweep_is_complete(problem: Problem, sweep: Sweep, ends: [Size], max_unp
 
   claim is_sweep_of(problem, sweep)
 
-  prove can_end_by(ends, sweep.most_placed, problem.links.area.end)
-  prove sweep.most_placed <= best_size(problem)
   prove sweep.most_placed == best_size(problem) by { ranks.end_is_led_to(problem) }
 }
 
@@ -348,7 +340,6 @@ proof fn starts_decide_survival(problem: Problem, position: Size, own: [Ranked],
     ranks.record_raises_rank(problem, position, record, links.low_bits.size, links.area.end)
     if problem.survives(position, record) { ranks.survivor_leads_on(problem, position, record) }
     if leads_on(problem, position + 1, record.end, target.rank + 1) {
-      ranks.leading_on_bounds_rank(problem, position, record, target.rank + 1)
       ranks.leading_on_survives(problem, position, record)
     }
   }
