@@ -134,8 +134,12 @@ fn sweep_forward<E>(
       sweep_advances(problem, old_found, old_untested, own, rest, max_unplaced)
     }
 
-    // If a target passed with too low a rank, the tests went on in search of a higher one.
-    if link_ceilings.is_empty() and own.first() is some(first) and first.rank < rest.rank {
+    // A link may pass among its neighbors, and again further on, where it keeps a longer reading
+    // going.
+    if link_ceilings.is_empty()
+        and own.first() is some(first)
+        and first.rank < rest.rank
+        and own.last()?.rank == rest.rank {
       extra_tests += (rest.start - first.record.start) / links.modulus - 1
     }
 

@@ -218,3 +218,20 @@ test "a few wiped headers cost at most one more test for each link, and two of t
   targets = survey.area().size().ceil_div(survey.modulus)
   expect survey.solve().1 <= 2 * count + 2 * survey.wiped.size * targets
 }
+
+// Each ping's size is too large, so only every other link can be placed, and ceilings wouldn't
+// help.
+test "records that only clash with their neighbors don't have their links tested from the end" {
+  low_bits = List.filled_by(1024, position => Size(16 * position % 256))
+  links = in_table_order(low_bits, 256, Span { start: 0, end: 16 * 1024 + 1 })
+  var tested = List<Int>()
+  _ = survivors(links, (position, start) => {
+    tested.push(position)
+    if start == 16 * position { 17 } else { none }
+  })
+
+  // The sweep starts again from link 0, and otherwise goes a link at a time until it has done them
+  // all.
+  last = tested.find(1023) else panic("every link is tested")
+  for i in 1..=last { expect tested[i] <= tested[i - 1] + 1 }
+}
