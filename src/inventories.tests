@@ -1,7 +1,7 @@
 import io
 import system { FakeDisk }
 import ./layouts
-import ./samples
+import ./fixtures/samples
 
 with Fs, Disk, FileInfo, FileControl = FakeDisk.new()
 

@@ -4,9 +4,13 @@ import random
 import server/scenarios {
   CommandResult, check_all_or_nothing, check_concurrent, read_file_bytes, run_command, write_file,
 }
-import ./formats
-import ./samples
-import ./wrecks
+import ./fixtures/formats
+import ./fixtures/lettered
+import ./fixtures/messages
+import ./fixtures/narrow
+import ./fixtures/samples
+import ./fixtures/sequenced
+import ./fixtures/wrecks
 
 const recover_command = "recover layout survey --index out"
 const older_index = "WIDEIDX1, an older one"
@@ -218,55 +222,34 @@ test "a file whose table can't be found ends with 2, and leaves the old index" w
   })
 }
 
-// A file is a table and then records of four bytes, which start with R. An entry is an offset and a
-// sequence number, each in the low four bits of a character.
-fn sequenced_layout(count: Size) -> Text {
-  template = `
-    {
-      "byte_order": "little", "table": {"place": {"at": 0}, "count": {"fixed": COUNT}},
-      "entry": {
-        "size": 2, "offset": {"at": 0, "bytes": 1, "bits": 4},
-        "sequence": {"at": 1, "bytes": 1, "bits": 4}
-      },
-      "record": {"area_start": START, "header_size": 1, "magic": {"hex": "52"}, "fixed_size": 4}
-    }
-    `
-  template.replace("COUNT", "{count}").replace("START", "{2 * count}")
-}
-
 fn expect_refusal(command: Str, message: Str) {
   index = read_file_bytes("out")
   expect run_command(command) == CommandResult { exit_code: 2, stderr: "unwrap: {message}\n" }
   expect read_file_bytes("out") == index
 }
 
-fn tie_message(sequence: Int, first: Int, second: Int) -> Text {
-  "links {first} and {second} both have sequence number {sequence}, so the counter may have "
-    + "wrapped: if tied links were recorded in the table's order, set `entry.ties_in_table_order`"
-}
-
 test "tied sequence numbers are refused, whichever link is asked about" with scenarios {
   command = each(recover_command, "explain layout survey 1")
   with_tool(() => {
-    write_file("layout", sequenced_layout(2))
+    write_file("layout", sequenced.layout_text(2))
     write_file("survey", "8141RaaaRbbb........Rxxx")
-    expect_refusal(command, tie_message(1, 0, 1))
+    expect_refusal(command, messages.tie(1, 0, 1))
 
     // No target passes, so explain has no need of the order.
     write_file("out", older_index)
     write_file("survey", "8141........")
-    expect_refusal(command, tie_message(1, 0, 1))
+    expect_refusal(command, messages.tie(1, 0, 1))
 
     // These links aren't neighbors, and differ in the bits above the field.
-    write_file("layout", sequenced_layout(3))
+    write_file("layout", sequenced.layout_text(3))
     write_file("survey", "61:2>ARaaaRbbbRccc")
-    expect_refusal(command, tie_message(1, 0, 2))
+    expect_refusal(command, messages.tie(1, 0, 2))
   })
 }
 
 test "sequence numbers that differ rule out a look-alike" with scenarios {
   with_tool(() => {
-    write_file("layout", sequenced_layout(2))
+    write_file("layout", sequenced.layout_text(2))
     write_file("survey", "8241RaaaRbbb........Rxxx")
     targets = "4+4: survives\n20+4: doesn't fit among the neighboring links\n"
     expect run_command("explain layout survey 1")
@@ -280,15 +263,15 @@ fn with_tie_setting(layout: Str, is_allowed: Bool) -> Text {
 
 test "the layout may say that tied links were recorded in the table's order" with scenarios {
   with_tool(() => {
-    write_file("layout", with_tie_setting(sequenced_layout(2), true))
+    write_file("layout", with_tie_setting(sequenced.layout_text(2), true))
     write_file("survey", "8141RaaaRbbb........Rxxx")
     targets = "4+4: doesn't fit among the neighboring links\n20+4: survives\n"
     expect run_command("explain layout survey 1")
       == CommandResult { stdout: "{targets}link 1 (stored 4): restored: 20+4\n" }
     expect run_command(recover_command).exit_code == 0 and saved_index() == [(8, 4), (20, 4)]
 
-    write_file("layout", with_tie_setting(sequenced_layout(2), false))
-    expect_refusal(recover_command, tie_message(1, 0, 1))
+    write_file("layout", with_tie_setting(sequenced.layout_text(2), false))
+    expect_refusal(recover_command, messages.tie(1, 0, 1))
   })
 }
 
@@ -303,81 +286,56 @@ test "without sequence numbers, the setting for ties changes nothing" with scena
 
 test "a link that isn't there is reported before a tie" with scenarios {
   with_tool(() => {
-    write_file("layout", sequenced_layout(2))
+    write_file("layout", sequenced.layout_text(2))
     write_file("survey", "8141RaaaRbbb")
     expect_refusal("explain layout survey 2", "there's no link 2: the table has 2, counted from 0")
   })
 }
 
-// A file starts with four bits of the table's offset and two of its count, and ends with END. A
-// record is R and its letter three times. The table is T, and each link's offset and letter.
-const narrow_count_layout = `
-  {
-    "byte_order": "little",
-    "table": {
-      "place": {"pointer": {"at": 0, "bytes": 1, "bits": 4}},
-      "count": {"field": {"at": 1, "bytes": 1, "bits": 2}},
-      "header_size": 1, "magic": {"hex": "54"}
-    },
-    "entry": {"size": 2, "offset": {"at": 0, "bytes": 1, "bits": 4}},
-    "record": {
-      "area_start": 4, "file_trailer": 3, "header_size": 2, "magic": {"hex": "52"}, "fixed_size": 4
-    },
-    "matches": [{"entry": {"at": 1, "bytes": 1}, "header": {"at": 1, "bytes": 1}}]
-  }
-  `
-
 const narrow_count = `{"field": {"at": 1, "bytes": 1, "bits": 2}}`
-const five_counted_as_one = "81..RaaaRbbbRcccRdddReeeT4a8b<c0d4eEND"
-
-fn count_message(stated: Int, raised: Int) -> Text {
-  "the count of links may have wrapped: the file says {stated}, but {raised} would end the table "
-    + "at the file's trailer: give the right count as `fixed`"
-}
 
 test "a count that has wrapped is refused until the layout gives it" with scenarios {
   with_tool(() => {
-    write_file("layout", narrow_count_layout)
-    write_file("survey", five_counted_as_one)
-    expect_refusal(recover_command, count_message(1, 5))
+    write_file("layout", narrow.layout_text)
+    write_file("survey", narrow.five_counted_as_one)
+    expect_refusal(recover_command, messages.wrapped_count(1, 5))
     expect run_command("explain layout survey 0").exit_code == 0
 
-    write_file("layout", narrow_count_layout.replace(narrow_count, `{"fixed": 1}`))
+    write_file("layout", narrow.layout_text.replace(narrow_count, `{"fixed": 1}`))
     expect run_command(recover_command).exit_code == 0 and saved_index() == [(4, 4)]
 
-    write_file("layout", narrow_count_layout.replace(narrow_count, `{"fixed": 5}`))
+    write_file("layout", narrow.layout_text.replace(narrow_count, `{"fixed": 5}`))
     expect run_command(recover_command) is CommandResult { exit_code: 0, stdout: "", .. }
     expect saved_index() == [(4, 4), (8, 4), (12, 4), (16, 4), (20, 4)]
 
     // This time there's an index to leave alone.
-    write_file("layout", narrow_count_layout)
-    expect_refusal(recover_command, count_message(1, 5))
+    write_file("layout", narrow.layout_text)
+    expect_refusal(recover_command, messages.wrapped_count(1, 5))
   })
 }
 
 test "a tie is reported before a wrapped count" with scenarios {
-  layout =
-    narrow_count_layout.replace(`"size": 2,`, `"size": 2, "sequence": {"at": 1, "bytes": 1},`)
+  layout = narrow.layout_text.replace(`"size": 2,`, `"size": 2, "sequence": {"at": 1, "bytes": 1},`)
   with_tool(() => {
     write_file("layout", layout)
     write_file("survey", "<2..RaaaRaaaRcccRdddReeeRfffT4a8a<c0d4e8fEND")
-    expect_refusal(recover_command, tie_message(97, 0, 1))
+    expect_refusal(recover_command, messages.tie(97, 0, 1))
 
     write_file("layout", with_tie_setting(layout, true))
-    expect_refusal(recover_command, count_message(2, 6))
+    expect_refusal(recover_command, messages.wrapped_count(2, 6))
   })
 }
 
 test "a table that comes before its records is read, though a longer one would fit" with scenarios {
   with_tool(() => {
-    write_file("layout", narrow_count_layout)
+    write_file("layout", narrow.layout_text)
     write_file("survey", "21T5aRaaa....END")
     expect run_command(recover_command) is CommandResult { exit_code: 0, stdout: "", .. }
     expect saved_index() == [(5, 4)]
   })
 }
 
-// Returns a file for `narrow_count_layout`, and where its table starts. That's often after the
+// Returns a file for `narrow.layout_text`, and where its table starts. That's often after the
 // records. Some of those are alike or wiped, and there may be padding before the trailer.
 fn random_narrow_count(edit rng: random.Rng) -> (List<u8>, Int) {
   count = rng.below(10)
@@ -416,7 +374,7 @@ test "a count from the file is refused as wrapped or blank, or taken as if it we
     "\{\"before_end\": {file.size - table_end}}",
   ]
   place = places[rng.below(3)]
-  layout = narrow_count_layout.replace(pointer, place)
+  layout = narrow.layout_text.replace(pointer, place)
   longer = List.filled_by(file.size, wraps => stated + 4 * (wraps + 1))
 
   with_tool(() => {
@@ -431,9 +389,9 @@ test "a count from the file is refused as wrapped or blank, or taken as if it we
         and not place.contains("before_end")
         and longer.first_where(count => table_start + 1 + 2 * count == file.size - 3)
           is some(raised) {
-      expect_refusal(recover_command, count_message(stated, raised))
+      expect_refusal(recover_command, messages.wrapped_count(stated, raised))
     } else if stated == 0 and file != concat([file[..4], "TEND"]) {
-      expect_refusal(recover_command, zero_count)
+      expect_refusal(recover_command, messages.zero_count)
     } else {
       ran = run_command(recover_command)
       expect (ran.exit_code, ran.stdout, saved_index()) == (fixed.exit_code, fixed.stdout, index)
@@ -444,7 +402,7 @@ test "a count from the file is refused as wrapped or blank, or taken as if it we
 test "an empty magic is a mistake in the layout" with scenarios {
   command = each(recover_command, "explain layout survey 1")
   with_tool(() => {
-    write_file("layout", sequenced_layout(2).replace(`"52"`, `""`))
+    write_file("layout", sequenced.layout_text(2).replace(`"52"`, `""`))
     write_file("survey", "8241RaaaRbbb")
     expect_refusal(command, `in the layout: "record.magic": needs at least one byte`)
   })
@@ -480,31 +438,7 @@ test "two recoveries into one index act as if one ran after the other" with scen
 
 const salvage_command = "salvage layout survey --index out"
 
-// A file starts with four bits each of the table's offset and its count. A record is R, four bits
-// of its size and a letter. The table is T, and each link's offset and letter.
-const lettered_layout = `
-  {
-    "byte_order": "little",
-    "table": {
-      "place": {"pointer": {"at": 0, "bytes": 1, "bits": 4}},
-      "count": {"field": {"at": 1, "bytes": 1, "bits": 4}},
-      "header_size": 1, "magic": {"hex": "54"}
-    },
-    "entry": {"size": 2, "offset": {"at": 0, "bytes": 1, "bits": 4}},
-    "record": {
-      "area_start": 4, "header_size": 3, "magic": {"hex": "52"},
-      "size": {"field": {"at": 1, "bytes": 1, "bits": 4}}
-    },
-    "matches": [{"entry": {"at": 1, "bytes": 1}, "header": {"at": 2, "bytes": 1}}]
-  }
-  `
-
-const two_skipped = "42..R4a.R5b..R3cR4d.T4a0d"
 const found = -1  // the link's number that's all ones
-
-fn with_record_setting(setting: Str) -> Text {
-  lettered_layout.replace(`"area_start"`, "{setting}, \"area_start\"")
-}
 
 // Returns each record's offset, size and link from the index that was saved.
 fn saved_rows() -> List<(Int, Int, Int)> {
@@ -516,7 +450,7 @@ fn saved_rows() -> List<(Int, Int, Int)> {
 }
 
 // Returns the exit code and standard output.
-fn salvaged(survey: [u8], layout: Str = lettered_layout, from: [Int] = []) -> (Int, Text) {
+fn salvaged(survey: [u8], layout: Str = lettered.layout_text, from: [Int] = []) -> (Int, Text) {
   write_file("layout", layout)
   write_file("survey", survey)
   ran = run_command(salvage_from(from))
@@ -529,7 +463,7 @@ fn salvage_from(offsets: [Int]) -> Text {
 
 test "salvage finds the records that the table skips" with scenarios {
   with_tool(() => {
-    expect salvaged(two_skipped) == (0, "found 2 records: 8+8\n")
+    expect salvaged(lettered.two_skipped) == (0, "found 2 records: 8+8\n")
     expect saved_rows() == [(4, 4, 0), (8, 5, found), (13, 3, found), (16, 4, 1)]
   })
 }
@@ -546,7 +480,7 @@ test "salvage reads a cut table, which recover and explain still refuse" with sc
 
 test "with no table, salvage walks the whole area" with scenarios {
   with_tool(() => {
-    expect salvaged("00..R5a.....R3b.R9c..", with_record_setting(`"alignment": 4`))
+    expect salvaged("00..R5a.....R3b.R9c..", lettered.with_record_setting(`"alignment": 4`))
       == (1, "table: not found\nfound 2 records: 4+11\nunaccounted: 16+5\n")
     expect saved_rows() == [(4, 5, found), (12, 3, found)]
     expect run_command(salvage_command).stderr
@@ -573,14 +507,14 @@ test "a link stays uncertain though its candidates are found" with scenarios {
 
 test "no record is found across a restored one, or in the trailer" with scenarios {
   with_tool(() => {
-    expect salvaged("41..T>cR3aR6b.R4c.R3dR3e", with_record_setting(`"file_trailer": 3`))
+    expect salvaged("41..T>cR3aR6b.R4c.R3dR3e", lettered.with_record_setting(`"file_trailer": 3`))
       == (1, "found 1 record: 7+3\nunaccounted: 10+4\nfound 1 record: 18+3\n")
     expect saved_rows() == [(7, 3, found), (14, 4, 0), (18, 3, found)]
   })
 }
 
 test "salvage names what the layout lacks, before it opens the file" with scenarios {
-  size_in_entry = lettered_layout
+  size_in_entry = lettered.layout_text
     .replace(`"size": {"field": {"at": 1, "bytes": 1, "bits": 4}}`, `"size": null`)
     .replace(`"size": 2,`, `"size": 2, "record_size": {"field": {"at": 1, "bytes": 1}},`)
   (magic, size) = (`{"hex": "52"}`, "record.size or record.fixed_size")
@@ -588,18 +522,18 @@ test "salvage names what the layout lacks, before it opens the file" with scenar
     write_file("out", older_index)
     for (layout, names) in [
       (size_in_entry.replace(magic, "null"), "record.magic, and {size}"),
-      (lettered_layout.replace(magic, "null"), "record.magic"),
+      (lettered.layout_text.replace(magic, "null"), "record.magic"),
       (size_in_entry, size),
     ] {
       write_file("layout", layout)
       expect_refusal("salvage layout missing --index out", "in the layout: salvage needs {names}")
-      expect salvaged(two_skipped, layout) == (2, "")
+      expect salvaged(lettered.two_skipped, layout) == (2, "")
     }
   })
 }
 
 test "salvage keeps recover's refusals, and refuses two cut tables" with scenarios {
-  wide_count = lettered_layout.replace(
+  wide_count = lettered.layout_text.replace(
     `"count": {"field": {"at": 1, "bytes": 1, "bits": 4}}`,
     `"count": {"field": {"at": 0, "bytes": 4}}`,
   )
@@ -610,17 +544,25 @@ test "salvage keeps recover's refusals, and refuses two cut tables" with scenari
     }
 
     cases: List<(Text, Str, Text)> = [
-      (narrow_count_layout, five_counted_as_one, count_message(1, 5)),
-      (lettered_layout, "40..TR8a.....R8b.....R8c.....R8d.....", count_message(0, 16)),
-      (lettered_layout, "42.", "the file is shorter than area_start and file_trailer together"),
+      (narrow.layout_text, narrow.five_counted_as_one, messages.wrapped_count(1, 5)),
       (
-        lettered_layout,
+        lettered.layout_text,
+        "40..TR8a.....R8b.....R8c.....R8d.....",
+        messages.wrapped_count(0, 16),
+      ),
+      (
+        lettered.layout_text,
+        "42.",
+        "the file is shorter than area_start and file_trailer together",
+      ),
+      (
+        lettered.layout_text,
         "4?..T...............T4a",
         "the table of links may be at any of [4, 20]: choose one by `at`",
       ),
       (
         wide_count,
-        two_skipped,
+        lettered.two_skipped,
         "the file says that its table has 774779444 links: if so, give that count as `fixed`",
       ),
     ]
@@ -633,20 +575,21 @@ test "salvage keeps recover's refusals, and refuses two cut tables" with scenari
 }
 
 test "a cut table's ties are among its whole entries" with scenarios {
-  layout = lettered_layout.replace(`"size": 2,`, `"size": 3, "sequence": {"at": 1, "bytes": 1},`)
+  layout =
+    lettered.layout_text.replace(`"size": 2,`, `"size": 3, "sequence": {"at": 1, "bytes": 1},`)
   with_tool(() => {
     expect salvaged("<3..R4a.R4a.T4a.8a", layout)
       == (1, "table: cut short: 1 of 3\nfound 1 record: 8+4\n")
 
     write_file("survey", "<3..R4a.R4a.T4a.8a.")
-    expect_refusal(salvage_command, tie_message(97, 0, 1))
+    expect_refusal(salvage_command, messages.tie(97, 0, 1))
   })
 }
 
 test "a missing table's count isn't called wrapped, though the area would fit whole wraps"
     with scenarios {
   with_tool(() => {
-    expect salvaged("81..RaaaEND", narrow_count_layout)
+    expect salvaged("81..RaaaEND", narrow.layout_text)
       == (1, "table: not found\nfound 1 record: 4+4\n")
   })
 }
@@ -656,7 +599,7 @@ test "salvage refuses a file that's too short for the count's field or the point
   field = each(`"pointer": {"at": 0`, `"count": {"field": {"at": 1`)
   with_tool(() => {
     write_file("out", older_index)
-    write_file("layout", lettered_layout.replace(field, field[..field.size - 1] + "8"))
+    write_file("layout", lettered.layout_text.replace(field, field[..field.size - 1] + "8"))
     write_file("survey", "00..R4a.")
     expect_refusal(salvage_command, "the file is too short for the field at 8")
   })
@@ -711,7 +654,7 @@ test "offsets with no record are named last, once each and lowest first" with sc
 }
 
 test "a misaligned offset has no record" with scenarios {
-  layout = with_record_setting(`"alignment": 4`)
+  layout = lettered.with_record_setting(`"alignment": 4`)
   with_tool(() => {
     expect salvaged("00..R3a......R3bR5c.....R3d.", layout, from: [13, 16])
       == (
@@ -725,8 +668,8 @@ test "a misaligned offset has no record" with scenarios {
 test "an offset past the file's end is named, however large, and makes the exit code 1"
     with scenarios {
   with_tool(() => {
-    expect salvaged(two_skipped, from: [4, 8, 13, 16]) == (0, "found 2 records: 8+8\n")
-    expect salvaged(two_skipped, from: [5_000_000_000])
+    expect salvaged(lettered.two_skipped, from: [4, 8, 13, 16]) == (0, "found 2 records: 8+8\n")
+    expect salvaged(lettered.two_skipped, from: [5_000_000_000])
       == (1, "found 2 records: 8+8\nno record at 5000000000\n")
 
     huge = "1" + "0".repeat(50)
@@ -738,9 +681,11 @@ test "an offset past the file's end is named, however large, and makes the exit 
 test "a look-alike at a given offset never displaces a record or the table" with scenarios {
   with_tool(() => {
     // It's inside a restored record, a found one, the table and the trailer.
-    expect salvaged("22..R7aR3x.R7bR3y.T4aR3R3z", with_record_setting(`"file_trailer": 3`), [
-      7, 14, 21, 23,
-    ])
+    expect salvaged(
+      "22..R7aR3x.R7bR3y.T4aR3R3z",
+      lettered.with_record_setting(`"file_trailer": 3`),
+      [7, 14, 21, 23],
+    )
       == (
         1,
         "link 1 (stored 2): lost\nfound 1 record: 11+7\n"
@@ -774,8 +719,9 @@ test "salvage gives recover's verdicts, and walks as the model does" (seed: u64)
   var rng = random.new(seed)
   wreck = wrecks.random_wreck(edit rng)
   offsets = wreck.random_offsets(edit rng)
-  layout =
-    with_record_setting("\"alignment\": {wreck.alignment}, \"file_trailer\": {wreck.trailer}")
+  layout = lettered.with_record_setting(
+    "\"alignment\": {wreck.alignment}, \"file_trailer\": {wreck.trailer}"
+  )
   with_tool(() => {
     if wreck.table_starts().size > 1 {
       expect salvaged(wreck.file, layout) == (2, "") and read_file_bytes("out") is none
@@ -789,7 +735,10 @@ test "salvage gives recover's verdicts, and walks as the model does" (seed: u64)
       is_cut = whole_entries < wreck.count()
 
       // Recover can judge a cut table's links, if it's told which they are.
-      write_file("layout", if is_cut { with_table(layout, start, whole_entries) } else { layout })
+      write_file(
+        "layout",
+        if is_cut { lettered.with_table(layout, start, whole_entries) } else { layout },
+      )
       write_file("survey", wreck.file)
       var recovered = run_command(recover_command)
       if not is_cut and recovered.stderr.contains("the count of links may have wrapped") {
@@ -798,8 +747,8 @@ test "salvage gives recover's verdicts, and walks as the model does" (seed: u64)
       }
 
       // Only recover refuses a count of 0.
-      if wreck.count() == 0 and recovered.stderr.contains(zero_count) {
-        write_file("layout", with_table(layout, start, 0))
+      if wreck.count() == 0 and recovered.stderr.contains(messages.zero_count) {
+        write_file("layout", lettered.with_table(layout, start, 0))
         recovered = run_command(recover_command)
       }
 
@@ -828,15 +777,6 @@ test "salvage gives recover's verdicts, and walks as the model does" (seed: u64)
   })
 }
 
-fn with_table(layout: Str, start: Int, count: Int) -> Text {
-  layout
-    .replace(`"pointer": {"at": 0, "bytes": 1, "bits": 4}`, "\"at\": {start}")
-    .replace(
-      `"count": {"field": {"at": 1, "bytes": 1, "bits": 4}`,
-      "\"count\": \{\"fixed\": {count}",
-    )
-}
-
 test "in any format, salvage restores each record where it was written" (seed: u64) with scenarios {
   var rng = random.new(seed)
   survey = formats.random_survey(edit rng)
@@ -862,8 +802,8 @@ const not_an_index = "OUT isn't an index, so it won't be replaced: are FILE and 
 
 test "a survey that's given as OUT is refused, and kept" with scenarios {
   with_tool(() => {
-    write_file("layout", lettered_layout)
-    write_file("out", two_skipped)
+    write_file("layout", lettered.layout_text)
+    write_file("out", lettered.two_skipped)
     write_file("old", "WIDEREC1........")
     expect_refusal("salvage layout old --index out", not_an_index)
 
@@ -899,7 +839,7 @@ test "OUT is replaced only if it's empty or begins as an index does" (seed: u64)
 test "an OUT that's cut off in its magic is refused, and one with anything after it isn't"
     with scenarios {
   with_tool(() => {
-    write_file("layout", lettered_layout)
+    write_file("layout", lettered.layout_text)
     write_file("survey", "<2..R4a.R4b.T4a8b")
     write_file("out", "WIDEIDX")
     expect_refusal(recover_command, not_an_index)
@@ -922,14 +862,11 @@ test "an OUT that can't be read is refused, whatever it holds" with scenarios {
   })
 }
 
-const zero_count = "the file says that its table has no links, but there's room for records: "
-  + "try `salvage`, or give the right count as `fixed`"
-
 test "a count that was left at 0 is refused" with scenarios {
   with_tool(() => {
-    write_file("layout", lettered_layout)
+    write_file("layout", lettered.layout_text)
     write_file("survey", "<0..R4a.R4b.T4a8b")
-    expect_refusal(recover_command, zero_count)
+    expect_refusal(recover_command, messages.zero_count)
 
     // The other commands don't doubt it.
     expect_refusal("explain layout survey 0", "there's no link 0: the table has 0, counted from 0")
@@ -941,10 +878,10 @@ test "a count of 0 is taken if it's fixed, or the area has no byte outside the t
     with scenarios {
   with_tool(() => {
     for (layout, survey) in [
-      (with_record_setting(`"file_trailer": 0`), "40..T"),
-      (with_record_setting(`"file_trailer": 2`), "40..T.."),
-      (with_record_setting(`"file_trailer": 0`), "20T."),
-      (with_table(lettered_layout, 12, 0), "<0..R4a.R4b.T4a8b"),
+      (lettered.with_record_setting(`"file_trailer": 0`), "40..T"),
+      (lettered.with_record_setting(`"file_trailer": 2`), "40..T.."),
+      (lettered.with_record_setting(`"file_trailer": 0`), "20T."),
+      (lettered.with_table(lettered.layout_text, 12, 0), "<0..R4a.R4b.T4a8b"),
     ] {
       write_file("layout", layout)
       write_file("survey", survey)
@@ -954,11 +891,11 @@ test "a count of 0 is taken if it's fixed, or the area has no byte outside the t
     }
 
     // One byte on either side is enough, and a count that may have wrapped is reported as that.
-    write_file("layout", lettered_layout)
+    write_file("layout", lettered.layout_text)
     for (survey, message) in [
-      ("40..T.", copy zero_count),
-      ("50...T", copy zero_count),
-      ("40..T" + ".".repeat(32), count_message(0, 16)),
+      ("40..T.", copy messages.zero_count),
+      ("50...T", copy messages.zero_count),
+      ("40..T" + ".".repeat(32), messages.wrapped_count(0, 16)),
     ] {
       write_file("survey", survey)
       expect_refusal(recover_command, message)
@@ -968,7 +905,7 @@ test "a count of 0 is taken if it's fixed, or the area has no byte outside the t
 
 test "explain --quick judges a link's targets by their own tests alone" with scenarios {
   with_tool(() => {
-    write_file("layout", sequenced_layout(2))
+    write_file("layout", sequenced.layout_text(2))
     write_file("survey", "8241RaaaRbbb........Rxxx............zzzz")
     expect run_command("explain layout survey 1 --quick")
       == CommandResult { stdout: "4+4: passes\n20+4: passes\n36: no magic\n" }
@@ -979,7 +916,7 @@ test "explain --quick gives explain's refusals and lines, less the verdicts" (se
     with scenarios {
   var rng = random.new(seed)
   wreck = wrecks.random_wreck(edit rng)
-  var layout = with_record_setting("\"alignment\": {wreck.alignment}")
+  var layout = lettered.with_record_setting("\"alignment\": {wreck.alignment}")
   if rng.chance(0.3) {
     layout = layout.replace(`"size": 2,`, `"size": 2, "sequence": {"at": 1, "bytes": 1},`)
   }

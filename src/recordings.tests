@@ -1,5 +1,5 @@
 import system { FakeDisk }
-import ./samples
+import ./fixtures/samples
 
 with Fs, Disk, FileInfo, FileControl = FakeDisk.new()
 
