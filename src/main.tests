@@ -12,26 +12,58 @@ import ./fixtures/samples
 import ./fixtures/sequenced
 import ./fixtures/wrecks
 
-const recover_command = "recover layout survey --index out"
-const older_index = "WIDEIDX1, an older one"
+pub const recover_command = "recover layout survey --index out"
+pub const salvage_command = "salvage layout survey --index out"
+pub const older_index = "WIDEIDX1, an older one"
+pub const found = -1  // in a saved row, the link's number that's all ones
 
-// The survey starts with records at 2, 202, 402 and 1002.
-fn with_tool(scene: fn()) {
+// The machine starts with the files `layout` and `survey`, which hold the four sample pings.
+pub fn with_tool(scene: fn()) {
   scenarios.run(main, autostart: false, files: [("layout", samples.layout_text)], () => {
-    write_file("survey", four_pings())
+    write_file("survey", samples.four_pings())
     scene()
   })
 }
 
-fn four_pings() -> List<u8> { samples.recording([200, 200, 600, 100]) }
+pub fn write_inputs(layout: Str, survey: [u8]) {
+  write_file("layout", layout)
+  write_file("survey", survey)
+}
+
+// Expects exit code 2 and just this message, and that the file `out` is left as it was.
+pub fn expect_refusal(command: Str, message: Str) {
+  index = read_file_bytes("out")
+  expect run_command(command) == CommandResult { exit_code: 2, stderr: "unwrap: {message}\n" }
+  expect read_file_bytes("out") == index
+}
 
 // Returns each link's offset and size from the index that was saved, or none if it has no offset.
-fn saved_index() -> List<(Int, Int)?> {
+pub fn saved_index() -> List<(Int, Int)?> {
   index = read_file_bytes("out") else panic("there's no index")
   index[16..].chunks(16).map(entry => {
     if entry.load_le64(0) == u64.max_value() { return none }
     some((Int(entry.load_le64(0)), Int(entry.load_le64(8))))
   })
+}
+
+// Returns each record's offset, size and link from the index that was saved.
+pub fn saved_rows() -> List<(Int, Int, Int)> {
+  index = read_file_bytes("out") else panic("there's no index")
+  expect index.starts_with("WIDEREC1") and index.size == 16 + 24 * Int(index.load_le64(8))
+  index[16..].chunks(24).map(row => {
+    (Int(row.load_le64(0)), Int(row.load_le64(8)), Int.wrap(row.load_le64(16)))
+  })
+}
+
+// Salvages this survey, and returns the exit code and standard output.
+pub fn salvaged(survey: [u8], layout: Str = lettered.layout_text, from: [Int] = []) -> (Int, Text) {
+  write_inputs(layout, survey)
+  ran = run_command(salvage_from(from))
+  (ran.exit_code, ran.stdout)
+}
+
+pub fn salvage_from(offsets: [Int]) -> Text {
+  salvage_command + offsets.map(offset => " --from {offset}").join("")
 }
 
 test "every link of a sound file is restored" with scenarios {
@@ -40,12 +72,12 @@ test "every link of a sound file is restored" with scenarios {
     expect run_command(recover_command)
       == CommandResult { stderr: "unwrap: {counts}; read 44 of 1,112 bytes\n" }
     expect saved_index() == [(2, 200), (202, 200), (402, 600), (1002, 100)]
-    expect read_file_bytes("survey") == four_pings()
+    expect read_file_bytes("survey") == samples.four_pings()
   })
 }
 
 test "a record that was written twice is uncertain, and stays out of the index" with scenarios {
-  var file = four_pings()
+  var file = samples.four_pings()
   for start in [402, 658] { samples.put_header(edit file, start, 2, 50) }
   with_tool(() => {
     write_file("survey", file)
@@ -56,7 +88,7 @@ test "a record that was written twice is uncertain, and stays out of the index" 
 }
 
 test "a size that runs into the next record costs just those two links" with scenarios {
-  var file = four_pings()
+  var file = samples.four_pings()
   samples.put_header(edit file, 202, 1, 201)
   with_tool(() => {
     write_file("survey", file)
@@ -93,8 +125,7 @@ test "in any format, each record is found where it was written" (seed: u64) with
   var rng = random.new(seed)
   survey = formats.random_survey(edit rng)
   with_tool(() => {
-    write_file("layout", survey.layout_text)
-    write_file("survey", survey.file)
+    write_inputs(survey.layout_text, survey.file)
     expect run_command(recover_command).exit_code == 0
     expect saved_index() == survey.records.map(record => some(record))
   })
@@ -102,7 +133,7 @@ test "in any format, each record is found where it was written" (seed: u64) with
 
 test "damage anywhere gives an index that keeps the rules, or a refusal" (changes: List<(u8, u8)>)
     with scenarios {
-  var file = four_pings()
+  var file = samples.four_pings()
   parts = [(0, 6), (202, 206), (402, 406), (1002, 1006), (1102, 1112)]
   meaningful = parts.flat_map(((start, end)) => List.filled_by(end - start, i => start + i))
   for (choice, byte) in changes.first_items(4) { file[meaningful[choice % meaningful.size]] = byte }
@@ -129,7 +160,7 @@ test "damage anywhere gives an index that keeps the rules, or a refusal" (change
 }
 
 test "explain says what became of each of a link's targets" with scenarios {
-  var file = four_pings()
+  var file = samples.four_pings()
   samples.put_header(edit file, 146, 2, 20)
   samples.put_header(edit file, 658, 7, 20)
   with_tool(() => {
@@ -144,13 +175,14 @@ test "explain says what became of each of a link's targets" with scenarios {
       "link 2 (stored 146): restored: 402+600",
     ]
 
-    message = "unwrap: there's no link 4: the table has 4, counted from 0\n"
-    expect run_command("explain layout survey 4") == CommandResult { exit_code: 2, stderr: message }
+    expect_refusal("explain layout survey 4", "there's no link 4: the table has 4, counted from 0")
   })
 }
 
 test "explain tells survivors from the rest when a link is unresolved" with scenarios {
-  var twice = four_pings(), too_long = four_pings(), misplaced = four_pings()
+  var twice = samples.four_pings()
+  var too_long = samples.four_pings()
+  var misplaced = samples.four_pings()
   for start in [146, 402, 658] { samples.put_header(edit twice, start, 2, 50) }
   samples.put_header(edit too_long, 402, 2, 601)
   samples.put_header(edit misplaced, 146, 2, 50)
@@ -191,22 +223,21 @@ test "mistakes end with 2 and a message" with scenarios {
       ("typo survey --index out", `in the layout: "record.magic.hex": must be pairs of hex digits`),
       ("layout empty --index out", "the file is shorter than area_start and file_trailer together"),
     ] {
-      expect run_command("recover {arguments}")
-        == CommandResult { exit_code: 2, stderr: "unwrap: {message}\n" }
+      expect_refusal("recover {arguments}", message)
     }
 
-    expect read_file_bytes("survey") == four_pings() and read_file_bytes("out") is none
+    expect read_file_bytes("survey") == samples.four_pings()
   })
 }
 
 test "a file whose table can't be found ends with 2, and leaves the old index" with scenarios {
-  var two_tables = four_pings()
+  var two_tables = samples.four_pings()
   two_tables[78..80].copy_from("TB")
   with_tool(() => {
     write_file("out", older_index)
     write_file("two", two_tables)
-    write_file("stub", four_pings()[..9])
-    write_file("cut", four_pings()[..1111])
+    write_file("stub", samples.four_pings()[..9])
+    write_file("cut", samples.four_pings()[..1111])
     write_file("far", samples.layout_text.replace(`"pointer": {"at": 0`, `"pointer": {"at": 1112`))
     for (inputs, message) in [
       ("layout two", "the table of links may be at any of [78, 1102]: choose one by `at`"),
@@ -214,25 +245,15 @@ test "a file whose table can't be found ends with 2, and leaves the old index" w
       ("layout cut", "the table of links isn't where the layout says"),
       ("far survey", "the file is too short for the field at 1112"),
     ] {
-      expect run_command("recover {inputs} --index out")
-        == CommandResult { exit_code: 2, stderr: "unwrap: {message}\n" }
+      expect_refusal("recover {inputs} --index out", message)
     }
-
-    expect scenarios.read_file("out") == older_index
   })
-}
-
-fn expect_refusal(command: Str, message: Str) {
-  index = read_file_bytes("out")
-  expect run_command(command) == CommandResult { exit_code: 2, stderr: "unwrap: {message}\n" }
-  expect read_file_bytes("out") == index
 }
 
 test "tied sequence numbers are refused, whichever link is asked about" with scenarios {
   command = each(recover_command, "explain layout survey 1")
   with_tool(() => {
-    write_file("layout", sequenced.layout_text(2))
-    write_file("survey", "8141RaaaRbbb........Rxxx")
+    write_inputs(sequenced.layout_text(2), "8141RaaaRbbb........Rxxx")
     expect_refusal(command, messages.tie(1, 0, 1))
 
     // No target passes, so explain has no need of the order.
@@ -241,16 +262,14 @@ test "tied sequence numbers are refused, whichever link is asked about" with sce
     expect_refusal(command, messages.tie(1, 0, 1))
 
     // These links aren't neighbors, and differ in the bits above the field.
-    write_file("layout", sequenced.layout_text(3))
-    write_file("survey", "61:2>ARaaaRbbbRccc")
+    write_inputs(sequenced.layout_text(3), "61:2>ARaaaRbbbRccc")
     expect_refusal(command, messages.tie(1, 0, 2))
   })
 }
 
 test "sequence numbers that differ rule out a look-alike" with scenarios {
   with_tool(() => {
-    write_file("layout", sequenced.layout_text(2))
-    write_file("survey", "8241RaaaRbbb........Rxxx")
+    write_inputs(sequenced.layout_text(2), "8241RaaaRbbb........Rxxx")
     targets = "4+4: survives\n20+4: doesn't fit among the neighboring links\n"
     expect run_command("explain layout survey 1")
       == CommandResult { stdout: "{targets}link 1 (stored 4): restored: 4+4\n" }
@@ -263,8 +282,7 @@ fn with_tie_setting(layout: Str, is_allowed: Bool) -> Text {
 
 test "the layout may say that tied links were recorded in the table's order" with scenarios {
   with_tool(() => {
-    write_file("layout", with_tie_setting(sequenced.layout_text(2), true))
-    write_file("survey", "8141RaaaRbbb........Rxxx")
+    write_inputs(with_tie_setting(sequenced.layout_text(2), true), "8141RaaaRbbb........Rxxx")
     targets = "4+4: doesn't fit among the neighboring links\n20+4: survives\n"
     expect run_command("explain layout survey 1")
       == CommandResult { stdout: "{targets}link 1 (stored 4): restored: 20+4\n" }
@@ -286,8 +304,7 @@ test "without sequence numbers, the setting for ties changes nothing" with scena
 
 test "a link that isn't there is reported before a tie" with scenarios {
   with_tool(() => {
-    write_file("layout", sequenced.layout_text(2))
-    write_file("survey", "8141RaaaRbbb")
+    write_inputs(sequenced.layout_text(2), "8141RaaaRbbb")
     expect_refusal("explain layout survey 2", "there's no link 2: the table has 2, counted from 0")
   })
 }
@@ -296,8 +313,7 @@ const narrow_count = `{"field": {"at": 1, "bytes": 1, "bits": 2}}`
 
 test "a count that has wrapped is refused until the layout gives it" with scenarios {
   with_tool(() => {
-    write_file("layout", narrow.layout_text)
-    write_file("survey", narrow.five_counted_as_one)
+    write_inputs(narrow.layout_text, narrow.five_counted_as_one)
     expect_refusal(recover_command, messages.wrapped_count(1, 5))
     expect run_command("explain layout survey 0").exit_code == 0
 
@@ -317,8 +333,7 @@ test "a count that has wrapped is refused until the layout gives it" with scenar
 test "a tie is reported before a wrapped count" with scenarios {
   layout = narrow.layout_text.replace(`"size": 2,`, `"size": 2, "sequence": {"at": 1, "bytes": 1},`)
   with_tool(() => {
-    write_file("layout", layout)
-    write_file("survey", "<2..RaaaRaaaRcccRdddReeeRfffT4a8a<c0d4e8fEND")
+    write_inputs(layout, "<2..RaaaRaaaRcccRdddReeeRfffT4a8a<c0d4e8fEND")
     expect_refusal(recover_command, messages.tie(97, 0, 1))
 
     write_file("layout", with_tie_setting(layout, true))
@@ -328,8 +343,7 @@ test "a tie is reported before a wrapped count" with scenarios {
 
 test "a table that comes before its records is read, though a longer one would fit" with scenarios {
   with_tool(() => {
-    write_file("layout", narrow.layout_text)
-    write_file("survey", "21T5aRaaa....END")
+    write_inputs(narrow.layout_text, "21T5aRaaa....END")
     expect run_command(recover_command) is CommandResult { exit_code: 0, stdout: "", .. }
     expect saved_index() == [(5, 4)]
   })
@@ -402,8 +416,7 @@ test "a count from the file is refused as wrapped or blank, or taken as if it we
 test "an empty magic is a mistake in the layout" with scenarios {
   command = each(recover_command, "explain layout survey 1")
   with_tool(() => {
-    write_file("layout", sequenced.layout_text(2).replace(`"52"`, `""`))
-    write_file("survey", "8241RaaaRbbb")
+    write_inputs(sequenced.layout_text(2).replace(`"52"`, `""`), "8241RaaaRbbb")
     expect_refusal(command, `in the layout: "record.magic": needs at least one byte`)
   })
 }
@@ -412,9 +425,7 @@ test "a layout may take 1 MiB, and no more" with scenarios {
   command = each(recover_command, "explain layout survey 0")
   with_tool(() => {
     write_file("layout", samples.layout_text.pad_end(1_048_577))
-    message = "unwrap: the layout is larger than 1 MiB: are LAYOUT and FILE swapped?\n"
-    expect run_command(command) == CommandResult { exit_code: 2, stderr: message }
-    expect read_file_bytes("out") is none
+    expect_refusal(command, "the layout is larger than 1 MiB: are LAYOUT and FILE swapped?")
 
     write_file("layout", samples.layout_text.pad_end(1_048_576))
     expect run_command(command).exit_code == 0
@@ -434,31 +445,6 @@ test "two recoveries into one index act as if one ran after the other" with scen
     write_file("other", samples.recording([300, 300]))
     check_concurrent(recover_command, "recover layout other --index out")
   })
-}
-
-const salvage_command = "salvage layout survey --index out"
-
-const found = -1  // the link's number that's all ones
-
-// Returns each record's offset, size and link from the index that was saved.
-fn saved_rows() -> List<(Int, Int, Int)> {
-  index = read_file_bytes("out") else panic("there's no index")
-  expect index.starts_with("WIDEREC1") and index.size == 16 + 24 * Int(index.load_le64(8))
-  index[16..].chunks(24).map(row => {
-    (Int(row.load_le64(0)), Int(row.load_le64(8)), Int.wrap(row.load_le64(16)))
-  })
-}
-
-// Returns the exit code and standard output.
-fn salvaged(survey: [u8], layout: Str = lettered.layout_text, from: [Int] = []) -> (Int, Text) {
-  write_file("layout", layout)
-  write_file("survey", survey)
-  ran = run_command(salvage_from(from))
-  (ran.exit_code, ran.stdout)
-}
-
-fn salvage_from(offsets: [Int]) -> Text {
-  salvage_command + offsets.map(offset => " --from {offset}").join("")
 }
 
 test "salvage finds the records that the table skips" with scenarios {
@@ -567,8 +553,7 @@ test "salvage keeps recover's refusals, and refuses two cut tables" with scenari
       ),
     ]
     for (layout, survey, message) in cases {
-      write_file("layout", layout)
-      write_file("survey", survey)
+      write_inputs(layout, survey)
       expect_refusal(salvage_command, message)
     }
   })
@@ -599,8 +584,7 @@ test "salvage refuses a file that's too short for the count's field or the point
   field = each(`"pointer": {"at": 0`, `"count": {"field": {"at": 1`)
   with_tool(() => {
     write_file("out", older_index)
-    write_file("layout", lettered.layout_text.replace(field, field[..field.size - 1] + "8"))
-    write_file("survey", "00..R4a.")
+    write_inputs(lettered.layout_text.replace(field, field[..field.size - 1] + "8"), "00..R4a.")
     expect_refusal(salvage_command, "the file is too short for the field at 8")
   })
 }
@@ -839,8 +823,7 @@ test "OUT is replaced only if it's empty or begins as an index does" (seed: u64)
 test "an OUT that's cut off in its magic is refused, and one with anything after it isn't"
     with scenarios {
   with_tool(() => {
-    write_file("layout", lettered.layout_text)
-    write_file("survey", "<2..R4a.R4b.T4a8b")
+    write_inputs(lettered.layout_text, "<2..R4a.R4b.T4a8b")
     write_file("out", "WIDEIDX")
     expect_refusal(recover_command, not_an_index)
 
@@ -864,8 +847,7 @@ test "an OUT that can't be read is refused, whatever it holds" with scenarios {
 
 test "a count that was left at 0 is refused" with scenarios {
   with_tool(() => {
-    write_file("layout", lettered.layout_text)
-    write_file("survey", "<0..R4a.R4b.T4a8b")
+    write_inputs(lettered.layout_text, "<0..R4a.R4b.T4a8b")
     expect_refusal(recover_command, messages.zero_count)
 
     // The other commands don't doubt it.
@@ -883,8 +865,7 @@ test "a count of 0 is taken if it's fixed, or the area has no byte outside the t
       (lettered.with_record_setting(`"file_trailer": 0`), "20T."),
       (lettered.with_table(lettered.layout_text, 12, 0), "<0..R4a.R4b.T4a8b"),
     ] {
-      write_file("layout", layout)
-      write_file("survey", survey)
+      write_inputs(layout, survey)
       write_file("out", "")
       expect run_command(recover_command) is CommandResult { exit_code: 0, stdout: "", .. }
       expect saved_index() == []
@@ -905,8 +886,7 @@ test "a count of 0 is taken if it's fixed, or the area has no byte outside the t
 
 test "explain --quick judges a link's targets by their own tests alone" with scenarios {
   with_tool(() => {
-    write_file("layout", sequenced.layout_text(2))
-    write_file("survey", "8241RaaaRbbb........Rxxx............zzzz")
+    write_inputs(sequenced.layout_text(2), "8241RaaaRbbb........Rxxx............zzzz")
     expect run_command("explain layout survey 1 --quick")
       == CommandResult { stdout: "4+4: passes\n20+4: passes\n36: no magic\n" }
   })
@@ -923,8 +903,7 @@ test "explain --quick gives explain's refusals and lines, less the verdicts" (se
 
   command = "explain layout survey {rng.below(wreck.count() + 1)}"
   with_tool(() => {
-    write_file("layout", layout)
-    write_file("survey", wreck.file)
+    write_inputs(layout, wreck.file)
     (plain, quick) = (run_command(command), run_command("{command} --quick"))
     if plain.exit_code == 2 {
       expect quick == plain
@@ -952,8 +931,7 @@ test "salvage refuses a file that's too short for the pointer's field, whatever 
     }
     `.replace("SIZE", each("2", "6", "7", "16"))
   with_tool(() => {
-    write_file("layout", layout)
-    write_file("survey", "RaaRbb")
+    write_inputs(layout, "RaaRbb")
     expect_refusal(salvage_command, "the file is too short for the field at 8")
   })
 }
