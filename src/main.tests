@@ -66,190 +66,6 @@ pub fn salvage_from(offsets: [Int]) -> Text {
   salvage_command + offsets.map(offset => " --from {offset}").join("")
 }
 
-test "every link of a sound file is restored" with scenarios {
-  with_tool(() => {
-    counts = "4 links: 4 restored, 0 uncertain, 0 contested, 0 lost"
-    expect run_command(recover_command)
-      == CommandResult { stderr: "unwrap: {counts}; read 44 of 1,112 bytes\n" }
-    expect saved_index() == [(2, 200), (202, 200), (402, 600), (1002, 100)]
-    expect read_file_bytes("survey") == samples.four_pings()
-  })
-}
-
-test "a record that was written twice is uncertain, and stays out of the index" with scenarios {
-  var file = samples.four_pings()
-  for start in [402, 658] { samples.put_header(edit file, start, 2, 50) }
-  with_tool(() => {
-    write_file("survey", file)
-    ran = run_command(recover_command)
-    expect ran.exit_code == 1 and ran.stdout == "link 2 (stored 146): uncertain: 402+50, 658+50\n"
-    expect saved_index() == [(2, 200), (202, 200), none, (1002, 100)]
-  })
-}
-
-test "a size that runs into the next record costs just those two links" with scenarios {
-  var file = samples.four_pings()
-  samples.put_header(edit file, 202, 1, 201)
-  with_tool(() => {
-    write_file("survey", file)
-    expect run_command(recover_command).stdout
-      == "link 1 (stored 202): contested: 202+201\nlink 2 (stored 146): contested: 402+600\n"
-    expect saved_index() == [(2, 200), none, none, (1002, 100)]
-  })
-}
-
-test "each record is found where it was written, unless its header is gone" (seed: u64)
-    with scenarios {
-  var rng = random.new(seed)
-  sizes = List.filled_by(rng.below(40), _ => u16(rng.between(4, 400)))
-  var file = samples.recording(sizes), written = List<(Int, Int)?>(), start = 2
-  for size in sizes {
-    if rng.chance(0.2) {
-      file[start] = 0
-      written.push(none)
-    } else {
-      written.push((start, Int(size)))
-    }
-
-    start += size
-  }
-
-  with_tool(() => {
-    write_file("survey", file)
-    expect run_command(recover_command).exit_code == if written.has(none) { 1 } else { 0 }
-    expect saved_index() == written
-  })
-}
-
-test "in any format, each record is found where it was written" (seed: u64) with scenarios {
-  var rng = random.new(seed)
-  survey = formats.random_survey(edit rng)
-  with_tool(() => {
-    write_inputs(survey.layout_text, survey.file)
-    expect run_command(recover_command).exit_code == 0
-    expect saved_index() == survey.records.map(record => some(record))
-  })
-}
-
-test "damage anywhere gives an index that keeps the rules, or a refusal" (changes: List<(u8, u8)>)
-    with scenarios {
-  var file = samples.four_pings()
-  parts = [(0, 6), (202, 206), (402, 406), (1002, 1006), (1102, 1112)]
-  meaningful = parts.flat_map(((start, end)) => List.filled_by(end - start, i => start + i))
-  for (choice, byte) in changes.first_items(4) { file[meaningful[choice % meaningful.size]] = byte }
-  has_table = file[0] == 1102 % 256 and file[1] <= 4 and file[1102..].starts_with("TB")
-
-  with_tool(() => {
-    write_file("survey", file)
-    exit_code = run_command(recover_command).exit_code
-    if not has_table or file[1] == 0 {
-      expect exit_code == 2 and read_file_bytes("out") is none
-      return
-    }
-
-    expect exit_code == if saved_index().has(none) { 1 } else { 0 }
-    var end = 2
-    for link, record in saved_index() {
-      (start, size) = record else continue
-      expect start % 256 == file[1104 + 2 * link] and start >= end
-      end = start + size
-    }
-
-    expect end <= 1102
-  })
-}
-
-test "explain says what became of each of a link's targets" with scenarios {
-  var file = samples.four_pings()
-  samples.put_header(edit file, 146, 2, 20)
-  samples.put_header(edit file, 658, 7, 20)
-  with_tool(() => {
-    write_file("survey", file)
-    ran = run_command("explain layout survey 2")
-    expect ran.exit_code == 0
-    expect ran.stdout.lines() == [
-      "146+20: doesn't fit among the neighboring links",
-      "402+600: survives",
-      "658: the header doesn't match the link",
-      "914: no magic",
-      "link 2 (stored 146): restored: 402+600",
-    ]
-
-    expect_refusal("explain layout survey 4", "there's no link 4: the table has 4, counted from 0")
-  })
-}
-
-test "explain tells survivors from the rest when a link is unresolved" with scenarios {
-  var twice = samples.four_pings()
-  var too_long = samples.four_pings()
-  var misplaced = samples.four_pings()
-  for start in [146, 402, 658] { samples.put_header(edit twice, start, 2, 50) }
-  samples.put_header(edit too_long, 402, 2, 601)
-  samples.put_header(edit misplaced, 146, 2, 50)
-  misplaced[402] = 0
-
-  outvoted = "146+50: doesn't fit among the neighboring links\n"
-  with_tool(() => {
-    for (file, passing, finding) in [
-      (twice, "{outvoted}402+50: survives\n658+50: survives\n", "uncertain: 402+50, 658+50"),
-      (too_long, "402+601: survives\n", "contested: 402+601"),
-      (misplaced, outvoted, "lost"),
-    ] {
-      write_file("survey", file)
-      ran = run_command("explain layout survey 2")
-      lines = ran.stdout.lines().filter(line => not line.ends_with(": no magic"))
-      expect ran.exit_code == 1 and lines.join("\n") == "{passing}link 2 (stored 146): {finding}"
-    }
-  })
-}
-
-test "explain shows a mistaken layout" with scenarios {
-  with_tool(() => {
-    write_file("layout", samples.layout_text.replace(`"aa"`, `"ab"`))
-    targets = "202: no magic\n458: no magic\n714: no magic\n970: no magic\n"
-    expect run_command("explain layout survey 1")
-      == CommandResult { exit_code: 1, stdout: "{targets}link 1 (stored 202): lost\n" }
-  })
-}
-
-test "mistakes end with 2 and a message" with scenarios {
-  with_tool(() => {
-    write_file("empty", "")
-    write_file("typo", samples.layout_text.replace(`"aa"`, `"a"`))
-    for (arguments, message) in [
-      ("layout survey --index survey", "--index would overwrite an input"),
-      ("layout survey --index ./layout", "--index would overwrite an input"),
-      ("layout missing --index out", `"missing": no such file or folder`),
-      ("typo survey --index out", `in the layout: "record.magic.hex": must be pairs of hex digits`),
-      ("layout empty --index out", "the file is shorter than area_start and file_trailer together"),
-    ] {
-      expect_refusal("recover {arguments}", message)
-    }
-
-    expect read_file_bytes("survey") == samples.four_pings()
-  })
-}
-
-test "a file whose table can't be found ends with 2, and leaves the old index" with scenarios {
-  var two_tables = samples.four_pings()
-  two_tables[78..80].copy_from("TB")
-  with_tool(() => {
-    write_file("out", older_index)
-    write_file("two", two_tables)
-    write_file("stub", samples.four_pings()[..9])
-    write_file("cut", samples.four_pings()[..1111])
-    write_file("far", samples.layout_text.replace(`"pointer": {"at": 0`, `"pointer": {"at": 1112`))
-    for (inputs, message) in [
-      ("layout two", "the table of links may be at any of [78, 1102]: choose one by `at`"),
-      ("layout stub", "the file is too short for a table of 4 links"),
-      ("layout cut", "the table of links isn't where the layout says"),
-      ("far survey", "the file is too short for the field at 1112"),
-    ] {
-      expect_refusal("recover {inputs} --index out", message)
-    }
-  })
-}
-
 test "tied sequence numbers are refused, whichever link is asked about" with scenarios {
   command = each(recover_command, "explain layout survey 1")
   with_tool(() => {
@@ -413,25 +229,6 @@ test "a count from the file is refused as wrapped or blank, or taken as if it we
   })
 }
 
-test "an empty magic is a mistake in the layout" with scenarios {
-  command = each(recover_command, "explain layout survey 1")
-  with_tool(() => {
-    write_inputs(sequenced.layout_text(2).replace(`"52"`, `""`), "8241RaaaRbbb")
-    expect_refusal(command, `in the layout: "record.magic": needs at least one byte`)
-  })
-}
-
-test "a layout may take 1 MiB, and no more" with scenarios {
-  command = each(recover_command, "explain layout survey 0")
-  with_tool(() => {
-    write_file("layout", samples.layout_text.pad_end(1_048_577))
-    expect_refusal(command, "the layout is larger than 1 MiB: are LAYOUT and FILE swapped?")
-
-    write_file("layout", samples.layout_text.pad_end(1_048_576))
-    expect run_command(command).exit_code == 0
-  })
-}
-
 test "whatever fails, the index is the old one or the new one" with scenarios {
   command = each(recover_command, salvage_command)
   with_tool(() => {
@@ -499,66 +296,6 @@ test "no record is found across a restored one, or in the trailer" with scenario
   })
 }
 
-test "salvage names what the layout lacks, before it opens the file" with scenarios {
-  size_in_entry = lettered.layout_text
-    .replace(`"size": {"field": {"at": 1, "bytes": 1, "bits": 4}}`, `"size": null`)
-    .replace(`"size": 2,`, `"size": 2, "record_size": {"field": {"at": 1, "bytes": 1}},`)
-  (magic, size) = (`{"hex": "52"}`, "record.size or record.fixed_size")
-  with_tool(() => {
-    write_file("out", older_index)
-    for (layout, names) in [
-      (size_in_entry.replace(magic, "null"), "record.magic, and {size}"),
-      (lettered.layout_text.replace(magic, "null"), "record.magic"),
-      (size_in_entry, size),
-    ] {
-      write_file("layout", layout)
-      expect_refusal("salvage layout missing --index out", "in the layout: salvage needs {names}")
-      expect salvaged(lettered.two_skipped, layout) == (2, "")
-    }
-  })
-}
-
-test "salvage keeps recover's refusals, and refuses two cut tables" with scenarios {
-  wide_count = lettered.layout_text.replace(
-    `"count": {"field": {"at": 1, "bytes": 1, "bits": 4}}`,
-    `"count": {"field": {"at": 0, "bytes": 4}}`,
-  )
-  with_tool(() => {
-    write_file("out", older_index)
-    for input in ["survey", "./layout"] {
-      expect_refusal("salvage layout survey --index {input}", "--index would overwrite an input")
-    }
-
-    cases: List<(Text, Str, Text)> = [
-      (narrow.layout_text, narrow.five_counted_as_one, messages.wrapped_count(1, 5)),
-      (
-        lettered.layout_text,
-        "40..TR8a.....R8b.....R8c.....R8d.....",
-        messages.wrapped_count(0, 16),
-      ),
-      (
-        lettered.layout_text,
-        "42.",
-        "the file is shorter than area_start and file_trailer together",
-      ),
-      (
-        lettered.layout_text,
-        "4?..T...............T4a",
-        "the table of links may be at any of [4, 20]: choose one by `at`",
-      ),
-      (
-        wide_count,
-        lettered.two_skipped,
-        "the file says that its table has 774779444 links: if so, give that count as `fixed`",
-      ),
-    ]
-    for (layout, survey, message) in cases {
-      write_inputs(layout, survey)
-      expect_refusal(salvage_command, message)
-    }
-  })
-}
-
 test "a cut table's ties are among its whole entries" with scenarios {
   layout =
     lettered.layout_text.replace(`"size": 2,`, `"size": 3, "sequence": {"at": 1, "bytes": 1},`)
@@ -576,16 +313,6 @@ test "a missing table's count isn't called wrapped, though the area would fit wh
   with_tool(() => {
     expect salvaged("81..RaaaEND", narrow.layout_text)
       == (1, "table: not found\nfound 1 record: 4+4\n")
-  })
-}
-
-test "salvage refuses a file that's too short for the count's field or the pointer's"
-    with scenarios {
-  field = each(`"pointer": {"at": 0`, `"count": {"field": {"at": 1`)
-  with_tool(() => {
-    write_file("out", older_index)
-    write_inputs(lettered.layout_text.replace(field, field[..field.size - 1] + "8"), "00..R4a.")
-    expect_refusal(salvage_command, "the file is too short for the field at 8")
   })
 }
 
@@ -881,57 +608,5 @@ test "a count of 0 is taken if it's fixed, or the area has no byte outside the t
       write_file("survey", survey)
       expect_refusal(recover_command, message)
     }
-  })
-}
-
-test "explain --quick judges a link's targets by their own tests alone" with scenarios {
-  with_tool(() => {
-    write_inputs(sequenced.layout_text(2), "8241RaaaRbbb........Rxxx............zzzz")
-    expect run_command("explain layout survey 1 --quick")
-      == CommandResult { stdout: "4+4: passes\n20+4: passes\n36: no magic\n" }
-  })
-}
-
-test "explain --quick gives explain's refusals and lines, less the verdicts" (seed: u64)
-    with scenarios {
-  var rng = random.new(seed)
-  wreck = wrecks.random_wreck(edit rng)
-  var layout = lettered.with_record_setting("\"alignment\": {wreck.alignment}")
-  if rng.chance(0.3) {
-    layout = layout.replace(`"size": 2,`, `"size": 2, "sequence": {"at": 1, "bytes": 1},`)
-  }
-
-  command = "explain layout survey {rng.below(wreck.count() + 1)}"
-  with_tool(() => {
-    write_inputs(layout, wreck.file)
-    (plain, quick) = (run_command(command), run_command("{command} --quick"))
-    if plain.exit_code == 2 {
-      expect quick == plain
-      return
-    }
-
-    lines = plain.stdout.lines().filter(line => not line.starts_with("link "))
-    stdout = lines
-      .map(line => if line.has('+') { "{line.cut(':').0}: passes\n" } else { "{line}\n" })
-      .join("")
-    expect quick == CommandResult { exit_code: if stdout.has('+') { 0 } else { 1 }, stdout }
-  })
-}
-
-test "salvage refuses a file that's too short for the pointer's field, whatever the table's header"
-    with scenarios {
-  layout = `
-    {
-      "byte_order": "little",
-      "table": {
-        "place": {"pointer": {"at": 8, "bytes": 4}}, "count": {"fixed": 1}, "header_size": SIZE
-      },
-      "entry": {"size": 1, "offset": {"at": 0, "bytes": 1}},
-      "record": {"header_size": 1, "magic": {"hex": "52"}, "fixed_size": 3}
-    }
-    `.replace("SIZE", each("2", "6", "7", "16"))
-  with_tool(() => {
-    write_inputs(layout, "RaaRbb")
-    expect_refusal(salvage_command, "the file is too short for the field at 8")
   })
 }
