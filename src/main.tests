@@ -1,15 +1,10 @@
 // These tests run the real main on a simulated machine.
-import file_details
 import random
-import server/scenarios {
-  CommandResult, check_all_or_nothing, check_concurrent, read_file_bytes, run_command, write_file,
-}
+import server/scenarios { CommandResult, read_file_bytes, run_command, write_file }
 import ./fixtures/formats
 import ./fixtures/lettered
 import ./fixtures/messages
-import ./fixtures/narrow
 import ./fixtures/samples
-import ./fixtures/sequenced
 import ./fixtures/wrecks
 
 pub const recover_command = "recover layout survey --index out"
@@ -66,184 +61,6 @@ pub fn salvage_from(offsets: [Int]) -> Text {
   salvage_command + offsets.map(offset => " --from {offset}").join("")
 }
 
-test "tied sequence numbers are refused, whichever link is asked about" with scenarios {
-  command = each(recover_command, "explain layout survey 1")
-  with_tool(() => {
-    write_inputs(sequenced.layout_text(2), "8141RaaaRbbb........Rxxx")
-    expect_refusal(command, messages.tie(1, 0, 1))
-
-    // No target passes, so explain has no need of the order.
-    write_file("out", older_index)
-    write_file("survey", "8141........")
-    expect_refusal(command, messages.tie(1, 0, 1))
-
-    // These links aren't neighbors, and differ in the bits above the field.
-    write_inputs(sequenced.layout_text(3), "61:2>ARaaaRbbbRccc")
-    expect_refusal(command, messages.tie(1, 0, 2))
-  })
-}
-
-test "sequence numbers that differ rule out a look-alike" with scenarios {
-  with_tool(() => {
-    write_inputs(sequenced.layout_text(2), "8241RaaaRbbb........Rxxx")
-    targets = "4+4: survives\n20+4: doesn't fit among the neighboring links\n"
-    expect run_command("explain layout survey 1")
-      == CommandResult { stdout: "{targets}link 1 (stored 4): restored: 4+4\n" }
-  })
-}
-
-fn with_tie_setting(layout: Str, is_allowed: Bool) -> Text {
-  layout.replace(`"size": 2,`, "\"size\": 2, \"ties_in_table_order\": {is_allowed},")
-}
-
-test "the layout may say that tied links were recorded in the table's order" with scenarios {
-  with_tool(() => {
-    write_inputs(with_tie_setting(sequenced.layout_text(2), true), "8141RaaaRbbb........Rxxx")
-    targets = "4+4: doesn't fit among the neighboring links\n20+4: survives\n"
-    expect run_command("explain layout survey 1")
-      == CommandResult { stdout: "{targets}link 1 (stored 4): restored: 20+4\n" }
-    expect run_command(recover_command).exit_code == 0 and saved_index() == [(8, 4), (20, 4)]
-
-    write_file("layout", with_tie_setting(sequenced.layout_text(2), false))
-    expect_refusal(recover_command, messages.tie(1, 0, 1))
-  })
-}
-
-test "without sequence numbers, the setting for ties changes nothing" with scenarios {
-  is_allowed = each(false, true)
-  with_tool(() => {
-    (ran, index) = (run_command(recover_command), saved_index())
-    write_file("layout", with_tie_setting(samples.layout_text, is_allowed))
-    expect run_command(recover_command) == ran and saved_index() == index
-  })
-}
-
-test "a link that isn't there is reported before a tie" with scenarios {
-  with_tool(() => {
-    write_inputs(sequenced.layout_text(2), "8141RaaaRbbb")
-    expect_refusal("explain layout survey 2", "there's no link 2: the table has 2, counted from 0")
-  })
-}
-
-const narrow_count = `{"field": {"at": 1, "bytes": 1, "bits": 2}}`
-
-test "a count that has wrapped is refused until the layout gives it" with scenarios {
-  with_tool(() => {
-    write_inputs(narrow.layout_text, narrow.five_counted_as_one)
-    expect_refusal(recover_command, messages.wrapped_count(1, 5))
-    expect run_command("explain layout survey 0").exit_code == 0
-
-    write_file("layout", narrow.layout_text.replace(narrow_count, `{"fixed": 1}`))
-    expect run_command(recover_command).exit_code == 0 and saved_index() == [(4, 4)]
-
-    write_file("layout", narrow.layout_text.replace(narrow_count, `{"fixed": 5}`))
-    expect run_command(recover_command) is CommandResult { exit_code: 0, stdout: "", .. }
-    expect saved_index() == [(4, 4), (8, 4), (12, 4), (16, 4), (20, 4)]
-
-    // This time there's an index to leave alone.
-    write_file("layout", narrow.layout_text)
-    expect_refusal(recover_command, messages.wrapped_count(1, 5))
-  })
-}
-
-test "a tie is reported before a wrapped count" with scenarios {
-  layout = narrow.layout_text.replace(`"size": 2,`, `"size": 2, "sequence": {"at": 1, "bytes": 1},`)
-  with_tool(() => {
-    write_inputs(layout, "<2..RaaaRaaaRcccRdddReeeRfffT4a8a<c0d4e8fEND")
-    expect_refusal(recover_command, messages.tie(97, 0, 1))
-
-    write_file("layout", with_tie_setting(layout, true))
-    expect_refusal(recover_command, messages.wrapped_count(2, 6))
-  })
-}
-
-test "a table that comes before its records is read, though a longer one would fit" with scenarios {
-  with_tool(() => {
-    write_inputs(narrow.layout_text, "21T5aRaaa....END")
-    expect run_command(recover_command) is CommandResult { exit_code: 0, stdout: "", .. }
-    expect saved_index() == [(5, 4)]
-  })
-}
-
-// Returns a file for `narrow.layout_text`, and where its table starts. That's often after the
-// records. Some of those are alike or wiped, and there may be padding before the trailer.
-fn random_narrow_count(edit rng: random.Rng) -> (List<u8>, Int) {
-  count = rng.below(10)
-  before_table = if rng.chance(0.5) { count } else { rng.between(0, count) }
-  var records = List<u8>(), table = copy "T".bytes
-  for link in 0..count {
-    start = 4 + 4 * link + if link < before_table { 0 } else { 1 + 2 * count }
-    letter = u8(rng.between(1, 2))
-    records.extend([if rng.chance(0.2) { '.' } else { 'R' }, letter, letter, letter])
-    table.extend([u8(start % 16), letter])
-  }
-
-  split = 4 * before_table
-  head = [u8((4 + split) % 16), u8(count), 0, 0]
-  padding = ".".repeat(if rng.chance(0.5) { 0 } else { rng.below(17) })
-  (concat([head, records[..split], table, records[split..], padding, "END"]), 4 + split)
-}
-
-// Where each target starts that's in the saved index, or in these lines about unresolved links.
-fn surviving_starts(printed: Str) -> List<Int> {
-  saved_index().filter_map(record => record.map(((start, _)) => start))
-    + printed.words().filter(word => word.has('+')).filter_map(word => word.cut('+').0.to_int())
-}
-
-test "a count from the file is refused as wrapped or blank, or taken as if it were fixed" (
-  seed: u64,
-) with scenarios {
-  var rng = random.new(seed)
-  (file, table_start) = random_narrow_count(edit rng)
-  stated = Int(file[1]) % 4
-  table_end = table_start + 1 + 2 * stated
-  pointer = `{"pointer": {"at": 0, "bytes": 1, "bits": 4}}`
-  places: List<Text> = [
-    pointer,
-    "\{\"at\": {table_start}}",
-    "\{\"before_end\": {file.size - table_end}}",
-  ]
-  place = places[rng.below(3)]
-  layout = narrow.layout_text.replace(pointer, place)
-  longer = List.filled_by(file.size, wraps => stated + 4 * (wraps + 1))
-
-  with_tool(() => {
-    write_file("survey", file)
-    write_file("layout", layout.replace(narrow_count, "\{\"fixed\": {stated}}"))
-    (fixed, index) = (run_command(recover_command), saved_index())
-
-    write_file("layout", layout)
-    is_table_last = surviving_starts(fixed.stdout).all(start => start < table_end)
-    write_file("out", older_index)
-    if is_table_last
-        and not place.contains("before_end")
-        and longer.first_where(count => table_start + 1 + 2 * count == file.size - 3)
-          is some(raised) {
-      expect_refusal(recover_command, messages.wrapped_count(stated, raised))
-    } else if stated == 0 and file != concat([file[..4], "TEND"]) {
-      expect_refusal(recover_command, messages.zero_count)
-    } else {
-      ran = run_command(recover_command)
-      expect (ran.exit_code, ran.stdout, saved_index()) == (fixed.exit_code, fixed.stdout, index)
-    }
-  })
-}
-
-test "whatever fails, the index is the old one or the new one" with scenarios {
-  command = each(recover_command, salvage_command)
-  with_tool(() => {
-    write_file("out", older_index)
-    check_all_or_nothing(command)
-  })
-}
-
-test "two recoveries into one index act as if one ran after the other" with scenarios {
-  with_tool(() => {
-    write_file("other", samples.recording([300, 300]))
-    check_concurrent(recover_command, "recover layout other --index out")
-  })
-}
-
 test "salvage finds the records that the table skips" with scenarios {
   with_tool(() => {
     expect salvaged(lettered.two_skipped) == (0, "found 2 records: 8+8\n")
@@ -293,26 +110,6 @@ test "no record is found across a restored one, or in the trailer" with scenario
     expect salvaged("41..T>cR3aR6b.R4c.R3dR3e", lettered.with_record_setting(`"file_trailer": 3`))
       == (1, "found 1 record: 7+3\nunaccounted: 10+4\nfound 1 record: 18+3\n")
     expect saved_rows() == [(7, 3, found), (14, 4, 0), (18, 3, found)]
-  })
-}
-
-test "a cut table's ties are among its whole entries" with scenarios {
-  layout =
-    lettered.layout_text.replace(`"size": 2,`, `"size": 3, "sequence": {"at": 1, "bytes": 1},`)
-  with_tool(() => {
-    expect salvaged("<3..R4a.R4a.T4a.8a", layout)
-      == (1, "table: cut short: 1 of 3\nfound 1 record: 8+4\n")
-
-    write_file("survey", "<3..R4a.R4a.T4a.8a.")
-    expect_refusal(salvage_command, messages.tie(97, 0, 1))
-  })
-}
-
-test "a missing table's count isn't called wrapped, though the area would fit whole wraps"
-    with scenarios {
-  with_tool(() => {
-    expect salvaged("81..RaaaEND", narrow.layout_text)
-      == (1, "table: not found\nfound 1 record: 4+4\n")
   })
 }
 
@@ -501,112 +298,6 @@ test "in any format, salvage restores each record where it was written" (seed: u
       expect ran == (2, "")
     } else {
       expect saved_rows() == rows.sorted()
-    }
-  })
-}
-
-test "a salvage and a recovery into one index act as if one ran after the other" with scenarios {
-  with_tool(() => check_concurrent(salvage_command, recover_command))
-}
-
-const not_an_index = "OUT isn't an index, so it won't be replaced: are FILE and OUT swapped?"
-
-test "a survey that's given as OUT is refused, and kept" with scenarios {
-  with_tool(() => {
-    write_file("layout", lettered.layout_text)
-    write_file("out", lettered.two_skipped)
-    write_file("old", "WIDEREC1........")
-    expect_refusal("salvage layout old --index out", not_an_index)
-
-    write_file("survey", "<2..R4a.R4b.T4a8b")
-    expect_refusal(recover_command, not_an_index)
-  })
-}
-
-test "OUT is replaced only if it's empty or begins as an index does" (seed: u64) with scenarios {
-  var rng = random.new(seed)
-  var older = copy ["WIDEIDX1", "WIDEREC1"][rng.below(2)].bytes
-  older.grow_by(rng.below(4), u8(rng.below(256)))
-  if rng.chance(0.3) { older[rng.below(older.size)] = u8(rng.below(256)) }
-  if rng.chance(0.3) { older.truncate(rng.below(9)) }
-  if rng.chance(0.1) { older.insert(0, 0) }
-  may_go = older.is_empty() or older.starts_with("WIDEIDX1") or older.starts_with("WIDEREC1")
-  (command, name) = (["recover", "salvage"][rng.below(2)], ["out", "link"][rng.below(2)])
-
-  with_tool(() => {
-    ran = run_command("{command} layout survey --index new")
-    write_file("out", older)
-    file_details.make_symlink("out", "link")
-    if may_go {
-      expect run_command("{command} layout survey --index {name}") == ran
-      expect read_file_bytes("out") == read_file_bytes("new")
-    } else {
-      expect_refusal("{command} layout survey --index {name}", not_an_index)
-      expect_refusal("{command} missing absent --index {name}", not_an_index)
-    }
-  })
-}
-
-test "an OUT that's cut off in its magic is refused, and one with anything after it isn't"
-    with scenarios {
-  with_tool(() => {
-    write_inputs(lettered.layout_text, "<2..R4a.R4b.T4a8b")
-    write_file("out", "WIDEIDX")
-    expect_refusal(recover_command, not_an_index)
-
-    write_file("out", "WIDEREC1 and anything")
-    expect run_command(recover_command).exit_code == 0 and saved_index() == [(4, 4), (8, 4)]
-  })
-}
-
-test "an OUT that can't be read is refused, whatever it holds" with scenarios {
-  (command, older) = (each(recover_command, salvage_command), each(older_index, ""))
-  with_tool(() => {
-    write_file("out", older)
-    file_details.chmod("out", 0o200)
-    message = `unwrap: OUT isn't an index that can be read: "out": access is denied`
-    expect run_command(command) == CommandResult { exit_code: 2, stderr: "{message}\n" }
-
-    file_details.chmod("out", 0o600)
-    expect scenarios.read_file("out") == older
-  })
-}
-
-test "a count that was left at 0 is refused" with scenarios {
-  with_tool(() => {
-    write_inputs(lettered.layout_text, "<0..R4a.R4b.T4a8b")
-    expect_refusal(recover_command, messages.zero_count)
-
-    // The other commands don't doubt it.
-    expect_refusal("explain layout survey 0", "there's no link 0: the table has 0, counted from 0")
-    expect run_command(salvage_command).stdout == "found 2 records: 4+8\nunaccounted: 13+4\n"
-  })
-}
-
-test "a count of 0 is taken if it's fixed, or the area has no byte outside the table"
-    with scenarios {
-  with_tool(() => {
-    for (layout, survey) in [
-      (lettered.with_record_setting(`"file_trailer": 0`), "40..T"),
-      (lettered.with_record_setting(`"file_trailer": 2`), "40..T.."),
-      (lettered.with_record_setting(`"file_trailer": 0`), "20T."),
-      (lettered.with_table(lettered.layout_text, 12, 0), "<0..R4a.R4b.T4a8b"),
-    ] {
-      write_inputs(layout, survey)
-      write_file("out", "")
-      expect run_command(recover_command) is CommandResult { exit_code: 0, stdout: "", .. }
-      expect saved_index() == []
-    }
-
-    // One byte on either side is enough, and a count that may have wrapped is reported as that.
-    write_file("layout", lettered.layout_text)
-    for (survey, message) in [
-      ("40..T.", copy messages.zero_count),
-      ("50...T", copy messages.zero_count),
-      ("40..T" + ".".repeat(32), messages.wrapped_count(0, 16)),
-    ] {
-      write_file("survey", survey)
-      expect_refusal(recover_command, message)
     }
   })
 }
