@@ -62,11 +62,80 @@ test "explain shows a mistaken layout" {
   })
 }
 
+test "explain takes a record's size from its entry, and the count from the trailer" {
+  layout = `
+    {
+      "byte_order": "big",
+      "table": {"place": {"before_end": 2}, "count": {"field": {"at": -2, "bytes": 2, "bits": 4}}},
+      "entry": {
+        "size": 3, "offset": {"at": 0, "bytes": 2, "bits": 4},
+        "record_size": {"field": {"at": 2, "bytes": 1, "bits": 4}, "unit": 2, "plus": 1}
+      },
+      "record": {"file_trailer": 2, "header_size": 1, "magic": {"hex": "52"}}
+    }
+    `
+  with_tool(() => {
+    write_inputs(layout, "RaaaaaaRbbbbbbbbbbRcccc90397592293")
+    expect run_command("explain layout survey 2") == CommandResult {
+      stdout: "2: no magic\n18+5: survives\nlink 2 (stored 2): restored: 18+5\n",
+    }
+  })
+}
+
+test "explain says when the entry and the header disagree on a size" {
+  layout = lettered.layout_text.replace(
+    `"size": 2,`,
+    `"size": 3, "record_size": {"field": {"at": 2, "bytes": 1, "bits": 4}},`,
+  )
+  with_tool(() => {
+    write_inputs(layout, "<4..R4a.R5b.R4c.R4d.....R4b.T4a48b4<c40d4")
+    ran = run_command("explain layout survey 1")
+    expect ran.exit_code == 1
+    expect ran.stdout.lines() == [
+      "8: the sizes disagree",
+      "24+4: doesn't fit among the neighboring links",
+      "40: outside the area for records",
+      "link 1 (stored 8): lost",
+    ]
+  })
+}
+
 test "explain --quick judges a link's targets by their own tests alone" {
   with_tool(() => {
     write_inputs(sequenced.layout_text(2), "8241RaaaRbbb........Rxxx............zzzz")
     expect run_command("explain layout survey 1 --quick")
       == CommandResult { stdout: "4+4: passes\n20+4: passes\n36: no magic\n" }
+  })
+}
+
+test "explain --quick gives each target's reason, and ends with 1 if none passes" {
+  layout = `
+    {
+      "byte_order": "little", "table": {"place": {"at": 0}, "count": {"fixed": 1}},
+      "entry": {"size": 2, "offset": {"at": 0, "bytes": 1, "bits": 2}},
+      "record": {
+        "alignment": 8, "header_size": 3, "magic": {"hex": "52"},
+        "size": {"field": {"at": 1, "bytes": 1, "bits": 4}}, "max_size": 8
+      },
+      "matches": [{"entry": {"at": 1, "bytes": 1}, "header": {"at": 2, "bytes": 1}}]
+    }
+    `
+  with_tool(() => {
+    write_inputs(layout, "0a......R4b.....R2a.....R9a.....R8a...")
+    ran = run_command("explain layout survey 0 --quick")
+    expect ran.exit_code == 1
+    expect ran.stdout.lines() == [
+      "0: overlaps the table of links",
+      "4: misaligned",
+      "8: the header doesn't match the link",
+      "12: misaligned",
+      "16: too small for a record",
+      "20: misaligned",
+      "24: larger than max_size",
+      "28: misaligned",
+      "32: outside the area for records",
+      "36: outside the area for records",
+    ]
   })
 }
 

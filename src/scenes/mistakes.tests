@@ -68,6 +68,16 @@ test "a file whose table can't be found ends with 2, and leaves the old index" {
   })
 }
 
+test "a pointer that leaves two places for the table is refused, and both are listed" {
+  with_tool(() => {
+    write_inputs(lettered.layout_text, "41..T4a.............T4a")
+    expect_refusal(
+      recover_command,
+      "the table of links may be at any of [4, 20]: choose one by `at`",
+    )
+  })
+}
+
 test "salvage names what the layout lacks, before it opens the file" {
   size_in_entry = lettered.layout_text
     .replace(`"size": {"field": {"at": 1, "bytes": 1, "bits": 4}}`, `"size": null`)

@@ -15,6 +15,14 @@ with scenarios
 
 const not_an_index = "OUT isn't an index, so it won't be replaced: are FILE and OUT swapped?"
 
+test "an input is refused as OUT, however its path is spelled" {
+  with_tool(() => {
+    write_inputs(lettered.layout_text, "<2..R4a.R4b.T4a8b")
+    expect_refusal("recover layout survey --index ./survey", "--index would overwrite an input")
+    expect scenarios.read_file("survey") == "<2..R4a.R4b.T4a8b"
+  })
+}
+
 test "a survey that's given as OUT is refused, and kept" {
   with_tool(() => {
     write_file("layout", lettered.layout_text)

@@ -2,6 +2,7 @@
 import random
 import server/scenarios { CommandResult, read_file_bytes, run_command, write_file }
 import ../fixtures/formats
+import ../fixtures/lettered
 import ../fixtures/samples
 import ../main { recover_command, saved_index, with_tool, write_inputs }
 
@@ -36,6 +37,32 @@ test "a size that runs into the next record costs just those two links" {
     expect run_command(recover_command).stdout
       == "link 1 (stored 202): contested: 202+201\nlink 2 (stored 146): contested: 402+600\n"
     expect saved_index() == [(2, 200), none, none, (1002, 100)]
+  })
+}
+
+test "contested and lost links are listed in the table's order" {
+  with_tool(() => {
+    write_inputs(lettered.layout_text, "85..R4a.R5b.R4c.....R4e.T4a8b<c0d4e")
+    ran = run_command(recover_command)
+    expect ran.exit_code == 1
+    expect ran.stdout
+      == "link 1 (stored 8): contested: 8+5\nlink 2 (stored 12): contested: 12+4\n"
+        + "link 3 (stored 0): lost\n"
+  })
+}
+
+test "a wiped header costs just its own link, though every record passes for every link" {
+  layout = `
+    {
+      "byte_order": "little", "table": {"place": {"before_end": 0}, "count": {"fixed": 48}},
+      "entry": {"size": 1, "offset": {"at": 0, "bytes": 1, "bits": 4}},
+      "record": {"header_size": 1, "magic": {"hex": "52"}, "fixed_size": 4}
+    }
+    `
+  with_tool(() => {
+    write_inputs(layout, "R...R......." + "R...".repeat(45) + "048<".repeat(12))
+    ran = run_command(recover_command)
+    expect ran.exit_code == 1 and ran.stdout == "link 2 (stored 8): lost\n"
   })
 }
 
