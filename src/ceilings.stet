@@ -7,39 +7,39 @@
 // test few of them, which matters since a disk is slow to read backward.
 import ./model { Problem }
 import ./proofs/ranks { best_size, matters, rank_at }
-import ./readings { Links, fits_tests, has_low_bits, test_target }
+import ./readings { SearchSpace, fits_tests, has_low_bits, test_target }
 import ./targets { Span, first_target }
 
 // Returns an offset for each link, after which none of its survivors starts. For those before
 // `first`, that's just the area's end. It supposes that a best reading leaves out at most
 // `max_unplaced` links, and returns none if it sees that that's false.
 pub fn find<E>(
-  links: Links,
+  space: SearchSpace,
   first: Size,
   max_unplaced: Size,
   record_size: fn(Size, Size) -> Size? fails E,
 ) -> List<Int>? {
   claim every problem: Problem {
-    if succeeds and fits_tests(problem, links) and result is some(found) {
+    if succeeds and fits_tests(problem, space) and result is some(found) {
       are_ceilings(problem, found, max_unplaced)
     }
   }
 
-  count = links.low_bits.size
-  var found = List.filled(count, Int(links.area.end))
+  count = space.low_bits.size
+  var found = List.filled(count, Int(space.area.end))
   prove every problem: Problem, position: Size {
-    if problem.links == links { is_ceiling(problem, position, links.area.end, max_unplaced) }
+    if problem.space == space { is_ceiling(problem, position, space.area.end, max_unplaced) }
   } by {
     ranks.survivors_pass(problem, position)
   }
 
   // No reading that places n of the links so far starts after item n.
-  var latest_starts: List<Size> = [links.area.end]
+  var latest_starts: List<Size> = [space.area.end]
   var stride = 1, next_tested = count - 1
   for position in reverse first..count {
-    invariant found.size == count and fall_from(latest_starts, links.area.end)
+    invariant found.size == count and fall_from(latest_starts, space.area.end)
     invariant every problem: Problem {
-      if fits_tests(problem, links) {
+      if fits_tests(problem, space) {
         are_ceilings(problem, found, max_unplaced)
           and bound_survivors(problem, position, latest_starts, max_unplaced)
       }
@@ -47,21 +47,21 @@ pub fn find<E>(
 
     later_links = count - 1 - position
     limit = try latest_starts.get(max(later_links - max_unplaced, 0))
-    highest = target_before(links, position, limit)
+    highest = target_before(space, position, limit)
     var ceiling = highest
 
     // While the highest targets pass, tests can't lower the ceilings, so they're made less often.
     if position == next_tested {
-      ceiling = last_passing(links, position, highest, record_size)
+      ceiling = last_passing(space, position, highest, record_size)
       stride = if ceiling == highest { min(2 * stride, max_unplaced + 1) } else { 1 }
       next_tested -= stride
     }
 
     spec old_starts = latest_starts
     found[position] = ceiling
-    note_starts(edit latest_starts, links, position, ceiling)
+    note_starts(edit latest_starts, space, position, ceiling)
     prove every problem: Problem {
-      if fits_tests(problem, links) {
+      if fits_tests(problem, space) {
         is_ceiling(problem, position, ceiling, max_unplaced)
           and bound_survivors(problem, position, latest_starts, max_unplaced)
       }
@@ -75,34 +75,34 @@ pub fn find<E>(
 
 // Tests the link's targets from `highest` down. If none passes, the result is before the area.
 fn last_passing<E>(
-  links: Links,
+  space: SearchSpace,
   position: Size,
   highest: Int,
   record_size: fn(Size, Size) -> Size? fails E,
 ) -> Int {
-  require position < links.low_bits.size
-  proved require is_target_or_negative(links, position, highest)
+  require position < space.low_bits.size
+  proved require is_target_or_negative(space, position, highest)
   claim if succeeds {
-    result <= highest and is_target_or_negative(links, position, result)
+    result <= highest and is_target_or_negative(space, position, result)
   }
 
   claim every problem: Problem, record: Span {
-    if succeeds and fits_tests(problem, links) and problem.passes(position, record) {
+    if succeeds and fits_tests(problem, space) and problem.passes(position, record) {
       not (result < record.start <= highest)
     }
   }
 
   var start = highest
-  while start >= links.area.start {
-    invariant start <= highest and is_target_or_negative(links, position, start)
+  while start >= space.area.start {
+    invariant start <= highest and is_target_or_negative(space, position, start)
     invariant every problem: Problem, record: Span {
-      if fits_tests(problem, links) and problem.passes(position, record) {
+      if fits_tests(problem, space) and problem.passes(position, record) {
         not (start < record.start <= highest)
       }
     }
 
-    if test_target(links.area, links.numbers[position], start, record_size) is not none { break }
-    start = target_before(links, position, start)
+    if test_target(space.area, space.numbers[position], start, record_size) is not none { break }
+    start = target_before(space, position, start)
   }
 
   start
@@ -110,19 +110,19 @@ fn last_passing<E>(
 
 // Notes that the link may be placed at any of its targets up to `ceiling`. Of those that would lead
 // the same number of links, only the latest counts.
-fn note_starts(edit latest_starts: List<Size>, links: Links, position: Size, ceiling: Int) {
-  require position < links.low_bits.size
-  proved require fall_from(latest_starts, links.area.end) and ceiling < links.area.end
-  proved require is_target_or_negative(links, position, ceiling)
-  claim fall_from(latest_starts, links.area.end) and are_raised(old latest_starts, latest_starts)
-  claim are_noted(links, position, ceiling, old latest_starts, latest_starts)
+fn note_starts(edit latest_starts: List<Size>, space: SearchSpace, position: Size, ceiling: Int) {
+  require position < space.low_bits.size
+  proved require fall_from(latest_starts, space.area.end) and ceiling < space.area.end
+  proved require is_target_or_negative(space, position, ceiling)
+  claim fall_from(latest_starts, space.area.end) and are_raised(old latest_starts, latest_starts)
+  claim are_noted(space, position, ceiling, old latest_starts, latest_starts)
 
   var start = ceiling
-  while start >= links.area.start {
-    invariant fall_from(latest_starts, links.area.end)
+  while start >= space.area.start {
+    invariant fall_from(latest_starts, space.area.end)
     invariant are_raised(old latest_starts, latest_starts)
-    invariant every count, later in old latest_starts, target in links.area.start..=ceiling {
-      if has_low_bits(links, position, target) and start < target < later {
+    invariant every count, later in old latest_starts, target in space.area.start..=ceiling {
+      if has_low_bits(space, position, target) and start < target < later {
         can_start_from(latest_starts, count + 1, target)
       }
     }
@@ -133,19 +133,19 @@ fn note_starts(edit latest_starts: List<Size>, links: Links, position: Size, cei
       return
     }
 
-    start = target_before(links, position, replace(edit latest_starts[placed], start))
+    start = target_before(space, position, replace(edit latest_starts[placed], start))
   }
 }
 
 // Returns the last offset before `limit` that has the link's low bits.
-fn target_before(links: Links, position: Size, limit: Size) -> Int {
-  require position < links.low_bits.size
-  claim result < limit and is_target_or_negative(links, position, result)
+fn target_before(space: SearchSpace, position: Size, limit: Size) -> Int {
+  require position < space.low_bits.size
+  claim result < limit and is_target_or_negative(space, position, result)
   claim every target in 0..limit {
-    if has_low_bits(links, position, target) { target <= result }
+    if has_low_bits(space, position, target) { target <= result }
   }
 
-  first_target(links.low_bits[position], links.modulus, limit) - links.modulus
+  first_target(space.low_bits[position], space.modulus, limit) - space.modulus
 }
 
 pub spec fn is_ceiling(problem: Problem, position: Int, ceiling: Int, max_unplaced: Int) -> Bool {
@@ -159,20 +159,20 @@ pub spec fn are_ceilings(problem: Problem, found: [Int], max_unplaced: Int) -> B
   every position, ceiling in found { is_ceiling(problem, position, ceiling, max_unplaced) }
 }
 
-spec fn is_target_or_negative(links: Links, position: Int, offset: Int) -> Bool {
-  offset < 0 or has_low_bits(links, position, offset)
+spec fn is_target_or_negative(space: SearchSpace, position: Int, offset: Int) -> Bool {
+  offset < 0 or has_low_bits(space, position, offset)
 }
 
 // Whether each of the link's targets up to the ceiling may lead any reading that starts after it.
 spec fn are_noted(
-  links: Links,
+  space: SearchSpace,
   position: Int,
   ceiling: Int,
   old_starts: [Size],
   starts: [Size],
 ) -> Bool {
-  every count, later in old_starts, target in links.area.start..=ceiling {
-    if has_low_bits(links, position, target) and target < later {
+  every count, later in old_starts, target in space.area.start..=ceiling {
+    if has_low_bits(space, position, target) and target < later {
       can_start_from(starts, count + 1, target)
     }
   }
@@ -201,7 +201,7 @@ spec fn bound_survivors(
   max_unplaced: Int,
 ) -> Bool {
   opaque
-  every later in position..problem.links.low_bits.size, record: Span {
+  every later in position..problem.space.low_bits.size, record: Span {
     if matters(problem, later, record, max_unplaced) {
       can_start_from(
         starts,
@@ -219,13 +219,13 @@ proof fn survivors_leave_room(
   starts: [Size],
   max_unplaced: Size,
 ) {
-  require fall_from(starts, problem.links.area.end)
+  require fall_from(starts, problem.space.area.end)
   require bound_survivors(problem, position + 1, starts, max_unplaced)
   claim every record: Span {
     rest = best_size(problem) - rank_at(problem, position, record.start) - 1
     if matters(problem, position, record, max_unplaced) {
       problem.passes(position, record)
-        and rest >= problem.links.low_bits.size - 1 - position - max_unplaced
+        and rest >= problem.space.low_bits.size - 1 - position - max_unplaced
         and can_start_from(starts, rest, record.end)
     }
   } by {

@@ -1,7 +1,7 @@
 // Takes 64 records of 4 bytes, which wrap every 64, and the bytes that follow them. Returns each
 // link's ceiling, and how many targets were tested. A header only passes for its own link.
 fn ceilings_of(wiped: [Int], spare: Size, max_unplaced: Size) -> (List<Int>?, Int) {
-  links = Links {
+  space = SearchSpace {
     numbers: List.filled_by(64, number => Size(number)),
     low_bits: List.filled_by(64, number => Size(4 * number % 64)),
     modulus: 64,
@@ -9,7 +9,7 @@ fn ceilings_of(wiped: [Int], spare: Size, max_unplaced: Size) -> (List<Int>?, In
   }
 
   var tests = 0
-  found = find(links, 0, max_unplaced, (number, start) => {
+  found = find(space, 0, max_unplaced, (number, start) => {
     tests += 1
     if start == 4 * number and not wiped.has(number) { 4 } else { none }
   })

@@ -2,21 +2,21 @@
 // cost to work out. Only claims use this module. A position counts links in recording order.
 import ./answers { Answers }
 import ./proofs/ranks
-import ./readings { Links }
+import ./readings { SearchSpace }
 import ./targets { Span }
 import ./verdicts { Verdict, named_targets }
 
-pub spec data Problem { links: Links, answers: Answers }
+pub spec data Problem { space: SearchSpace, answers: Answers }
 
 pub spec data Placement { position: Int, record: Span }
 pub spec data Reading { placed: List<Placement> }
 
 // Whether the record is at one of the link's targets, and passes its own tests there.
 pub spec fn Problem.passes(self, position: Int, record: Span) -> Bool {
-  0 <= position < @links.low_bits.size
-    and record.start % @links.modulus == @links.low_bits[position] % @links.modulus
-    and @links.area.start <= record.start < record.end <= @links.area.end
-    and @answers.at(@links.numbers[position], record.start) == record.end - record.start
+  0 <= position < @space.low_bits.size
+    and record.start % @space.modulus == @space.low_bits[position] % @space.modulus
+    and @space.area.start <= record.start < record.end <= @space.area.end
+    and @answers.at(@space.numbers[position], record.start) == record.end - record.start
 }
 
 // Its records pass their own tests, lie in recording order and share no bytes.
@@ -80,7 +80,7 @@ pub proof fn sound_file_is_never_misread(
   one: Placement,
   verdict: Verdict,
 ) {
-  require problem.is_reading(truth), truth.placed.size == problem.links.low_bits.size
+  require problem.is_reading(truth), truth.placed.size == problem.space.low_bits.size
   require truth.placed.has(one), problem.is_verdict(one.position, verdict)
   claim verdict is not :lost and named_targets(verdict).has(one.record)
   claim if verdict is :restored(record) { record == one.record }

@@ -17,8 +17,8 @@ import ./model { Problem }
 import ./proofs/ranks { best_size, leads_on, least_unplaced, matters, rank_at }
 import ./targets { Modulus, Span, first_target }
 
-// Both lists are in recording order.
-pub data Links {
+// Where each link's targets are. Both lists have an item for each link, in recording order.
+pub data SearchSpace {
   numbers: List<Size>,  // in the table
   low_bits: List<Size>,
   modulus: Modulus,
@@ -44,27 +44,27 @@ data Sweep {
 // Returns each link's surviving targets, in file order. `record_size(number, offset)` tests a
 // target. It returns the size of the record there, which has to be positive and fit in the area.
 pub fn survivors<E>(
-  links: Links,
+  space: SearchSpace,
   record_size: fn(Size, Size) -> Size? fails E,
 ) -> List<List<Span>> {
-  claim if succeeds { result.size == links.low_bits.size }
+  claim if succeeds { result.size == space.low_bits.size }
   claim if succeeds {
     every i in 0..result.size {
-      every target in result[i] { has_low_bits(links, i, target.start) }
+      every target in result[i] { has_low_bits(space, i, target.start) }
     }
   }
 
   // They're just the model's survivors, whatever the tests that were skipped would have answered.
   claim every answers: Answers {
-    if succeeds and were_given(answers) { are_all_survivors(result, links, answers) }
+    if succeeds and were_given(answers) { are_all_survivors(result, space, answers) }
   }
 
   // Half a wrap's worth of links is nearly free, as it seldom brings a second target within reach.
-  wraps = links.area.size() / links.modulus + 1
-  var max_unplaced = links.low_bits.size / wraps / 2
+  wraps = space.area.size() / space.modulus + 1
+  var max_unplaced = space.low_bits.size / wraps / 2
   loop {
-    if take sweep_forward(links, max_unplaced, record_size) is some(sweep) {
-      return sweep_backward(links, sweep, record_size)
+    if take sweep_forward(space, max_unplaced, record_size) is some(sweep) {
+      return sweep_backward(space, sweep, record_size)
     }
 
     max_unplaced = 2 * max_unplaced + 1
@@ -75,28 +75,28 @@ pub fn survivors<E>(
 // returns none if that turns out to be false. Such a reading places all but that many of the links
 // before each target, so targets that leave no room for them needn't be tested.
 fn sweep_forward<E>(
-  links: Links,
+  space: SearchSpace,
   max_unplaced: Size,
   record_size: fn(Size, Size) -> Size? fails E,
 ) -> Sweep? {
-  claim if succeeds and result is some(sweep) { keeps_low_bits(links, sweep) }
-  claim if succeeds and result is some(sweep) { is_by_link(sweep.found, links.low_bits.size) }
+  claim if succeeds and result is some(sweep) { keeps_low_bits(space, sweep) }
+  claim if succeeds and result is some(sweep) { is_by_link(sweep.found, space.low_bits.size) }
   claim every problem: Problem {
-    if succeeds and fits_tests(problem, links) and result is some(sweep) {
+    if succeeds and fits_tests(problem, space) and result is some(sweep) {
       is_sweep_of(problem, sweep)
     }
   }
 
   // Item n is the earliest that a reading can end if it places n of the links so far.
-  var earliest_ends: List<Size> = [links.area.start]
+  var earliest_ends: List<Size> = [space.area.start]
   var found = List<Ranked>(), untested = List<Untested>()
   var link_ceilings = List<Int>(), extra_tests = 0
-  for position in 0..links.low_bits.size {
+  for position in 0..space.low_bits.size {
     invariant untested.size == position and is_by_link(found, position)
-    invariant rise_within(earliest_ends, links.area)
+    invariant rise_within(earliest_ends, space.area)
       and position - max_unplaced < earliest_ends.size
     invariant every problem: Problem {
-      if fits_tests(problem, links) {
+      if fits_tests(problem, space) {
         are_earliest_ends(problem, position, earliest_ends, max_unplaced)
           and are_swept(problem, found, untested, max_unplaced)
           and are_ceilings(problem, link_ceilings, max_unplaced)
@@ -104,28 +104,28 @@ fn sweep_forward<E>(
     }
 
     // Ceilings aren't worth finding until look-alikes have cost about as much time as they take.
-    if link_ceilings.is_empty() and extra_tests > links.low_bits.size / 4 {
-      link_ceilings = try ceilings.find(links, position, max_unplaced, record_size)
+    if link_ceilings.is_empty() and extra_tests > space.low_bits.size / 4 {
+      link_ceilings = try ceilings.find(space, position, max_unplaced, record_size)
     }
 
     spec (old_ends, old_found, old_untested) = (earliest_ends, found, untested)
     first_own = found.size
-    ceiling = link_ceilings.get(position) else links.area.end
+    ceiling = link_ceilings.get(position) else space.area.end
     prove every problem: Problem {
-      if fits_tests(problem, links) { is_ceiling(problem, position, ceiling, max_unplaced) }
+      if fits_tests(problem, space) { is_ceiling(problem, position, ceiling, max_unplaced) }
     } by {
       ranks.survivors_pass(problem, position)
     }
 
     rest =
-      rank_targets(links, position, earliest_ends, ceiling, max_unplaced, edit found, record_size)
+      rank_targets(space, position, earliest_ends, ceiling, max_unplaced, edit found, record_size)
     untested.push(rest)
 
     // This comes last, so that no target is ranked after another of the same link.
     own = found[first_own..]
-    note_ends(edit earliest_ends, own, proof_only(links.area))
+    note_ends(edit earliest_ends, own, proof_only(space.area))
     prove every problem: Problem {
-      if fits_tests(problem, links) {
+      if fits_tests(problem, space) {
         are_earliest_ends(problem, position + 1, earliest_ends, max_unplaced)
           and are_swept(problem, found, untested, max_unplaced)
       }
@@ -140,7 +140,7 @@ fn sweep_forward<E>(
         and own.first() is some(first)
         and first.rank < rest.rank
         and own.last()?.rank == rest.rank {
-      extra_tests += (rest.start - first.record.start) / links.modulus - 1
+      extra_tests += (rest.start - first.record.start) / space.modulus - 1
     }
 
     unplaced = untested.size - (earliest_ends.size - 1)
@@ -149,7 +149,7 @@ fn sweep_forward<E>(
 
   sweep = Sweep { found, untested, most_placed: earliest_ends.size - 1 }
   prove every problem: Problem {
-    if fits_tests(problem, links) { is_sweep_of(problem, sweep) }
+    if fits_tests(problem, space) { is_sweep_of(problem, sweep) }
   } by {
     sweep_is_complete(problem, sweep, earliest_ends, max_unplaced)
   }
@@ -159,7 +159,7 @@ fn sweep_forward<E>(
 
 // Adds one link's targets to `found`, up to the ceiling or until one ranks as high as any could.
 fn rank_targets<E>(
-  links: Links,
+  space: SearchSpace,
   position: Size,
   earliest_ends: [Size],
   ceiling: Int,
@@ -168,20 +168,20 @@ fn rank_targets<E>(
   record_size: fn(Size, Size) -> Size? fails E,
 ) -> Untested {
   spec first_own = old found.size
-  require position < links.low_bits.size
-  proved require rise_within(earliest_ends, links.area)
+  require position < space.low_bits.size
+  proved require rise_within(earliest_ends, space.area)
   claim if succeeds {
-    (old found).is_prefix_of(found) and are_own(links, position, found[first_own..], result.start)
+    (old found).is_prefix_of(found) and are_own(space, position, found[first_own..], result.start)
   }
 
-  claim if succeeds { follow(found[first_own..], earliest_ends, links.area) }
+  claim if succeeds { follow(found[first_own..], earliest_ends, space.area) }
   claim if succeeds {
-    may_stop(found[first_own..], result.start, result.rank, links.area)
+    may_stop(found[first_own..], result.start, result.rank, space.area)
   }
 
   claim every problem: Problem {
     if succeeds
-        and fits_tests(problem, links)
+        and fits_tests(problem, space)
         and are_earliest_ends(problem, position, earliest_ends, max_unplaced)
         and is_ceiling(problem, position, ceiling, max_unplaced) {
       is_swept(problem, position, found[first_own..], result, max_unplaced)
@@ -190,9 +190,9 @@ fn rank_targets<E>(
 
   top_rank = earliest_ends.size - 1
   floor = earliest_ends[max(position - max_unplaced, 0)]
-  var start = first_target(links.low_bits[position], links.modulus, floor), limit = links.area.end
+  var start = first_target(space.low_bits[position], space.modulus, floor), limit = space.area.end
   prove every problem: Problem {
-    if problem.links == links
+    if problem.space == space
         and are_earliest_ends(problem, position, earliest_ends, max_unplaced) {
       are_ranked(problem, position, [], start, max_unplaced)
     }
@@ -202,11 +202,11 @@ fn rank_targets<E>(
 
   while start < limit and start <= ceiling {
     invariant (old found).is_prefix_of(found) and floor <= start
-    invariant are_own(links, position, found[first_own..], start)
-    invariant follow(found[first_own..], earliest_ends, links.area)
-    invariant may_stop(found[first_own..], limit, top_rank, links.area)
+    invariant are_own(space, position, found[first_own..], start)
+    invariant follow(found[first_own..], earliest_ends, space.area)
+    invariant may_stop(found[first_own..], limit, top_rank, space.area)
     invariant every problem: Problem {
-      if fits_tests(problem, links)
+      if fits_tests(problem, space)
           and are_earliest_ends(problem, position, earliest_ends, max_unplaced)
           and is_ceiling(problem, position, ceiling, max_unplaced) {
         are_ranked(problem, position, found[first_own..], start, max_unplaced)
@@ -214,7 +214,7 @@ fn rank_targets<E>(
     }
 
     spec own = found[first_own..]
-    if test_target(links.area, links.numbers[position], start, record_size) is some(record) {
+    if test_target(space.area, space.numbers[position], start, record_size) is some(record) {
       rank = earliest_ends.partition_point(end => end <= start) - 1
       found.push(Ranked { position, record, rank })
 
@@ -223,27 +223,27 @@ fn rank_targets<E>(
     }
 
     prove every problem: Problem {
-      if fits_tests(problem, links)
+      if fits_tests(problem, space)
           and are_earliest_ends(problem, position, earliest_ends, max_unplaced)
           and is_ceiling(problem, position, ceiling, max_unplaced) {
-        are_ranked(problem, position, found[first_own..], start + links.modulus, max_unplaced)
+        are_ranked(problem, position, found[first_own..], start + space.modulus, max_unplaced)
       }
     } by {
       ends_give_ranks(problem, position, earliest_ends, max_unplaced)
       ranking_advances(problem, position, own, found[first_own..], Size(start), max_unplaced)
     }
 
-    start += links.modulus
+    start += space.modulus
   }
 
   // What lies above the ceiling isn't left for the backward sweep either.
   if start > ceiling {
-    start = first_target(links.low_bits[position], links.modulus, links.area.end)
+    start = first_target(space.low_bits[position], space.modulus, space.area.end)
   }
 
   rest = Untested { start, rank: top_rank }
   prove every problem: Problem {
-    if problem.links == links
+    if problem.space == space
         and are_earliest_ends(problem, position, earliest_ends, max_unplaced) {
       has_one_rank(problem, position, rest, max_unplaced)
     }
@@ -273,20 +273,20 @@ fn note_ends(edit earliest_ends: List<Size>, own: [Ranked], area: ProofOnly<Span
 // Keeps each target that ends before some later link's survivor of the next rank. It tests the
 // remaining targets only as far as those survivors leave room.
 fn sweep_backward<E>(
-  links: Links,
+  space: SearchSpace,
   take sweep: Sweep,
   record_size: fn(Size, Size) -> Size? fails E,
 ) -> List<List<Span>> {
-  proved require keeps_low_bits(links, sweep) and is_by_link(sweep.found, links.low_bits.size)
-  claim if succeeds { result.size == links.low_bits.size }
+  proved require keeps_low_bits(space, sweep) and is_by_link(sweep.found, space.low_bits.size)
+  claim if succeeds { result.size == space.low_bits.size }
   claim if succeeds {
     every i in 0..result.size {
-      every target in result[i] { has_low_bits(links, i, target.start) }
+      every target in result[i] { has_low_bits(space, i, target.start) }
     }
   }
 
   claim every problem: Problem {
-    if succeeds and fits_tests(problem, links) and is_sweep_of(problem, sweep) {
+    if succeeds and fits_tests(problem, space) and is_sweep_of(problem, sweep) {
       every position, records in result { problem.are_survivors(position, records) }
     }
   }
@@ -294,31 +294,31 @@ fn sweep_backward<E>(
   // Item n is the latest start of a later link's survivor of rank n. No record ends by 0, so that
   // stands for none. The end of the area follows the last rank, and nothing follows that.
   var latest_starts = List.filled(sweep.most_placed + 2, 0)
-  latest_starts[sweep.most_placed] = links.area.end
+  latest_starts[sweep.most_placed] = space.area.end
 
   var kept = List.filled(sweep.untested.size, List<Span>())
   for position, rest in reverse sweep.untested {
-    invariant is_by_link(sweep.found, position) and keeps_low_bits(links, sweep)
+    invariant is_by_link(sweep.found, position) and keeps_low_bits(space, sweep)
     invariant every earlier in 0..position {
       own_targets(sweep.found, earlier) == own_targets(old sweep.found, earlier)
     }
 
     invariant every problem: Problem {
-      if fits_tests(problem, links) and is_sweep_of(problem, old sweep) {
+      if fits_tests(problem, space) and is_sweep_of(problem, old sweep) {
         are_latest_starts(problem, position, latest_starts)
           and (every later in position..kept.size { problem.are_survivors(later, kept[later]) })
       }
     }
 
     var own = split_off_own(edit sweep.found, position)
-    prove are_own(links, position, own, rest.start)
+    prove are_own(space, position, own, rest.start)
     prove every problem: Problem {
-      if problem.links == links and is_sweep_of(problem, old sweep) {
+      if problem.space == space and is_sweep_of(problem, old sweep) {
         is_swept(problem, position, own, rest, least_unplaced(problem))
       }
     }
 
-    test_rest(links, position, rest, latest_starts, edit own, record_size)
+    test_rest(space, position, rest, latest_starts, edit own, record_size)
     kept[position] = keep_survivors(own, edit latest_starts, proof_only(position))
   }
 
@@ -342,18 +342,18 @@ fn split_off_own(edit found: List<Ranked>, position: Size) -> List<Ranked> {
 
 // Tests the targets that the forward sweep left, as far as the later links leave room.
 fn test_rest<E>(
-  links: Links,
+  space: SearchSpace,
   position: Size,
   rest: Untested,
   latest_starts: [Int],
   edit own: List<Ranked>,
   record_size: fn(Size, Size) -> Size? fails E,
 ) {
-  proved require are_own(links, position, own, rest.start)
-  claim every target in own { has_low_bits(links, position, target.record.start) }
+  proved require are_own(space, position, own, rest.start)
+  claim every target in own { has_low_bits(space, position, target.record.start) }
   claim every problem: Problem {
     if succeeds
-        and fits_tests(problem, links)
+        and fits_tests(problem, space)
         and is_swept(problem, position, old own, rest, least_unplaced(problem))
         and are_latest_starts(problem, position + 1, latest_starts) {
       include_survivors(problem, position, own)
@@ -362,29 +362,29 @@ fn test_rest<E>(
 
   var start = rest.start
   while start < latest_starts[rest.rank + 1] {
-    invariant are_own(links, position, own, start) and rest.start <= start
+    invariant are_own(space, position, own, start) and rest.start <= start
     invariant every problem: Problem {
       unplaced = least_unplaced(problem)
-      if fits_tests(problem, links) and is_swept(problem, position, old own, rest, unplaced) {
+      if fits_tests(problem, space) and is_swept(problem, position, old own, rest, unplaced) {
         are_ranked(problem, position, own, start, unplaced)
       }
     }
 
     spec earlier = own
-    if test_target(links.area, links.numbers[position], start, record_size) is some(record) {
+    if test_target(space.area, space.numbers[position], start, record_size) is some(record) {
       own.push(Ranked { position, record, rank: rest.rank })
     }
 
     prove every problem: Problem {
       unplaced = least_unplaced(problem)
-      if fits_tests(problem, links) and is_swept(problem, position, old own, rest, unplaced) {
-        are_ranked(problem, position, own, start + links.modulus, unplaced)
+      if fits_tests(problem, space) and is_swept(problem, position, old own, rest, unplaced) {
+        are_ranked(problem, position, own, start + space.modulus, unplaced)
       }
     } by {
       ranking_advances(problem, position, earlier, own, Size(start), least_unplaced(problem))
     }
 
-    start += links.modulus
+    start += space.modulus
   }
 
   prove every problem: Problem {
@@ -465,22 +465,22 @@ pub spec fn were_given(answers: Answers) -> Bool {
   }
 }
 
-pub spec fn are_all_survivors(kept: [List<Span>], links: Links, answers: Answers) -> Bool {
-  every position, records in kept { Problem { links, answers }.are_survivors(position, records) }
+pub spec fn are_all_survivors(kept: [List<Span>], space: SearchSpace, answers: Answers) -> Bool {
+  every position, records in kept { Problem { space, answers }.are_survivors(position, records) }
 }
 
 // Whether the search could be solving this problem, for all that it has seen so far.
-pub spec fn fits_tests(problem: Problem, links: Links) -> Bool {
-  problem.links == links and were_given(problem.answers)
+pub spec fn fits_tests(problem: Problem, space: SearchSpace) -> Bool {
+  problem.space == space and were_given(problem.answers)
 }
 
-pub spec fn has_low_bits(links: Links, position: Int, offset: Int) -> Bool {
-  0 <= position < links.low_bits.size
-    and offset % links.modulus == links.low_bits[position] % links.modulus
+pub spec fn has_low_bits(space: SearchSpace, position: Int, offset: Int) -> Bool {
+  0 <= position < space.low_bits.size
+    and offset % space.modulus == space.low_bits[position] % space.modulus
 }
 
-spec fn keeps_low_bits(links: Links, sweep: Sweep) -> Bool {
-  sweep.untested.size == links.low_bits.size
-    and (every i in 0..sweep.untested.size { has_low_bits(links, i, sweep.untested[i].start) })
-    and (every target in sweep.found { has_low_bits(links, target.position, target.record.start) })
+spec fn keeps_low_bits(space: SearchSpace, sweep: Sweep) -> Bool {
+  sweep.untested.size == space.low_bits.size
+    and (every i in 0..sweep.untested.size { has_low_bits(space, i, sweep.untested[i].start) })
+    and (every target in sweep.found { has_low_bits(space, target.position, target.record.start) })
 }

@@ -2,10 +2,15 @@ import random
 import ./verdicts
 
 // Stands in for a file. For each link, it lists the records whose headers would pass.
-data Puzzle { links: Links, passing: List<List<Span>> }
+data Puzzle { space: SearchSpace, passing: List<List<Span>> }
 
-fn in_table_order(low_bits: [Size], modulus: Modulus, area: Span) -> Links {
-  Links { numbers: List.filled_by(low_bits.size, number => Size(number)), low_bits, modulus, area }
+fn in_table_order(low_bits: [Size], modulus: Modulus, area: Span) -> SearchSpace {
+  SearchSpace {
+    numbers: List.filled_by(low_bits.size, number => Size(number)),
+    low_bits,
+    modulus,
+    area,
+  }
 }
 
 fn Puzzle.record_size(self, position: Size, start: Size) -> Size? {
@@ -14,14 +19,14 @@ fn Puzzle.record_size(self, position: Size, start: Size) -> Size? {
 }
 
 fn Puzzle.solve(self) -> List<List<Span>> {
-  survivors(@links, (position, start) => @record_size(position, start))
+  survivors(@space, (position, start) => @record_size(position, start))
 }
 
 // Solves a file of 400 bytes that wraps every 100, given where each link has a record of 10 bytes.
 fn surviving_starts(passing: [List<Size>]) -> List<List<Size>> {
   low_bits: List<Size> = passing.map(starts => Size((starts.first() else 0) % 100))
   puzzle = Puzzle {
-    links: in_table_order(low_bits, 100, Span { start: 0, end: 400 }),
+    space: in_table_order(low_bits, 100, Span { start: 0, end: 400 }),
     passing: passing.map(starts => starts.map(start => Span { start, end: start + 10 })),
   }
 
@@ -58,9 +63,9 @@ test "both sides of a tie survive" {
 // Unless headers name their links, every one that isn't damaged passes for every link.
 fn tested_offsets(damaged: [Int], headers_name_links: Bool) -> List<Int> {
   low_bits = List.filled_by(4096, position => Size(16 * position % 1024))
-  links = in_table_order(low_bits, 1024, Span { start: 0, end: 16 * 4096 })
+  space = in_table_order(low_bits, 1024, Span { start: 0, end: 16 * 4096 })
   var tested = List<Int>()
-  kept = survivors(links, (position, start) => {
+  kept = survivors(space, (position, start) => {
     tested.push(start)
     owner = start / 16
     if damaged.has(owner) or (headers_name_links and owner != position) { none } else { 16 }
@@ -139,7 +144,7 @@ fn random_puzzle(edit rng: random.Rng) -> Puzzle {
     }
   }
 
-  Puzzle { links: in_table_order(low_bits, modulus, area), passing }
+  Puzzle { space: in_table_order(low_bits, modulus, area), passing }
 }
 
 test "survivors and restored links match a list of all the best readings" (seed: u64) {
@@ -223,9 +228,9 @@ test "a few wiped headers cost at most one more test for each link, and two of t
 // help.
 test "records that only clash with their neighbors don't have their links tested from the end" {
   low_bits = List.filled_by(1024, position => Size(16 * position % 256))
-  links = in_table_order(low_bits, 256, Span { start: 0, end: 16 * 1024 + 1 })
+  space = in_table_order(low_bits, 256, Span { start: 0, end: 16 * 1024 + 1 })
   var tested = List<Int>()
-  _ = survivors(links, (position, start) => {
+  _ = survivors(space, (position, start) => {
     tested.push(position)
     if start == 16 * position { 17 } else { none }
   })

@@ -47,12 +47,12 @@ pub fn recover<E>(
 
   order = recording_order(links)
   low_bits = order.map(number => links[number].low_bits)
-  in_order = readings.Links { numbers: order, low_bits, modulus, area }
-  survivors = readings.survivors(in_order, record_size)
+  space = readings.SearchSpace { numbers: order, low_bits, modulus, area }
+  survivors = readings.survivors(space, record_size)
 
   // Taking it apart frees the low bits before the verdicts need their memory.
-  spec searched = in_order
-  readings.Links { numbers, .. } = take in_order
+  spec searched = space
+  readings.SearchSpace { numbers, .. } = take space
   judged = judge_by_number(survivors, numbers)
   proof verdicts_are_right(judged, links, searched, survivors)
   judged
@@ -129,14 +129,14 @@ pub spec fn are_verdicts(
   opaque
   judged.size == links.size and any order: List<Size> {
     is_recording_order(order, links) and every position, number in order {
-      in_order = readings.Links {
+      space = readings.SearchSpace {
         numbers: order,
         low_bits: order.map(each => links[each].low_bits),
         modulus,
         area,
       }
 
-      Problem { links: in_order, answers }.is_verdict(position, judged[number])
+      Problem { space, answers }.is_verdict(position, judged[number])
     }
   }
 }

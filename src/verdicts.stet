@@ -156,7 +156,7 @@ pub proof fn verdict_is_right(
   position: Int,
   verdict: Verdict,
 ) {
-  require survivors.size == problem.links.low_bits.size, follows_from(verdict, survivors, position)
+  require survivors.size == problem.space.low_bits.size, follows_from(verdict, survivors, position)
   require every i, records in survivors { problem.are_survivors(i, records) }
   claim problem.is_verdict(position, verdict)
 

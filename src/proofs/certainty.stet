@@ -5,7 +5,7 @@ import ./ranks
 
 // Whether the record lies after every survivor of the earlier links, and before those of the later.
 pub spec fn is_unopposed(problem: Problem, position: Int, record: Span) -> Bool {
-  every other in 0..problem.links.low_bits.size, rival: Span {
+  every other in 0..problem.space.low_bits.size, rival: Span {
     if problem.survives(other, rival) {
       (other >= position or rival.end <= record.start)
         and (other <= position or record.end <= rival.start)

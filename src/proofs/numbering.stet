@@ -14,22 +14,22 @@ spec fn are_judged_by_number(judged: [Verdict], survivors: [List<Span>], order: 
 proof fn verdicts_are_right(
   judged: [Verdict],
   links: [Link],
-  in_order: readings.Links,
+  space: readings.SearchSpace,
   survivors: [List<Span>],
 ) {
-  spec order = in_order.numbers
+  spec order = space.numbers
 
   require is_recording_order(order, links), judged.size == order.size, survivors.size == order.size
-  require in_order.low_bits == order.map(number => links[number].low_bits)
+  require space.low_bits == order.map(number => links[number].low_bits)
   require are_judged_by_number(judged, survivors, order)
 
   claim every answers: Answers {
-    if readings.are_all_survivors(survivors, in_order, answers) {
+    if readings.are_all_survivors(survivors, space, answers) {
       have_answered_sizes(judged, answers)
-        and are_verdicts(judged, links, in_order.modulus, in_order.area, answers)
+        and are_verdicts(judged, links, space.modulus, space.area, answers)
     }
   } by {
-    problem = Problem { links: in_order, answers }
+    problem = Problem { space, answers }
     prove every position, number in order { problem.is_verdict(position, judged[number]) } by {
       verdicts.verdict_is_right(problem, survivors, position, judged[number])
     }
@@ -64,14 +64,14 @@ pub proof fn verdicts_are_unique(
   prove every order: List<Size> {
     if is_recording_order(order, links) { judged == other }
   } by {
-    in_order = readings.Links {
+    space = readings.SearchSpace {
       numbers: order,
       low_bits: order.map(each => links[each].low_bits),
       modulus,
       area,
     }
 
-    problem = Problem { links: in_order, answers }
+    problem = Problem { space, answers }
     prove every position, number in order { judged[number] == other[number] } by {
       verdict_is_unique(problem, position, judged[number], other[number])
     }

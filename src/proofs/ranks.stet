@@ -22,19 +22,19 @@ pub spec fn rank_at(problem: Problem, position: Int, offset: Int) -> Int {
 }
 
 pub spec fn best_size(problem: Problem) -> Int {
-  rank_at(problem, problem.links.low_bits.size, problem.links.area.end)
+  rank_at(problem, problem.space.low_bits.size, problem.space.area.end)
 }
 
 pub spec fn least_unplaced(problem: Problem) -> Int {
-  problem.links.low_bits.size - best_size(problem)
+  problem.space.low_bits.size - best_size(problem)
 }
 
 // Whether the links from `position` on can make a best reading of one that has placed `count` links
 // by `offset`.
 pub spec fn leads_on(problem: Problem, position: Int, offset: Int, count: Int) -> Bool {
   opaque
-  (count == best_size(problem) and offset <= problem.links.area.end)
-    or any later in position..problem.links.low_bits.size, next: Span {
+  (count == best_size(problem) and offset <= problem.space.area.end)
+    or any later in position..problem.space.low_bits.size, next: Span {
       problem.survives(later, next)
         and offset <= next.start
         and rank_at(problem, later, next.start) == count
@@ -158,7 +158,7 @@ proof fn rank_leaves_room(problem: Problem, reading: Reading, index: Int) {
   spec one = reading.placed[index]
   spec left = reading.placed.size - index
   claim rank_at(problem, one.position, one.record.start) + left <= best_size(problem)
-  claim one.position + left <= problem.links.low_bits.size
+  claim one.position + left <= problem.space.low_bits.size
 
   if left > 1 {
     next = reading.placed[index + 1]
@@ -175,7 +175,7 @@ pub proof fn best_readings_have_best_size(problem: Problem) {
 
   claim any reading: Reading { problem.is_best(reading) }
 
-  rank_is_reached(problem, problem.links.low_bits.size, problem.links.area.end)
+  rank_is_reached(problem, problem.space.low_bits.size, problem.space.area.end)
   prove every reading: Reading {
     if problem.is_reading(reading) { reading.placed.size <= best_size(problem) }
   } by {
@@ -225,7 +225,7 @@ pub proof fn survivor_is_led_to(problem: Problem, position: Int, record: Span) {
 
 pub proof fn end_is_led_to(problem: Problem) {
   spec goal =
-    is_led_to(problem, problem.links.low_bits.size, problem.links.area.end, best_size(problem))
+    is_led_to(problem, problem.space.low_bits.size, problem.space.area.end, best_size(problem))
   claim goal
 
   best_readings_have_best_size(problem)

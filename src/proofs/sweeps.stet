@@ -11,9 +11,9 @@ spec fn own_targets(found: [Ranked], position: Int) -> [Ranked] {
 }
 
 // Whether these are targets of this link, and so is `next`.
-spec fn are_own(links: Links, position: Int, own: [Ranked], next: Int) -> Bool {
-  has_low_bits(links, position, next) and every target in own {
-    target.position == position and has_low_bits(links, position, target.record.start)
+spec fn are_own(space: SearchSpace, position: Int, own: [Ranked], next: Int) -> Bool {
+  has_low_bits(space, position, next) and every target in own {
+    target.position == position and has_low_bits(space, position, target.record.start)
   }
 }
 
@@ -106,7 +106,7 @@ spec fn are_ranked(
 }
 
 spec fn has_one_rank(problem: Problem, position: Int, rest: Untested, max_unplaced: Int) -> Bool {
-  rest.start >= problem.links.area.start and every record: Span {
+  rest.start >= problem.space.area.start and every record: Span {
     if problem.passes(position, record) and rest.start <= record.start {
       is_ranked(problem, position, record, rest.rank, max_unplaced)
     }
@@ -142,7 +142,7 @@ spec fn is_sweep_of(problem: Problem, sweep: Sweep) -> Bool {
 }
 
 proof fn ends_give_ranks(problem: Problem, position: Size, ends: [Size], max_unplaced: Size) {
-  require rise_within(ends, problem.links.area)
+  require rise_within(ends, problem.space.area)
   require are_earliest_ends(problem, position, ends, max_unplaced)
 
   claim every count: Size, offset: Size {
@@ -172,9 +172,9 @@ proof fn none_rank_below_floor(
 ) {
   spec least = max(position - max_unplaced, 0)
 
-  require rise_within(ends, problem.links.area), least < ends.size
-  require has_low_bits(problem.links, position, first)
-  require ends[least] <= first < ends[least] + problem.links.modulus
+  require rise_within(ends, problem.space.area), least < ends.size
+  require has_low_bits(problem.space, position, first)
+  require ends[least] <= first < ends[least] + problem.space.modulus
   require are_earliest_ends(problem, position, ends, max_unplaced)
 
   claim are_ranked(problem, position, [], first, max_unplaced)
@@ -192,8 +192,8 @@ proof fn ranking_advances(
   max_unplaced: Int,
 ) {
   require are_ranked(problem, position, own, start, max_unplaced)
-  require has_low_bits(problem.links, position, start)
-  require if problem.answers.at(problem.links.numbers[position], start) is none {
+  require has_low_bits(problem.space, position, start)
+  require if problem.answers.at(problem.space.numbers[position], start) is none {
     longer == own
   } else {
     longer.last() is some(added)
@@ -202,7 +202,7 @@ proof fn ranking_advances(
       and is_ranked(problem, position, added.record, added.rank, max_unplaced)
   }
 
-  claim are_ranked(problem, position, longer, start + problem.links.modulus, max_unplaced)
+  claim are_ranked(problem, position, longer, start + problem.space.modulus, max_unplaced)
 }
 
 // The untested targets can't lower an end, since one of their rank already ends before them.
@@ -217,7 +217,7 @@ proof fn ends_advance(
 ) {
   require are_earliest_ends(problem, position, old_ends, max_unplaced)
   require is_swept(problem, position, own, rest, max_unplaced)
-  require may_stop(own, rest.start, rest.rank, problem.links.area), are_noted(own, old_ends, ends)
+  require may_stop(own, rest.start, rest.rank, problem.space.area), are_noted(own, old_ends, ends)
   claim are_earliest_ends(problem, position + 1, ends, max_unplaced)
 
   prove every count: Size, offset: Size {
@@ -255,10 +255,10 @@ proof fn sweep_advances(
 }
 
 proof fn sweep_is_complete(problem: Problem, sweep: Sweep, ends: [Size], max_unplaced: Size) {
-  spec count = problem.links.low_bits.size
+  spec count = problem.space.low_bits.size
 
   require sweep.untested.size == count, sweep.most_placed == ends.size - 1
-  require count - sweep.most_placed <= max_unplaced, rise_within(ends, problem.links.area)
+  require count - sweep.most_placed <= max_unplaced, rise_within(ends, problem.space.area)
   require are_earliest_ends(problem, count, ends, max_unplaced)
   require are_swept(problem, sweep.found, sweep.untested, max_unplaced)
 
@@ -336,8 +336,8 @@ proof fn starts_decide_survival(problem: Problem, position: Size, own: [Ranked],
       and problem.survives(position, target.record)
         == (target.record.end <= starts[target.rank + 1])
   } by {
-    (links, record) = (problem.links, target.record)
-    ranks.record_raises_rank(problem, position, record, links.low_bits.size, links.area.end)
+    (space, record) = (problem.space, target.record)
+    ranks.record_raises_rank(problem, position, record, space.low_bits.size, space.area.end)
     if problem.survives(position, record) { ranks.survivor_leads_on(problem, position, record) }
     if leads_on(problem, position + 1, record.end, target.rank + 1) {
       ranks.leading_on_survives(problem, position, record)
