@@ -1,9 +1,9 @@
 // What's promised of an inventory. Only claims use this module.
 import big { Nat }
 import ./evidence { Evidence }
+import ./from_offsets { is_among }
 import ./gaps { are_separate, covers }
 import ./inventories { Inventory, Row }
-import ./offsets { is_given }
 import ./proofs/coverage
 import ./proofs/reruns
 import ./recovery { Link }
@@ -12,10 +12,10 @@ import ./targets { Span }
 import ./verdicts { Verdict }
 import ./walks { Walk }
 
-// All that's promised of a salvage from the given offsets, where `contents` is the whole file.
+// All that's promised of a salvage with these --from offsets, where `contents` is the whole file.
 pub spec fn is_salvage(
   inventory: Inventory,
-  given: [Nat],
+  from: [Nat],
   links: [Link],
   judged: [Verdict],
   evidence: Evidence,
@@ -24,8 +24,8 @@ pub spec fn is_salvage(
   opaque
   stored.is_recovery(links, judged, evidence, contents)
     and evidence.layout.record.gives_size()
-    and is_inventory(inventory, given, judged, evidence)
-    and are_of_file(inventory.walks, given, evidence, contents)
+    and is_inventory(inventory, from, judged, evidence)
+    and are_of_file(inventory.walks, from, evidence, contents)
     and are_apart(inventory.rows, evidence)
     and accounts_for_area(inventory, evidence)
 }
@@ -40,40 +40,38 @@ pub spec fn is_complete(inventory: Inventory, judged: [Verdict], evidence: Evide
 }
 
 // Whether it has the walks of each gap that isn't all padding, a row for just the restored and the
-// found records, and the given offsets that start no row.
+// found records, and the --from offsets that start no row.
 pub spec fn is_inventory(
   inventory: Inventory,
-  given: [Nat],
+  from: [Nat],
   judged: [Verdict],
   evidence: Evidence,
 ) -> Bool {
   opaque
   are_rows(inventory.rows, judged, inventory.walks)
-    and are_missed(inventory.missed, given, inventory.rows)
+    and are_missed(inventory.missed, from, inventory.rows)
     and any free: List<Span> {
       are_gaps(free, judged, evidence)
         and are_walks(inventory.walks, free, evidence)
-        and every walk in inventory.walks {
-          free.has(walk.room) or is_given(walk.room.start, given)
-        }
+        and every walk in inventory.walks { free.has(walk.room) or is_among(walk.room.start, from) }
     }
 }
 
-// Each given offset either starts a row or is missed, and never both. They're listed lowest first.
-pub spec fn are_missed(missed: [Nat], given: [Nat], rows: [Row]) -> Bool {
+// Each --from offset either starts a row or is missed, and never both. They're listed lowest first.
+pub spec fn are_missed(missed: [Nat], from: [Nat], rows: [Row]) -> Bool {
   opaque
-  offsets.are_rising(missed) and every offset: Nat {
+  from_offsets.are_rising(missed) and every offset: Nat {
     missed.has(offset)
-      == (given.has(offset) and not any row in rows { row.record.start == offset.value() })
+      == (from.has(offset) and not any row in rows { row.record.start == offset.value() })
   }
 }
 
-// Each walk finds what the file holds, and no record at a given offset is left unaccounted.
-pub spec fn are_of_file(walked: [Walk], given: [Nat], evidence: Evidence, contents: [u8]) -> Bool {
+// Each walk finds what the file holds, and no record at a --from offset is left unaccounted.
+pub spec fn are_of_file(walked: [Walk], from: [Nat], evidence: Evidence, contents: [u8]) -> Bool {
   opaque
   every walk in walked {
     walk.is_of(evidence, contents)
-      and every offset in given { walk.hides_nothing_at(offset.value(), evidence, contents) }
+      and every offset in from { walk.hides_nothing_at(offset.value(), evidence, contents) }
   }
 }
 
@@ -186,20 +184,20 @@ pub spec fn are_sound(judged: [Verdict], evidence: Evidence) -> Bool {
 
 pub proof fn inventory_is_of_file(
   inventory: Inventory,
-  given: [Nat],
+  from: [Nat],
   links: [Link],
   judged: [Verdict],
   evidence: Evidence,
 ) {
-  require is_inventory(inventory, given, judged, evidence), evidence.layout.record.gives_size()
+  require is_inventory(inventory, from, judged, evidence), evidence.layout.record.gives_size()
   require if are_sound(judged, evidence) {
     are_apart(inventory.rows, evidence) and accounts_for_area(inventory, evidence)
   }
 
   claim every contents: List<u8> {
     if stored.is_recovery(links, judged, evidence, contents)
-        and are_of_file(inventory.walks, given, evidence, contents) {
-      is_salvage(inventory, given, links, judged, evidence, contents)
+        and are_of_file(inventory.walks, from, evidence, contents) {
+      is_salvage(inventory, from, links, judged, evidence, contents)
     }
   } by {
     coverage.recovery_is_sound(links, judged, evidence, contents)
@@ -214,14 +212,14 @@ pub proof fn offsets_only_add_rows(
   plain_judged: [Verdict],
   plain_evidence: Evidence,
   inventory: Inventory,
-  given: [Nat],
+  from: [Nat],
   links: [Link],
   judged: [Verdict],
   evidence: Evidence,
   contents: [u8],
 ) {
   require is_salvage(plain, [], plain_links, plain_judged, plain_evidence, contents)
-  require is_salvage(inventory, given, links, judged, evidence, contents)
+  require is_salvage(inventory, from, links, judged, evidence, contents)
   require plain_evidence.layout == evidence.layout
   claim judged == plain_judged
   claim every row in plain.rows { inventory.rows.has(row) }
@@ -229,5 +227,5 @@ pub proof fn offsets_only_add_rows(
   stored.recoveries_agree(
     links, judged, evidence, plain_links, plain_judged, plain_evidence, contents,
   )
-  reruns.rows_are_kept(plain, inventory, given, judged, evidence, contents)
+  reruns.rows_are_kept(plain, inventory, from, judged, evidence, contents)
 }

@@ -1,5 +1,5 @@
-import ./layouts
 import ./fixtures/samples
+import ./layouts
 import ./targets { Span }
 
 // The table starts at 100, with a header of 2 bytes and entries of 2. The count has `bits` bits.

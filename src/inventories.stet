@@ -3,8 +3,8 @@ import big { Nat }
 import io
 import ./accounts
 import ./evidence { Evidence }
+import ./from_offsets
 import ./gaps
-import ./offsets
 import ./proofs/coverage
 import ./recordings { Recording }
 import ./targets { Span }
@@ -18,18 +18,18 @@ pub data Row { record: Span, link: Size? }
 pub data Inventory {
   rows: List<Row>,
   walks: List<Walk>,  // none for a gap that's all padding, as most are in a sound file
-  missed: List<Nat>,  // the given offsets where no row starts
+  missed: List<Nat>,  // the --from offsets where no row starts
 }
 
-// Walks start at each gap, and at the given offsets.
-pub fn make(edit recording: Recording, judged: [Verdict], given: [Nat]) -> Inventory {
+// Walks start at each gap, and at the --from offsets.
+pub fn make(edit recording: Recording, judged: [Verdict], from: [Nat]) -> Inventory {
   spec evidence = old recording.evidence
   claim never uses files except [files.read]
   claim recording.is_same_as(old recording)
-  claim if succeeds { accounts.is_inventory(result, given, judged, evidence) }
+  claim if succeeds { accounts.is_inventory(result, from, judged, evidence) }
   claim every contents: List<u8> {
     if succeeds and io.holds(recording.name(), contents) {
-      accounts.are_of_file(result.walks, given, evidence, contents)
+      accounts.are_of_file(result.walks, from, evidence, contents)
     }
   }
 
@@ -43,17 +43,17 @@ pub fn make(edit recording: Recording, judged: [Verdict], given: [Nat]) -> Inven
     gaps.between(recording.area(), restored.map(row => row.record) + [recording.evidence.table])
   proof coverage.gaps_are_right(free, restored, judged, evidence)
 
-  ordered = offsets.in_order(given)
+  ordered = from_offsets.in_order(from)
   walked = walk_gaps(edit recording, free, ordered)
   rows = in_file_order(restored, found_rows(walked))
   missed = without_row(ordered, rows)
   inventory = Inventory { rows, walks: walked, missed }
-  spec survey = coverage.Survey { inventory, free, judged, evidence }
+  spec audit = coverage.Audit { inventory, free, judged, evidence }
   prove if accounts.are_sound(judged, evidence) {
     accounts.are_apart(inventory.rows, evidence) and accounts.accounts_for_area(inventory, evidence)
   } by {
-    coverage.rows_are_apart(survey)
-    coverage.area_is_accounted_for(survey)
+    coverage.rows_are_apart(audit)
+    coverage.area_is_accounted_for(audit)
   }
 
   inventory
@@ -73,13 +73,13 @@ fn restored_rows(judged: [Verdict]) -> List<Row> {
 
 fn walk_gaps(edit recording: Recording, free: [Span], ordered: [Nat]) -> List<Walk> {
   spec evidence = old recording.evidence
-  proved require gaps.are_separate(free) and offsets.are_rising(ordered)
+  proved require gaps.are_separate(free) and from_offsets.are_rising(ordered)
   proved require every gap in free { recording.evidence.has_room(gap.start, gap.size()) }
   claim recording.is_same_as(old recording)
   claim if succeeds { accounts.are_walks(result, free, evidence) }
   claim if succeeds {
     every walk in result {
-      free.has(walk.room) or offsets.is_given(walk.room.start, ordered)
+      free.has(walk.room) or from_offsets.is_among(walk.room.start, ordered)
     }
   }
 
@@ -89,7 +89,7 @@ fn walk_gaps(edit recording: Recording, free: [Span], ordered: [Nat]) -> List<Wa
     }
   }
 
-  starts = offsets.as_sizes(ordered)
+  starts = from_offsets.as_sizes(ordered)
   var walked = List<Walk>()
   for done, gap in free {
     // The walks so far cover the gaps that are done, and lie before all the others.
@@ -155,7 +155,7 @@ fn in_file_order(take restored: List<Row>, found: [Row]) -> List<Row> {
 }
 
 fn without_row(ordered: [Nat], rows: [Row]) -> List<Nat> {
-  proved require offsets.are_rising(ordered) and are_sorted(rows)
+  proved require from_offsets.are_rising(ordered) and are_sorted(rows)
   claim accounts.are_missed(result, ordered, rows)
 
   ordered.filter(offset => not has_row_at(rows, offset))
@@ -165,7 +165,7 @@ fn has_row_at(rows: [Row], offset: Nat) -> Bool {
   proved require are_sorted(rows)
   claim result == any row in rows { row.record.start == offset.value() }
 
-  start = offsets.as_size(offset) else return false
+  start = from_offsets.as_size(offset) else return false
   rows.get(rows.partition_point(row => row.record.start < start))?.record.start == start
 }
 

@@ -1,15 +1,15 @@
 import io
 import system { FakeDisk }
-import ./layouts
 import ./fixtures/samples
+import ./layouts
 
 with Fs, Disk, FileInfo, FileControl = FakeDisk.new()
 
 // The records are at 2, 12, 22, 32 and 42, and the table is at 52.
-fn inventory(judged: [Verdict], given: [u64] = []) -> Inventory {
+fn inventory(judged: [Verdict], from: [u64] = []) -> Inventory {
   io.save("survey", samples.recording([10; 5]))
   var recording = recordings.open("survey", layouts.parse(samples.layout_text))
-  make(edit recording, judged, given.map(offset => Nat.from_u64(offset)))
+  make(edit recording, judged, from.map(offset => Nat.from_u64(offset)))
 }
 
 fn ping_at(start: Size) -> Span { Span { start, end: start + 10 } }

@@ -83,14 +83,14 @@ claim before io.File.read_at(_, _, buffer) { buffer.size <= 1 << 30 or has_fixed
 claim before Recording.links(opened) { opened.link_count() < 1 << 24 or has_fixed_count() }
 
 spec fn has_fixed_count() -> Bool {
-  last read_layout returned given and given.table.count is :fixed(_)
+  last read_layout returned settings and settings.table.count is :fixed(_)
 }
 
 // The table's order never settles a tie between sequence numbers, unless the layout says that it
 // may.
 claim before recovery.recording_order(links) {
-  last read_layout returned given
-    and (given.entry.ties_in_table_order or not recovery.has_tie(links))
+  last read_layout returned settings
+    and (settings.entry.ties_in_table_order or not recovery.has_tie(links))
 }
 
 // Returns the exit code, which is 1 if any link is unresolved.
@@ -104,8 +104,8 @@ fn recover(layout: Path, file: Path, index: Path) -> u8 {
   // The index, the printed lines and the exit code all come from one set of verdicts, the right
   // one.
   claim before judge_links(opened, _) {
-    last read_layout(layout) returned given
-      and given == opened.evidence.layout
+    last read_layout(layout) returned settings
+      and settings == opened.evidence.layout
       and opened.evidence.table_state is :whole
   }
 
@@ -119,7 +119,7 @@ fn recover(layout: Path, file: Path, index: Path) -> u8 {
   claim if succeeds { io.save(index) returned _ }
   claim if succeeds {
     any judge_links(_, table) returned judged {
-      io.printed() == unresolved_lines(table, judged)
+      io.printed() == lines_of_unresolved(table, judged)
         and result == (if every verdict in judged { verdict is :restored(_) } { 0 } else { 1 })
     }
   }
@@ -186,7 +186,7 @@ fn share_read(recording: Recording) -> Text {
 }
 
 fn print_unresolved(links: [Link], verdicts: [Verdict]) {
-  claim if succeeds { io.printed() == unresolved_lines(links, verdicts) }
+  claim if succeeds { io.printed() == lines_of_unresolved(links, verdicts) }
 
   io.with_stdout(
     add => for number in 0..verdicts.size {
@@ -196,7 +196,7 @@ fn print_unresolved(links: [Link], verdicts: [Verdict]) {
   )
 }
 
-spec fn unresolved_lines(links: [Link], verdicts: [Verdict]) -> [u8] {
+spec fn lines_of_unresolved(links: [Link], verdicts: [Verdict]) -> [u8] {
   range_list(0, verdicts.size).flat_map(number => {
     if verdicts[number] is :restored(_) or number >= links.size {
       []
@@ -229,13 +229,13 @@ fn salvage(layout: Path, file: Path, index: Path, from: [Nat]) -> u8 {
   // inventory, the right ones.
   claim judge_links.calls.size <= 1 and inventories.make.calls.size <= 1
   claim before judge_links(opened, _) {
-    last read_layout(layout) returned given and given == opened.evidence.layout
+    last read_layout(layout) returned settings and settings == opened.evidence.layout
   }
 
   claim before io.save(_, bytes) {
     last inventories.make(opened, judged, _) returned made
-      and last read_layout(layout) returned given
-      and given == opened.evidence.layout
+      and last read_layout(layout) returned settings
+      and settings == opened.evidence.layout
       and reports.is_record_index_of(bytes, made.rows)
       and last judge_links(_, table) returned _
       and every contents: List<u8> {
@@ -250,9 +250,9 @@ fn salvage(layout: Path, file: Path, index: Path, from: [Nat]) -> u8 {
       and last judge_links(_, table) returned _
       and io.printed()
         == reports.table_line(opened.evidence.table_state, table.size).bytes
-          + unresolved_lines(table, judged)
-          + gap_lines(made.walks)
-          + missed_lines(made.missed)
+          + lines_of_unresolved(table, judged)
+          + lines_of_walks(made.walks)
+          + lines_of_missed(made.missed)
       and result == (if accounts.is_complete(made, judged, opened.evidence) { 0 } else { 1 })
   }
 
@@ -278,7 +278,7 @@ fn salvage(layout: Path, file: Path, index: Path, from: [Nat]) -> u8 {
   print_missed(inventory.missed)
 
   exit_code: u8 = if inventory.is_complete(verdicts, recording.evidence) { 0 } else { 1 }
-  summary = "{reports.summary(verdicts)}; {reports.gap_summary(inventory)}"
+  summary = "{reports.summary(verdicts)}; {reports.inventory_summary(inventory)}"
   report(exit_code, "{summary}; read {share_read(recording)}")
 }
 
@@ -291,22 +291,22 @@ fn print_table_state(state: TableState, whole_entries: Size) {
 }
 
 fn print_walks(walked: [Walk]) {
-  claim if succeeds { io.printed() == gap_lines(walked) }
+  claim if succeeds { io.printed() == lines_of_walks(walked) }
 
   io.with_stdout(add => for walk in walked { add(reports.walk_lines(walk)) })
 }
 
-spec fn gap_lines(walked: [Walk]) -> [u8] {
+spec fn lines_of_walks(walked: [Walk]) -> [u8] {
   walked.flat_map(walk => reports.walk_lines(walk).bytes)
 }
 
 fn print_missed(missed: [Nat]) {
-  claim if succeeds { io.printed() == missed_lines(missed) }
+  claim if succeeds { io.printed() == lines_of_missed(missed) }
 
   io.with_stdout(add => for offset in missed { add(reports.missed_line(offset)) })
 }
 
-spec fn missed_lines(missed: [Nat]) -> [u8] {
+spec fn lines_of_missed(missed: [Nat]) -> [u8] {
   missed.flat_map(offset => reports.missed_line(offset).bytes)
 }
 
@@ -326,8 +326,8 @@ fn explain(layout: Path, file: Path, number: Size, is_quick: Bool) -> u8 {
   claim if is_quick { judge_links never called }
 
   claim before judge_links(opened, _) {
-    last read_layout(layout) returned given
-      and given == opened.evidence.layout
+    last read_layout(layout) returned settings
+      and settings == opened.evidence.layout
       and opened.evidence.table_state is :whole
   }
 
@@ -393,8 +393,8 @@ fn check_ties(layout: Layout, links: [Link]) {
 
 // Whether the links were loaded, and have a tie that the layout doesn't settle.
 spec fn has_forbidden_tie() -> Bool {
-  last read_layout returned given
-    and not given.entry.ties_in_table_order
+  last read_layout returned settings
+    and not settings.entry.ties_in_table_order
     and last Recording.links returned links
     and recovery.has_tie(links)
 }

@@ -1,5 +1,5 @@
 // What the commands write: the two indexes, and the lines about the table, links, gaps and
-// given offsets.
+// --from offsets.
 //
 // The wide index is "WIDEIDX1" and the count of links, and then each link's offset and size, in the
 // table's order. The record index is "WIDEREC1" and the count of records, and then each one's
@@ -180,7 +180,7 @@ pub fn summary(verdicts: [Verdict]) -> Text {
   "{links}: {restored} restored, {uncertain} uncertain, {contested} contested, {lost} lost"
 }
 
-pub fn gap_summary(inventory: Inventory) -> Text {
+pub fn inventory_summary(inventory: Inventory) -> Text {
   found = inventory.found_count().with_noun("record", "records")
   unaccounted = inventory.unaccounted_bytes().with_noun("byte", "bytes")
   "{found} found, {unaccounted} unaccounted"

@@ -63,31 +63,31 @@ pub fn judge(survivors: [List<Span>]) -> List<Verdict> {
   // A lone survivor is restored unless it clashes with another link's.
   claim every i in 0..result.size { follows_from(result[i], survivors, i) }
 
-  ceilings = earliest_later_starts(survivors)
-  var verdicts = List<Verdict>(), floor = 0
+  later_starts = earliest_later_starts(survivors)
+  var verdicts = List<Verdict>(), earlier_end = 0
   verdicts.reserve(survivors.size)
   for position, targets in survivors {
     invariant every verdict in verdicts {
-      if verdict is :restored(record) { record.end <= floor }
+      if verdict is :restored(record) { record.end <= earlier_end }
     }
 
     invariant every offset: Size {
-      (floor <= offset) == earlier_end_by(survivors, position, offset)
+      (earlier_end <= offset) == earlier_end_by(survivors, position, offset)
     }
 
-    verdicts.push(verdict_between(targets, floor, ceilings[position]))
-    floor = latest_end(targets, floor)
+    verdicts.push(verdict_between(targets, earlier_end, later_starts[position]))
+    earlier_end = latest_end(targets, earlier_end)
   }
 
   verdicts
 }
 
-// No survivor of an earlier link ends after `floor`, and none of a later one starts before
-// `ceiling`.
-fn verdict_between(targets: [Span], floor: Int, ceiling: Int) -> Verdict {
+// No survivor of an earlier link ends after `earlier_end`, and none of a later one starts before
+// `later_start`.
+fn verdict_between(targets: [Span], earlier_end: Int, later_start: Int) -> Verdict {
   match targets {
     [] => :lost
-    [only] if floor <= only.start and only.end <= ceiling => :restored(only)
+    [only] if earlier_end <= only.start and only.end <= later_start => :restored(only)
     [only] => :contested(only)
     else => :uncertain(targets)
   }
@@ -113,20 +113,20 @@ fn earliest_later_starts(survivors: [List<Span>]) -> List<Int> {
   starts
 }
 
-fn latest_end(targets: [Span], floor: Int) -> Int {
-  claim floor <= result and (every target in targets { target.end <= result })
-  claim result == floor or (any target in targets { target.end == result })
+fn latest_end(targets: [Span], so_far: Int) -> Int {
+  claim so_far <= result and (every target in targets { target.end <= result })
+  claim result == so_far or (any target in targets { target.end == result })
 
-  var latest = floor
+  var latest = so_far
   for target in targets { latest = max(latest, target.end) }
   latest
 }
 
-fn earliest_start(targets: [Span], ceiling: Int) -> Int {
-  claim result <= ceiling and (every target in targets { result <= target.start })
-  claim result == ceiling or (any target in targets { target.start == result })
+fn earliest_start(targets: [Span], so_far: Int) -> Int {
+  claim result <= so_far and (every target in targets { result <= target.start })
+  claim result == so_far or (any target in targets { target.start == result })
 
-  var earliest = ceiling
+  var earliest = so_far
   for target in targets { earliest = min(earliest, target.start) }
   earliest
 }

@@ -63,7 +63,7 @@ proof fn walk_is_kept(
 pub proof fn rows_are_kept(
   plain: Inventory,
   inventory: Inventory,
-  given: [Nat],
+  from: [Nat],
   judged: [Verdict],
   evidence: Evidence,
   contents: [u8],
@@ -71,8 +71,8 @@ pub proof fn rows_are_kept(
   require evidence.layout.record.gives_size()
   require is_inventory(plain, [], judged, evidence),
     are_of_file(plain.walks, [], evidence, contents)
-  require is_inventory(inventory, given, judged, evidence)
-  require are_of_file(inventory.walks, given, evidence, contents)
+  require is_inventory(inventory, from, judged, evidence)
+  require are_of_file(inventory.walks, from, evidence, contents)
   claim every row in plain.rows { inventory.rows.has(row) }
 
   prove every walk in plain.walks, plain_free: List<Span>, free: List<Span> {

@@ -1,8 +1,8 @@
 fn offset(digits: Str) -> Nat { Nat.parse_decimal(digits) else panic("it's a number") }
 
 test "offsets are ordered as numbers, and kept once" {
-  given = ["18446744073709551616", "10", "9", "010", "18446744073709551615", "0", "9"]
-  expect in_order(given.map(digits => offset(digits))).map(each_offset => each_offset.decimal())
+  from = ["18446744073709551616", "10", "9", "010", "18446744073709551615", "0", "9"]
+  expect in_order(from.map(digits => offset(digits))).map(each_offset => each_offset.decimal())
     == ["0", "9", "10", "18446744073709551615", "18446744073709551616"]
 }
 
