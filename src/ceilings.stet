@@ -10,6 +10,36 @@ import ./proofs/ranks { best_size, matters, rank_at }
 import ./readings { SearchSpace, fits_tests, has_low_bits, test_target }
 import ./targets { Span, first_target }
 
+// What the forward sweep has of the ceilings. It does without them for as long as that's cheaper.
+pub type Ceilings =
+  | unknown(wasted_tests: Int)  // Look-alikes have cost this many tests, which ceilings might save.
+  | known(List<Int>)            // one for each link
+
+// They aren't worth finding until look-alikes have cost about as much time as that takes.
+pub fn Ceilings.are_due(self, link_count: Size) -> Bool {
+  self is :unknown(wasted_tests) and wasted_tests > link_count / 4
+}
+
+// Returns an offset after which none of the link's survivors starts.
+pub fn Ceilings.at(self, space: SearchSpace, position: Size) -> Int {
+  claim every problem: Problem, max_unplaced: Size {
+    if problem.space == space and @hold_for(problem, max_unplaced) {
+      is_ceiling(problem, position, result, max_unplaced)
+    }
+  } by {
+    ranks.survivors_pass(problem, position)
+  }
+
+  match self {
+    :unknown(_) => space.area.end
+    :known(found) => found[position]
+  }
+}
+
+pub spec fn Ceilings.hold_for(self, problem: Problem, max_unplaced: Int) -> Bool {
+  if self is :known(found) { are_ceilings(problem, found, max_unplaced) }
+}
+
 // Returns an offset for each link, after which none of its survivors starts. For those before
 // `first`, that's just the area's end. It supposes that a best reading leaves out at most
 // `max_unplaced` links, and returns none if it sees that that's false.
@@ -33,20 +63,20 @@ pub fn find<E>(
     ranks.survivors_pass(problem, position)
   }
 
-  // No reading that places n of the links so far starts after item n.
-  var latest_starts: List<Size> = [space.area.end]
+  // No reading that places n of the links so far starts after item n. It may well start sooner.
+  var bounds: List<Size> = [space.area.end]
   var stride = 1, next_tested = count - 1
   for position in reverse first..count {
-    invariant found.size == count and fall_from(latest_starts, space.area.end)
+    invariant found.size == count and fall_from(bounds, space.area.end)
     invariant every problem: Problem {
       if fits_tests(problem, space) {
         are_ceilings(problem, found, max_unplaced)
-          and bound_survivors(problem, position, latest_starts, max_unplaced)
+          and bound_survivors(problem, position, bounds, max_unplaced)
       }
     }
 
     later_links = count - 1 - position
-    limit = try latest_starts.get(max(later_links - max_unplaced, 0))
+    limit = try bounds.get(max(later_links - max_unplaced, 0))
     highest = target_before(space, position, limit)
     var ceiling = highest
 
@@ -57,16 +87,16 @@ pub fn find<E>(
       next_tested -= stride
     }
 
-    spec old_starts = latest_starts
+    spec old_bounds = bounds
     found[position] = ceiling
-    note_starts(edit latest_starts, space, position, ceiling)
+    raise_bounds(edit bounds, space, position, ceiling)
     prove every problem: Problem {
       if fits_tests(problem, space) {
         is_ceiling(problem, position, ceiling, max_unplaced)
-          and bound_survivors(problem, position, latest_starts, max_unplaced)
+          and bound_survivors(problem, position, bounds, max_unplaced)
       }
     } by {
-      survivors_leave_room(problem, position, old_starts, max_unplaced)
+      survivors_leave_room(problem, position, old_bounds, max_unplaced)
     }
   }
 
@@ -110,30 +140,33 @@ fn last_passing<E>(
 
 // Notes that the link may be placed at any of its targets up to `ceiling`. Of those that would lead
 // the same number of links, only the latest counts.
-fn note_starts(edit latest_starts: List<Size>, space: SearchSpace, position: Size, ceiling: Int) {
+fn raise_bounds(edit bounds: List<Size>, space: SearchSpace, position: Size, ceiling: Int) {
   require position < space.low_bits.size
-  proved require fall_from(latest_starts, space.area.end) and ceiling < space.area.end
+  proved require fall_from(bounds, space.area.end) and ceiling < space.area.end
   proved require is_target_or_negative(space, position, ceiling)
-  claim fall_from(latest_starts, space.area.end) and are_raised(old latest_starts, latest_starts)
-  claim are_noted(space, position, ceiling, old latest_starts, latest_starts)
+  claim fall_from(bounds, space.area.end) and are_raised(old bounds, bounds)
+  claim are_noted(space, position, ceiling, old bounds, bounds)
 
   var start = ceiling
   while start >= space.area.start {
-    invariant fall_from(latest_starts, space.area.end)
-    invariant are_raised(old latest_starts, latest_starts)
-    invariant every count, later in old latest_starts, target in space.area.start..=ceiling {
+    invariant fall_from(bounds, space.area.end)
+    invariant are_raised(old bounds, bounds)
+    invariant every count, later in old bounds, target in space.area.start..=ceiling {
       if has_low_bits(space, position, target) and start < target < later {
-        can_start_from(latest_starts, count + 1, target)
+        can_start_from(bounds, count + 1, target)
       }
     }
 
-    placed = latest_starts.partition_point(later => later > start)
-    if placed == latest_starts.size {
-      latest_starts.push(start)
+    placed = bounds.partition_point(later => later > start)
+    if placed == bounds.size {
+      bounds.push(start)
       return
     }
 
-    start = target_before(space, position, replace(edit latest_starts[placed], start))
+    // The targets from the old bound up to this one would all lead the same number of links.
+    old_bound = bounds[placed]
+    bounds[placed] = start
+    start = target_before(space, position, old_bound)
   }
 }
 
@@ -154,7 +187,7 @@ pub spec fn is_ceiling(problem: Problem, position: Int, ceiling: Int, max_unplac
   }
 }
 
-pub spec fn are_ceilings(problem: Problem, found: [Int], max_unplaced: Int) -> Bool {
+spec fn are_ceilings(problem: Problem, found: [Int], max_unplaced: Int) -> Bool {
   opaque
   every position, ceiling in found { is_ceiling(problem, position, ceiling, max_unplaced) }
 }
@@ -168,43 +201,43 @@ spec fn are_noted(
   space: SearchSpace,
   position: Int,
   ceiling: Int,
-  old_starts: [Size],
-  starts: [Size],
+  old_bounds: [Size],
+  bounds: [Size],
 ) -> Bool {
-  every count, later in old_starts, target in space.area.start..=ceiling {
+  every count, later in old_bounds, target in space.area.start..=ceiling {
     if has_low_bits(space, position, target) and target < later {
-      can_start_from(starts, count + 1, target)
+      can_start_from(bounds, count + 1, target)
     }
   }
 }
 
-spec fn fall_from(starts: [Size], end: Size) -> Bool {
-  starts.size > 0
-    and starts[0] == end
-    and every j in 0..starts.size, i in 0..j { starts[i] >= starts[j] }
+spec fn fall_from(bounds: [Size], end: Size) -> Bool {
+  bounds.size > 0
+    and bounds[0] == end
+    and every j in 0..bounds.size, i in 0..j { bounds[i] >= bounds[j] }
 }
 
-spec fn can_start_from(starts: [Size], count: Int, offset: Int) -> Bool {
-  0 <= count < starts.size and offset <= starts[count]
+spec fn can_start_from(bounds: [Size], count: Int, offset: Int) -> Bool {
+  0 <= count < bounds.size and offset <= bounds[count]
 }
 
-spec fn are_raised(old_starts: [Size], starts: [Size]) -> Bool {
-  every count, start in old_starts { can_start_from(starts, count, start) }
+spec fn are_raised(old_bounds: [Size], bounds: [Size]) -> Bool {
+  every count, start in old_bounds { can_start_from(bounds, count, start) }
 }
 
-// Whether each survivor of the links from `position` on starts by the item for the rest of its
+// Whether each survivor of the links from `position` on starts by the bound for the rest of its
 // reading.
 spec fn bound_survivors(
   problem: Problem,
   position: Int,
-  starts: [Size],
+  bounds: [Size],
   max_unplaced: Int,
 ) -> Bool {
   opaque
   every later in position..problem.space.low_bits.size, record: Span {
     if matters(problem, later, record, max_unplaced) {
       can_start_from(
-        starts,
+        bounds,
         best_size(problem) - rank_at(problem, later, record.start),
         record.start,
       )
@@ -216,17 +249,17 @@ spec fn bound_survivors(
 proof fn survivors_leave_room(
   problem: Problem,
   position: Size,
-  starts: [Size],
+  bounds: [Size],
   max_unplaced: Size,
 ) {
-  require fall_from(starts, problem.space.area.end)
-  require bound_survivors(problem, position + 1, starts, max_unplaced)
+  require fall_from(bounds, problem.space.area.end)
+  require bound_survivors(problem, position + 1, bounds, max_unplaced)
   claim every record: Span {
     rest = best_size(problem) - rank_at(problem, position, record.start) - 1
     if matters(problem, position, record, max_unplaced) {
       problem.passes(position, record)
         and rest >= problem.space.low_bits.size - 1 - position - max_unplaced
-        and can_start_from(starts, rest, record.end)
+        and can_start_from(bounds, rest, record.end)
     }
   } by {
     ranks.survivor_leads_on(problem, position, record)

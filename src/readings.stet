@@ -12,7 +12,7 @@
 part proofs/sweeps
 
 import ./answers { Answers }
-import ./ceilings { are_ceilings, is_ceiling }
+import ./ceilings { Ceilings, is_ceiling }
 import ./model { Problem }
 import ./proofs/ranks { best_size, leads_on, least_unplaced, matters, rank_at }
 import ./targets { Modulus, Span, first_target }
@@ -32,7 +32,8 @@ data Ranked {
   rank: Size,  // how many earlier links can be placed before it, which is the most if it survives
 }
 
-// Where the forward sweep stopped testing a link's targets. All the rest would have the same rank.
+// Where the forward sweep stopped testing a link's targets. Any of the rest that survives has this
+// rank, though one that doesn't may really rank higher.
 data Untested { start: Int, rank: Size }
 
 data Sweep {
@@ -90,7 +91,7 @@ fn sweep_forward<E>(
   // Item n is the earliest that a reading can end if it places n of the links so far.
   var earliest_ends: List<Size> = [space.area.start]
   var found = List<Ranked>(), untested = List<Untested>()
-  var link_ceilings = List<Int>(), extra_tests = 0
+  var link_ceilings = Ceilings.unknown(0)
   for position in 0..space.low_bits.size {
     invariant untested.size == position and is_by_link(found, position)
     invariant rise_within(earliest_ends, space.area)
@@ -99,24 +100,17 @@ fn sweep_forward<E>(
       if fits_tests(problem, space) {
         are_earliest_ends(problem, position, earliest_ends, max_unplaced)
           and are_swept(problem, found, untested, max_unplaced)
-          and are_ceilings(problem, link_ceilings, max_unplaced)
+          and link_ceilings.hold_for(problem, max_unplaced)
       }
     }
 
-    // Ceilings aren't worth finding until look-alikes have cost about as much time as they take.
-    if link_ceilings.is_empty() and extra_tests > space.low_bits.size / 4 {
-      link_ceilings = try ceilings.find(space, position, max_unplaced, record_size)
+    if link_ceilings.are_due(space.low_bits.size) {
+      link_ceilings = :known(try ceilings.find(space, position, max_unplaced, record_size))
     }
 
     spec (old_ends, old_found, old_untested) = (earliest_ends, found, untested)
     first_own = found.size
-    ceiling = link_ceilings.get(position) else space.area.end
-    prove every problem: Problem {
-      if fits_tests(problem, space) { is_ceiling(problem, position, ceiling, max_unplaced) }
-    } by {
-      ranks.survivors_pass(problem, position)
-    }
-
+    ceiling = link_ceilings.at(space, position)
     rest =
       rank_targets(space, position, earliest_ends, ceiling, max_unplaced, edit found, record_size)
     untested.push(rest)
@@ -134,13 +128,8 @@ fn sweep_forward<E>(
       sweep_advances(problem, old_found, old_untested, own, rest, max_unplaced)
     }
 
-    // A link may pass among its neighbors, and again further on, where it keeps a longer reading
-    // going.
-    if link_ceilings.is_empty()
-        and own.first() is some(first)
-        and first.rank < rest.rank
-        and own.last()?.rank == rest.rank {
-      extra_tests += (rest.start - first.record.start) / space.modulus - 1
+    if edit link_ceilings is :unknown(wasted_tests) {
+      wasted_tests += tests_for_look_alike(own, rest, space.modulus)
     }
 
     unplaced = untested.size - (earliest_ends.size - 1)
@@ -245,13 +234,27 @@ fn rank_targets<E>(
   prove every problem: Problem {
     if problem.space == space
         and are_earliest_ends(problem, position, earliest_ends, max_unplaced) {
-      has_one_rank(problem, position, rest, max_unplaced)
+      survivors_share_rank(problem, position, rest, max_unplaced)
     }
   } by {
     ends_give_ranks(problem, position, earliest_ends, max_unplaced)
   }
 
   rest
+}
+
+// Counts the tests that a link took after its first passing target, if that was for a look-alike.
+//
+// The sign of one is that the link passes twice: first below the top rank, among its real
+// neighbors, and then at the top rank, where it keeps a longer reading going. If it never reaches
+// the top rank, it only clashes with its neighbors, and a ceiling would save nothing.
+fn tests_for_look_alike(own: [Ranked], rest: Untested, modulus: Modulus) -> Int {
+  top_rank = rest.rank
+  if own.first() is some(first) and first.rank < top_rank and own.last()?.rank == top_rank {
+    (rest.start - first.record.start) / modulus - 1
+  } else {
+    0
+  }
 }
 
 fn note_ends(edit earliest_ends: List<Size>, own: [Ranked], area: ProofOnly<Span>) {
@@ -389,7 +392,7 @@ fn test_rest<E>(
 
   prove every problem: Problem {
     if are_ranked(problem, position, own, start, least_unplaced(problem))
-        and has_one_rank(problem, position, rest, least_unplaced(problem))
+        and survivors_share_rank(problem, position, rest, least_unplaced(problem))
         and are_latest_starts(problem, position + 1, latest_starts) {
       include_survivors(problem, position, own)
     }

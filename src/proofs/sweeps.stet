@@ -105,7 +105,14 @@ spec fn are_ranked(
     }
 }
 
-spec fn has_one_rank(problem: Problem, position: Int, rest: Untested, max_unplaced: Int) -> Bool {
+// Whether each survivor among the untested targets has the rank that `rest` gives, and no other
+// target there has a lower one.
+spec fn survivors_share_rank(
+  problem: Problem,
+  position: Int,
+  rest: Untested,
+  max_unplaced: Int,
+) -> Bool {
   rest.start >= problem.space.area.start and every record: Span {
     if problem.passes(position, record) and rest.start <= record.start {
       is_ranked(problem, position, record, rest.rank, max_unplaced)
@@ -121,7 +128,7 @@ spec fn is_swept(
   max_unplaced: Int,
 ) -> Bool {
   are_ranked(problem, position, own, rest.start, max_unplaced)
-    and has_one_rank(problem, position, rest, max_unplaced)
+    and survivors_share_rank(problem, position, rest, max_unplaced)
 }
 
 spec fn are_swept(
@@ -314,7 +321,7 @@ proof fn none_survive_beyond(
   starts: [Int],
 ) {
   require are_ranked(problem, position, own, next, least_unplaced(problem))
-  require has_one_rank(problem, position, rest, least_unplaced(problem))
+  require survivors_share_rank(problem, position, rest, least_unplaced(problem))
   require are_latest_starts(problem, position + 1, starts)
   require rest.rank + 1 < starts.size, next >= max(rest.start, starts[rest.rank + 1])
   claim include_survivors(problem, position, own)
