@@ -1,20 +1,12 @@
+import ./fixtures/pings { PingRow }
+
 // Takes 64 records of 4 bytes, which wrap every 64, and the bytes that follow them. Returns each
 // link's ceiling, and how many targets were tested. A header only passes for its own link.
 fn ceilings_of(wiped: [Int], spare: Size, max_unplaced: Size) -> (List<Int>?, Int) {
-  space = SearchSpace {
-    numbers: List.filled_by(64, number => Size(number)),
-    low_bits: List.filled_by(64, number => Size(4 * number % 64)),
-    modulus: 64,
-    area: Span { start: 0, end: 256 + spare },
-  }
-
-  var tests = 0
-  found = find(space, 0, max_unplaced, (number, start) => {
-    tests += 1
-    if start == 4 * number and not wiped.has(number) { 4 } else { none }
-  })
-
-  (found, tests)
+  var row = PingRow(List.filled(64, Size(4)), modulus: 64, wiped: wiped, spare: spare)
+  space = copy row.space
+  found = find(space, 0, max_unplaced, (link, start) => row.record_size(link, start))
+  (found, row.tested.size)
 }
 
 test "the ceilings are the records themselves, and most links aren't tested" {

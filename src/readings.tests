@@ -1,17 +1,9 @@
 import random
+import ./fixtures/pings { PingRow, in_table_order }
 import ./verdicts
 
 // Stands in for a file. For each link, it lists the records whose headers would pass.
 data Puzzle { space: SearchSpace, passing: List<List<Span>> }
-
-fn in_table_order(low_bits: [Size], modulus: Modulus, area: Span) -> SearchSpace {
-  SearchSpace {
-    numbers: List.filled_by(low_bits.size, number => Size(number)),
-    low_bits,
-    modulus,
-    area,
-  }
-}
 
 fn Puzzle.record_size(self, position: Size, start: Size) -> Size? {
   record = try @passing[position].first_where(each => each.start == start)
@@ -57,50 +49,6 @@ test "a false header is outvoted, and doesn't mislead the links after it" {
 
 test "both sides of a tie survive" {
   expect surviving_starts([[10], [30], [20], [40]]) == [[10], [30], [20], [40]]
-}
-
-// Solves 4,096 records of 16 bytes, end to end over 64 wraps, and returns the offsets it tested.
-// Unless headers name their links, every one that isn't damaged passes for every link.
-fn tested_offsets(damaged: [Int], headers_name_links: Bool) -> List<Int> {
-  low_bits = List.filled_by(4096, position => Size(16 * position % 1024))
-  space = in_table_order(low_bits, 1024, Span { start: 0, end: 16 * 4096 })
-  var tested = List<Int>()
-  kept = survivors(space, (position, start) => {
-    tested.push(start)
-    owner = start / 16
-    if damaged.has(owner) or (headers_name_links and owner != position) { none } else { 16 }
-  })
-
-  for position, records in kept {
-    record = Span { start: 16 * position, end: 16 * position + 16 }
-    if damaged.has(position) { expect records == [] } else { expect records == [record] }
-  }
-
-  tested
-}
-
-const some_damage = [0, 700, 701, 3000, 4095]
-
-test "an undamaged file takes one test for each link, of its 64 targets" {
-  expect tested_offsets([], headers_name_links: each(false, true)).size == 4096
-}
-
-test "a few damaged headers cost at most a test of each of their links' targets" {
-  expect tested_offsets(some_damage, headers_name_links: true).size <= 4096 + 5 * 64
-}
-
-// The forward sweep has to start again, and reach further back from each link.
-test "many damaged headers cost a few times that" {
-  step = each(2, 3, 10, 30, 60)
-  first = each(0, 2048)
-  damaged = List.filled_by((4096 - first) / step, i => first + i * step)
-  expect tested_offsets(damaged, headers_name_links: true).size <= 4096 + 5 * damaged.size * 64
-}
-
-// A reading may jump a wrap at the damage, and until the ceilings refute it, each link is tested
-// there too.
-test "with order as the only evidence, damage repeats tests but reads nothing new" {
-  expect Set.of(tested_offsets(some_damage, headers_name_links: false)).size == 4096
 }
 
 // The model lists every reading, and keeps those that place the most links.
@@ -164,42 +112,59 @@ test "survivors and restored links match a list of all the best readings" (seed:
   }
 }
 
-// Pings that lie end to end. A header passes for any link whose number is the same as its own,
-// apart from a multiple of `period`, so a period of 1 is a layout with no matches.
-data Survey { sizes: List<Size>, wiped: List<Int>, period: Int, modulus: Modulus, spare: Size = 0 }
+fn PingRow.solve(edit self) -> List<List<Span>> {
+  space = copy @space
+  survivors(space, (link, start) => @record_size(link, start))
+}
 
-fn Survey.area(self) -> Span { Span { start: 0, end: @sizes.sum() + @spare } }
-
-// Returns each link's survivors, and how many tests it took to find them.
-fn Survey.solve(self) -> (List<List<Span>>, Int) {
-  var pings = Map<Int, Int>(), low_bits = List<Size>(), start = 0
-  for ping, size in @sizes {
-    if not @wiped.has(ping) { pings[start] = ping }
-    low_bits.push(start % @modulus)
-    start += size
+// Solves 4,096 records of 16 bytes, end to end over 64 wraps, and returns the offsets it tested.
+// Unless headers name their links, every one that isn't damaged passes for every link.
+fn tested_offsets(damaged: [Int], headers_name_links: Bool) -> List<Int> {
+  period: Int? = if headers_name_links { none } else { 1 }
+  var row = PingRow(List.filled(4096, Size(16)), modulus: 1024, wiped: damaged, period: period)
+  for position, records in row.solve() {
+    record = Span { start: 16 * position, end: 16 * position + 16 }
+    if damaged.has(position) { expect records == [] } else { expect records == [record] }
   }
 
-  var tests = 0
-  kept = survivors(in_table_order(low_bits, @modulus, @area()), (position, target) => {
-    tests += 1
-    ping = try pings.get(target)
-    if (ping - position) % @period == 0 { @sizes[ping] } else { none }
-  })
+  row.tested.map(each_test => each_test.start)
+}
 
-  (kept, tests)
+const some_damage = [0, 700, 701, 3000, 4095]
+
+test "an undamaged file takes one test for each link, of its 64 targets" {
+  expect tested_offsets([], headers_name_links: each(false, true)).size == 4096
+}
+
+test "a few damaged headers cost at most a test of each of their links' targets" {
+  expect tested_offsets(some_damage, headers_name_links: true).size <= 4096 + 5 * 64
+}
+
+// The forward sweep has to start again, and reach further back from each link.
+test "many damaged headers cost a few times that" {
+  step = each(2, 3, 10, 30, 60)
+  first = each(0, 2048)
+  damaged = List.filled_by((4096 - first) / step, i => first + i * step)
+  expect tested_offsets(damaged, headers_name_links: true).size <= 4096 + 5 * damaged.size * 64
+}
+
+// A reading may jump a wrap at the damage, and until the ceilings refute it, each link is tested
+// there too.
+test "with order as the only evidence, damage repeats tests but reads nothing new" {
+  expect Set.of(tested_offsets(some_damage, headers_name_links: false)).size == 4096
 }
 
 test "ten wiped headers take few tests, though their links have look-alikes" {
   var rng = random.new(1)
   wiped = List.filled_by(10, n => 300 * (n + 1))
-  even = Survey { sizes: List.filled(16_384, Size(16)), wiped, period: 256, modulus: 1024 }
+  even = PingRow(List.filled(16_384, Size(16)), modulus: 1024, wiped: wiped, period: 256)
   sizes = List.filled_by(16_384, _ => Size(rng.between(1, 15)))
-  survey = each(even, Survey { sizes, wiped, period: 1, modulus: 256 })
+  var row = each(even, PingRow(sizes, modulus: 256, wiped: wiped, period: 1))
 
-  (kept, tests) = survey.solve()
+  kept = row.solve()
   expect wiped.all(ping => kept[ping].is_empty())
   expect kept.count(records => records.size == 1) == 16_384 - 10
-  expect tests <= 2 * 16_384
+  expect row.tested.size <= 2 * 16_384
 }
 
 // However far off the look-alikes lie, and however long they keep coming.
@@ -212,28 +177,26 @@ test "a few wiped headers cost at most one more test for each link, and two of t
   is_even = rng.chance(0.5)
   sizes =
     List.filled_by(count, _ => Size(if is_even { largest / 2 } else { rng.between(1, largest) }))
-  survey = Survey {
+  wiped = List.filled_by(rng.between(1, 10), _ => rng.below(count >> rng.below(4)))
+  var row = PingRow(
     sizes,
-    wiped: List.filled_by(rng.between(1, 10), _ => rng.below(count >> rng.below(4))),
-    period: if rng.chance(0.3) { 1 } else { 1 << rng.below(11) },
     modulus: 1 << (sizes.sum() / wraps).to_radix(2, 0).size,
+    wiped: wiped,
+    period: if rng.chance(0.3) { 1 } else { 1 << rng.below(11) },
     spare: if rng.chance(0.5) { 0 } else { rng.below(sizes.sum()) },
-  }
+  )
 
-  targets = survey.area().size().ceil_div(survey.modulus)
-  expect survey.solve().1 <= 2 * count + 2 * survey.wiped.size * targets
+  _ = row.solve()
+  targets = row.space.area.size().ceil_div(row.space.modulus)
+  expect row.tested.size <= 2 * count + 2 * wiped.size * targets
 }
 
 // Each ping's size is too large, so only every other link can be placed, and ceilings wouldn't
 // help.
 test "records that only clash with their neighbors don't have their links tested from the end" {
-  low_bits = List.filled_by(1024, position => Size(16 * position % 256))
-  space = in_table_order(low_bits, 256, Span { start: 0, end: 16 * 1024 + 1 })
-  var tested = List<Int>()
-  _ = survivors(space, (position, start) => {
-    tested.push(position)
-    if start == 16 * position { 17 } else { none }
-  })
+  var row = PingRow(List.filled(1024, Size(16)), modulus: 256, spare: 1, overrun: 1)
+  _ = row.solve()
+  tested = row.tested.map(each_test => each_test.link)
 
   // The sweep starts again from link 0, and otherwise goes a link at a time until it has done them
   // all.
