@@ -9,10 +9,12 @@ import ./counts { WrappedCount }
 import ./evidence { TableState }
 import ./inventories { Inventory }
 import ./layouts { Layout }
+import ./misfits
 import ./readings
 import ./recordings { Recording }
 import ./recovery { Link, Tie }
 import ./reports
+import ./sources
 import ./stored
 import ./targets
 import ./verdicts { Verdict }
@@ -59,7 +61,7 @@ claim never uses files except [
   check_replaceable,
   io.open,
   io.File.size,
-  recordings.Source.fill,
+  sources.Source.fill,
   io.save,
 ]
 
@@ -530,7 +532,7 @@ fn main() -> u8 {
     report(2, match failure {
       io.Error(e) => "{e}"
       json.Error(e) => "in the layout: {e}"
-      recordings.Misfit(misfit) => "{misfit}"
+      misfits.Misfit(misfit) => "{misfit}"
       recordings.DoubtfulCount(e) =>
         "the file says that its table has {e.count} links: if so, give that count as `fixed`"
       targets.TooMany(e) =>

@@ -1,31 +1,13 @@
 // Reads the few parts of a recording that are needed: the table of links, and single headers.
 import io
 import ./evidence { Evidence, Outcome, TableState }
-import ./fields { Field }
 import ./layouts { Layout }
+import ./misfits { Misfit }
 import ./recovery { Link }
+import ./sources { Source }
 import ./stored
+import ./tables
 import ./targets { Modulus, Span }
-
-// The ways that a file can fail to fit its layout.
-pub type Misfit =
-  | field_outside_file(at: Int)
-  | no_room_for_records
-  | table_too_large(count: u64)
-  | table_not_found
-  | table_uncertain(starts: List<Size>)
-
-pub Misfit is Shown {
-  fn text(self) -> Text {
-    match self {
-      :field_outside_file(at) => "the file is too short for the field at {at}"
-      :no_room_for_records => "the file is shorter than area_start and file_trailer together"
-      :table_too_large(count) => "the file is too short for a table of {count} links"
-      :table_not_found => "the table of links isn't where the layout says"
-      :table_uncertain(starts) => "the table of links may be at any of {starts}: choose one by `at`"
-    }
-  }
-}
 
 // A damaged count can fit in a huge file, and still ask for far more memory than there is. So past
 // these limits, a count has to come from the layout. The first catches any damage to the top byte
@@ -35,9 +17,6 @@ const max_trusted_entry_bytes = 1 << 30
 
 pub data DoubtfulCount { count: u64 }
 
-// An open file, with a count of what has been read from it.
-type Source { file: io.File, size: Size, bytes_read: Int = 0 }
-
 pub type Recording {
   source: Source,
   pub readonly evidence: Evidence,
@@ -46,7 +25,7 @@ pub type Recording {
 }
   claim @header.size <= @evidence.layout.record.header_size
 
-pub spec fn Recording.name(self) -> Str { @source.file.name }
+pub spec fn Recording.name(self) -> Str { @source.name() }
 
 // Whether what it keeps in memory is true of a file that has these contents.
 pub spec fn Recording.is_of(self, contents: [u8]) -> Bool {
@@ -102,10 +81,10 @@ pub fn open(path: Path, take layout: Layout) -> Recording {
     if fails DoubtfulCount and io.holds(path.display(), contents) { is_doubtful(layout, contents) }
   }
 
-  var source = open_source(path)
-  area = source.area(layout)
-  table = source.find_table(layout)
-  entries = source.read_entries(layout, table, :whole)
+  var source = sources.open(path)
+  area = area_in(source, layout)
+  table = tables.find_table(edit source, layout)
+  entries = read_entries(edit source, layout, table, :whole)
   Recording { source, evidence: Evidence { layout, area, table }, entries }
 }
 
@@ -133,10 +112,10 @@ pub fn open_damaged(path: Path, take layout: Layout) -> Recording {
     if fails DoubtfulCount and io.holds(path.display(), contents) { is_doubtful(layout, contents) }
   }
 
-  var source = open_source(path)
-  area = source.area(layout)
-  (table, table_state) = source.find_damaged_table(layout)
-  entries = source.read_entries(layout, table, table_state)
+  var source = sources.open(path)
+  area = area_in(source, layout)
+  (table, table_state) = tables.find_damaged_table(edit source, layout)
+  entries = read_entries(edit source, layout, table, table_state)
   Recording { source, evidence: Evidence { layout, area, table, table_state }, entries }
 }
 
@@ -277,20 +256,14 @@ fn Recording.entry(self, number: Size) -> [u8] {
   @entries[number * size..(number + 1) * size]
 }
 
-fn open_source(path: Path) -> Source {
-  file = io.open(path)
-  size = file.size()
-  Source { file, size }
-}
-
-fn Source.area(self, layout: Layout) -> Span {
-  end = @size - layout.record.file_trailer
+fn area_in(source: Source, layout: Layout) -> Span {
+  end = source.size - layout.record.file_trailer
   if end < layout.record.area_start { fail Misfit.no_room_for_records }
   Span { start: layout.record.area_start, end }
 }
 
 // Returns the bytes of the table's whole entries.
-fn Source.read_entries(edit self, layout: Layout, table: Span, state: TableState) -> List<u8> {
+fn read_entries(edit source: Source, layout: Layout, table: Span, state: TableState) -> List<u8> {
   spec is_fixed = layout.table.count is :fixed(_)
   claim before io.File.read_at(_, _, buffer) { buffer.size <= 1 << 30 or is_fixed }
   claim if succeeds { result.size / layout.entry.size < 1 << 24 or is_fixed }
@@ -299,202 +272,12 @@ fn Source.read_entries(edit self, layout: Layout, table: Span, state: TableState
 
   whole_entries = (table.size() - layout.table.header_size) / layout.entry.size
   count = if state is :cut_short(stated) { stated } else { u64(whole_entries) }
-  if count < whole_entries { fail @file.error(:changed) }  // It didn't fit when it was first read.
+  if count < whole_entries { fail source.changed() }  // It didn't fit when it was first read.
 
   is_huge = count > max_trusted_links or i128(count) * layout.entry.size > max_trusted_entry_bytes
   if is_huge and layout.table.count is :field(_) { fail DoubtfulCount { count } }
 
   var entries = List.filled(whole_entries * layout.entry.size, u8(0))
-  @fill(table.start + layout.table.header_size, edit entries)
+  source.fill(table.start + layout.table.header_size, edit entries)
   entries
-}
-
-// The pointer to the table may have wrapped too. As with a link, we don't guess among its targets.
-fn Source.find_table(edit self, layout: Layout) -> Span {
-  claim every contents: List<u8> {
-    if succeeds and io.holds(@file.name, contents) and contents.size == @size {
-      stored.has_fields(layout, contents)
-        and stored.is_only_table_start(layout, contents, result.start)
-        and result.size() == stored.table_size(layout, contents)
-    }
-  }
-
-  claim every contents: List<u8> {
-    if fails Misfit and io.holds(@file.name, contents) and contents.size == @size {
-      not stored.has_table(layout, contents)
-    }
-  }
-
-  claim every contents: List<u8> {
-    if fails Misfit(misfit) and io.holds(@file.name, contents) and contents.size == @size {
-      match misfit {
-        :table_too_large(_) | :table_not_found => not stored.has_whole_table(layout, contents)
-        :table_uncertain(_) => stored.has_whole_table(layout, contents)
-        else => not stored.has_fields(layout, contents)
-      }
-    }
-  }
-
-  count = @read_count(layout)
-  wide_size = i128(count) * i128(layout.entry.size) + i128(layout.table.header_size)
-  if wide_size > @size { fail Misfit.table_too_large(count) }
-  size = Size(wide_size)
-
-  start = @find_table_start(layout, @size - size) else fail Misfit.table_not_found
-  Span { start, end: start + size }
-}
-
-// A place that holds the whole table outranks any that hold only part of one.
-fn Source.find_damaged_table(edit self, layout: Layout) -> (Span, TableState) {
-  claim every contents: List<u8> {
-    if succeeds and io.holds(@file.name, contents) and contents.size == @size {
-      stored.has_fields(layout, contents) and stored.is_table(layout, contents, result.0, result.1)
-    }
-  }
-
-  claim every contents: List<u8>, span: Span, state: TableState {
-    if fails Misfit and io.holds(@file.name, contents) and contents.size == @size {
-      not stored.has_fields(layout, contents) or not stored.is_table(layout, contents, span, state)
-    }
-  }
-
-  table = @find_table(layout) catch Misfit.table_too_large(_) | Misfit.table_not_found {
-    return @find_cut_table(layout)
-  }
-
-  (table, :whole)
-}
-
-// It's only called once no place has been found to hold the whole table.
-fn Source.find_cut_table(edit self, layout: Layout) -> (Span, TableState) {
-  // The file has to hold the pointer, even if it has no room for anything to point to.
-  if layout.table.place is :pointer(field) { _ = @locate(field) }
-
-  if layout.table.place is :at(_) | :pointer(_)
-      and layout.table.header_size <= @size
-      and @find_table_start(layout, @size - layout.table.header_size) is some(start) {
-    (Span { start, end: @size }, :cut_short(@read_count(layout)))
-  } else {
-    (Span { start: 0, end: 0 }, :not_found)
-  }
-}
-
-fn Source.read_count(edit self, layout: Layout) -> u64 {
-  match layout.table.count {
-    :fixed(fixed) => u64(fixed)
-    :field(field) => @read_field(field, layout)
-  }
-}
-
-// Returns the one place up to `last_start` that the layout allows, and that has the table's magic.
-fn Source.find_table_start(edit self, layout: Layout, last_start: Size) -> Size? {
-  proved require last_start + layout.table.header_size <= @size
-  claim if succeeds and result is some(start) { start <= last_start }
-  claim every contents: List<u8>, start: Size {
-    if succeeds and io.holds(@file.name, contents) and contents.size == @size {
-      (result == start) == stored.is_marked_target(layout, contents, last_start, start)
-    }
-  }
-
-  claim every contents: List<u8> {
-    if fails Misfit(misfit) and io.holds(@file.name, contents) and contents.size == @size {
-      if misfit is :table_uncertain(listed) {
-        listed.size > 1 and listed[0] < listed[1] and every start: Size {
-          listed.has(start) == stored.is_marked_target(layout, contents, last_start, start)
-        }
-      } else {
-        misfit is :field_outside_file(_) and not stored.has_fields(layout, contents)
-      }
-    }
-  }
-
-  var starts = List<Size>()
-  places = @table_targets(layout, last_start)
-  for tried, start in places {
-    invariant every contents: List<u8> {
-      if io.holds(@file.name, contents) and contents.size == @size {
-        starts == places[..tried].filter(place => stored.has_table_magic(layout, contents, place))
-      }
-    }
-
-    if @has_table_magic(layout, start) { starts.push(start) }
-  }
-
-  match starts {
-    [] => none
-    [start] => start
-    else => fail Misfit.table_uncertain(starts)
-  }
-}
-
-// Returns the places where the layout allows the table to start, up to `last_start`.
-fn Source.table_targets(edit self, layout: Layout, last_start: Size) -> List<Size> {
-  claim if succeeds {
-    every j in 0..result.size, i in 0..j { result[i] < result[j] }
-  }
-
-  claim every contents: List<u8> {
-    if succeeds and io.holds(@file.name, contents) and contents.size == @size {
-      every start: Size {
-        result.has(start) == stored.is_table_target(layout, contents, last_start, start)
-      }
-    }
-  }
-
-  match layout.table.place {
-    :at(start) => if start <= last_start { [start] } else { [] }
-    :before_end(gap) => if gap <= last_start { [last_start - gap] } else { [] }
-    :pointer(field) => {
-      low_bits = Size(@read_field(field, layout))
-      targets.up_to(low_bits, layouts.modulus_of(field), last_start)
-    }
-  }
-}
-
-fn Source.has_table_magic(edit self, layout: Layout, start: Size) -> Bool {
-  proved require start + layout.table.header_size <= @size
-  claim every contents: List<u8> {
-    if succeeds and io.holds(@file.name, contents) and contents.size == @size {
-      result == stored.has_table_magic(layout, contents, start)
-    }
-  }
-
-  magic = layout.table.magic else return true
-  var header = List.filled(layout.table.header_size, u8(0))
-  @fill(start, edit header)
-  magic.is_in(header)
-}
-
-fn Source.read_field(edit self, field: Field, layout: Layout) -> u64 {
-  claim every contents: List<u8> {
-    if succeeds and io.holds(@file.name, contents) and contents.size == @size {
-      result == stored.file_field(field, layout, contents)
-    }
-  }
-
-  at = @locate(field)
-  var bytes = List.filled(field.bytes, u8(0))
-  @fill(at, edit bytes)
-  Field { ..field, at: 0 }.value_in(bytes, layout.byte_order)
-}
-
-// Returns where the field starts, or fails if the file is too short for it.
-fn Source.locate(self, field: Field) -> Size {
-  at = if field.at < 0 { @size + field.at } else { field.at }
-  if at < 0 or at > @size - field.bytes { fail Misfit.field_outside_file(field.at) }
-  at
-}
-
-// Callers stay inside the size that the file had when it was opened.
-fn Source.fill(edit self, at: Size, edit buffer: [u8]) {
-  claim never uses files except [io.File.read_at]
-  claim if succeeds { @bytes_read == old @bytes_read + buffer.size }
-  claim every contents: List<u8> {
-    if succeeds and io.holds(@file.name, contents) {
-      buffer == stored.bytes_at(contents, at, buffer.size)
-    }
-  }
-
-  if @file.read_at(at, edit buffer) < buffer.size { fail @file.error(:changed) }
-  @bytes_read += buffer.size
 }

@@ -165,7 +165,7 @@ test "a file that shrinks is an error, and not a failed header" {
 test "a count that shrinks between reads is an error, and not a way past the limits" {
   var recording = opened(three_pings())
   (layout, table) = (recording.evidence.layout, recording.evidence.table)
-  expect recording.source.read_entries(layout, table, :cut_short(2)) fails io.Error {
+  expect read_entries(edit recording.source, layout, table, :cut_short(2)) fails io.Error {
     reason: :changed,
     ..,
   }
