@@ -33,7 +33,7 @@ pub spec fn is_salvage(
 // The table is whole, every link is restored, nothing is unaccounted and no offset is missed.
 pub spec fn is_complete(inventory: Inventory, judged: [Verdict], evidence: Evidence) -> Bool {
   opaque
-  evidence.table_state is :whole
+  evidence.table.state is :whole
     and (every verdict in judged { verdict is :restored(_) })
     and (every walk in inventory.walks { walk.unaccounted.start == walk.unaccounted.end })
     and inventory.missed.size == 0
@@ -80,7 +80,7 @@ pub spec fn are_gaps(free: [Span], judged: [Verdict], evidence: Evidence) -> Boo
   are_separate(free) and every offset: Size {
     covers(free, offset)
       == (evidence.area.has(offset)
-        and not evidence.table.has(offset)
+        and not evidence.table.span.has(offset)
         and not is_restored(offset, judged))
   }
 }
@@ -130,7 +130,7 @@ pub spec fn are_apart(rows: [Row], evidence: Evidence) -> Bool {
 pub spec fn is_placed(span: Span, evidence: Evidence) -> Bool {
   evidence.aligned(span.start) == span.start
     and evidence.area.start <= span.start < span.end <= evidence.area.end
-    and not span.overlaps(evidence.table)
+    and not span.overlaps(evidence.table.span)
 }
 
 // Every byte of the area is in exactly one of the table, a record, padding or what's unaccounted.
@@ -143,7 +143,7 @@ pub spec fn accounts_for_area(inventory: Inventory, evidence: Evidence) -> Bool 
 
 pub spec fn has_one_role(offset: Int, inventory: Inventory, evidence: Evidence) -> Bool {
   opaque
-  one_if(evidence.table.has(offset))
+  one_if(evidence.table.span.has(offset))
       + one_if(is_indexed(offset, inventory.rows))
       + one_if(is_padding(offset, inventory.rows, evidence))
       + one_if(is_unaccounted(offset, inventory.walks))
@@ -165,8 +165,8 @@ pub spec fn is_unaccounted(offset: Int, walked: [Walk]) -> Bool {
 // Padding runs from the end of a record or of the table up to the next aligned offset. The table
 // needn't be aligned, so it may lie there instead.
 pub spec fn is_padding(offset: Int, rows: [Row], evidence: Evidence) -> Bool {
-  not evidence.table.has(offset)
-    and (pads(offset, evidence.table, evidence)
+  not evidence.table.span.has(offset)
+    and (pads(offset, evidence.table.span, evidence)
       or any row in rows { pads(offset, row.record, evidence) })
 }
 

@@ -10,11 +10,10 @@ fn wrap_in(stated: Size, spare_bytes: Int, judged: [Verdict] = [], bits: Int = 8
       "\"field\": \{\"at\": 1, \"bytes\": 8, \"bits\": {bits}",
     )
   )
-  table = Span { start: 100, end: 102 + 2 * stated }
-  find_wrap(
-    Evidence { layout, area: Span { start: 2, end: table.end + spare_bytes }, table },
-    judged,
-  )
+  span = Span { start: 100, end: 102 + 2 * stated }
+  table = Table { state: :whole, span, stated_count: u64(stated), whole_entries: stated }
+  area = Span { start: 2, end: span.end + spare_bytes }
+  find_wrap(Evidence { layout, area, table }, judged)
 }
 
 test "the bytes after the table have to hold a whole number of wraps" {

@@ -1,18 +1,13 @@
 // Tests one target of one link by itself: its alignment, its header and its size.
 import ./layouts { Layout }
+import ./tables { Table }
 import ./targets { Span }
 
 pub data Evidence {
   layout: Layout,
-  area: Span,   // where records may lie
-  table: Span,  // where the table of links lies, which may be inside the area
-  table_state: TableState = :whole,
+  area: Span,    // where records may lie
+  table: Table,  // which may be inside the area
 }
-
-pub type TableState =
-  | whole
-  | cut_short(count: u64)  // It takes the rest of the file, and should have had this many links.
-  | not_found              // It takes no bytes.
 
 pub type Outcome = passes(size: Size) | rejected(Rejection)
 
@@ -49,7 +44,7 @@ pub spec fn is_header(layout: Layout, entry: [u8]?, header: [u8], size: Int) -> 
 pub spec fn Evidence.has_room(self, start: Int, size: Int) -> Bool {
   @area.start <= start
     and start + size <= @area.end
-    and max(start, @table.start) >= min(start + size, @table.end)
+    and max(start, @table.span.start) >= min(start + size, @table.span.end)
 }
 
 // Rejects a target without reading it, if no header could be there.
@@ -124,6 +119,6 @@ fn Evidence.agreed_size(self, entry: [u8]?, header: [u8]) -> i128? {
 fn Evidence.objection_to_extent(self, start: Size, size: i128) -> Rejection? {
   end = i128(start) + size
   if start < @area.start or end > @area.end { return :outside_area }
-  if max(start, @table.start) < min(end, i128(@table.end)) { return :in_table }
+  if max(start, @table.span.start) < min(end, i128(@table.span.end)) { return :in_table }
   none
 }

@@ -21,10 +21,11 @@ const layout_text = `
   `
 
 fn sample() -> Evidence {
+  span = Span { start: 400, end: 430 }
   Evidence {
     layout: layouts.parse(layout_text),
     area: Span { start: 10, end: 1000 },
-    table: Span { start: 400, end: 430 },
+    table: Table { state: :whole, span, stated_count: 10, whole_entries: 10 },
   }
 }
 

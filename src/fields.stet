@@ -25,6 +25,11 @@ pub fn Field.width(self) -> BitCount {
 
 pub fn Field.fits_in(self, size: Size) -> Bool { 0 <= @at <= size - @bytes }
 
+// Where a field of the file itself starts, which may be outside the file.
+pub fn Field.start_in(self, file_size: Size) -> Int {
+  if @at < 0 { file_size + @at } else { @at }
+}
+
 // The number that the field's bytes stand for, or 0 if it lies outside the block.
 pub spec fn Field.stored_in(self, block: [u8], order: ByteOrder) -> Int {
   claim 0 <= result < 1 << (@bits else (8 * @bytes))

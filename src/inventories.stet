@@ -39,8 +39,10 @@ pub fn make(edit recording: Recording, judged: [Verdict], from: [Nat]) -> Invent
   }
 
   restored = restored_rows(judged)
-  free =
-    gaps.between(recording.area(), restored.map(row => row.record) + [recording.evidence.table])
+  free = gaps.between(
+    recording.area(),
+    restored.map(row => row.record) + [recording.evidence.table.span],
+  )
   proof coverage.gaps_are_right(free, restored, judged, evidence)
 
   ordered = from_offsets.in_order(from)
@@ -180,7 +182,7 @@ spec fn are_distinct(rows: [Row]) -> Bool {
 pub fn Inventory.is_complete(self, judged: [Verdict], evidence: Evidence) -> Bool {
   claim result == accounts.is_complete(self, judged, evidence)
 
-  evidence.table_state is :whole
+  evidence.table.state is :whole
     and judged.all(verdict => verdict is :restored(_))
     and @walks.all(walk => walk.unaccounted.size() == 0)
     and @missed.is_empty()

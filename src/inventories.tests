@@ -8,7 +8,7 @@ with Fs, Disk, FileInfo, FileControl = FakeDisk.new()
 // The records are at 2, 12, 22, 32 and 42, and the table is at 52.
 fn inventory(judged: [Verdict], from: [u64] = []) -> Inventory {
   io.save("survey", samples.recording([10; 5]))
-  var recording = recordings.open("survey", layouts.parse(samples.layout_text))
+  var recording = recordings.open("survey", layouts.parse(samples.layout_text), :whole_table)
   make(edit recording, judged, from.map(offset => Nat.from_u64(offset)))
 }
 

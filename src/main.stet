@@ -5,8 +5,7 @@ import io
 import json
 import system
 import ./accounts
-import ./counts { WrappedCount }
-import ./evidence { TableState }
+import ./counts { BlankCount, WrappedCount }
 import ./inventories { Inventory }
 import ./layouts { Layout }
 import ./misfits
@@ -16,6 +15,7 @@ import ./recovery { Link, Tie }
 import ./reports
 import ./sources
 import ./stored
+import ./tables { Table }
 import ./targets
 import ./verdicts { Verdict }
 import ./walks { Walk }
@@ -47,7 +47,6 @@ Salvage is cli.Cli { index as "--index OUT", from as "--from OFFSET" }
 // A layout takes a few hundred bytes. A larger file than this is likely to be the recording.
 const max_layout_bytes = 1 << 20
 
-type BlankCount {}
 type IndexIsInput {}
 type NotAnIndex { unreadable: io.Error? = none }
 type LayoutTooLarge {}
@@ -108,7 +107,7 @@ fn recover(layout: Path, file: Path, index: Path) -> u8 {
   claim before judge_links(opened, _) {
     last read_layout(layout) returned settings
       and settings == opened.evidence.layout
-      and opened.evidence.table_state is :whole
+      and opened.evidence.table.state is :whole
   }
 
   claim judge_links.calls.size <= 1
@@ -152,7 +151,7 @@ fn recover(layout: Path, file: Path, index: Path) -> u8 {
   if io.is_same_file(index, file) or io.is_same_file(index, layout) { fail IndexIsInput {} }
   check_replaceable(index)
 
-  var recording = recordings.open(file, read_layout(layout))
+  var recording = recordings.open(file, read_layout(layout), :whole_table)
   links = recording.links()
   check_ties(recording.evidence.layout, links)
   verdicts = judge_links(edit recording, links)
@@ -251,7 +250,7 @@ fn salvage(layout: Path, file: Path, index: Path, from: [Nat]) -> u8 {
     last inventories.make(opened, judged, _) returned made
       and last judge_links(_, table) returned _
       and io.printed()
-        == reports.table_line(opened.evidence.table_state, table.size).bytes
+        == reports.table_line(opened.evidence.table).bytes
           + lines_of_unresolved(table, judged)
           + lines_of_walks(made.walks)
           + lines_of_missed(made.missed)
@@ -264,7 +263,7 @@ fn salvage(layout: Path, file: Path, index: Path, from: [Nat]) -> u8 {
   settings = read_layout(layout)
   if settings.record.missing_for_salvage() is some(names) { fail MissingSettings { names } }
 
-  var recording = recordings.open_damaged(file, settings)
+  var recording = recordings.open(file, settings, :any_table)
   links = recording.links()
   check_ties(recording.evidence.layout, links)
   verdicts = judge_links(edit recording, links)
@@ -274,7 +273,7 @@ fn salvage(layout: Path, file: Path, index: Path, from: [Nat]) -> u8 {
   proof accounts.inventory_is_of_file(inventory, from, links, verdicts, recording.evidence)
   save_index(index, reports.record_index(inventory.rows))
 
-  print_table_state(recording.evidence.table_state, links.size)
+  print_table_state(recording.evidence.table)
   print_unresolved(links, verdicts)
   print_walks(inventory.walks)
   print_missed(inventory.missed)
@@ -284,12 +283,10 @@ fn salvage(layout: Path, file: Path, index: Path, from: [Nat]) -> u8 {
   report(exit_code, "{summary}; read {share_read(recording)}")
 }
 
-fn print_table_state(state: TableState, whole_entries: Size) {
-  claim if succeeds {
-    io.printed() == reports.table_line(state, whole_entries).bytes
-  }
+fn print_table_state(table: Table) {
+  claim if succeeds { io.printed() == reports.table_line(table).bytes }
 
-  io.with_stdout(add => add(reports.table_line(state, whole_entries)))
+  io.with_stdout(add => add(reports.table_line(table)))
 }
 
 fn print_walks(walked: [Walk]) {
@@ -330,7 +327,7 @@ fn explain(layout: Path, file: Path, number: Size, is_quick: Bool) -> u8 {
   claim before judge_links(opened, _) {
     last read_layout(layout) returned settings
       and settings == opened.evidence.layout
-      and opened.evidence.table_state is :whole
+      and opened.evidence.table.state is :whole
   }
 
   claim if succeeds { has_judged_rightly(file) }
@@ -361,7 +358,7 @@ fn explain(layout: Path, file: Path, number: Size, is_quick: Bool) -> u8 {
     last Recording.links returned table and recovery.is_lowest_tie(tie, table)
   }
 
-  var recording = recordings.open(file, read_layout(layout))
+  var recording = recordings.open(file, read_layout(layout), :whole_table)
   links = recording.links()
   link = links.get(number) else fail NoSuchLink { number, count: links.size }
 
@@ -533,7 +530,7 @@ fn main() -> u8 {
       io.Error(e) => "{e}"
       json.Error(e) => "in the layout: {e}"
       misfits.Misfit(misfit) => "{misfit}"
-      recordings.DoubtfulCount(e) =>
+      counts.DoubtfulCount(e) =>
         "the file says that its table has {e.count} links: if so, give that count as `fixed`"
       targets.TooMany(e) =>
         "an offset has {e.count} targets, too many to list: does the layout give it too few bits?"

@@ -1,21 +1,14 @@
 // Reads the few parts of a recording that are needed: the table of links, and single headers.
 import io
-import ./evidence { Evidence, Outcome, TableState }
+import ./counts { DoubtfulCount }
+import ./evidence { Evidence, Outcome }
 import ./layouts { Layout }
 import ./misfits { Misfit }
 import ./recovery { Link }
 import ./sources { Source }
 import ./stored
-import ./tables
+import ./tables { Table, Wanted }
 import ./targets { Modulus, Span }
-
-// A damaged count can fit in a huge file, and still ask for far more memory than there is. So past
-// these limits, a count has to come from the layout. The first catches any damage to the top byte
-// of a 32-bit count.
-const max_trusted_links = (1 << 24) - 1
-const max_trusted_entry_bytes = 1 << 30
-
-pub data DoubtfulCount { count: u64 }
 
 pub type Recording {
   source: Source,
@@ -29,8 +22,8 @@ pub spec fn Recording.name(self) -> Str { @source.name() }
 
 // Whether what it keeps in memory is true of a file that has these contents.
 pub spec fn Recording.is_of(self, contents: [u8]) -> Bool {
-  first_entry = @evidence.table.start + @evidence.layout.table.header_size
-  entry_bytes = stored.entry_count(@evidence, contents) * @evidence.layout.entry.size
+  first_entry = @evidence.table.span.start + @evidence.layout.table.header_size
+  entry_bytes = @evidence.table.whole_entries * @evidence.layout.entry.size
   @size() == contents.size
     and stored.describes(@evidence, contents)
     and @entries.size == entry_bytes
@@ -58,71 +51,37 @@ pub spec fn Recording.would_answer(
   }
 }
 
-pub fn open(path: Path, take layout: Layout) -> Recording {
-  claim if succeeds {
-    result.name() == path.display()
-      and result.evidence.layout == layout
-      and result.evidence.table_state is :whole
-  }
-
-  claim every contents: List<u8> {
-    if succeeds and io.holds(path.display(), contents) { result.is_of(contents) }
-  }
-
-  // A file is only a misfit if it has no room for records, or not just one place for the table.
-  claim every contents: List<u8> {
-    if fails Misfit and io.holds(path.display(), contents) {
-      contents.size < layout.record.area_start + layout.record.file_trailer
-        or not stored.has_table(layout, contents)
-    }
-  }
-
-  claim every contents: List<u8> {
-    if fails DoubtfulCount and io.holds(path.display(), contents) { is_doubtful(layout, contents) }
-  }
-
-  var source = sources.open(path)
-  area = area_in(source, layout)
-  table = tables.find_table(edit source, layout)
-  entries = read_entries(edit source, layout, table, :whole)
-  Recording { source, evidence: Evidence { layout, area, table }, entries }
-}
-
-// Like `open`, but it makes do with a table that's cut short or not found.
-pub fn open_damaged(path: Path, take layout: Layout) -> Recording {
+pub fn open(path: Path, take layout: Layout, wanted: Wanted) -> Recording {
   claim if succeeds {
     result.name() == path.display() and result.evidence.layout == layout
   }
 
+  claim if succeeds and wanted is :whole_table { result.evidence.table.state is :whole }
   claim every contents: List<u8> {
     if succeeds and io.holds(path.display(), contents) { result.is_of(contents) }
   }
 
-  // A file is only a misfit if it has no room for records or fields, or several places for the
-  // table.
-  claim every contents: List<u8>, span: Span, state: TableState {
+  // A file is only a misfit if it has no room for records, or no table of the kind that's wanted.
+  claim every contents: List<u8> {
     if fails Misfit and io.holds(path.display(), contents) {
       contents.size < layout.record.area_start + layout.record.file_trailer
-        or not stored.has_fields(layout, contents)
-        or not stored.is_table(layout, contents, span, state)
+        or not tables.has_wanted(layout, contents, wanted)
     }
   }
 
   claim every contents: List<u8> {
-    if fails DoubtfulCount and io.holds(path.display(), contents) { is_doubtful(layout, contents) }
+    if fails DoubtfulCount and io.holds(path.display(), contents) {
+      stored.is_count_doubtful(layout, contents)
+    }
   }
 
   var source = sources.open(path)
   area = area_in(source, layout)
-  (table, table_state) = tables.find_damaged_table(edit source, layout)
-  entries = read_entries(edit source, layout, table, table_state)
-  Recording { source, evidence: Evidence { layout, area, table, table_state }, entries }
-}
+  table = tables.find(edit source, layout, wanted)
+  if counts.is_doubtful(layout, table) { fail DoubtfulCount { count: table.stated_count } }
 
-// A count is only doubted if it's in the file, and is past a limit.
-spec fn is_doubtful(layout: Layout, contents: [u8]) -> Bool {
-  stated = stored.link_count(layout, contents)
-  layout.table.count is :field(_) and (stated >= 1 << 24 or stated * layout.entry.size > 1 << 30)
+  entries = read_entries(edit source, layout, table)
+  Recording { source, evidence: Evidence { layout, area, table }, entries }
 }
 
 pub fn Recording.size(self) -> Size { @source.size }
@@ -263,21 +222,15 @@ fn area_in(source: Source, layout: Layout) -> Span {
 }
 
 // Returns the bytes of the table's whole entries.
-fn read_entries(edit source: Source, layout: Layout, table: Span, state: TableState) -> List<u8> {
+fn read_entries(edit source: Source, layout: Layout, table: Table) -> List<u8> {
   spec is_fixed = layout.table.count is :fixed(_)
+  proved require not counts.is_doubtful(layout, table)
   claim before io.File.read_at(_, _, buffer) { buffer.size <= 1 << 30 or is_fixed }
   claim if succeeds { result.size / layout.entry.size < 1 << 24 or is_fixed }
 
-  if state is :not_found { return [] }
+  if table.state is :not_found { return [] }
 
-  whole_entries = (table.size() - layout.table.header_size) / layout.entry.size
-  count = if state is :cut_short(stated) { stated } else { u64(whole_entries) }
-  if count < whole_entries { fail source.changed() }  // It didn't fit when it was first read.
-
-  is_huge = count > max_trusted_links or i128(count) * layout.entry.size > max_trusted_entry_bytes
-  if is_huge and layout.table.count is :field(_) { fail DoubtfulCount { count } }
-
-  var entries = List.filled(whole_entries * layout.entry.size, u8(0))
-  source.fill(table.start + layout.table.header_size, edit entries)
+  var entries = List.filled(table.whole_entries * layout.entry.size, u8(0))
+  source.fill(table.span.start + layout.table.header_size, edit entries)
   entries
 }

@@ -9,10 +9,16 @@ const count_field = `{"field": {"at": 1, "bytes": 1}}`
 // Its records are at 2, 202 and 402, and its table runs from 602 to the end, at 610.
 fn three_pings() -> List<u8> { samples.recording([200, 200, 200]) }
 
-// Opens a file, after one change to the text of the sample layout.
-fn opened(file: [u8], part: Str = pointer, replacement: Str = pointer) -> Recording {
+// Opens a file, after one change to the text of its layout.
+fn opened(
+  file: [u8],
+  part: Str = pointer,
+  replacement: Str = pointer,
+  wanted: Wanted = :whole_table,
+  layout_text: Str = samples.layout_text,
+) -> Recording {
   io.save("survey", file)
-  open("survey", layouts.parse(samples.layout_text.replace(part, replacement)))
+  open("survey", layouts.parse(layout_text.replace(part, replacement)), wanted)
 }
 
 fn Recording.low_bits(self) -> List<Size> { @links().map(link => link.low_bits) }
@@ -55,37 +61,12 @@ test "a file that doesn't fit its layout is refused" {
   expect opened(three_pings(), count_field, field) fails Misfit.field_outside_file(_)
 }
 
-// Opens a file that's only a count and a table, with one byte for each link.
-fn opened_table(count: Size, count_setting: Str) -> Recording {
-  layout_text = `
-    {
-      "byte_order": "big", "table": {"place": {"at": 4}, "count": COUNT},
-      "entry": {"size": 1, "offset": {"at": 0, "bytes": 1}}, "record": {"fixed_size": 1}
-    }
-    `
-  var file = List.filled(4 + count, u8(0))
-  file.store_be32(0, u32(count))
-  io.save("survey", file)
-  open("survey", layouts.parse(layout_text.replace("COUNT", count_setting)))
-}
-
-test "a count of 2^24 or more has to come from the layout" {
-  in_file = `{"field": {"at": 0, "bytes": 4}}`
-  expect opened_table(16_777_215, in_file).link_count() == 16_777_215
-  expect opened_table(16_777_216, in_file) fails DoubtfulCount { count: 16_777_216 }
-  expect opened_table(16_777_216, `{"fixed": 16777216}`).link_count() == 16_777_216
-}
-
-fn opened_damaged(file: [u8], part: Str = pointer, replacement: Str = pointer) -> Recording {
-  io.save("survey", file)
-  open_damaged("survey", layouts.parse(samples.layout_text.replace(part, replacement)))
-}
-
 test "a table that's cut short has its whole entries, and takes the rest of the file" {
   (size, links) = each((604, 0), (605, 0), (606, 1), (609, 2))
-  recording = opened_damaged(three_pings()[..size], pointer, each(pointer, `{"at": 602}`))
-  expect recording.evidence.table_state == :cut_short(3)
-  expect recording.evidence.table == Span { start: 602, end: size }
+  recording = opened(three_pings()[..size], pointer, each(pointer, `{"at": 602}`), :any_table)
+  span = Span { start: 602, end: size }
+  expect recording.evidence.table
+    == Table { state: :cut_short, span, stated_count: 3, whole_entries: links }
   expect recording.low_bits() == opened(three_pings()).low_bits()[..links]
 }
 
@@ -97,23 +78,36 @@ test "a table isn't found without its whole header, or by counting back from a c
     (609, `{"before_end": 0}`),
     (604, `{"before_end": 0}`),
   )
-  recording = opened_damaged(three_pings()[..size], pointer, place)
-  expect recording.evidence.table_state == :not_found and recording.evidence.table.size() == 0
+  recording = opened(three_pings()[..size], pointer, place, :any_table)
+  expect recording.evidence.table.state == :not_found and recording.evidence.table.span.size() == 0
   expect recording.links().is_empty()
 }
 
 test "a whole table outranks a cut one, and two of either kind are refused" {
   var file = three_pings()
   file[346..348].copy_from("TB")
-  expect opened_damaged(file) fails Misfit.table_uncertain([346, 602])
-  expect opened_damaged(file[..609]).evidence == opened(file[..609]).evidence
+  expect opened(file, wanted: :any_table) fails Misfit.table_uncertain([346, 602])
+  expect opened(file[..609], wanted: :any_table).evidence == opened(file[..609]).evidence
 
   file[1] = 200
-  expect opened_damaged(file) fails Misfit.table_uncertain([346, 602])
+  expect opened(file, wanted: :any_table) fails Misfit.table_uncertain([346, 602])
 }
 
-// Opens a file that's only a count and the first three bytes of a table.
-fn opened_stub(count: u64, entry_size: Int, count_setting: Str, table: Str = "T..") -> Recording {
+test "a damaged file still needs room for its area and its fields" {
+  expect opened([0], wanted: :any_table) fails Misfit.no_room_for_records
+  part = each(pointer, count_field)
+  too_wide = part.replace(`"bytes": 1`, `"bytes": 3`)
+  expect opened([9, 9], part, too_wide, :any_table) fails Misfit.field_outside_file(_)
+}
+
+// Opens a file that's only a count and these bytes of a table, whose header is T.
+fn opened_table(
+  count: u64,
+  table: Str,
+  wanted: Wanted,
+  entry_size: Int = 1,
+  count_setting: Str = `{"field": {"at": 0, "bytes": 8}}`,
+) -> Recording {
   template = `
     {
       "byte_order": "big",
@@ -121,30 +115,29 @@ fn opened_stub(count: u64, entry_size: Int, count_setting: Str, table: Str = "T.
       "entry": {"size": SIZE, "offset": {"at": 0, "bytes": 1}}, "record": {"fixed_size": 1}
     }
     `
-  layout_text = template.replace("COUNT", count_setting).replace("SIZE", "{entry_size}")
-  io.save("survey", concat([count.be_bytes(), table]))
-  open_damaged("survey", layouts.parse(layout_text))
+  layout_text = template.replace("SIZE", "{entry_size}")
+  opened(concat([count.be_bytes(), table]), "COUNT", count_setting, wanted, layout_text)
+}
+
+const large_fixed_count = `{"fixed": 16777216}`
+
+test "a count of 2^24 or more has to come from the layout" {
+  table = "T" + ".".repeat(16_777_216)
+  expect opened_table(16_777_215, table, :whole_table).link_count() == 16_777_215
+  expect opened_table(16_777_216, table, :whole_table) fails DoubtfulCount { count: 16_777_216 }
+  expect opened_table(16_777_216, table, :whole_table, 1, large_fixed_count).link_count()
+    == 16_777_216
 }
 
 test "the limits apply to a cut table's full count, and not to a missing table's" {
-  in_file = `{"field": {"at": 0, "bytes": 8}}`
-  expect opened_stub(16_777_215, 1, in_file).link_count() == 2
-  expect opened_stub(1024, 1 << 20, in_file).link_count() == 0
-  expect opened_stub(0, 1 << 56, `{"fixed": 16777216}`).link_count() == 0
+  expect opened_table(16_777_215, "T..", :any_table).link_count() == 2
+  expect opened_table(1024, "T..", :any_table, entry_size: 1 << 20).link_count() == 0
+  expect opened_table(0, "T..", :any_table, 1 << 56, large_fixed_count).link_count() == 0
 
   (count, size) = each((u64(16_777_216), 1), (u64(1025), 1 << 20), (u64.max_value(), 1 << 56))
-  expect opened_stub(count, size, in_file) fails DoubtfulCount(doubt) and doubt.count == count
-  expect opened_stub(count, size, in_file, "...").evidence.table_state == :not_found
-}
-
-test "a damaged file still needs room for its area and its fields" {
-  expect opened_damaged([0]) fails Misfit.no_room_for_records
-  part = each(pointer, count_field)
-  expect opened_damaged(
-    [9, 9],
-    part,
-    part.replace(`"bytes": 1`, `"bytes": 3`),
-  ) fails Misfit.field_outside_file(_)
+  expect opened_table(count, "T..", :any_table, size) fails DoubtfulCount(doubt)
+    and doubt.count == count
+  expect opened_table(count, "...", :any_table, size).evidence.table.state == :not_found
 }
 
 test "testing a target reads one header, or nothing if none could be there" {
@@ -160,13 +153,4 @@ test "a file that shrinks is an error, and not a failed header" {
   var recording = opened(three_pings())
   io.open_to_write("survey").resize(404)
   expect recording.test_target(2, 402) fails io.Error { reason: :changed, .. }
-}
-
-test "a count that shrinks between reads is an error, and not a way past the limits" {
-  var recording = opened(three_pings())
-  (layout, table) = (recording.evidence.layout, recording.evidence.table)
-  expect read_entries(edit recording.source, layout, table, :cut_short(2)) fails io.Error {
-    reason: :changed,
-    ..,
-  }
 }

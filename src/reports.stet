@@ -5,8 +5,9 @@
 // table's order. The record index is "WIDEREC1" and the count of records, and then each one's
 // offset, size and link, in file order. Every number has 64 bits, little-endian.
 import big { Nat }
-import ./evidence { Outcome, TableState }
+import ./evidence { Outcome }
 import ./inventories { Inventory, Row }
+import ./tables { Table }
 import ./targets { Span }
 import ./verdicts { Verdict }
 import ./walks { Walk }
@@ -90,10 +91,10 @@ spec fn has_row(index: [u8], at: Int, row: Row) -> Bool {
 }
 
 // It's empty for a whole table.
-pub fn table_line(state: TableState, whole_entries: Size) -> Text {
-  match state {
+pub fn table_line(table: Table) -> Text {
+  match table.state {
     :whole => ""
-    :cut_short(count) => "table: cut short: {whole_entries} of {count}\n"
+    :cut_short => "table: cut short: {table.whole_entries} of {table.stated_count}\n"
     :not_found => "table: not found\n"
   }
 }

@@ -32,7 +32,9 @@ test "the record index, worked by hand" {
 }
 
 test "large counts are printed without commas" {
-  expect table_line(:cut_short(100_000), 99_900) == "table: cut short: 99900 of 100000\n"
+  span = Span { start: 0, end: 599_404 }
+  cut = Table { state: :cut_short, span, stated_count: 100_000, whole_entries: 99_900 }
+  expect table_line(cut) == "table: cut short: 99900 of 100000\n"
 
   gap = Span { start: 13, end: 9999 }
   found = List.filled_by(1000, i => Span { start: 16 + 8 * i, end: 21 + 8 * i })

@@ -1,11 +1,11 @@
 // What a recording's bytes mean under its layout. Only claims use this module, and they suppose
 // that `contents` is the whole file.
 import ./answers { Answers }
-import ./evidence { Evidence, TableState, is_header }
+import ./evidence { Evidence, is_header }
 import ./fields { Field }
 import ./layouts { Layout }
 import ./recovery { Link }
-import ./targets { Span }
+import ./tables { Table }
 import ./verdicts { Verdict, named_targets }
 
 // All that's promised of a file's links and their verdicts.
@@ -39,25 +39,29 @@ pub spec fn describes(evidence: Evidence, contents: [u8]) -> Bool {
   evidence.area.start == layout.record.area_start
     and evidence.area.end == contents.size - layout.record.file_trailer
     and has_fields(layout, contents)
-    and is_table(layout, contents, evidence.table, evidence.table_state)
+    and is_table(layout, contents, evidence.table)
 }
 
-// Whether the file's table takes these bytes, and is in this state.
-pub spec fn is_table(layout: Layout, contents: [u8], table: Span, state: TableState) -> Bool {
-  match state {
-    :whole => is_only_table_start(layout, contents, table.start)
-      and table.end == table.start + table_size(layout, contents)
-    :cut_short(count) => not has_whole_table(layout, contents)
-      and is_cut_start(layout, contents, table.start)
-      and (every other: Size {
-        other == table.start or not is_cut_start(layout, contents, other)
-      })
-      and table.end == contents.size
-      and count == link_count(layout, contents)
+// Whether this is the file's table.
+pub spec fn is_table(layout: Layout, contents: [u8], table: Table) -> Bool {
+  (start, end) = (table.span.start, table.span.end)
+  match table.state {
+    :whole => is_only_table_start(layout, contents, start)
+      and end == start + table_size(layout, contents)
+      and table.stated_count == link_count(layout, contents)
+      and table.whole_entries == table.stated_count
+    :cut_short => not has_whole_table(layout, contents)
+      and is_cut_start(layout, contents, start)
+      and (every other: Size { other == start or not is_cut_start(layout, contents, other) })
+      and end == contents.size
+      and table.stated_count == link_count(layout, contents)
+      and table.whole_entries == (end - start - layout.table.header_size) / layout.entry.size
     :not_found => not has_whole_table(layout, contents)
-      and (every start: Size { not is_cut_start(layout, contents, start) })
-      and table.start == 0
-      and table.end == 0
+      and (every other: Size { not is_cut_start(layout, contents, other) })
+      and start == 0
+      and end == 0
+      and table.stated_count == 0
+      and table.whole_entries == 0
   }
 }
 
@@ -78,10 +82,15 @@ pub spec fn has_table(layout: Layout, contents: [u8]) -> Bool {
 
 pub spec fn has_fields(layout: Layout, contents: [u8]) -> Bool {
   (if layout.table.count is :field(field) { has_field(contents, field) })
-    and (if layout.table.place is :pointer(field) { has_field(contents, field) })
+    and has_pointer(layout, contents)
 }
 
-spec fn has_field(contents: [u8], field: Field) -> Bool {
+// Whether the file has the pointer's field, if the layout has one.
+pub spec fn has_pointer(layout: Layout, contents: [u8]) -> Bool {
+  if layout.table.place is :pointer(field) { has_field(contents, field) }
+}
+
+pub spec fn has_field(contents: [u8], field: Field) -> Bool {
   if field.at < 0 {
     field.bytes <= -field.at <= contents.size
   } else {
@@ -128,15 +137,10 @@ pub spec fn link_count(layout: Layout, contents: [u8]) -> Int {
   }
 }
 
-// How many of the table's entries are whole.
-pub spec fn entry_count(evidence: Evidence, contents: [u8]) -> Int {
-  layout = evidence.layout
-  match evidence.table_state {
-    :whole => link_count(layout, contents)
-    :cut_short(_) =>
-      (contents.size - evidence.table.start - layout.table.header_size) / layout.entry.size
-    :not_found => 0
-  }
+// Whether the count of links is in the file, and is past a limit.
+pub spec fn is_count_doubtful(layout: Layout, contents: [u8]) -> Bool {
+  stated = link_count(layout, contents)
+  layout.table.count is :field(_) and (stated >= 1 << 24 or stated * layout.entry.size > 1 << 30)
 }
 
 // Whether the file's count of links looks like the low bits of `count`. The verdicts are on the
@@ -149,15 +153,15 @@ pub spec fn is_unwrapped_count(
 ) -> Bool {
   opaque
   (layout, stated) = (evidence.layout, link_count(evidence.layout, contents))
-  end = evidence.table.start + layout.table.header_size + count * layout.entry.size
-  evidence.table_state is :whole
+  end = evidence.table.span.start + layout.table.header_size + count * layout.entry.size
+  evidence.table.state is :whole
     and layout.table.count is :field(field)
     and layout.table.place is :at(_) | :pointer(_)
     and count > stated
     and (count - stated) % (1 << field.width()) == 0
     and end + layout.record.file_trailer == contents.size
     and every verdict in judged, target in named_targets(verdict) {
-      target.start < evidence.table.end
+      target.start < evidence.table.span.end
     }
 }
 
@@ -166,7 +170,9 @@ pub spec fn is_count_blank(evidence: Evidence, contents: [u8]) -> Bool {
   opaque
   evidence.layout.table.count is :field(_)
     and link_count(evidence.layout, contents) == 0
-    and any offset: Size { evidence.area.has(offset) and not evidence.table.has(offset) }
+    and any offset: Size {
+      evidence.area.has(offset) and not evidence.table.span.has(offset)
+    }
 }
 
 pub spec fn file_field(field: Field, layout: Layout, contents: [u8]) -> Int {
@@ -177,7 +183,7 @@ pub spec fn file_field(field: Field, layout: Layout, contents: [u8]) -> Int {
 // Whether these are all the links in the file's table, in its order.
 pub spec fn are_links(links: [Link], evidence: Evidence, contents: [u8]) -> Bool {
   opaque
-  links.size == entry_count(evidence, contents) and every number, link in links {
+  links.size == evidence.table.whole_entries and every number, link in links {
     is_link(link, evidence.layout, entry(evidence, contents, number), number)
   }
 }
@@ -234,11 +240,11 @@ pub spec fn record_size(evidence: Evidence, contents: [u8], number: Int, start: 
 pub spec fn all_answers(evidence: Evidence, contents: [u8]) -> Answers {
   opaque
 
-  claim every number in 0..entry_count(evidence, contents), start: Size {
+  claim every number in 0..evidence.table.whole_entries, start: Size {
     result.at(number, start) == record_size(evidence, contents, number, start)
   }
 
-  numbers = range_list(0, entry_count(evidence, contents))
+  numbers = range_list(0, evidence.table.whole_entries)
   starts = range_list(0, evidence.area.end)
   Answers {
     sizes: numbers.map(
@@ -314,7 +320,11 @@ pub proof fn recoveries_agree(
 
 pub spec fn entry(evidence: Evidence, contents: [u8], number: Int) -> [u8] {
   size = evidence.layout.entry.size
-  bytes_at(contents, evidence.table.start + evidence.layout.table.header_size + number * size, size)
+  bytes_at(
+    contents,
+    evidence.table.span.start + evidence.layout.table.header_size + number * size,
+    size,
+  )
 }
 
 // It's empty unless all the bytes are there.

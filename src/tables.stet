@@ -1,5 +1,4 @@
 // Finds the table of links in a recording.
-import ./evidence { TableState }
 import ./fields { Field }
 import ./layouts { Layout }
 import ./misfits { Misfit }
@@ -7,22 +6,44 @@ import ./sources { Source }
 import ./stored
 import ./targets { Span }
 
-// The pointer to the table may have wrapped too. As with a link, we don't guess among its targets.
-pub fn find_table(edit source: Source, layout: Layout) -> Span {
+pub data Table {
+  state: TableState,
+  span: Span,           // the bytes that it takes
+  stated_count: u64,    // of links, as the file or the layout gives it
+  whole_entries: Size,  // which are the links
+} where whole_entries <= stated_count
+
+pub type TableState =
+  | whole
+  | cut_short  // It takes the rest of the file.
+  | not_found  // It takes no bytes, and has no count.
+
+// Whether a command refuses a table that's cut short or not found, or makes do with it.
+pub type Wanted = whole_table | any_table
+
+const missing = Table {
+  state: :not_found,
+  span: Span { start: 0, end: 0 },
+  stated_count: 0,
+  whole_entries: 0,
+}
+
+// A place that holds the whole table outranks any that hold only part of one.
+pub fn find(edit source: Source, layout: Layout, wanted: Wanted) -> Table {
+  claim if succeeds and wanted is :whole_table { result.state is :whole }
   claim every contents: List<u8> {
     if succeeds and source.holds(contents) {
-      stored.has_fields(layout, contents)
-        and stored.is_only_table_start(layout, contents, result.start)
-        and result.size() == stored.table_size(layout, contents)
+      stored.has_fields(layout, contents) and stored.is_table(layout, contents, result)
     }
   }
 
   claim every contents: List<u8> {
-    if fails Misfit and source.holds(contents) { not stored.has_table(layout, contents) }
+    if fails Misfit and source.holds(contents) { not has_wanted(layout, contents, wanted) }
   }
 
+  // If it has to be whole, the misfit names what's wrong.
   claim every contents: List<u8> {
-    if fails Misfit(misfit) and source.holds(contents) {
+    if fails Misfit(misfit) and wanted is :whole_table and source.holds(contents) {
       match misfit {
         :table_too_large(_) | :table_not_found => not stored.has_whole_table(layout, contents)
         :table_uncertain(_) => stored.has_whole_table(layout, contents)
@@ -32,48 +53,55 @@ pub fn find_table(edit source: Source, layout: Layout) -> Span {
   }
 
   count = read_count(edit source, layout)
-  wide_size = i128(count) * i128(layout.entry.size) + i128(layout.table.header_size)
-  if wide_size > source.size { fail Misfit.table_too_large(count) }
-  size = Size(wide_size)
+  size = i128(count) * i128(layout.entry.size) + i128(layout.table.header_size)
+  fits = size <= source.size
+  if fits and find_start(edit source, layout, source.size - Size(size)) is some(start) {
+    span = Span { start, end: start + Size(size) }
+    return Table { state: :whole, span, stated_count: count, whole_entries: Size(count) }
+  }
 
-  start = find_table_start(edit source, layout, source.size - size) else fail Misfit.table_not_found
-  Span { start, end: start + size }
+  match wanted {
+    :whole_table => fail if fits { Misfit.table_not_found } else { Misfit.table_too_large(count) }
+    :any_table => {
+      check_fields(source, layout)
+      find_cut(edit source, layout) else missing
+    }
+  }
 }
 
-// A place that holds the whole table outranks any that hold only part of one.
-pub fn find_damaged_table(edit source: Source, layout: Layout) -> (Span, TableState) {
+// Whether the file has the fields that lead to its table, and they leave no doubt about it.
+pub spec fn has_wanted(layout: Layout, contents: [u8], wanted: Wanted) -> Bool {
+  match wanted {
+    :whole_table => stored.has_table(layout, contents)
+    :any_table => stored.has_fields(layout, contents)
+      and any table: Table { stored.is_table(layout, contents, table) }
+  }
+}
+
+// Refuses a file that's too short for the count's field or the pointer's, even if it has no room
+// for a table either.
+fn check_fields(source: Source, layout: Layout) {
   claim every contents: List<u8> {
-    if succeeds and source.holds(contents) {
-      stored.has_fields(layout, contents) and stored.is_table(layout, contents, result.0, result.1)
-    }
+    if contents.size == source.size { succeeds == stored.has_fields(layout, contents) }
   }
 
-  claim every contents: List<u8>, span: Span, state: TableState {
-    if fails Misfit and source.holds(contents) {
-      not stored.has_fields(layout, contents) or not stored.is_table(layout, contents, span, state)
-    }
-  }
-
-  table = find_table(edit source, layout) catch Misfit.table_too_large(_) | Misfit.table_not_found {
-    return find_cut_table(edit source, layout)
-  }
-
-  (table, :whole)
+  if layout.table.count is :field(field) { check_field(source, field) }
+  if layout.table.place is :pointer(field) { check_field(source, field) }
 }
 
 // It's only called once no place has been found to hold the whole table.
-fn find_cut_table(edit source: Source, layout: Layout) -> (Span, TableState) {
-  // The file has to hold the pointer, even if it has no room for anything to point to.
-  if layout.table.place is :pointer(field) { _ = locate(source, field) }
+fn find_cut(edit source: Source, layout: Layout) -> Table? {
+  last_start = source.size - layout.table.header_size
+  if layout.table.place is :before_end(_) or last_start < 0 { return none }
 
-  if layout.table.place is :at(_) | :pointer(_)
-      and layout.table.header_size <= source.size
-      and find_table_start(edit source, layout, source.size - layout.table.header_size)
-        is some(start) {
-    (Span { start, end: source.size }, :cut_short(read_count(edit source, layout)))
-  } else {
-    (Span { start: 0, end: 0 }, :not_found)
-  }
+  start = try find_start(edit source, layout, last_start)
+  whole_entries = (last_start - start) / layout.entry.size
+
+  // This reads the count a second time, which the bytes in the summary include.
+  stated_count = read_count(edit source, layout)
+  if stated_count < whole_entries { fail source.changed() }  // It didn't fit the first time.
+
+  Table { state: :cut_short, span: Span { start, end: source.size }, stated_count, whole_entries }
 }
 
 fn read_count(edit source: Source, layout: Layout) -> u64 {
@@ -84,12 +112,14 @@ fn read_count(edit source: Source, layout: Layout) -> u64 {
 }
 
 // Returns the one place up to `last_start` that the layout allows, and that has the table's magic.
-fn find_table_start(edit source: Source, layout: Layout, last_start: Size) -> Size? {
+// The pointer to the table may have wrapped too. As with a link, we don't guess among its targets.
+fn find_start(edit source: Source, layout: Layout, last_start: Size) -> Size? {
   proved require last_start + layout.table.header_size <= source.size
   claim if succeeds and result is some(start) { start <= last_start }
   claim every contents: List<u8>, start: Size {
     if succeeds and source.holds(contents) {
-      (result == start) == stored.is_marked_target(layout, contents, last_start, start)
+      stored.has_pointer(layout, contents)
+        and (result == start) == stored.is_marked_target(layout, contents, last_start, start)
     }
   }
 
@@ -132,7 +162,7 @@ fn table_targets(edit source: Source, layout: Layout, last_start: Size) -> List<
 
   claim every contents: List<u8> {
     if succeeds and source.holds(contents) {
-      every start: Size {
+      stored.has_pointer(layout, contents) and every start: Size {
         result.has(start) == stored.is_table_target(layout, contents, last_start, start)
       }
     }
@@ -164,18 +194,18 @@ fn has_table_magic(edit source: Source, layout: Layout, start: Size) -> Bool {
 
 fn read_field(edit source: Source, field: Field, layout: Layout) -> u64 {
   claim every contents: List<u8> {
-    if succeeds and source.holds(contents) { result == stored.file_field(field, layout, contents) }
+    if succeeds and source.holds(contents) {
+      stored.has_field(contents, field) and result == stored.file_field(field, layout, contents)
+    }
   }
 
-  at = locate(source, field)
+  check_field(source, field)
   var bytes = List.filled(field.bytes, u8(0))
-  source.fill(at, edit bytes)
+  source.fill(field.start_in(source.size), edit bytes)
   Field { ..field, at: 0 }.value_in(bytes, layout.byte_order)
 }
 
-// Returns where the field starts, or fails if the file is too short for it.
-fn locate(source: Source, field: Field) -> Size {
-  at = if field.at < 0 { source.size + field.at } else { field.at }
-  if at < 0 or at > source.size - field.bytes { fail Misfit.field_outside_file(field.at) }
-  at
+fn check_field(source: Source, field: Field) {
+  start = field.start_in(source.size)
+  if start < 0 or start > source.size - field.bytes { fail Misfit.field_outside_file(field.at) }
 }

@@ -22,7 +22,7 @@ type Outline = (List<(Int, Int)>, (Int, Int))
 // Returns each walk of the gap from `start` to `end`, and how many headers were read.
 fn walked(file: Str, start: Size, end: Size, from: [Size] = []) -> (List<Outline>, Int) {
   io.save("survey", file)
-  var recording = recordings.open("survey", layouts.parse(layout_text))
+  var recording = recordings.open("survey", layouts.parse(layout_text), :whole_table)
   outlines = walk_gap(edit recording, Span { start, end }, from).map(each_walk => {
     (each_walk.found.map(offset_and_size), offset_and_size(each_walk.unaccounted))
   })

@@ -40,7 +40,7 @@ pub proof fn recovery_is_sound(
 }
 
 pub proof fn gaps_are_right(free: [Span], restored: [Row], judged: [Verdict], evidence: Evidence) {
-  spec taken = restored.map(row => row.record) + [evidence.table]
+  spec taken = restored.map(row => row.record) + [evidence.table.span]
 
   require judged.size <= 1 << 56, gaps.are_separate(free)
   require every row: Row { restored.has(row) == is_restored_row(row, judged) }
@@ -70,7 +70,7 @@ proof fn walked_bytes_are_free(audit: Audit, walk: Walk, offset: Int) {
   require audit.follows_rules(), audit.inventory.walks.has(walk)
   claim if walk.has(offset) {
     audit.evidence.area.has(offset)
-      and not audit.evidence.table.has(offset)
+      and not audit.evidence.table.span.has(offset)
       and not is_restored(offset, audit.judged)
   }
 }
@@ -139,7 +139,8 @@ proof fn indexed_byte_has_no_other_role(audit: Audit, row: Row, offset: Int) {
 
   require audit.follows_rules(), audit.inventory.rows.has(row), row.record.has(offset)
 
-  claim not evidence.table.has(offset) and not is_padding(offset, audit.inventory.rows, evidence)
+  claim not evidence.table.span.has(offset)
+    and not is_padding(offset, audit.inventory.rows, evidence)
 
   // A record is aligned, so it could only reach into padding through the record that's padded.
   row_is_placed(audit, row)
@@ -156,7 +157,7 @@ proof fn unaccounted_byte_has_no_other_role(audit: Audit, walk: Walk, offset: In
 
   require audit.follows_rules(), audit.inventory.walks.has(walk), walk.unaccounted.has(offset)
 
-  claim not evidence.table.has(offset)
+  claim not evidence.table.span.has(offset)
     and not is_indexed(offset, rows)
     and not is_padding(offset, rows, evidence)
 
@@ -229,7 +230,7 @@ proof fn byte_has_role(audit: Audit, offset: Int) {
 
   require audit.follows_rules(), evidence.area.has(offset)
 
-  claim evidence.table.has(offset) or has_role
+  claim evidence.table.span.has(offset) or has_role
 
   restored_byte_is_indexed(audit, offset)
   if audit.free.first_where(span => span.has(offset)) is some(gap) {
