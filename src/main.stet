@@ -9,6 +9,7 @@ import ./counts { BlankCount, WrappedCount }
 import ./inventories { Inventory }
 import ./layouts { Layout }
 import ./misfits
+import ./out_files
 import ./readings
 import ./recordings { Recording }
 import ./recovery { Link, Tie }
@@ -47,8 +48,6 @@ Salvage is cli.Cli { index as "--index OUT", from as "--from OFFSET" }
 // A layout takes a few hundred bytes. A larger file than this is likely to be the recording.
 const max_layout_bytes = 1 << 20
 
-type IndexIsInput {}
-type NotAnIndex { unreadable: io.Error? = none }
 type LayoutTooLarge {}
 type MissingSettings { names: Text }
 type NoSuchLink { number: Size, count: Size }
@@ -57,7 +56,7 @@ type NoSuchLink { number: Size, count: Size }
 claim never uses files except [
   read_layout,
   io.is_same_file,
-  check_replaceable,
+  out_files.check_replaceable,
   io.open,
   io.File.size,
   sources.Source.fill,
@@ -65,18 +64,7 @@ claim never uses files except [
 ]
 
 // No run replaces an ordinary file that had anything in it, unless it began as an index does.
-claim before io.save(path, _) {
-  last io.stat(path) returned found and (found?.kind != :file or has_just_read_index(path))
-}
-
-// Whether the latest read of any file showed that this one is empty, or begins as an index does.
-spec fn has_just_read_index(path: Path) -> Bool {
-  last io.File.read_at(file, at, buffer) returned count
-    and file.name == path.display()
-    and at == 0
-    and buffer.size == 8
-    and (count == 0 or (count == 8 and (buffer == "WIDEIDX1".bytes or buffer == "WIDEREC1".bytes)))
-}
+claim before io.save(path, _) { out_files.is_replaceable(path) }
 
 // Whatever a file says, it can't have more than 1 GiB of itself loaded at once, or 2^24 links. Only
 // the user can ask for more, by putting the count in the layout.
@@ -98,9 +86,7 @@ claim before recovery.recording_order(links) {
 fn recover(layout: Path, file: Path, index: Path) -> u8 {
   // The index is all that's written, and only once it's known not to be one of the inputs.
   claim never uses files except [files.read, io.save]
-  claim before io.save(saved, _) {
-    io.is_same_file(saved, file) returned false and io.is_same_file(saved, layout) returned false
-  }
+  claim before io.save(saved, _) { out_files.is_no_input(saved, layout, file) }
 
   // The index, the printed lines and the exit code all come from one set of verdicts, the right
   // one.
@@ -148,8 +134,7 @@ fn recover(layout: Path, file: Path, index: Path) -> u8 {
   // A run that's refused leaves any older index as it was.
   claim if io.save called { succeeds or fails io.Error }
 
-  if io.is_same_file(index, file) or io.is_same_file(index, layout) { fail IndexIsInput {} }
-  check_replaceable(index)
+  out_files.check(index, layout, file)
 
   var recording = recordings.open(file, read_layout(layout), :whole_table)
   links = recording.links()
@@ -158,28 +143,11 @@ fn recover(layout: Path, file: Path, index: Path) -> u8 {
   if counts.find_wrap(recording.evidence, verdicts) is some(wrap) { fail wrap }
   if counts.is_blank(recording.evidence) { fail BlankCount {} }
 
-  save_index(index, reports.wide_index(verdicts))
+  out_files.save(index, reports.wide_index(verdicts))
   print_unresolved(links, verdicts)
 
   exit_code: u8 = if verdicts.all(verdict => verdict is :restored(_)) { 0 } else { 1 }
   report(exit_code, "{reports.summary(verdicts)}; read {share_read(recording)}")
-}
-
-// A search can be long, so this looks again at what it's about to replace.
-fn save_index(path: Path, index: [u8]) {
-  check_replaceable(path)
-  io.save(path, index)
-}
-
-// Refuses an ordinary file, unless it's empty or begins as an index does.
-fn check_replaceable(path: Path) {
-  claim never uses files except [files.read]
-
-  if io.stat(path)?.kind != :file { return }
-
-  var start = [u8(0); 8]
-  count = io.open(path).read_at(0, edit start) catch e { fail NotAnIndex { unreadable: e } }
-  if count > 0 and not reports.is_index_magic(start[..count]) { fail NotAnIndex {} }
 }
 
 fn share_read(recording: Recording) -> Text {
@@ -212,9 +180,7 @@ spec fn lines_of_unresolved(links: [Link], verdicts: [Verdict]) -> [u8] {
 fn salvage(layout: Path, file: Path, index: Path, from: [Nat]) -> u8 {
   // It saves and refuses by `recover`'s rules.
   claim never uses files except [files.read, io.save]
-  claim before io.save(saved, _) {
-    io.is_same_file(saved, file) returned false and io.is_same_file(saved, layout) returned false
-  }
+  claim before io.save(saved, _) { out_files.is_no_input(saved, layout, file) }
 
   claim if succeeds { io.save(index) returned _ }
   claim if io.save called { succeeds or fails io.Error }
@@ -257,8 +223,7 @@ fn salvage(layout: Path, file: Path, index: Path, from: [Nat]) -> u8 {
       and result == (if accounts.is_complete(made, judged, opened.evidence) { 0 } else { 1 })
   }
 
-  if io.is_same_file(index, file) or io.is_same_file(index, layout) { fail IndexIsInput {} }
-  check_replaceable(index)
+  out_files.check(index, layout, file)
 
   settings = read_layout(layout)
   if settings.record.missing_for_salvage() is some(names) { fail MissingSettings { names } }
@@ -271,7 +236,7 @@ fn salvage(layout: Path, file: Path, index: Path, from: [Nat]) -> u8 {
 
   inventory = inventories.make(edit recording, verdicts, from)
   proof accounts.inventory_is_of_file(inventory, from, links, verdicts, recording.evidence)
-  save_index(index, reports.record_index(inventory.rows))
+  out_files.save(index, reports.record_index(inventory.rows))
 
   print_table_state(recording.evidence.table)
   print_unresolved(links, verdicts)
@@ -542,9 +507,10 @@ fn main() -> u8 {
         + "table at the file's trailer: give the right count as `fixed`"
       BlankCount(_) => "the file says that its table has no links, but there's room for records: "
         + "try `salvage`, or give the right count as `fixed`"
-      IndexIsInput(_) => "--index would overwrite an input"
-      NotAnIndex { unreadable: some(e) } => "OUT isn't an index that can be read: {e}"
-      NotAnIndex(_) => "OUT isn't an index, so it won't be replaced: are FILE and OUT swapped?"
+      out_files.IndexIsInput(_) => "--index would overwrite an input"
+      out_files.NotAnIndex { unreadable: some(e) } => "OUT isn't an index that can be read: {e}"
+      out_files.NotAnIndex(_) =>
+        "OUT isn't an index, so it won't be replaced: are FILE and OUT swapped?"
       LayoutTooLarge(_) => "the layout is larger than 1 MiB: are LAYOUT and FILE swapped?"
       MissingSettings(e) => "in the layout: salvage needs {e.names}"
       NoSuchLink(e) => "there's no link {e.number}: the table has {e.count}, counted from 0"
