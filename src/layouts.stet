@@ -1,4 +1,5 @@
 // What the user tells us of the file's format. README.md explains each setting.
+import io
 import json { Json }
 import ./fields { ByteOrder, Field, Magic }
 import ./targets { Modulus }
@@ -78,6 +79,22 @@ pub EntryLayout is Json
 pub RecordLayout is Json
 pub Match is Json
 pub SizeField is Json
+
+// A layout takes a few hundred bytes. A larger file than this is likely to be the recording.
+const max_layout_bytes = 1 << 20
+
+pub data LayoutTooLarge {}
+
+pub fn load(path: Path) -> Layout {
+  claim never uses files except [io.read]
+  claim before io.read(from, limit) { from == path and limit <= 1_048_576 }
+
+  text = io.read(path, max_bytes: max_layout_bytes) catch io.Error { reason: :too_large, .. } {
+    fail LayoutTooLarge {}
+  }
+
+  parse(text)
+}
 
 pub fn parse(text: [u8]) -> Layout { json.decode_strict<Layout>(text) }
 

@@ -10,6 +10,7 @@ import ./inventories { Inventory }
 import ./layouts { Layout }
 import ./misfits
 import ./out_files
+import ./printing
 import ./readings
 import ./recordings { Recording }
 import ./recovery { Link, Tie }
@@ -45,16 +46,12 @@ Output is cli.Cli { index as "--index OUT" }
 Explain is cli.Cli
 Salvage is cli.Cli { index as "--index OUT", from as "--from OFFSET" }
 
-// A layout takes a few hundred bytes. A larger file than this is likely to be the recording.
-const max_layout_bytes = 1 << 20
-
-type LayoutTooLarge {}
 type MissingSettings { names: Text }
 type NoSuchLink { number: Size, count: Size }
 
 // Every read of the recording goes through `Source.fill`, which keeps the count that tests look at.
 claim never uses files except [
-  read_layout,
+  layouts.load,
   io.is_same_file,
   out_files.check_replaceable,
   io.open,
@@ -72,13 +69,13 @@ claim before io.File.read_at(_, _, buffer) { buffer.size <= 1 << 30 or has_fixed
 claim before Recording.links(opened) { opened.link_count() < 1 << 24 or has_fixed_count() }
 
 spec fn has_fixed_count() -> Bool {
-  last read_layout returned settings and settings.table.count is :fixed(_)
+  last layouts.load returned settings and settings.table.count is :fixed(_)
 }
 
 // The table's order never settles a tie between sequence numbers, unless the layout says that it
 // may.
 claim before recovery.recording_order(links) {
-  last read_layout returned settings
+  last layouts.load returned settings
     and (settings.entry.ties_in_table_order or not recovery.has_tie(links))
 }
 
@@ -91,7 +88,7 @@ fn recover(layout: Path, file: Path, index: Path) -> u8 {
   // The index, the printed lines and the exit code all come from one set of verdicts, the right
   // one.
   claim before judge_links(opened, _) {
-    last read_layout(layout) returned settings
+    last layouts.load(layout) returned settings
       and settings == opened.evidence.layout
       and opened.evidence.table.state is :whole
   }
@@ -106,7 +103,7 @@ fn recover(layout: Path, file: Path, index: Path) -> u8 {
   claim if succeeds { io.save(index) returned _ }
   claim if succeeds {
     any judge_links(_, table) returned judged {
-      io.printed() == lines_of_unresolved(table, judged)
+      io.printed() == printing.lines_of_unresolved(table, judged)
         and result == (if every verdict in judged { verdict is :restored(_) } { 0 } else { 1 })
     }
   }
@@ -136,7 +133,7 @@ fn recover(layout: Path, file: Path, index: Path) -> u8 {
 
   out_files.check(index, layout, file)
 
-  var recording = recordings.open(file, read_layout(layout), :whole_table)
+  var recording = recordings.open(file, layouts.load(layout), :whole_table)
   links = recording.links()
   check_ties(recording.evidence.layout, links)
   verdicts = judge_links(edit recording, links)
@@ -144,35 +141,10 @@ fn recover(layout: Path, file: Path, index: Path) -> u8 {
   if counts.is_blank(recording.evidence) { fail BlankCount {} }
 
   out_files.save(index, reports.wide_index(verdicts))
-  print_unresolved(links, verdicts)
+  printing.print_unresolved(links, verdicts)
 
   exit_code: u8 = if verdicts.all(verdict => verdict is :restored(_)) { 0 } else { 1 }
-  report(exit_code, "{reports.summary(verdicts)}; read {share_read(recording)}")
-}
-
-fn share_read(recording: Recording) -> Text {
-  "{recording.bytes_read().with_commas()} of {recording.size().with_commas()} bytes"
-}
-
-fn print_unresolved(links: [Link], verdicts: [Verdict]) {
-  claim if succeeds { io.printed() == lines_of_unresolved(links, verdicts) }
-
-  io.with_stdout(
-    add => for number in 0..verdicts.size {
-      if verdicts[number] is :restored(_) { continue }
-      add(reports.verdict_line(number, links[number].low_bits, verdicts[number]))
-    }
-  )
-}
-
-spec fn lines_of_unresolved(links: [Link], verdicts: [Verdict]) -> [u8] {
-  range_list(0, verdicts.size).flat_map(number => {
-    if verdicts[number] is :restored(_) or number >= links.size {
-      []
-    } else {
-      reports.verdict_line(number, links[number].low_bits, verdicts[number]).bytes
-    }
-  })
+  printing.report_summary(exit_code, reports.summary(verdicts), recording)
 }
 
 // Returns the exit code, which is 1 unless the table is whole, every link is restored, nothing is
@@ -196,12 +168,12 @@ fn salvage(layout: Path, file: Path, index: Path, from: [Nat]) -> u8 {
   // inventory, the right ones.
   claim judge_links.calls.size <= 1 and inventories.make.calls.size <= 1
   claim before judge_links(opened, _) {
-    last read_layout(layout) returned settings and settings == opened.evidence.layout
+    last layouts.load(layout) returned settings and settings == opened.evidence.layout
   }
 
   claim before io.save(_, bytes) {
     last inventories.make(opened, judged, _) returned made
-      and last read_layout(layout) returned settings
+      and last layouts.load(layout) returned settings
       and settings == opened.evidence.layout
       and reports.is_record_index_of(bytes, made.rows)
       and last judge_links(_, table) returned _
@@ -217,15 +189,15 @@ fn salvage(layout: Path, file: Path, index: Path, from: [Nat]) -> u8 {
       and last judge_links(_, table) returned _
       and io.printed()
         == reports.table_line(opened.evidence.table).bytes
-          + lines_of_unresolved(table, judged)
-          + lines_of_walks(made.walks)
-          + lines_of_missed(made.missed)
+          + printing.lines_of_unresolved(table, judged)
+          + printing.lines_of_walks(made.walks)
+          + printing.lines_of_missed(made.missed)
       and result == (if accounts.is_complete(made, judged, opened.evidence) { 0 } else { 1 })
   }
 
   out_files.check(index, layout, file)
 
-  settings = read_layout(layout)
+  settings = layouts.load(layout)
   if settings.record.missing_for_salvage() is some(names) { fail MissingSettings { names } }
 
   var recording = recordings.open(file, settings, :any_table)
@@ -238,40 +210,14 @@ fn salvage(layout: Path, file: Path, index: Path, from: [Nat]) -> u8 {
   proof accounts.inventory_is_of_file(inventory, from, links, verdicts, recording.evidence)
   out_files.save(index, reports.record_index(inventory.rows))
 
-  print_table_state(recording.evidence.table)
-  print_unresolved(links, verdicts)
-  print_walks(inventory.walks)
-  print_missed(inventory.missed)
+  printing.print_table_state(recording.evidence.table)
+  printing.print_unresolved(links, verdicts)
+  printing.print_walks(inventory.walks)
+  printing.print_missed(inventory.missed)
 
   exit_code: u8 = if inventory.is_complete(verdicts, recording.evidence) { 0 } else { 1 }
   summary = "{reports.summary(verdicts)}; {reports.inventory_summary(inventory)}"
-  report(exit_code, "{summary}; read {share_read(recording)}")
-}
-
-fn print_table_state(table: Table) {
-  claim if succeeds { io.printed() == reports.table_line(table).bytes }
-
-  io.with_stdout(add => add(reports.table_line(table)))
-}
-
-fn print_walks(walked: [Walk]) {
-  claim if succeeds { io.printed() == lines_of_walks(walked) }
-
-  io.with_stdout(add => for walk in walked { add(reports.walk_lines(walk)) })
-}
-
-spec fn lines_of_walks(walked: [Walk]) -> [u8] {
-  walked.flat_map(walk => reports.walk_lines(walk).bytes)
-}
-
-fn print_missed(missed: [Nat]) {
-  claim if succeeds { io.printed() == lines_of_missed(missed) }
-
-  io.with_stdout(add => for offset in missed { add(reports.missed_line(offset)) })
-}
-
-spec fn lines_of_missed(missed: [Nat]) -> [u8] {
-  missed.flat_map(offset => reports.missed_line(offset).bytes)
+  printing.report_summary(exit_code, summary, recording)
 }
 
 // Prints what became of each of a link's targets. Returns 1 if the link is unresolved or, in a
@@ -281,7 +227,7 @@ fn explain(layout: Path, file: Path, number: Size, is_quick: Bool) -> u8 {
 
   // Beyond the layout and the table, a quick run only reads to test the link's targets, once.
   claim never uses files except [
-    read_layout,
+    layouts.load,
     recordings.open,
     Recording.test_every_target,
     judge_links,
@@ -290,7 +236,7 @@ fn explain(layout: Path, file: Path, number: Size, is_quick: Bool) -> u8 {
   claim if is_quick { judge_links never called }
 
   claim before judge_links(opened, _) {
-    last read_layout(layout) returned settings
+    last layouts.load(layout) returned settings
       and settings == opened.evidence.layout
       and opened.evidence.table.state is :whole
   }
@@ -323,7 +269,7 @@ fn explain(layout: Path, file: Path, number: Size, is_quick: Bool) -> u8 {
     last Recording.links returned table and recovery.is_lowest_tie(tie, table)
   }
 
-  var recording = recordings.open(file, read_layout(layout), :whole_table)
+  var recording = recordings.open(file, layouts.load(layout), :whole_table)
   links = recording.links()
   link = links.get(number) else fail NoSuchLink { number, count: links.size }
 
@@ -357,7 +303,7 @@ fn check_ties(layout: Layout, links: [Link]) {
 
 // Whether the links were loaded, and have a tie that the layout doesn't settle.
 spec fn has_forbidden_tie() -> Bool {
-  last read_layout returned settings
+  last layouts.load returned settings
     and not settings.entry.ties_in_table_order
     and last Recording.links returned links
     and recovery.has_tie(links)
@@ -460,24 +406,6 @@ spec fn has_judged_rightly(file: Path) -> Bool {
   }
 }
 
-fn read_layout(path: Path) -> Layout {
-  claim never uses files except [io.read]
-  claim before io.read(from, limit) { from == path and limit <= 1_048_576 }
-
-  text = io.read(path, max_bytes: max_layout_bytes) catch io.Error { reason: :too_large, .. } {
-    fail LayoutTooLarge {}
-  }
-
-  layouts.parse(text)
-}
-
-// Prints the message on standard error, and returns the code.
-fn report(exit_code: u8, message: Str) -> u8 {
-  claim result == exit_code
-
-  io.report(exit_code, "unwrap: {system.unquoted_line(message)}")
-}
-
 fn run(command: Command) -> u8 {
   match command {
     :recover(layout, file, output) => recover(layout.path(), file.path(), output.index.path())
@@ -491,7 +419,7 @@ fn run(command: Command) -> u8 {
 fn main() -> u8 {
   command = cli.read<Command>("unwrap") catch e { return cli.report(e) }
   run(command) catch failure {
-    report(2, match failure {
+    printing.report(2, match failure {
       io.Error(e) => "{e}"
       json.Error(e) => "in the layout: {e}"
       misfits.Misfit(misfit) => "{misfit}"
@@ -511,7 +439,7 @@ fn main() -> u8 {
       out_files.NotAnIndex { unreadable: some(e) } => "OUT isn't an index that can be read: {e}"
       out_files.NotAnIndex(_) =>
         "OUT isn't an index, so it won't be replaced: are FILE and OUT swapped?"
-      LayoutTooLarge(_) => "the layout is larger than 1 MiB: are LAYOUT and FILE swapped?"
+      layouts.LayoutTooLarge(_) => "the layout is larger than 1 MiB: are LAYOUT and FILE swapped?"
       MissingSettings(e) => "in the layout: salvage needs {e.names}"
       NoSuchLink(e) => "there's no link {e.number}: the table has {e.count}, counted from 0"
     })
