@@ -25,6 +25,7 @@ pub data Inventory {
 pub fn make(edit recording: Recording, judged: [Verdict], from: [Nat]) -> Inventory {
   spec evidence = old recording.evidence
   claim never uses files except [files.read]
+  claim before io.File.read_at(_, _, buffer) { buffer.size == evidence.layout.record.header_size }
   claim recording.is_same_as(old recording)
   claim if succeeds { accounts.is_inventory(result, from, judged, evidence) }
   claim every contents: List<u8> {

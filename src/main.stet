@@ -7,6 +7,7 @@ import system
 import ./accounts
 import ./counts { BlankCount, WrappedCount }
 import ./inventories { Inventory }
+import ./judging { Judged }
 import ./layouts { Layout }
 import ./misfits
 import ./out_files
@@ -80,67 +81,36 @@ claim before recovery.recording_order(links) {
 }
 
 // Returns the exit code, which is 1 if any link is unresolved.
-fn recover(layout: Path, file: Path, index: Path) -> u8 {
-  // The index is all that's written, and only once it's known not to be one of the inputs.
-  claim never uses files except [files.read, io.save]
-  claim before io.save(saved, _) { out_files.is_no_input(saved, layout, file) }
-
-  // The index, the printed lines and the exit code all come from one set of verdicts, the right
-  // one.
-  claim before judge_links(opened, _) {
-    last layouts.load(layout) returned settings
-      and settings == opened.evidence.layout
-      and opened.evidence.table.state is :whole
-  }
-
-  claim judge_links.calls.size <= 1
+fn recover(layout: Path, file: Path, out: Path) -> u8 {
+  // The index, the printed lines and the exit code all come from the right verdicts.
+  claim if succeeds { io.save(out) returned _ }
   claim before io.save(_, bytes) {
-    has_judged_rightly(file)
-      and last judge_links returned judged
+    judging.has_judged_rightly(file)
+      and last judging.judge_links returned judged
       and reports.is_index_of(bytes, judged)
   }
 
-  claim if succeeds { io.save(index) returned _ }
   claim if succeeds {
-    any judge_links(_, table) returned judged {
-      io.printed() == printing.lines_of_unresolved(table, judged)
+    any judging.judge_links(_, links) returned judged {
+      io.printed() == printing.lines_of_unresolved(links, judged)
         and result == (if every verdict in judged { verdict is :restored(_) } { 0 } else { 1 })
     }
   }
-
-  // Once the table is loaded, a tie is refused exactly when the layout doesn't settle it.
-  claim (fails Tie) == has_forbidden_tie()
-  claim if fails Tie(tie) {
-    last Recording.links returned table and recovery.is_lowest_tie(tie, table)
-  }
-
-  // No index is saved with fewer links than the table seems to have.
-  claim before io.save(_, _) { has_no_wrapped_count(file) }
-
-  // No other count is called wrapped.
-  claim if fails WrappedCount(wrap) { has_wrapped_count(file, wrap) }
 
   // An empty index is only saved if the layout asks for one, or the file has no byte for a record.
   claim before io.save(_, _) { has_blank_count(file, is_blank: false) }
 
   // No other count is called blank, and nor is one that seems to have wrapped.
   claim if fails BlankCount(_) {
-    has_blank_count(file, is_blank: true) and has_no_wrapped_count(file)
+    has_blank_count(file, is_blank: true) and judging.has_no_wrapped_count(file)
   }
 
-  // A run that's refused leaves any older index as it was.
-  claim if io.save called { succeeds or fails io.Error }
-
-  out_files.check(index, layout, file)
-
-  var recording = recordings.open(file, layouts.load(layout), :whole_table)
-  links = recording.links()
-  check_ties(recording.evidence.layout, links)
-  verdicts = judge_links(edit recording, links)
-  if counts.find_wrap(recording.evidence, verdicts) is some(wrap) { fail wrap }
+  out_files.check(out, layout, file)
+  Judged { recording, links, verdicts } =
+    judging.judge_file(file, layouts.load(layout), :whole_table)
   if counts.is_blank(recording.evidence) { fail BlankCount {} }
 
-  out_files.save(index, reports.wide_index(verdicts))
+  out_files.save(out, reports.wide_index(verdicts))
   printing.print_unresolved(links, verdicts)
 
   exit_code: u8 = if verdicts.all(verdict => verdict is :restored(_)) { 0 } else { 1 }
@@ -149,66 +119,44 @@ fn recover(layout: Path, file: Path, index: Path) -> u8 {
 
 // Returns the exit code, which is 1 unless the table is whole, every link is restored, nothing is
 // unaccounted and a record starts at each offset in `from`.
-fn salvage(layout: Path, file: Path, index: Path, from: [Nat]) -> u8 {
-  // It saves and refuses by `recover`'s rules.
-  claim never uses files except [files.read, io.save]
-  claim before io.save(saved, _) { out_files.is_no_input(saved, layout, file) }
-
-  claim if succeeds { io.save(index) returned _ }
-  claim if io.save called { succeeds or fails io.Error }
-  claim (fails Tie) == has_forbidden_tie()
-  claim if fails Tie(tie) {
-    last Recording.links returned table and recovery.is_lowest_tie(tie, table)
-  }
-
-  claim before io.save(_, _) { has_no_wrapped_count(file) }
-  claim if fails WrappedCount(wrap) { has_wrapped_count(file, wrap) }
-
-  // The index, the printed lines and the exit code all come from one set of verdicts and one
-  // inventory, the right ones.
-  claim judge_links.calls.size <= 1 and inventories.make.calls.size <= 1
-  claim before judge_links(opened, _) {
-    last layouts.load(layout) returned settings and settings == opened.evidence.layout
-  }
-
+fn salvage(layout: Path, file: Path, out: Path, from: [Nat]) -> u8 {
+  // The index, the printed lines and the exit code all come from one inventory, the right one.
+  claim inventories.make.calls.size <= 1
+  claim if succeeds { io.save(out) returned _ }
   claim before io.save(_, bytes) {
     last inventories.make(opened, judged, _) returned made
       and last layouts.load(layout) returned settings
       and settings == opened.evidence.layout
       and reports.is_record_index_of(bytes, made.rows)
-      and last judge_links(_, table) returned _
+      and last judging.judge_links(_, links) returned _
       and every contents: List<u8> {
         if io.holds(file.display(), contents) {
-          accounts.is_salvage(made, from, table, judged, opened.evidence, contents)
+          accounts.is_salvage(made, from, links, judged, opened.evidence, contents)
         }
       }
   }
 
   claim if succeeds {
     last inventories.make(opened, judged, _) returned made
-      and last judge_links(_, table) returned _
+      and last judging.judge_links(_, links) returned _
       and io.printed()
         == reports.table_line(opened.evidence.table).bytes
-          + printing.lines_of_unresolved(table, judged)
+          + printing.lines_of_unresolved(links, judged)
           + printing.lines_of_walks(made.walks)
           + printing.lines_of_missed(made.missed)
       and result == (if accounts.is_complete(made, judged, opened.evidence) { 0 } else { 1 })
   }
 
-  out_files.check(index, layout, file)
-
+  out_files.check(out, layout, file)
   settings = layouts.load(layout)
   if settings.record.missing_for_salvage() is some(names) { fail MissingSettings { names } }
 
-  var recording = recordings.open(file, settings, :any_table)
-  links = recording.links()
-  check_ties(recording.evidence.layout, links)
-  verdicts = judge_links(edit recording, links)
-  if counts.find_wrap(recording.evidence, verdicts) is some(wrap) { fail wrap }
-
+  Judged { recording: opened, links, verdicts } =
+    take judging.judge_file(file, settings, :any_table)
+  var recording = opened
   inventory = inventories.make(edit recording, verdicts, from)
   proof accounts.inventory_is_of_file(inventory, from, links, verdicts, recording.evidence)
-  out_files.save(index, reports.record_index(inventory.rows))
+  out_files.save(out, reports.record_index(inventory.rows))
 
   printing.print_table_state(recording.evidence.table)
   printing.print_unresolved(links, verdicts)
@@ -230,23 +178,17 @@ fn explain(layout: Path, file: Path, number: Size, is_quick: Bool) -> u8 {
     layouts.load,
     recordings.open,
     Recording.test_every_target,
-    judge_links,
+    judging.judge_links,
   ]
   claim Recording.test_every_target.calls.size <= 1
-  claim if is_quick { judge_links never called }
+  claim if is_quick { judging.judge_links never called }
 
-  claim before judge_links(opened, _) {
-    last layouts.load(layout) returned settings
-      and settings == opened.evidence.layout
-      and opened.evidence.table.state is :whole
-  }
-
-  claim if succeeds { has_judged_rightly(file) }
+  claim if succeeds { judging.has_judged_rightly(file) }
 
   // It gives the link the verdict that `recover` would, or calls it lost if no target passes.
   claim before reports.verdict_line(shown, _, finding) {
     shown == number
-      and ((last judge_links returned judged and judged.get(number) == finding)
+      and ((last judging.judge_links returned judged and judged.get(number) == finding)
         or (finding is :lost
           and any Recording.test_every_target(opened, _, _) returned _ {
             every contents: List<u8> {
@@ -263,18 +205,12 @@ fn explain(layout: Path, file: Path, number: Size, is_quick: Bool) -> u8 {
     }
   }
 
-  // It refuses the ties that `recover` does, unless it has another error to report.
-  claim if succeeds or fails Tie { (fails Tie) == has_forbidden_tie() }
-  claim if fails Tie(tie) {
-    last Recording.links returned table and recovery.is_lowest_tie(tie, table)
-  }
-
   var recording = recordings.open(file, layouts.load(layout), :whole_table)
   links = recording.links()
   link = links.get(number) else fail NoSuchLink { number, count: links.size }
 
   outcomes = recording.test_every_target(number, link.low_bits)
-  check_ties(recording.evidence.layout, links)  // The errors above come first.
+  judging.check_ties(recording.evidence.layout, links)  // The errors above come first.
 
   any_passes = outcomes.any(((_, outcome)) => outcome is :passes(_))
   if is_quick {
@@ -286,7 +222,11 @@ fn explain(layout: Path, file: Path, number: Size, is_quick: Bool) -> u8 {
 
   // If nothing passes, the other links can't matter. That's usual with a mistaken layout, which is
   // also when judging them would take longest.
-  verdict: Verdict = if any_passes { judge_links(edit recording, links)[number] } else { :lost }
+  verdict: Verdict = if any_passes {
+    judging.judge_links(edit recording, links)[number]
+  } else {
+    :lost
+  }
 
   io.with_stdout(add => {
     for (start, outcome) in outcomes { add(reports.target_line(start, outcome, verdict)) }
@@ -296,123 +236,67 @@ fn explain(layout: Path, file: Path, number: Size, is_quick: Bool) -> u8 {
   if verdict is :restored(_) { 0 } else { 1 }
 }
 
-// The file can't say which of two tied links came first, so only the layout can.
-fn check_ties(layout: Layout, links: [Link]) {
-  if not layout.entry.ties_in_table_order and recovery.lowest_tie(links) is some(tie) { fail tie }
-}
-
-// Whether the links were loaded, and have a tie that the layout doesn't settle.
-spec fn has_forbidden_tie() -> Bool {
-  last layouts.load returned settings
-    and not settings.entry.ties_in_table_order
-    and last Recording.links returned links
-    and recovery.has_tie(links)
-}
-
-spec fn has_no_wrapped_count(file: Path) -> Bool {
-  last judge_links(opened, _) returned judged and every contents: List<u8>, count: Size {
-    if io.holds(file.display(), contents) {
-      not stored.is_unwrapped_count(count, judged, opened.evidence, contents)
-    }
-  }
-}
-
-spec fn has_wrapped_count(file: Path, wrap: WrappedCount) -> Bool {
-  last judge_links(opened, _) returned judged and every contents: List<u8> {
-    if io.holds(file.display(), contents) {
-      wrap.stated == stored.link_count(opened.evidence.layout, contents)
-        and stored.is_unwrapped_count(wrap.raised, judged, opened.evidence, contents)
-    }
-  }
-}
-
 spec fn has_blank_count(file: Path, is_blank: Bool) -> Bool {
-  last judge_links(opened, _) returned _ and every contents: List<u8> {
+  last judging.judge_links(opened, _) returned _ and every contents: List<u8> {
     if io.holds(file.display(), contents) {
       stored.is_count_blank(opened.evidence, contents) == is_blank
     }
   }
 }
 
-fn judge_links(edit recording: Recording, links: [Link]) -> List<Verdict> {
-  spec evidence = old recording.evidence
-  claim never uses files except [files.read]
-  claim every contents: List<u8> {
-    if succeeds
-        and io.holds(recording.name(), contents)
-        and recording.is_of(contents)
-        and stored.are_links(links, evidence, contents) {
-      stored.is_recovery(links, result, evidence, contents)
-    }
-  }
-
-  verdicts = recovery.recover(
-    links,
-    recording.modulus(),
-    recording.area(),
-    (number, start) => recording.record_size(number, start),
-  )
-
-  // Each answer that the search got came from this recording, and so from the file's bytes.
-  prove every Recording.record_size(asked, _, _) returned _ { asked.is_same_as(old recording) }
-  prove every Recording.record_size(asked, number, start) returned size {
-    every contents: List<u8> {
-      if io.holds(asked.name(), contents) { asked.would_answer(contents, number, start, size) }
-    }
-  }
-
-  prove every readings.test_target(_, number, start, _) returned record {
-    any Recording.record_size(_, link, offset) returned size {
-      link == number and offset == start and size == record?.size()
-    }
-  }
-
-  prove every contents: List<u8> {
-    if io.holds((old recording).name(), contents) and (old recording).is_of(contents) {
-      every Recording.record_size(_, number, start) returned size {
-        stored.all_answers(evidence, contents).at(number, start) == size
-      }
-    }
-  }
-
-  prove every contents: List<u8> {
-    if io.holds((old recording).name(), contents) and (old recording).is_of(contents) {
-      readings.were_given(stored.all_answers(evidence, contents))
-    }
-  }
-
-  prove every contents: List<u8> {
-    if io.holds((old recording).name(), contents)
-        and (old recording).is_of(contents)
-        and stored.are_links(links, evidence, contents) {
-      stored.is_recovery(links, verdicts, evidence, contents)
-    }
-  } by {
-    stored.recovery_is_of_file(links, verdicts, evidence, contents)
-  }
-
-  verdicts
-}
-
-// Whether each call of `judge_links` was right for what the file holds, so long as that didn't
-// change between reads.
-spec fn has_judged_rightly(file: Path) -> Bool {
-  every judge_links(recording, links) returned verdicts {
-    every contents: List<u8> {
-      if io.holds(file.display(), contents) {
-        stored.is_recovery(links, verdicts, recording.evidence, contents)
-      }
-    }
-  }
-}
-
+// These claims hold for every command. Each has more of its own.
 fn run(command: Command) -> u8 {
+  // The index is all that's written, and only once it's known not to be one of the inputs.
+  claim never uses files except [files.read, io.save]
+  claim before io.save(saved, _) {
+    out_files.is_no_input(saved, command.layout(), command.file())
+  }
+
+  // A run that's refused leaves any older index as it was.
+  claim if io.save called { succeeds or fails io.Error }
+
+  // The links are judged at most once, under the user's layout. Only `salvage` makes do without the
+  // whole table.
+  claim judging.judge_links.calls.size <= 1
+  claim before judging.judge_links(opened, _) {
+    last layouts.load(path) returned layout
+      and path == command.layout()
+      and layout == opened.evidence.layout
+      and (opened.evidence.table.state is :whole or command is :salvage(_, _, _))
+  }
+
+  // Once the table is loaded, a tie is refused exactly when the layout doesn't settle it. Only
+  // `explain` may have another error to report first.
+  claim if command is not :explain(_, _, _, _) or succeeds or fails Tie {
+    (fails Tie) == judging.has_forbidden_tie()
+  }
+
+  claim if fails Tie(tie) {
+    last Recording.links returned links and recovery.is_lowest_tie(tie, links)
+  }
+
+  // No index is saved with fewer links than the table seems to have, and no other count is called
+  // wrapped.
+  claim before io.save(_, _) { judging.has_no_wrapped_count(command.file()) }
+  claim if fails WrappedCount(wrap) { judging.has_wrapped_count(command.file(), wrap) }
+
+  (layout, file) = (command.layout(), command.file())
   match command {
-    :recover(layout, file, output) => recover(layout.path(), file.path(), output.index.path())
-    :explain(layout, file, link, options) =>
-      explain(layout.path(), file.path(), link, options.quick)
-    :salvage(layout, file, options) =>
-      salvage(layout.path(), file.path(), options.index.path(), options.from)
+    :recover(_, _, options) => recover(layout, file, options.index.path())
+    :explain(_, _, link, options) => explain(layout, file, link, options.quick)
+    :salvage(_, _, options) => salvage(layout, file, options.index.path(), options.from)
+  }
+}
+
+fn Command.layout(self) -> Path {
+  match self {
+    :recover(layout, _, _) | :explain(layout, _, _, _) | :salvage(layout, _, _) => layout.path()
+  }
+}
+
+fn Command.file(self) -> Path {
+  match self {
+    :recover(_, file, _) | :explain(_, file, _, _) | :salvage(_, file, _) => file.path()
   }
 }
 

@@ -30,6 +30,11 @@ pub spec fn Recording.is_of(self, contents: [u8]) -> Bool {
     and @entries == stored.bytes_at(contents, first_entry, @entries.size)
 }
 
+// Whether what it keeps in memory, and every read so far, agree with these contents.
+pub spec fn Recording.agrees_with(self, contents: [u8]) -> Bool {
+  io.holds(@name(), contents) and @is_of(contents)
+}
+
 // Whether it has the same file, layout and table, whatever headers have been read since.
 pub spec fn Recording.is_same_as(self, other: Recording) -> Bool {
   @name() == other.name()
@@ -38,6 +43,7 @@ pub spec fn Recording.is_same_as(self, other: Recording) -> Bool {
     and @entries == other.entries
 }
 
+// Whether this is the answer for any such file that has, at `start`, the header that it last read.
 pub spec fn Recording.would_answer(
   self,
   contents: [u8],
@@ -46,8 +52,20 @@ pub spec fn Recording.would_answer(
   size: Size?,
 ) -> Bool {
   opaque
-  if @is_of(contents) {
+  if @is_of(contents)
+      and (not @needs_header(start) or @header == stored.bytes_at(contents, start, @header.size)) {
     stored.all_answers(@evidence, contents).at(number, start) == size
+  }
+}
+
+spec fn Recording.needs_header(self, start: Size) -> Bool {
+  @evidence.objection_to_start(start) is none
+}
+
+// Whether the header that it holds was read from `start`, or none could be there.
+pub spec fn Recording.has_read_header(self, start: Size) -> Bool {
+  not @needs_header(start) or any io.File.read_at(file, at, buffer) returned count {
+    file.name == @name() and at == start and count == buffer.size and buffer == @header
   }
 }
 
@@ -128,6 +146,10 @@ pub fn Recording.test_target(edit self, number: Size, start: Size) -> Outcome {
 // Returns the record at the start of `room`, if one passes there with no entry and ends within it.
 pub fn Recording.record_in(edit self, room: Span) -> Span? {
   claim @is_same_as(old self)
+  claim before io.File.read_at(_, _, buffer) {
+    buffer.size == old @evidence.layout.record.header_size
+  }
+
   claim if succeeds {
     @bytes_read() <= (old self).bytes_read() + @evidence.layout.record.header_size
   }
@@ -197,8 +219,9 @@ pub fn Recording.test_every_target(
 pub fn Recording.record_size(edit self, number: Size, start: Size) -> Size? {
   require number < @link_count()
   claim @is_same_as(old self)
+  claim if succeeds { @has_read_header(start) }
   claim every contents: List<u8> {
-    if succeeds and io.holds(@name(), contents) { @would_answer(contents, number, start, result) }
+    if succeeds { @would_answer(contents, number, start, result) }
   }
 
   if @test_target(number, start) is :passes(size) { size } else { none }
