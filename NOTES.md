@@ -32,15 +32,12 @@ None.
   unresolved, and that record is listed for each.
 - Sizes and sequence numbers are taken as stored, and never unwrapped.
 - There's no budget for reads. A recovery is done once, and a slow answer is worth more than none.
-- There may be gaps between records, and records that no link names.
+- `recover` says nothing of gaps between records, or of records that no link names.
 - A record that's cut off by the end of the file isn't restored.
-- If a wrapped pointer leaves several places for the table, the command lists them all and stops.
-- An index is saved even if some links are unresolved. It's saved first, so it stays if printing fails.
+- The index is saved before anything is printed, so it stays if printing fails.
 - Of several errors, an OUT that's one of the inputs is reported first, and then one that isn't an
   index. Mistakes in the layout come before the file is opened, and several cut places for the table
   before a doubtful count. An index that can't be saved is only found out by saving it, so that's last.
-- An OUT that's a device, such as /dev/stdout, is written directly. If /dev/stdout leads to an ordinary
-  file, it's treated as that file.
 - A cut table's entries run to the file's last byte, even through `file_trailer`, which only bounds
   the records.
 - A table with no header and no entries has no bytes, so it doesn't split a gap.
