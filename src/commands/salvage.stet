@@ -45,9 +45,7 @@ pub fn run(layout: Path, file: Path, out: Path, from: [Nat]) -> u8 {
   settings = layouts.load(layout)
   if settings.record.missing_for_salvage() is some(names) { fail MissingSettings { names } }
 
-  Judged { recording: opened, links, verdicts } =
-    take judging.judge_file(file, settings, :any_table)
-  var recording = opened
+  var Judged { recording, links, verdicts } = take judging.judge_file(file, settings, :any_table)
   inventory = inventories.make(edit recording, verdicts, from)
   proof accounts.inventory_is_of_file(inventory, from, links, verdicts, recording.evidence)
   out_files.save(out, reports.record_index(inventory.rows))
