@@ -200,6 +200,7 @@ pub proof fn inventory_is_of_file(
       is_salvage(inventory, from, links, judged, evidence, contents)
     }
   } by {
+    // The verdicts on a file are what an inventory relies on.
     coverage.recovery_is_sound(links, judged, evidence, contents)
   }
 }

@@ -26,8 +26,6 @@ pub fn Ceilings.at(self, space: SearchSpace, position: Size) -> Int {
     if problem.space == space and @hold_for(problem, max_unplaced) {
       is_ceiling(problem, position, result, max_unplaced)
     }
-  } by {
-    ranks.survivors_pass(problem, position)
   }
 
   match self {

@@ -95,14 +95,19 @@ fn walk_gaps(edit recording: Recording, free: [Span], ordered: [Nat]) -> List<Wa
   starts = from_offsets.as_sizes(ordered)
   var walked = List<Walk>()
   for done, gap in free {
-    // The walks so far cover the gaps that are done, and lie before all the others.
+    // The walks so far are in order, and lie before the gaps that are left.
     invariant recording.is_same_as(old recording) and walks.are_in_order(walked)
     invariant every walk in walked, i in done..free.size { walk.unaccounted.end <= free[i].start }
+
+    // Each lies in a gap that's done.
     invariant every walk in walked {
       any i in 0..done { walk.lies_in(free[i], evidence) }
     }
 
+    // Each starts with its gap, or at a --from offset.
     invariant every walk in walked { free.has(walk.room) or starts.has(walk.room.start) }
+
+    // They cover each gap that's done, unless it's all padding.
     invariant every i in 0..done {
       evidence.aligned(free[i].start) >= free[i].end or walks.cover(walked, free[i])
     }
